@@ -1,0 +1,101 @@
+// What the owner enters. The ranges are far beyond any shop's, and are there so that no sum or
+// product can overflow.
+import json { Json }
+import unicode
+
+pub type Name = Text where not it.is_blank(), "can't be blank"
+pub type Millimeters = Int where 1 <= it <= 10_000
+pub type Count = Int where 1 <= it <= 10_000
+pub type Days = Int where 1 <= it <= 3_660
+pub type Packs = Int where 1 <= it <= 100_000_000
+pub type Lift = Int where 0 <= it <= 100
+pub type Rate = Decimal(3) where 0 <= it <= 10_000
+
+// A margin is negative for a product that's sold at a loss.
+pub type Margin = Decimal(4) where -1_000_000 <= it <= 1_000_000
+
+const max_entries = 100_000
+
+pub data Shelf {
+  name: Name,
+  width_mm: Millimeters,
+  height_mm: Millimeters,
+  depth_mm: Millimeters,
+  eye_level: Bool = false,
+}
+
+pub data Product {
+  name: Name,
+  category: Name,
+  brand: Name? = none,
+  width_mm: Millimeters,
+  height_mm: Millimeters,
+  depth_mm: Millimeters,
+  max_stack: Count = 1,  // How many packs may stand on top of each other.
+  margin: Margin,
+  sold_per_day: Rate,
+  restock_days: Days,
+  staple: Bool = false,
+  minimum_packs: Packs? = none,
+} where staple or minimum_packs is none, "only a staple can have minimum_packs"
+
+pub data Shop {
+  shelves: List<Shelf>,
+  products: List<Product>,
+  eye_level_lift_percent: Lift = 0,  // How much faster a product sells from eye level.
+} where max(shelves.size, products.size) <= max_entries, "a list has over 100,000 entries"
+
+pub Shop is Json
+
+// A slip in the shop's names, which would make the plan wrong or ambiguous.
+pub type Mistake = repeated_name(Text) | two_spellings(Text, Text)
+
+pub Mistake is Shown {
+  fn text(self) -> Text {
+    match self {
+      :repeated_name(name) => "the name \"{name}\" is used twice"
+      :two_spellings(first, second) => "\"{first}\" is also spelled \"{second}\""
+    }
+  }
+}
+
+// Unknown fields are refused, since a misspelled "staple" would leave a staple unprotected.
+pub fn Shop.from_json(source: [u8]) -> Shop { json.decode_strict<Shop>(source) }
+
+// The fewest packs of this product that a plan may put out.
+pub fn Product.minimum(self) -> Int {
+  claim (result > 0) == @staple and result >= 0
+  claim if @minimum_packs is some(packs) { result == packs }
+
+  // Otherwise a staple has enough to last until it's restocked, and no pack more.
+  claim if @staple and @minimum_packs is none {
+    result * 1000 >= @sold_per_day.units * @restock_days
+      and (result == 1 or (result - 1) * 1000 < @sold_per_day.units * @restock_days)
+  }
+
+  if not @staple { return 0 }
+  @minimum_packs else max(1, (@sold_per_day.units * @restock_days).ceil_div(1000))
+}
+
+pub fn Shop.check_names(self) {
+  check_distinct(@shelves.map(shelf => shelf.name))
+  check_distinct(@products.map(product => product.name))
+  check_spelling(@products.map(product => product.category))
+  check_spelling(@products.filter_map(product => product.brand))
+}
+
+fn check_distinct(names: [Name]) {
+  var seen = Set<Text>()
+  for name in names {
+    if not seen.add(unicode.name_key(name)) { fail Mistake.repeated_name(name) }
+  }
+}
+
+// "Drinks" beside "drinks" would split a category in two, and overstate a brand's share of it.
+fn check_spelling(labels: [Name]) {
+  var spellings = Map<Text, Text>()
+  for label in labels {
+    first = spellings.get_or_insert(unicode.name_key(label), label)
+    if first != label { fail Mistake.two_spellings(first, label) }
+  }
+}
