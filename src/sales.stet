@@ -1,0 +1,52 @@
+// How much a product sells and earns, given the packs that are put out for it.
+//
+// Shelves are filled once in each restocking interval. Customers buy at a steady rate until the
+// packs run out. They buy faster while there are packs at eye level, and take those first.
+import ./shop { Lift, Product }
+
+pub type Money = Decimal(2)
+
+// Earnings and payments are all compared over this many days.
+pub const period_days = 30
+
+// The packs of one product that are put out at each restocking.
+pub data Stock { at_eye_level: Size = 0, elsewhere: Size = 0 }
+
+pub fn Stock.packs(self) -> Int { @at_eye_level + @elsewhere }
+
+// The sales between two restockings, in thousandths of a pack.
+fn sold_per_interval(product: Product, stock: Stock, lift: Lift) -> Int {
+  spec usual = product.sold_per_day.units * product.restock_days
+  spec stocked = (stock.at_eye_level + stock.elsewhere) * 1000
+
+  // Nothing is sold that isn't there, or that nobody wants.
+  claim 0 <= result <= stocked
+  claim result * 100 <= usual * (100 + lift)
+  claim if stock.at_eye_level == 0 { result <= usual }
+
+  // No usual sale is lost while there's a pack to sell.
+  claim result >= min(usual, stocked)
+
+  demand = product.sold_per_day.units * product.restock_days
+  lifted_demand = demand * (100 + lift) / 100
+  if stock.at_eye_level >= lifted_demand.ceil_div(1000) { return lifted_demand }
+
+  // Eye level sells out partway through the interval, and the usual rate applies to the rest of it.
+  from_eye_level = stock.at_eye_level * 1000
+  remaining_demand = demand - from_eye_level * 100 / (100 + lift)
+  if stock.elsewhere >= remaining_demand.ceil_div(1000) {
+    return min(from_eye_level + remaining_demand, lifted_demand)
+  }
+
+  stock.packs() * 1000
+}
+
+// The margin that a product earns in one period, rounded toward zero.
+pub fn earnings(product: Product, stock: Stock, lift: Lift) -> Money {
+  claim if stock.packs() == 0 { result == 0 }
+
+  sold = sold_per_interval(product, stock, lift) * period_days / product.restock_days
+
+  // Thousandths of a pack times a margin's ten-thousandths, scaled to hundredths.
+  Money.units(sold * product.margin.units / 100_000)
+}
