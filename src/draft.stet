@@ -1,0 +1,117 @@
+// A layout that's being worked on. It keeps the totals that a search asks for after each change,
+// and can take changes back.
+import ./layout { Layout, Run }
+import ./sales { Money, Stock }
+import ./shop { Product, Shelf, Shop }
+
+// One product's place on one shelf. `capacity` is the packs in a facing, or 0 if it doesn't fit.
+pub data Slot { capacity: Int, facings: Int = 0 }
+
+// One product's totals over all the shelves.
+pub data Holding { facings: Int = 0, stock: Stock = Stock {}, earnings: Money = 0 }
+
+type Change { shelf: Int, product: Int, facings: Int }
+
+pub type Draft {
+  pub readonly shop: read Shop,
+  pub readonly slots: List<List<Slot>>,  // By shelf, and then by product.
+  pub readonly free_mm: List<Int>,
+  pub readonly holdings: List<Holding>,
+  pub readonly earnings: Money = 0,
+  pub readonly run_count: Int = 0,
+  journal: List<Change> = [],
+}
+
+fn packs_high(shelf: Shelf, product: Product) -> Int {
+  min(product.max_stack, shelf.height_mm / product.height_mm)
+}
+
+fn packs_deep(shelf: Shelf, product: Product) -> Int { shelf.depth_mm / product.depth_mm }
+
+fn capacity(shelf: Shelf, product: Product) -> Int {
+  if product.width_mm > shelf.width_mm { return 0 }
+  packs_high(shelf, product) * packs_deep(shelf, product)
+}
+
+pub fn Draft.empty(shop: Shop) -> Draft {
+  Draft {
+    shop,
+    slots: shop.shelves.map(shelf => shop.products.map(product => Slot {
+      capacity: capacity(shelf, product),
+    })),
+    free_mm: shop.shelves.map(shelf => Int(shelf.width_mm)),
+    holdings: List.filled(shop.products.size, Holding {}),
+  }
+}
+
+pub fn Draft.has_room(self, shelf: Int, product: Int) -> Bool {
+  @shop.products[product].width_mm <= @free_mm[shelf] and @slots[shelf][product].capacity > 0
+}
+
+// The products that have a facing on this shelf.
+pub fn Draft.products_on(self, shelf: Int) -> List<Int> {
+  var products = List<Int>()
+  for product, slot in @slots[shelf] {
+    if slot.facings > 0 { products.push(product) }
+  }
+
+  products
+}
+
+fn Draft.holding_after(self, shelf: Int, product: Int, facings: Int) -> Holding {
+  packs = facings * @slots[shelf][product].capacity
+  var stock = @holdings[product].stock
+  if @shop.shelves[shelf].eye_level {
+    stock.at_eye_level += packs
+  } else {
+    stock.elsewhere += packs
+  }
+
+  Holding {
+    facings: @holdings[product].facings + facings,
+    stock,
+    earnings: sales.earnings(@shop.products[product], stock, @shop.eye_level_lift_percent),
+  }
+}
+
+// What one more facing would add to the earnings.
+pub fn Draft.gain(self, shelf: Int, product: Int) -> Money {
+  @holding_after(shelf, product, 1).earnings - @holdings[product].earnings
+}
+
+// Adds facings, or removes them if the number is negative.
+pub fn Draft.adjust(edit self, shelf: Int, product: Int, facings: Int) {
+  @apply(shelf, product, facings)
+  @journal.push(Change { shelf, product, facings })
+}
+
+fn Draft.apply(edit self, shelf: Int, product: Int, facings: Int) {
+  holding = @holding_after(shelf, product, facings)
+  @earnings += holding.earnings - @holdings[product].earnings
+  @holdings[product] = holding
+  @free_mm[shelf] -= facings * @shop.products[product].width_mm
+
+  if @slots[shelf][product].facings == 0 { @run_count += 1 }
+  @slots[shelf][product].facings += facings
+  if @slots[shelf][product].facings == 0 { @run_count -= 1 }
+}
+
+pub fn Draft.keep_changes(edit self) { @journal.clear() }
+
+// Takes back every change since they were last kept.
+pub fn Draft.undo_changes(edit self) {
+  while @journal.pop() is some(change) { @apply(change.shelf, change.product, -change.facings) }
+}
+
+pub fn Draft.to_layout(self) -> Layout {
+  Layout { rows: List.filled_by(@shop.shelves.size, shelf => @row(shelf)) }
+}
+
+fn Draft.row(self, shelf: Int) -> List<Run> {
+  @products_on(shelf).map(product => Run {
+    product,
+    facings: @slots[shelf][product].facings,
+    high: packs_high(@shop.shelves[shelf], @shop.products[product]),
+    deep: packs_deep(@shop.shelves[shelf], @shop.products[product]),
+  })
+}
