@@ -48,6 +48,11 @@ pub fn Draft.has_room(self, shelf: Int, product: Int) -> Bool {
   @shop.products[product].width_mm <= @free_mm[shelf] and @slots[shelf][product].capacity > 0
 }
 
+// How many more facings of the product this shelf could take.
+pub fn Draft.room_for(self, shelf: Int, product: Int) -> Int {
+  if @has_room(shelf, product) { @free_mm[shelf] / @shop.products[product].width_mm } else { 0 }
+}
+
 // The products that have a facing on this shelf.
 pub fn Draft.products_on(self, shelf: Int) -> List<Int> {
   var products = List<Int>()
