@@ -2,7 +2,7 @@
 // and can take changes back.
 import ./layout { Layout, Run }
 import ./sales { Money, Stock }
-import ./shop { Product, Shelf, Shop }
+import ./shop { Shop }
 
 // One product's place on one shelf. `capacity` is the packs in a facing, or 0 if it doesn't fit.
 pub data Slot { capacity: Int, facings: Int = 0 }
@@ -22,22 +22,11 @@ pub type Draft {
   journal: List<Change> = [],
 }
 
-fn packs_high(shelf: Shelf, product: Product) -> Int {
-  min(product.max_stack, shelf.height_mm / product.height_mm)
-}
-
-fn packs_deep(shelf: Shelf, product: Product) -> Int { shelf.depth_mm / product.depth_mm }
-
-fn capacity(shelf: Shelf, product: Product) -> Int {
-  if product.width_mm > shelf.width_mm { return 0 }
-  packs_high(shelf, product) * packs_deep(shelf, product)
-}
-
 pub fn Draft.empty(shop: Shop) -> Draft {
   Draft {
     shop,
     slots: shop.shelves.map(shelf => shop.products.map(product => Slot {
-      capacity: capacity(shelf, product),
+      capacity: shelf.capacity(product),
     })),
     free_mm: shop.shelves.map(shelf => Int(shelf.width_mm)),
     holdings: List.filled(shop.products.size, Holding {}),
@@ -116,7 +105,7 @@ fn Draft.row(self, shelf: Int) -> List<Run> {
   @products_on(shelf).map(product => Run {
     product,
     facings: @slots[shelf][product].facings,
-    high: packs_high(@shop.shelves[shelf], @shop.products[product]),
-    deep: packs_deep(@shop.shelves[shelf], @shop.products[product]),
+    high: @shop.shelves[shelf].packs_high(@shop.products[product]),
+    deep: @shop.shelves[shelf].packs_deep(@shop.products[product]),
   })
 }

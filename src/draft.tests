@@ -1,4 +1,5 @@
 import ./samples { eye_shelf, product, shelf }
+import ./shop { Product, Shelf }
 
 fn small_shop() -> Shop {
   Shop {

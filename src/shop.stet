@@ -62,6 +62,17 @@ pub Mistake is Shown {
 // Unknown fields are refused, since a misspelled "staple" would leave a staple unprotected.
 pub fn Shop.from_json(source: [u8]) -> Shop { json.decode_strict<Shop>(source) }
 
+pub fn Shelf.packs_high(self, product: Product) -> Int {
+  min(product.max_stack, @height_mm / product.height_mm)
+}
+
+pub fn Shelf.packs_deep(self, product: Product) -> Int { @depth_mm / product.depth_mm }
+
+// The packs that one facing of the product holds here, or 0 if it doesn't fit.
+pub fn Shelf.capacity(self, product: Product) -> Int {
+  if product.width_mm > @width_mm { 0 } else { @packs_high(product) * @packs_deep(product) }
+}
+
 // The fewest packs of this product that a plan may put out.
 pub fn Product.minimum(self) -> Int {
   claim (result > 0) == @staple and result >= 0
