@@ -26,9 +26,9 @@ pub fn plan(shop: Shop) -> Plan {
   var rng = random.new(seed)
   empty = Draft.empty(shop)
   needs = Needs.of(empty)
-  var draft = search.pack(empty, needs, edit rng)
-  check_staples(draft, needs)
-  search.improve(edit draft, edit rng)
+  packed = search.pack(empty, needs, edit rng)
+  check_staples(packed, needs)
+  draft = search.improve(packed, needs, edit rng)
   Plan.of(shop, draft.to_layout()) catch _ {
     panic("the search only makes layouts that keep the rules")
   }

@@ -9,6 +9,13 @@ const max_shelves_cleared = 3
 // A facing that could be added. `worth` is its earnings per millimeter, times the random `bias`.
 type Candidate { shelf: Int, product: Int, bias: F64, worth: F64 }
 
+pub fn step(edit draft: Draft, needs: Needs, edit rng: Rng) {
+  var opened = clear_some(edit draft, edit rng)
+  if rng.chance(0.5) { force_in(edit draft, edit opened, edit rng) }
+  restore_staples(edit draft, needs, edit rng)
+  fill(edit draft, opened, rng.float(), edit rng)
+}
+
 // Clears part of a few shelves, and returns them.
 pub fn clear_some(edit draft: Draft, edit rng: Rng) -> List<Int> {
   var shelves = List<Int>()
@@ -30,6 +37,31 @@ pub fn clear_some(edit draft: Draft, edit rng: Rng) -> List<Int> {
   }
 
   shelves
+}
+
+// Puts a random product on the first open shelf whatever it earns, which filling by earnings would
+// never try. It may be moved from its other shelves, which are then open too.
+fn force_in(edit draft: Draft, edit opened: List<Int>, edit rng: Rng) {
+  target = opened[0]
+  product = rng.below(draft.shop.products.size)
+  if draft.slots[target][product].capacity == 0 { return }
+
+  var facings = rng.between(1, 2)
+  if rng.chance(0.5) {
+    facings = max(1, draft.holdings[product].facings)
+    for shelf in 0..draft.shop.shelves.size {
+      if draft.slots[shelf][product].facings == 0 { continue }
+      draft.adjust(shelf, product, -draft.slots[shelf][product].facings)
+      opened.push_unique(shelf)
+    }
+  }
+
+  while draft.room_for(target, product) < facings {
+    other = rng.choice(draft.products_on(target)) else break
+    draft.adjust(target, other, -rng.between(1, draft.slots[target][other].facings))
+  }
+
+  draft.adjust(target, product, min(facings, draft.room_for(target, product)))
 }
 
 // Gives free width to the staples that are short, as far as it goes.
@@ -66,9 +98,13 @@ fn pick_shelf(draft: Draft, product: Int, missing: Int, edit rng: Rng) -> Int? {
   best
 }
 
+pub fn fill_all(edit draft: Draft, edit rng: Rng) {
+  fill(edit draft, List.filled_by(draft.shop.shelves.size, shelf => shelf), 0.0, edit rng)
+}
+
 // Adds facings to these shelves while any adds earnings, the most per millimeter first. `noise` is
 // how far chance may raise a facing in that order, as a fraction of its worth.
-pub fn fill(edit draft: Draft, shelves: [Int], noise: F64, edit rng: Rng) {
+fn fill(edit draft: Draft, shelves: [Int], noise: F64, edit rng: Rng) {
   var candidates = List<Candidate>()
   for shelf in shelves {
     for product in 0..draft.shop.products.size {

@@ -4,8 +4,13 @@ import random { Rng }
 import ./draft { Draft }
 import ./needs { Needs }
 import ./rework
+import ./sales { Money }
 
 const packing_steps_per_shelf = 10_000
+const steps_per_shelf = 2_000
+
+// At first a step may lose this fraction of what the average run earns.
+const tolerance_divisor = 10
 
 // Starts from empty shelves, and places only what's needed. The result is the closest that it came,
 // which may still fall short.
@@ -35,8 +40,52 @@ pub fn pack(empty: Draft, needs: Needs, edit rng: Rng) -> Draft {
   closest
 }
 
-// Gives the free width to the facings that earn most.
-pub fn improve(edit draft: Draft, edit rng: Rng) {
-  rework.fill(edit draft, List.filled_by(draft.shop.shelves.size, shelf => shelf), 0.0, edit rng)
+// What the search compares drafts by. Of two that earn the same, it prefers the tidier one, which
+// has fewer runs, and then the one with more width to spare.
+type Score { shortfall_mm: Int, earnings: Money, run_count: Int, free_mm: Int }
+
+fn Score.of(draft: Draft, needs: Needs) -> Score {
+  Score {
+    shortfall_mm: needs.shortfall_mm(draft),
+    earnings: draft.earnings,
+    run_count: draft.run_count,
+    free_mm: draft.free_mm.sum(),
+  }
+}
+
+fn Score.rank(self, handicap: Money = 0) -> (Int, Money, Int, Int) {
+  (-@shortfall_mm, @earnings - handicap, -@run_count, @free_mm)
+}
+
+// Returns a draft that's at least as good as `start`. Early on it also keeps steps that lose a
+// little, since a better layout is often two or three steps away.
+pub fn improve(start: Draft, needs: Needs, edit rng: Rng) -> Draft {
+  var draft = start
+  rework.fill_all(edit draft, edit rng)
   draft.keep_changes()
+
+  var score = Score.of(draft, needs), best = draft, best_score = score
+  steps = if draft.shop.products.is_empty() { 0 } else { steps_per_shelf * draft.shop.shelves.size }
+  first_tolerance = score.earnings.abs().div(max(1, score.run_count) * tolerance_divisor, :down)
+  for step in 0..steps {
+    rework.step(edit draft, needs, edit rng)
+    after = Score.of(draft, needs)
+    tolerance = first_tolerance.mul_div(rng.below(steps - step), steps, :down)
+      else panic("a fraction of an amount is in range")
+    if after.rank() < score.rank(handicap: tolerance) {
+      draft.undo_changes()
+      continue
+    }
+
+    draft.keep_changes()
+    score = after
+    if score.rank() > best_score.rank() {
+      best = draft
+      best_score = score
+    }
+  }
+
+  rework.fill_all(edit best, edit rng)
+  best.keep_changes()
+  best
 }
