@@ -11,9 +11,9 @@ type Candidate { shelf: Int, product: Int, bias: F64, worth: F64 }
 
 pub fn step(edit draft: Draft, needs: Needs, edit rng: Rng) {
   var opened = clear_some(edit draft, edit rng)
-  if rng.chance(0.5) { force_in(edit draft, edit opened, edit rng) }
+  if rng.chance(0.4) { force_in(edit draft, edit opened, edit rng) }
   restore_staples(edit draft, needs, edit rng)
-  fill(edit draft, opened, rng.float(), edit rng)
+  fill(edit draft, opened, 0.5 * rng.float(), edit rng)
 }
 
 // Clears part of a few shelves, and returns them.
@@ -24,7 +24,7 @@ pub fn clear_some(edit draft: Draft, edit rng: Rng) -> List<Int> {
   }
 
   for shelf in shelves {
-    portion = if rng.chance(0.2) { 1.0 } else { rng.float() * 0.6 }
+    portion = if rng.chance(0.05) { 1.0 } else { rng.float() * 0.6 }
     for product in draft.products_on(shelf) {
       if not rng.chance(portion) { continue }
       facings = draft.slots[shelf][product].facings

@@ -7,10 +7,10 @@ import ./rework
 import ./sales { Money }
 
 const packing_steps_per_shelf = 10_000
-const steps_per_shelf = 2_000
+const steps_per_shelf = 10_000
 
 // At first a step may lose this fraction of what the average run earns.
-const tolerance_divisor = 10
+const tolerance_divisor = 6
 
 // Starts from empty shelves, and places only what's needed. The result is the closest that it came,
 // which may still fall short.
