@@ -1,5 +1,6 @@
 // Shelves and products for tests. Unless a test says otherwise, a facing is 100 mm wide and holds
 // one pack, and the shelves are restocked daily, so each facing sells 30 packs in 30 days.
+import ./deal { Condition, Deal, Goods, Payment, Percent }
 import ./layout { Run }
 import ./shop { Count, Margin, Millimeters, Name, Product, Rate, Shelf }
 
@@ -29,3 +30,21 @@ pub fn staple(name: Name, minimum_packs: Count) -> Product {
 }
 
 pub fn run(product: Size, facings: Count) -> Run { Run { product, facings, high: 1, deep: 1 } }
+
+pub fn branded(brand: Name, take goods: Product) -> Product { Product { ..goods, brand } }
+
+pub fn offer(name: Name, payment: Payment, conditions: [Condition]) -> Deal {
+  Deal { name, distributor: "Acme", payment, conditions: copy conditions }
+}
+
+pub fn eye_level(brand: Name, facings: Count) -> Condition {
+  :eye_level(deal.EyeLevel { goods: Goods { brand }, facings })
+}
+
+pub fn block(brand: Name, facings: Count, at_eye_level: Bool = false) -> Condition {
+  :block(deal.Block { goods: Goods { brand }, facings, eye_level: at_eye_level })
+}
+
+pub fn share(brand: Name, percent: Percent) -> Condition {
+  :share(deal.Share { goods: Goods { brand }, category: "food", percent })
+}

@@ -2,6 +2,7 @@
 // product can overflow.
 import json { Json }
 import unicode
+import ./deal { Deal }
 
 pub type Name = Text where not it.is_blank(), "can't be blank"
 pub type Millimeters = Int where 1 <= it <= 10_000
@@ -42,19 +43,23 @@ pub data Product {
 pub data Shop {
   shelves: List<Shelf>,
   products: List<Product>,
+  deals: List<Deal> = [],
   eye_level_lift_percent: Lift = 0,  // How much faster a product sells from eye level.
-} where max(shelves.size, products.size) <= max_entries, "a list has over 100,000 entries"
+}
+  where max(max(shelves.size, products.size), deals.size) <= max_entries,
+    "a list has over 100,000 entries"
 
 pub Shop is Json
 
 // A slip in the shop's names, which would make the plan wrong or ambiguous.
-pub type Mistake = repeated_name(Text) | two_spellings(Text, Text)
+pub type Mistake = repeated_name(Text) | two_spellings(Text, Text) | unknown_goods(deal: Text)
 
 pub Mistake is Shown {
   fn text(self) -> Text {
     match self {
       :repeated_name(name) => "the name \"{name}\" is used twice"
       :two_spellings(first, second) => "\"{first}\" is also spelled \"{second}\""
+      :unknown_goods(name) => "a condition of the deal \"{name}\" matches none of the products"
     }
   }
 }
@@ -93,6 +98,14 @@ pub fn Shop.check_names(self) {
   check_distinct(@products.map(product => product.name))
   check_spelling(@products.map(product => product.category))
   check_spelling(@products.filter_map(product => product.brand))
+  check_distinct(@deals.map(offer => offer.name))
+  for offer in @deals {
+    for condition in offer.conditions {
+      if not @products.any(product => condition.is_helped_by(product)) {
+        fail Mistake.unknown_goods(offer.name)
+      }
+    }
+  }
 }
 
 fn check_distinct(names: [Name]) {
