@@ -88,6 +88,6 @@ test "no layout of a small shop earns more than the plan" (seed: u64) {
   var rng = random.new(seed)
   store = random_shop(edit rng)
   best = every_grid(store).filter_map(grid => sales_of(store, grid)).max()
-  planned: Int? = planner.plan(store).sales().units catch _ { none }
+  planned: Int? = planner.plan(store).sales.units catch _ { none }
   expect planned == best
 }

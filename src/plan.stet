@@ -1,15 +1,27 @@
 // A layout that keeps the rules, with what it earns.
+import ./conditions { all_hold }
 import ./layout { Layout, all_fit, protects_staples }
 import ./sales { Money }
 import ./shop { Shop }
 
 pub type Plan {
   pub readonly layout: Layout,
-  pub readonly earnings: List<Money>,  // The margin that each of the shop's products earns.
+  pub readonly earnings: List<Money>,    // The margin that each of the shop's products earns.
+  pub readonly is_accepted: List<Bool>,  // For each of the shop's deals.
+  pub readonly sales: Money,
+  pub readonly payments: Money,
 }
 
 pub spec fn Plan.is_sound(self, shop: Shop) -> Bool {
-  all_fit(shop, @layout) and protects_staples(shop, @layout)
+  all_fit(shop, @layout)
+    and protects_staples(shop, @layout)
+    and @is_accepted.size == shop.deals.size
+    and (every at, offer in shop.deals { @is_accepted[at] == all_hold(shop, @layout, offer) })
+    and @payments.units == shop.deals.sum(offer => if all_hold(shop, @layout, offer) {
+      offer.period_payment().units
+    } else {
+      0
+    })
 }
 
 // Values a layout, whether it's the planner's or the owner's. Fails if it breaks a rule.
@@ -22,7 +34,19 @@ pub fn Plan.of(shop: Shop, layout: Layout) -> Plan {
     shop.products.size,
     at => sales.earnings(shop.products[at], layout.stock(shop, at), shop.eye_level_lift_percent),
   )
-  Plan { layout, earnings }
+  is_accepted = shop.deals.map(offer => conditions.are_met(shop, layout, offer))
+  var payments: Money = 0
+  for at, offer in shop.deals {
+    invariant payments.units == shop.deals[..at].sum(each => if all_hold(shop, layout, each) {
+      each.period_payment().units
+    } else {
+      0
+    })
+
+    if is_accepted[at] { payments += offer.period_payment() }
+  }
+
+  Plan { layout, earnings, is_accepted, sales: earnings.sum(), payments }
 }
 
-pub fn Plan.sales(self) -> Money { @earnings.sum() }
+pub fn Plan.total(self) -> Money { @sales + @payments }

@@ -8,7 +8,7 @@ test "width goes to what earns most, until customers want no more of it" {
   }
 
   expect plan(shop).layout.rows == [[run(0, 1), run(1, 2)]]
-  expect plan(shop).sales() == (1 + 2 * 3) * 30
+  expect plan(shop).sales == (1 + 2 * 3) * 30
 }
 
 test "a staple gets its minimum and no more, though it's sold at a loss" {
@@ -45,6 +45,6 @@ test "there's no plan if the staples can't have their minimum" {
 }
 
 test "a shop may have no shelves or no products" {
-  expect plan(Shop { shelves: [], products: [product("Tea", 1, 1)] }).sales() == 0
+  expect plan(Shop { shelves: [], products: [product("Tea", 1, 1)] }).sales == 0
   expect plan(Shop { shelves: [shelf("Low", 100)], products: [] }).layout.rows == [[]]
 }

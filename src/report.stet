@@ -17,7 +17,7 @@ pub fn text(shop: Shop, plan: Plan) -> Text {
 }
 
 fn summary(shop: Shop, plan: Plan) -> Text {
-  var out = line("Every {period_days} days this plan earns {money(plan.sales())}.")
+  var out = line("Every {period_days} days this plan earns {money(plan.sales)}.")
   if shop.eye_level_lift_percent > 0 {
     out += line("Goods at eye level are taken to sell {shop.eye_level_lift_percent}% faster.")
   }

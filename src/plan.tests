@@ -1,0 +1,19 @@
+import ./samples { block, branded, offer, product, run, shelf, staple }
+
+fn shop_with_deals() -> Shop {
+  Shop {
+    shelves: [shelf("Low", 400)],
+    products: [staple("Rice", 1), branded("Fizz", product("Cola", 1, 2))],
+    deals: [offer("Three", 5, [block("Fizz", 3)]), offer("Four", 900, [block("Fizz", 4)])],
+  }
+}
+
+test "a plan counts the payments of just the deals that it meets" {
+  valued = Plan.of(shop_with_deals(), Layout { rows: [[run(0, 1), run(1, 3)]] })
+  expect valued.is_accepted == [true, false]
+  expect valued.sales == 60 and valued.payments == 5 and valued.total() == 65
+}
+
+test "no payment makes a plan of a layout that leaves out a staple" {
+  expect Plan.of(shop_with_deals(), Layout { rows: [[run(1, 4)]] }) fails :staple_is_short(0)
+}
