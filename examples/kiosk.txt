@@ -3,15 +3,15 @@ Goods at eye level are taken to sell 20% faster.
 
 SHELF Top (eye level): 550 of 600 mm used
   From   To  Product    Facings  High  Deep
-     0  270  Tea              3     2     3
-   270  410  Fizz Cola        2     1     4
-   410  550  Water            2     1     4
+     0  140  Water            2     1     4
+   140  410  Tea              3     2     3
+   410  550  Fizz Cola        2     1     4
 
 SHELF Bottom: 600 of 600 mm used
   From   To  Product    Facings  High  Deep
-     0  390  Rice             3     1     5
-   390  460  Fizz Cola        1     1     5
-   460  600  Water            2     1     5
+     0  140  Water            2     1     5
+   140  530  Rice             3     1     5
+   530  600  Fizz Cola        1     1     5
 
 PRODUCTS
   Product        Packs  Earns  Note

@@ -2,7 +2,7 @@
 // and can take changes back.
 import ./layout { Layout, Run }
 import ./sales { Money, Stock }
-import ./shop { Shop }
+import ./shop { Name, Shop }
 
 // One product's place on one shelf. `capacity` is the packs in a facing, or 0 if it doesn't fit.
 pub data Slot { capacity: Int, facings: Int = 0 }
@@ -73,10 +73,27 @@ pub fn Draft.gain(self, shelf: Int, product: Int) -> Money {
   @holding_after(shelf, product, 1).earnings - @holdings[product].earnings
 }
 
+// What one facing fewer would take from the earnings.
+pub fn Draft.loss(self, shelf: Int, product: Int) -> Money {
+  @holdings[product].earnings - @holding_after(shelf, product, -1).earnings
+}
+
+// The width that a product takes up over all the shelves.
+pub fn Draft.width_mm(self, product: Int) -> Int {
+  @holdings[product].facings * @shop.products[product].width_mm
+}
+
 // Adds facings, or removes them if the number is negative.
 pub fn Draft.adjust(edit self, shelf: Int, product: Int, facings: Int) {
   @apply(shelf, product, facings)
   @journal.push(Change { shelf, product, facings })
+}
+
+pub fn Draft.remove_product(edit self, product: Int) {
+  for shelf in 0..@slots.size {
+    facings = @slots[shelf][product].facings
+    if facings > 0 { @adjust(shelf, product, -facings) }
+  }
 }
 
 fn Draft.apply(edit self, shelf: Int, product: Int, facings: Int) {
@@ -90,6 +107,13 @@ fn Draft.apply(edit self, shelf: Int, product: Int, facings: Int) {
   if @slots[shelf][product].facings == 0 { @run_count -= 1 }
 }
 
+// The shelves that were changed since changes were last kept.
+pub fn Draft.changed_shelves(self) -> List<Int> {
+  var shelves = List<Int>()
+  for change in @journal { shelves.push_unique(change.shelf) }
+  shelves
+}
+
 pub fn Draft.keep_changes(edit self) { @journal.clear() }
 
 // Takes back every change since they were last kept.
@@ -101,11 +125,18 @@ pub fn Draft.to_layout(self) -> Layout {
   Layout { rows: List.filled_by(@shop.shelves.size, shelf => @row(shelf)) }
 }
 
+// Sorting by brand and then by category puts side by side whatever goods a block can ask for.
 fn Draft.row(self, shelf: Int) -> List<Run> {
-  @products_on(shelf).map(product => Run {
+  products = @products_on(shelf)
+    .sorted_by(at => (label(@shop.products[at].brand), Text(@shop.products[at].category)))
+  products.map(product => Run {
     product,
     facings: @slots[shelf][product].facings,
     high: @shop.shelves[shelf].packs_high(@shop.products[product]),
     deep: @shop.shelves[shelf].packs_deep(@shop.products[product]),
   })
+}
+
+fn label(name: Name?) -> Text {
+  if name is some(text) { text } else { "" }
 }

@@ -1,6 +1,7 @@
 // Compares the planner with a model that tries every layout of a very small shop. The model is
 // written from the README's words, and calls nothing of the library's.
 import random { Rng }
+import ./deal { Block, Condition, Deal, EyeLevel, Goods, Share }
 import ./planner
 import ./shop { Product, Shelf, Shop }
 
@@ -20,6 +21,7 @@ fn random_shop(edit rng: Rng) -> Shop {
   products = List.filled_by(4, at => Product {
     name: "Product {at}",
     category: if rng.chance(0.7) { "drinks" } else { "snacks" },
+    brand: if rng.chance(0.5) { "Fizz" } else { "Leaf" },
     width_mm: rng.between(70, 190),
     height_mm: rng.between(80, 200),
     depth_mm: rng.between(60, 120),
@@ -30,7 +32,31 @@ fn random_shop(edit rng: Rng) -> Shop {
     staple: rng.chance(0.25),
   })
 
-  Shop { shelves, products, eye_level_lift_percent: [0, 25, 100][rng.below(3)] }
+  deals = List.filled_by(rng.below(4), at => Deal {
+    name: "Deal {at}",
+    distributor: "Acme",
+    payment: deal.Payment(rng.between(0, 300)),
+    conditions: List.filled_by(
+      rng.between(1, 2),
+      _ => random_condition(products[rng.below(4)], edit rng),
+    ),
+  })
+
+  Shop { shelves, products, deals, eye_level_lift_percent: [0, 25, 100][rng.below(3)] }
+}
+
+fn random_condition(product: Product, edit rng: Rng) -> Condition {
+  goods = match rng.below(3) {
+    0 => Goods { product: product.name }
+    1 => Goods { brand: product.brand }
+    else => Goods { brand: product.brand, category: product.category }
+  }
+
+  match rng.below(3) {
+    0 => :eye_level(EyeLevel { goods, facings: rng.between(1, 2) })
+    1 => :block(Block { goods, facings: rng.between(1, 3), eye_level: rng.chance(0.3) })
+    else => :share(Share { goods, category: product.category, percent: rng.between(20, 100) })
+  }
 }
 
 fn packs_per_facing(shelf: Shelf, product: Product) -> Int {
@@ -84,10 +110,56 @@ fn sales_of(store: Shop, grid: Grid) -> Int? {
   (total * 100.0).round().to_int()
 }
 
+fn is_one_of(goods: Goods, product: Product) -> Bool {
+  (goods.product is none or goods.product == product.name)
+    and (goods.brand is none or goods.brand == product.brand)
+    and (goods.category is none or goods.category == product.category)
+}
+
+// Adds up `each_facing` over the facings of one row.
+fn total_over(store: Shop, row: [Int], each_facing: fn(Product) -> Int) -> Int {
+  [0, 1, 2, 3].sum(at => row[at] * each_facing(store.products[at]))
+}
+
+fn facings_of(store: Shop, row: [Int], goods: Goods) -> Int {
+  total_over(store, row, product => if is_one_of(goods, product) { 1 } else { 0 })
+}
+
+fn width_of(store: Shop, grid: Grid, counts: fn(Product) -> Bool) -> Int {
+  grid.sum(row => total_over(store, row, product => if counts(product) {
+    product.width_mm
+  } else {
+    0
+  }))
+}
+
+fn meets(store: Shop, grid: Grid, offer: Deal) -> Bool {
+  offer.conditions.all(condition => match condition {
+    :eye_level(wanted) => facings_of(store, grid[0], wanted.goods) >= wanted.facings
+    :block(wanted) => facings_of(store, grid[0], wanted.goods) >= wanted.facings
+      or (not wanted.eye_level and facings_of(store, grid[1], wanted.goods) >= wanted.facings)
+    :share(wanted) => {
+      whole = width_of(store, grid, product => product.category == wanted.category)
+      theirs = width_of(
+        store,
+        grid,
+        product => product.category == wanted.category and is_one_of(wanted.goods, product),
+      )
+      whole > 0 and theirs * 100 >= whole * wanted.percent
+    }
+  })
+}
+
+fn total_of(store: Shop, grid: Grid) -> Int? {
+  payments =
+    store.deals.filter(offer => meets(store, grid, offer)).sum(offer => offer.payment.units)
+  (try sales_of(store, grid)) + payments
+}
+
 test "no layout of a small shop earns more than the plan" (seed: u64) {
   var rng = random.new(seed)
   store = random_shop(edit rng)
-  best = every_grid(store).filter_map(grid => sales_of(store, grid)).max()
-  planned: Int? = planner.plan(store).sales.units catch _ { none }
+  best = every_grid(store).filter_map(grid => total_of(store, grid)).max()
+  planned: Int? = planner.plan(store).total().units catch _ { none }
   expect planned == best
 }

@@ -1,10 +1,18 @@
 // What a draft has to provide before earnings matter, and how far it is from that. This only steers
 // the search. Whether a layout keeps the rules is decided by the layout module.
+import ./demand { Demand }
 import ./draft { Draft }
 
 pub data Staple { product: Int, minimum: Int, best_capacity: Int }
 
-pub type Needs { pub readonly staples: List<Staple> }
+pub data Needs {
+  staples: List<Staple>,
+  demands: List<List<Demand>>,  // For each of the shop's deals.
+  stances: List<Stance>,        // For each of the shop's deals.
+}
+
+// How a search treats a deal: it sets the payment aside, or takes the deal if it pays.
+pub type Stance = ignored | optional
 
 // A staple that's too large for every shelf.
 pub data StapleFitsNowhere { name: Text }
@@ -22,7 +30,9 @@ pub fn Needs.of(draft: Draft) -> Needs {
     staples.push(Staple { product: at, minimum: product.minimum(), best_capacity })
   }
 
-  Needs { staples }
+  shop = draft.shop
+  demands = shop.deals.map(offer => offer.conditions.map(condition => Demand.of(shop, condition)))
+  Needs { staples, demands, stances: List.filled(shop.deals.size, Stance.optional) }
 }
 
 pub fn Staple.missing_packs(self, draft: Draft) -> Int {
@@ -35,4 +45,35 @@ pub fn Needs.shortfall_mm(self, draft: Draft) -> Int {
     width_mm = draft.shop.products[staple.product].width_mm
     (staple.missing_packs(draft) * width_mm).ceil_div(staple.best_capacity)
   })
+}
+
+// The deals that the draft meets, apart from those that are ignored.
+pub fn Needs.met_deals(self, draft: Draft) -> List<Int> {
+  var met = List<Int>()
+  for deal, stance in @stances {
+    if stance is not :ignored and @demands[deal].all(demand => demand.shortfall_mm(draft) == 0) {
+      met.push(deal)
+    }
+  }
+
+  met
+}
+
+// Whether a staple's minimum, or one of these deals, may depend on this facing.
+pub fn Needs.may_need(self, draft: Draft, shelf: Int, product: Int, deals: [Int]) -> Bool {
+  packs_left = draft.holdings[product].stock.packs() - draft.slots[shelf][product].capacity
+  packs_left < draft.shop.products[product].minimum()
+    or deals.any(deal => @demands[deal].any(demand => demand.helpers.has(product)))
+}
+
+// Adds a facing, unless that would leave one of these deals short of its share.
+pub fn Needs.try_add(self, edit draft: Draft, shelf: Int, product: Int, deals: [Int]) -> Bool {
+  draft.adjust(shelf, product, 1)
+  spoils_share = deals.any(
+    deal => @demands[deal].any(
+      demand => demand.rivals.has(product) and demand.shortfall_mm(draft) > 0
+    )
+  )
+  if spoils_share { draft.adjust(shelf, product, -1) }
+  not spoils_share
 }

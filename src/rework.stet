@@ -2,18 +2,45 @@
 // gaps by earnings. The choices are partly random, so that repeated steps try different layouts.
 import random { Rng }
 import ./draft { Draft }
-import ./needs { Needs, Staple }
+import ./needs { Needs }
+import ./restore
 
 const max_shelves_cleared = 3
 
 // A facing that could be added. `worth` is its earnings per millimeter, times the random `bias`.
 type Candidate { shelf: Int, product: Int, bias: F64, worth: F64 }
 
-pub fn step(edit draft: Draft, needs: Needs, edit rng: Rng) {
+// `met` is the deals that the draft meets before the step.
+pub fn step(edit draft: Draft, needs: Needs, met: [Int], edit rng: Rng) {
+  pursued = pick_deals(needs, met, edit rng)
   var opened = clear_some(edit draft, edit rng)
-  if rng.chance(0.4) { force_in(edit draft, edit opened, edit rng) }
-  restore_staples(edit draft, needs, edit rng)
-  fill(edit draft, opened, 0.5 * rng.float(), edit rng)
+  if rng.chance(0.4) { force_in(edit draft, opened[0], edit rng) }
+  if rng.chance(0.05) and rng.choice(pursued) is some(deal) {
+    uproot(edit draft, needs, deal, edit rng)
+  }
+
+  restore.all(edit draft, needs, pursued, edit rng)
+  for shelf in draft.changed_shelves() { opened.push_unique(shelf) }
+  fill(edit draft, opened, needs, pursued, 0.5 * rng.float(), edit rng)
+}
+
+// A step usually keeps the deals that are met. Now and then it lets one go, or goes after another.
+fn pick_deals(needs: Needs, met: [Int], edit rng: Rng) -> List<Int> {
+  var pursued = copy met
+  rng.shuffle(edit pursued)
+  if rng.chance(0.1) { _ = pursued.pop() }
+  if not needs.stances.is_empty() and rng.chance(0.05) {
+    deal = rng.below(needs.stances.size)
+    if needs.stances[deal] is :optional { pursued.push_unique(deal) }
+  }
+
+  pursued
+}
+
+// Takes the goods of one of a deal's conditions off the shelves, so that they can move as a whole.
+fn uproot(edit draft: Draft, needs: Needs, deal: Int, edit rng: Rng) {
+  demands = needs.demands[deal]
+  for product in demands[rng.below(demands.size)].helpers { draft.remove_product(product) }
 }
 
 // Clears part of a few shelves, and returns them.
@@ -39,21 +66,15 @@ pub fn clear_some(edit draft: Draft, edit rng: Rng) -> List<Int> {
   shelves
 }
 
-// Puts a random product on the first open shelf whatever it earns, which filling by earnings would
-// never try. It may be moved from its other shelves, which are then open too.
-fn force_in(edit draft: Draft, edit opened: List<Int>, edit rng: Rng) {
-  target = opened[0]
+// Puts a random product on this shelf whatever it earns, which filling by earnings would never try.
+fn force_in(edit draft: Draft, target: Int, edit rng: Rng) {
   product = rng.below(draft.shop.products.size)
   if draft.slots[target][product].capacity == 0 { return }
 
   var facings = rng.between(1, 2)
   if rng.chance(0.5) {
     facings = max(1, draft.holdings[product].facings)
-    for shelf in 0..draft.shop.shelves.size {
-      if draft.slots[shelf][product].facings == 0 { continue }
-      draft.adjust(shelf, product, -draft.slots[shelf][product].facings)
-      opened.push_unique(shelf)
-    }
+    draft.remove_product(product)
   }
 
   while draft.room_for(target, product) < facings {
@@ -64,47 +85,21 @@ fn force_in(edit draft: Draft, edit opened: List<Int>, edit rng: Rng) {
   draft.adjust(target, product, min(facings, draft.room_for(target, product)))
 }
 
-// Gives free width to the staples that are short, as far as it goes.
-pub fn restore_staples(edit draft: Draft, needs: Needs, edit rng: Rng) {
-  var short = needs.staples.filter(staple => staple.missing_packs(draft) > 0)
-  rng.shuffle(edit short)
-  for staple in short { restore_staple(edit draft, staple, edit rng) }
-}
-
-fn restore_staple(edit draft: Draft, staple: Staple, edit rng: Rng) {
-  product = staple.product
-  while staple.missing_packs(draft) > 0 {
-    missing = staple.missing_packs(draft)
-    shelf = pick_shelf(draft, product, missing, edit rng) else return
-    wanted = missing.ceil_div(draft.slots[shelf][product].capacity)
-    facings = min(wanted, draft.room_for(shelf, product))
-    draft.adjust(shelf, product, if rng.chance(0.8) { facings } else { rng.between(1, facings) })
-  }
-}
-
-// A shelf with room for the product. One where a facing holds more of the missing packs is
-// likelier.
-fn pick_shelf(draft: Draft, product: Int, missing: Int, edit rng: Rng) -> Int? {
-  var best: Int? = none, best_score = 0.0
-  for shelf, slots in draft.slots {
-    if not draft.has_room(shelf, product) { continue }
-    score = F64(min(slots[product].capacity, missing)) * (0.1 + rng.float())
-    if score > best_score {
-      best = shelf
-      best_score = score
-    }
-  }
-
-  best
-}
-
-pub fn fill_all(edit draft: Draft, edit rng: Rng) {
-  fill(edit draft, List.filled_by(draft.shop.shelves.size, shelf => shelf), 0.0, edit rng)
+pub fn fill_all(edit draft: Draft, needs: Needs, edit rng: Rng) {
+  shelves = List.filled_by(draft.shop.shelves.size, shelf => shelf)
+  fill(edit draft, shelves, needs, needs.met_deals(draft), 0.0, edit rng)
 }
 
 // Adds facings to these shelves while any adds earnings, the most per millimeter first. `noise` is
 // how far chance may raise a facing in that order, as a fraction of its worth.
-fn fill(edit draft: Draft, shelves: [Int], noise: F64, edit rng: Rng) {
+fn fill(
+  edit draft: Draft,
+  shelves: [Int],
+  needs: Needs,
+  pursued: [Int],
+  noise: F64,
+  edit rng: Rng,
+) {
   var candidates = List<Candidate>()
   for shelf in shelves {
     for product in 0..draft.shop.products.size {
@@ -119,7 +114,10 @@ fn fill(edit draft: Draft, shelves: [Int], noise: F64, edit rng: Rng) {
   var queue = Heap.of(candidates, is_worth_more)
   while queue.pop(is_worth_more) is some(next) {
     worth = next.bias * (worth_of(draft, next.shelf, next.product) else continue)
-    if worth >= next.worth { draft.adjust(next.shelf, next.product, 1) }
+    if worth >= next.worth and not needs.try_add(edit draft, next.shelf, next.product, pursued) {
+      continue
+    }
+
     queue.push(Candidate { ..next, worth }, is_worth_more)
   }
 }

@@ -3,6 +3,7 @@
 import random { Rng }
 import ./draft { Draft }
 import ./needs { Needs }
+import ./restore
 import ./rework
 import ./sales { Money }
 
@@ -20,7 +21,7 @@ pub fn pack(empty: Draft, needs: Needs, edit rng: Rng) -> Draft {
   for _ in 0..packing_steps_per_shelf * draft.shop.shelves.size {
     if shortfall == 0 { break }
     _ = rework.clear_some(edit draft, edit rng)
-    rework.restore_staples(edit draft, needs, edit rng)
+    restore.all(edit draft, needs, [], edit rng)
 
     // A tight fit may only be reached by leaving out a wider pack for a while.
     after = needs.shortfall_mm(draft)
@@ -42,12 +43,20 @@ pub fn pack(empty: Draft, needs: Needs, edit rng: Rng) -> Draft {
 
 // What the search compares drafts by. Of two that earn the same, it prefers the tidier one, which
 // has fewer runs, and then the one with more width to spare.
-type Score { shortfall_mm: Int, earnings: Money, run_count: Int, free_mm: Int }
+type Score {
+  met_deals: List<Int>,
+  shortfall_mm: Int,
+  earnings: Money,
+  run_count: Int,
+  free_mm: Int,
+}
 
 fn Score.of(draft: Draft, needs: Needs) -> Score {
+  met_deals = needs.met_deals(draft)
   Score {
+    met_deals,
     shortfall_mm: needs.shortfall_mm(draft),
-    earnings: draft.earnings,
+    earnings: draft.earnings + met_deals.sum(deal => draft.shop.deals[deal].period_payment()),
     run_count: draft.run_count,
     free_mm: draft.free_mm.sum(),
   }
@@ -61,14 +70,14 @@ fn Score.rank(self, handicap: Money = 0) -> (Int, Money, Int, Int) {
 // little, since a better layout is often two or three steps away.
 pub fn improve(start: Draft, needs: Needs, edit rng: Rng) -> Draft {
   var draft = start
-  rework.fill_all(edit draft, edit rng)
+  rework.fill_all(edit draft, needs, edit rng)
   draft.keep_changes()
 
   var score = Score.of(draft, needs), best = draft, best_score = score
   steps = if draft.shop.products.is_empty() { 0 } else { steps_per_shelf * draft.shop.shelves.size }
-  first_tolerance = score.earnings.abs().div(max(1, score.run_count) * tolerance_divisor, :down)
+  first_tolerance = draft.earnings.abs().div(max(1, score.run_count) * tolerance_divisor, :down)
   for step in 0..steps {
-    rework.step(edit draft, needs, edit rng)
+    rework.step(edit draft, needs, score.met_deals, edit rng)
     after = Score.of(draft, needs)
     tolerance = first_tolerance.mul_div(rng.below(steps - step), steps, :down)
       else panic("a fraction of an amount is in range")
@@ -85,7 +94,7 @@ pub fn improve(start: Draft, needs: Needs, edit rng: Rng) -> Draft {
     }
   }
 
-  rework.fill_all(edit best, edit rng)
+  rework.fill_all(edit best, needs, edit rng)
   best.keep_changes()
   best
 }

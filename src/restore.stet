@@ -1,0 +1,132 @@
+// Puts facings into a draft for the staples and the deals that need them.
+import random { Rng }
+import ./demand { Demand }
+import ./draft { Draft }
+import ./needs { Needs, Staple }
+import ./sales { Money }
+
+type Place { shelf: Int, product: Int }
+
+// Puts back what the staples and these deals lack. Deals may push other goods out, even a staple
+// that then finds no other room, so the caller has to judge the result.
+pub fn all(edit draft: Draft, needs: Needs, pursued: [Int], edit rng: Rng) {
+  if rng.chance(0.5) { restore_staples(edit draft, needs, edit rng) }
+  for deal in pursued {
+    for demand in needs.demands[deal] {
+      if demand.shortfall_mm(draft) > 0 { meet(edit draft, demand, needs, pursued, edit rng) }
+    }
+  }
+
+  restore_staples(edit draft, needs, edit rng)
+}
+
+// Gives free width to the staples that are short, as far as it goes.
+fn restore_staples(edit draft: Draft, needs: Needs, edit rng: Rng) {
+  var short = needs.staples.filter(staple => staple.missing_packs(draft) > 0)
+  rng.shuffle(edit short)
+  for staple in short { restore_staple(edit draft, staple, edit rng) }
+}
+
+fn restore_staple(edit draft: Draft, staple: Staple, edit rng: Rng) {
+  product = staple.product
+  while staple.missing_packs(draft) > 0 {
+    missing = staple.missing_packs(draft)
+    shelf = pick_shelf(draft, product, missing, edit rng) else return
+    wanted = missing.ceil_div(draft.slots[shelf][product].capacity)
+    facings = min(wanted, draft.room_for(shelf, product))
+    draft.adjust(shelf, product, if rng.chance(0.8) { facings } else { rng.between(1, facings) })
+  }
+}
+
+// A shelf with room for the product. One where a facing holds more of the missing packs is
+// likelier.
+fn pick_shelf(draft: Draft, product: Int, missing: Int, edit rng: Rng) -> Int? {
+  var best: Int? = none, best_score = 0.0
+  for shelf, slots in draft.slots {
+    if not draft.has_room(shelf, product) { continue }
+    score = F64(min(slots[product].capacity, missing)) * (0.1 + rng.float())
+    if score > best_score {
+      best = shelf
+      best_score = score
+    }
+  }
+
+  best
+}
+
+fn meet(edit draft: Draft, demand: Demand, needs: Needs, pursued: [Int], edit rng: Rng) {
+  shelves = pick_shelves(draft, demand, edit rng)
+
+  // A share can be raised by adding the goods or by removing their rivals. Each step mixes the two
+  // in its own proportion.
+  removal_chance = if demand.rivals.is_empty() { 0.0 } else { rng.float() }
+  while demand.shortfall_mm(draft) > 0 {
+    removes_rival = rng.chance(removal_chance)
+      and demand.rivals.any(product => draft.holdings[product].facings > 0)
+    if not removes_rival
+        and best_addition(draft, shelves, demand.helpers, edit rng) is some(place) {
+      draft.adjust(place.shelf, place.product, 1)
+      continue
+    }
+
+    removable = occupied(draft, shelves).filter(place => if removes_rival {
+      demand.rivals.has(place.product)
+    } else {
+      not demand.helpers.has(place.product)
+    })
+
+    place = cheapest(draft, removable, needs, pursued, edit rng) else return
+    draft.adjust(place.shelf, place.product, -1)
+  }
+}
+
+// A block has to be on one shelf, which is usually the one that has most of it already.
+fn pick_shelves(draft: Draft, demand: Demand, edit rng: Rng) -> List<Int> {
+  usable = demand.shelves.filter(
+    shelf => demand.helpers.any(product => draft.slots[shelf][product].capacity > 0)
+  )
+  if demand.condition is not :block(_) { return usable }
+
+  var shuffled = usable
+  rng.shuffle(edit shuffled)
+  if rng.chance(0.8) { shuffled.sort_by(shelf => -demand.facings_on(draft, shelf)) }
+  copy shuffled.first_items(1)
+}
+
+fn occupied(draft: Draft, shelves: [Int]) -> List<Place> {
+  shelves.flat_map(shelf => draft.products_on(shelf).map(product => Place { shelf, product }))
+}
+
+// A facing of one of these products that there's room for, and that earns well for its width.
+fn best_addition(draft: Draft, shelves: [Int], products: [Int], edit rng: Rng) -> Place? {
+  var best: Place? = none, best_worth = 0.0
+  for shelf in shelves {
+    for product in products {
+      if not draft.has_room(shelf, product) { continue }
+      worth = rough_worth(draft, product, draft.gain(shelf, product), edit rng)
+      if best is none or worth > best_worth {
+        best = Place { shelf, product }
+        best_worth = worth
+      }
+    }
+  }
+
+  best
+}
+
+// A facing that earns little for its width. One that a staple or a deal may need usually goes last.
+fn cheapest(draft: Draft, places: [Place], needs: Needs, pursued: [Int], edit rng: Rng) -> Place? {
+  spares_needed = rng.chance(0.9)
+  places.min_by(
+    place => (
+      spares_needed and needs.may_need(draft, place.shelf, place.product, pursued),
+      rough_worth(draft, place.product, draft.loss(place.shelf, place.product), edit rng),
+    )
+  )
+}
+
+// Earnings per millimeter, blurred by chance. The added cent lets width decide among facings that
+// earn nothing.
+fn rough_worth(draft: Draft, product: Int, earnings: Money, edit rng: Rng) -> F64 {
+  F64(earnings + 0.01) / F64(draft.shop.products[product].width_mm) * (0.3 + rng.float())
+}
