@@ -13,7 +13,7 @@ pub data Holding { facings: Int = 0, stock: Stock = Stock {}, earnings: Money = 
 type Change { shelf: Int, product: Int, facings: Int }
 
 pub type Draft {
-  pub readonly shop: read Shop,
+  pub readonly shop: Frozen<Shop>,
   pub readonly slots: List<List<Slot>>,  // By shelf, and then by product.
   pub readonly free_mm: List<Int>,
   pub readonly holdings: List<Holding>,
@@ -24,7 +24,7 @@ pub type Draft {
 
 pub fn Draft.empty(shop: Shop) -> Draft {
   Draft {
-    shop,
+    shop: Frozen.of(shop),
     slots: shop.shelves.map(shelf => shop.products.map(product => Slot {
       capacity: shelf.capacity(product),
     })),
@@ -76,6 +76,11 @@ pub fn Draft.gain(self, shelf: Int, product: Int) -> Money {
 // What one facing fewer would take from the earnings.
 pub fn Draft.loss(self, shelf: Int, product: Int) -> Money {
   @holdings[product].earnings - @holding_after(shelf, product, -1).earnings
+}
+
+// The earnings, with the payments of these deals.
+pub fn Draft.earnings_with(self, deals: [Int]) -> Money {
+  @earnings + deals.sum(deal => @shop.deals[deal].period_payment())
 }
 
 // The width that a product takes up over all the shelves.

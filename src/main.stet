@@ -31,11 +31,11 @@ fn with_line_number(error: json.Error, source: [u8]) -> Text {
 
 fn run(options: Options) {
   shop = read_shop(options.shop)
-  plan = planner.plan(shop) catch e {
+  outcome = planner.plan(shop) catch e {
     fail if e is Mistake(_) { Failure.bad_input("{e}") } else { Failure.no_plan("{e}") }
   }
 
-  io.with_stdout(printer => printer(report.text(shop, plan))) catch e {
+  io.with_stdout(printer => printer(report.text(shop, outcome.plan))) catch e {
     fail Failure.write_failed("the output is incomplete: {e.text()}")
   }
 }

@@ -156,10 +156,38 @@ fn total_of(store: Shop, grid: Grid) -> Int? {
   (try sales_of(store, grid)) + payments
 }
 
-test "no layout of a small shop earns more than the plan" (seed: u64) {
+fn check_total(seed: u64) {
   var rng = random.new(seed)
   store = random_shop(edit rng)
   best = every_grid(store).filter_map(grid => total_of(store, grid)).max()
-  planned: Int? = planner.plan(store).total().units catch _ { none }
+  planned: Int? = planner.plan(store).plan.total().units catch _ { none }
   expect planned == best
+}
+
+fn check_costs(seed: u64) {
+  var rng = random.new(seed)
+  store = random_shop(edit rng)
+  outcome = planner.plan(store) catch _ { return }  // check_total covers these refusals.
+  grids = every_grid(store)
+  for at, offer in store.deals {
+    others = Shop { ..store, deals: store.deals.filter(each => each.name != offer.name) }
+    meeting = grids.filter(grid => meets(store, grid, offer))
+    best_with = meeting.filter_map(grid => total_of(others, grid)).max()
+    best_without =
+      grids.filter_map(grid => total_of(others, grid)).max() else panic("it has a plan")
+    match outcome.verdicts[at] {
+      :accepted(found) | :costs_too_much(found) =>
+        expect best_with == best_without - found.cost().units
+      :needs_staple_space => expect best_with is none and not meeting.is_empty()
+      :does_not_fit => expect meeting.is_empty()
+    }
+  }
+}
+
+test "no layout of a small shop earns more than the plan" (seed: u64) { check_total(seed) }
+
+test "each deal of a small shop is given its true cost" (seed: u64) { check_costs(seed) }
+
+test "a block that only fits with the brand's narrowest pack is found" {
+  check_costs(2560441743380599369)
 }

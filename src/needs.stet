@@ -11,8 +11,9 @@ pub data Needs {
   stances: List<Stance>,        // For each of the shop's deals.
 }
 
-// How a search treats a deal: it sets the payment aside, or takes the deal if it pays.
-pub type Stance = ignored | optional
+// How a search treats a deal: it sets the payment aside, takes the deal if it pays, or has to take
+// it.
+pub type Stance = ignored | optional | required
 
 // A staple that's too large for every shelf.
 pub data StapleFitsNowhere { name: Text }
@@ -39,12 +40,35 @@ pub fn Staple.missing_packs(self, draft: Draft) -> Int {
   max(0, @minimum - draft.holdings[@product].stock.packs())
 }
 
-// About how much more width the staples need. It's 0 only if they all have their minimum.
+pub fn Needs.with_stance(self, deal: Int, stance: Stance) -> Needs {
+  var changed = self
+  changed.stances[deal] = stance
+  changed
+}
+
+pub fn Needs.ignoring_deals(self) -> Needs {
+  Needs { ..self, stances: List.filled(@stances.size, Stance.ignored) }
+}
+
+pub fn Needs.required_deals(self) -> List<Int> {
+  var required = List<Int>()
+  for deal, stance in @stances {
+    if stance is :required { required.push(deal) }
+  }
+
+  required
+}
+
+// About how much more width the staples and the required deals need. It's 0 only if they have it
+// all.
 pub fn Needs.shortfall_mm(self, draft: Draft) -> Int {
-  @staples.sum(staple => {
+  for_staples = @staples.sum(staple => {
     width_mm = draft.shop.products[staple.product].width_mm
     (staple.missing_packs(draft) * width_mm).ceil_div(staple.best_capacity)
   })
+
+  for_staples
+    + @required_deals().sum(deal => @demands[deal].sum(demand => demand.shortfall_mm(draft)))
 }
 
 // The deals that the draft meets, apart from those that are ignored.

@@ -1,10 +1,13 @@
 // The library's entry point: from a shop to its plan.
 import random
+import ./candidates
 import ./draft { Draft }
 import ./needs { Needs }
 import ./plan { Plan }
+import ./sales { Money }
 import ./search
 import ./shop { Shop }
+import ./tradeoff { Tradeoff }
 
 // The seed is fixed, so that the same shop always gets the same plan.
 const seed = 1
@@ -19,8 +22,38 @@ pub StaplesDoNotFit is Shown {
   }
 }
 
-pub fn plan(shop: Shop) -> Plan {
-  claim if succeeds { result.is_sound(shop) }
+pub type Verdict =
+  | accepted(Tradeoff)
+  | costs_too_much(Tradeoff)
+  | needs_staple_space  // It could only be met by leaving a staple short.
+  | does_not_fit        // No layout was found that meets it, even without the staples.
+
+pub type Outcome {
+  pub readonly plan: Plan,
+  pub readonly verdicts: List<Verdict>,  // For each of the shop's deals.
+}
+
+// A verdict agrees with the plan, and with its own figures.
+spec fn is_fair(verdict: Verdict, is_accepted: Bool, payment: Money) -> Bool {
+  match verdict {
+    :accepted(found) => is_accepted
+      and found.payment == payment
+      and 0 <= found.lost_sales.units + found.lost_payments.units <= payment.units
+    :costs_too_much(found) => not is_accepted
+      and found.payment == payment
+      and found.lost_sales.units + found.lost_payments.units >= payment.units
+    :needs_staple_space | :does_not_fit => not is_accepted
+  }
+}
+
+// Fails if the shop's names have a mistake, or if the staples can't have their minimum.
+pub fn plan(shop: Shop) -> Outcome {
+  claim if succeeds { result.plan.is_sound(shop) }
+  claim if succeeds {
+    result.verdicts.size == shop.deals.size and every at, offer in shop.deals {
+      is_fair(result.verdicts[at], result.plan.is_accepted[at], offer.period_payment())
+    }
+  }
 
   shop.check_names()
   var rng = random.new(seed)
@@ -28,10 +61,34 @@ pub fn plan(shop: Shop) -> Plan {
   needs = Needs.of(empty)
   packed = search.pack(empty, needs, edit rng)
   check_staples(packed, needs)
-  draft = search.improve(packed, needs, edit rng)
-  Plan.of(shop, draft.to_layout()) catch _ {
+
+  plans = candidates.find(packed, needs, edit rng).map(layout => Plan.of(shop, layout) catch _ {
     panic("the search only makes layouts that keep the rules")
-  }
+  })
+
+  chosen = plans[tradeoff.best_of(plans)]
+  verdicts = List.filled_by(
+    shop.deals.size,
+    deal => match tradeoff.weigh(shop, deal, plans, chosen) {
+      some(found) => if chosen.is_accepted[deal] {
+        Verdict.accepted(found)
+      } else {
+        :costs_too_much(found)
+      }
+      none => obstacle(empty, needs, deal)
+    },
+  )
+  Outcome { plan: chosen, verdicts }
+}
+
+// Why no layout was found that meets this deal.
+fn obstacle(empty: Draft, needs: Needs, deal: Int) -> Verdict {
+  claim result is :needs_staple_space | :does_not_fit
+
+  var rng = random.new(seed)
+  alone = Needs { ..needs.with_stance(deal, :required), staples: [] }
+  fits_alone = alone.shortfall_mm(search.pack(empty, alone, edit rng)) == 0
+  if fits_alone and not needs.staples.is_empty() { :needs_staple_space } else { :does_not_fit }
 }
 
 fn check_staples(draft: Draft, needs: Needs) {

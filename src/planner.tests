@@ -1,4 +1,5 @@
-import ./samples { product, run, shelf, staple }
+import ./samples { block, branded, eye_level, eye_shelf, offer, product, run, share, shelf, staple }
+import ./deal { Deal }
 import ./shop { Product }
 
 test "width goes to what earns most, until customers want no more of it" {
@@ -7,19 +8,19 @@ test "width goes to what earns most, until customers want no more of it" {
     products: [product("Gum", 1, 9), product("Tea", 3, 2)],
   }
 
-  expect plan(shop).layout.rows == [[run(0, 1), run(1, 2)]]
-  expect plan(shop).sales == (1 + 2 * 3) * 30
+  expect plan(shop).plan.layout.rows == [[run(0, 1), run(1, 2)]]
+  expect plan(shop).plan.sales == (1 + 2 * 3) * 30
 }
 
 test "a staple gets its minimum and no more, though it's sold at a loss" {
   bread = Product { ..staple("Bread", 2), margin: -1, sold_per_day: 9 }
   shop = Shop { shelves: [shelf("Low", 500)], products: [bread, product("Tea", 3, 9)] }
-  expect plan(shop).layout.rows == [[run(0, 2), run(1, 3)]]
+  expect plan(shop).plan.layout.rows == [[run(0, 2), run(1, 3)]]
 }
 
 test "a staple is spread over shelves if one can't hold it" {
   shop = Shop { shelves: [shelf("Top", 200), shelf("Low", 300)], products: [staple("Rice", 5)] }
-  expect plan(shop).layout.rows == [[run(0, 2)], [run(0, 3)]]
+  expect plan(shop).plan.layout.rows == [[run(0, 2)], [run(0, 3)]]
 }
 
 test "staples that fill the shelves to the millimeter are all placed" {
@@ -29,7 +30,7 @@ test "staples that fill the shelves to the millimeter are all placed" {
     products: widths.map(width_mm => Product { ..staple("Sack {width_mm}", 1), width_mm }),
   }
 
-  expect plan(shop).layout.rows.map(row => row.size) == [3, 3, 3, 3]
+  expect plan(shop).plan.layout.rows.map(row => row.size) == [3, 3, 3, 3]
 }
 
 test "there's no plan if the staples can't have their minimum" {
@@ -45,6 +46,85 @@ test "there's no plan if the staples can't have their minimum" {
 }
 
 test "a shop may have no shelves or no products" {
-  expect plan(Shop { shelves: [], products: [product("Tea", 1, 1)] }).sales == 0
-  expect plan(Shop { shelves: [shelf("Low", 100)], products: [] }).layout.rows == [[]]
+  expect plan(Shop { shelves: [], products: [product("Tea", 1, 1)] }).plan.sales == 0
+  expect plan(Shop { shelves: [shelf("Low", 100)], products: [] }).plan.layout.rows == [[]]
+}
+
+// Each facing of tea earns 60, and the first of cola earns 30. Rice has to have one of the four.
+fn shop_with(deals: [Deal]) -> Shop {
+  Shop {
+    shelves: [shelf("Low", 400)],
+    products: [
+      staple("Rice", 1),
+      product("Tea", 2, 9),
+      branded("Fizz", product("Cola", 1, 1)),
+      branded("Chew", product("Gum", 0, 1)),
+    ],
+    deals: copy deals,
+  }
+}
+
+test "a deal is accepted only if it pays more than it costs" {
+  expect plan(shop_with([offer("Two", 90.01, [block("Fizz", 2)])])).verdicts[0]
+    is :accepted(Tradeoff { lost_sales: 90, .. })
+
+  declined = plan(shop_with([offer("Two", each(0, 89.99, 90), [block("Fizz", 2)])]))
+  expect declined.verdicts[0] is :costs_too_much(Tradeoff { lost_sales: 90, .. })
+  expect declined.plan.layout.rows == [[run(0, 1), run(1, 3)]] and declined.plan.payments == 0
+}
+
+test "no payment buys a staple's space" {
+  outcome = plan(shop_with([offer("All", 1_000_000, [each(block("Fizz", 4), share("Fizz", 76))])]))
+  expect outcome.verdicts == [:needs_staple_space] and outcome.plan.payments == 0
+}
+
+test "a deal that the shelves can't meet in full pays nothing" {
+  impossible = each(block("Fizz", 5), eye_level("Fizz", 1), share("Chew", 100))
+  outcome = plan(shop_with([offer("Too much", 1_000_000, [block("Fizz", 1), impossible])]))
+  expect outcome.verdicts == [:does_not_fit] and outcome.plan.payments == 0
+}
+
+test "of two deals that want the same space, the one that gains more is accepted" {
+  outcome =
+    plan(shop_with([offer("Cola", 150, [block("Fizz", 2)]), offer("Gum", 170, [block("Chew", 2)])]))
+  expect outcome.plan.is_accepted == [true, false]
+  expect outcome.verdicts[1] is :costs_too_much(found)
+    and found.lost_sales == 30
+    and found.lost_payments == 150
+    and found.rules_out == [0]
+}
+
+test "two deals that only pay together are both accepted" {
+  outcome = plan(shop_with([
+    offer("Block", 50, [block("Fizz", 2)]),
+    offer("Share", 50, [share("Fizz", 50)]),
+  ]))
+  expect outcome.plan.is_accepted == [true, true] and outcome.plan.total() == 190
+}
+
+test "a staple leaves eye level for a deal if it fits elsewhere" {
+  shop = Shop {
+    shelves: [eye_shelf("Top", 200), shelf("Low", 200)],
+    products: [Product { ..staple("Rice", 2), margin: 1 }, branded("Fizz", product("Cola", 0, 1))],
+    deals: [offer("Eye", 50, [eye_level("Fizz", 2)])],
+    eye_level_lift_percent: 100,
+  }
+
+  expect plan(shop).plan.layout.rows == [[run(1, 2)], [run(0, 2)]]
+  expect plan(shop).verdicts[0] is :accepted(Tradeoff { lost_sales: 30, .. })
+}
+
+test "a block of several products stands together" {
+  shop = Shop {
+    shelves: [shelf("Low", 300)],
+    products: [
+      branded("Fizz", product("Cola", 1, 1)),
+      product("Tea", 1, 1),
+      branded("Fizz", Product { ..product("Soap", 1, 1), category: "cleaning" }),
+    ],
+    deals: [offer("Pair", 5, [block("Fizz", 2)])],
+  }
+
+  expect plan(shop).plan.layout.rows == [[run(1, 1), run(2, 1), run(0, 1)]]
+  expect plan(shop).verdicts[0] is :accepted(Tradeoff { lost_sales: 0, .. })
 }

@@ -56,6 +56,7 @@ fn pick_shelf(draft: Draft, product: Int, missing: Int, edit rng: Rng) -> Int? {
 
 fn meet(edit draft: Draft, demand: Demand, needs: Needs, pursued: [Int], edit rng: Rng) {
   shelves = pick_shelves(draft, demand, edit rng)
+  helpers = pick_helpers(demand, edit rng)
 
   // A share can be raised by adding the goods or by removing their rivals. Each step mixes the two
   // in its own proportion.
@@ -63,8 +64,7 @@ fn meet(edit draft: Draft, demand: Demand, needs: Needs, pursued: [Int], edit rn
   while demand.shortfall_mm(draft) > 0 {
     removes_rival = rng.chance(removal_chance)
       and demand.rivals.any(product => draft.holdings[product].facings > 0)
-    if not removes_rival
-        and best_addition(draft, shelves, demand.helpers, edit rng) is some(place) {
+    if not removes_rival and best_addition(draft, shelves, helpers, edit rng) is some(place) {
       draft.adjust(place.shelf, place.product, 1)
       continue
     }
@@ -72,12 +72,17 @@ fn meet(edit draft: Draft, demand: Demand, needs: Needs, pursued: [Int], edit rn
     removable = occupied(draft, shelves).filter(place => if removes_rival {
       demand.rivals.has(place.product)
     } else {
-      not demand.helpers.has(place.product)
+      not helpers.has(place.product)
     })
 
     place = cheapest(draft, removable, needs, pursued, edit rng) else return
     draft.adjust(place.shelf, place.product, -1)
   }
+}
+
+// Sometimes just one product is used, since only the narrowest may fit, however little it earns.
+fn pick_helpers(demand: Demand, edit rng: Rng) -> List<Int> {
+  if rng.chance(0.25) { rng.sample(demand.helpers, 1) } else { demand.helpers }
 }
 
 // A block has to be on one shelf, which is usually the one that has most of it already.

@@ -34,7 +34,8 @@ fn pick_deals(needs: Needs, met: [Int], edit rng: Rng) -> List<Int> {
     if needs.stances[deal] is :optional { pursued.push_unique(deal) }
   }
 
-  pursued
+  // A required deal goes last, so that no other pushes it out again.
+  pursued.filter(deal => needs.stances[deal] is not :required) + needs.required_deals()
 }
 
 // Takes the goods of one of a deal's conditions off the shelves, so that they can move as a whole.

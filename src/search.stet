@@ -8,10 +8,14 @@ import ./rework
 import ./sales { Money }
 
 const packing_steps_per_shelf = 10_000
-const steps_per_shelf = 10_000
 
-// At first a step may lose this fraction of what the average run earns.
-const tolerance_divisor = 6
+// How hard to search. At first a step may lose `tolerance_percent` of what the average run earns,
+// since a better layout is often two or three steps away. That falls to nothing by the last step.
+// A gentle search keeps no step that loses, so it leaves alone what it can't improve.
+pub table Effort | steps_per_shelf: Int | tolerance_percent: Int {
+  thorough       | 10_000               | 15
+  gentle         | 1_000                | 0
+}
 
 // Starts from empty shelves, and places only what's needed. The result is the closest that it came,
 // which may still fall short.
@@ -21,7 +25,7 @@ pub fn pack(empty: Draft, needs: Needs, edit rng: Rng) -> Draft {
   for _ in 0..packing_steps_per_shelf * draft.shop.shelves.size {
     if shortfall == 0 { break }
     _ = rework.clear_some(edit draft, edit rng)
-    restore.all(edit draft, needs, [], edit rng)
+    restore.all(edit draft, needs, needs.required_deals(), edit rng)
 
     // A tight fit may only be reached by leaving out a wider pack for a while.
     after = needs.shortfall_mm(draft)
@@ -56,7 +60,7 @@ fn Score.of(draft: Draft, needs: Needs) -> Score {
   Score {
     met_deals,
     shortfall_mm: needs.shortfall_mm(draft),
-    earnings: draft.earnings + met_deals.sum(deal => draft.shop.deals[deal].period_payment()),
+    earnings: draft.earnings_with(met_deals),
     run_count: draft.run_count,
     free_mm: draft.free_mm.sum(),
   }
@@ -66,16 +70,21 @@ fn Score.rank(self, handicap: Money = 0) -> (Int, Money, Int, Int) {
   (-@shortfall_mm, @earnings - handicap, -@run_count, @free_mm)
 }
 
-// Returns a draft that's at least as good as `start`. Early on it also keeps steps that lose a
-// little, since a better layout is often two or three steps away.
-pub fn improve(start: Draft, needs: Needs, edit rng: Rng) -> Draft {
+// Returns a draft that's at least as good as `start`, or nearer to having what's needed.
+pub fn improve(take start: Draft, needs: Needs, effort: Effort, edit rng: Rng) -> Draft {
   var draft = start
   rework.fill_all(edit draft, needs, edit rng)
   draft.keep_changes()
 
   var score = Score.of(draft, needs), best = draft, best_score = score
-  steps = if draft.shop.products.is_empty() { 0 } else { steps_per_shelf * draft.shop.shelves.size }
-  first_tolerance = draft.earnings.abs().div(max(1, score.run_count) * tolerance_divisor, :down)
+  steps = if draft.shop.products.is_empty() {
+    0
+  } else {
+    effort.steps_per_shelf * draft.shop.shelves.size
+  }
+
+  first_tolerance =
+    (draft.earnings.abs() * effort.tolerance_percent).div(max(1, draft.run_count) * 100, :down)
   for step in 0..steps {
     rework.step(edit draft, needs, score.met_deals, edit rng)
     after = Score.of(draft, needs)

@@ -1,0 +1,63 @@
+// Finds the layouts that the planner chooses among: the best that it can, and for each deal, the
+// best that treats that deal the other way.
+import random { Rng }
+import ./draft { Draft }
+import ./layout { Layout }
+import ./needs { Needs }
+import ./sales { Money }
+import ./search
+
+// On a large shop, almost any further search finds a few cents, so the rounds need an end.
+const max_rounds = 6
+
+// `packed` has every staple's minimum, and so does each layout that's returned.
+pub fn find(packed: Draft, needs: Needs, edit rng: Rng) -> List<Layout> {
+  var best = search.improve(packed, needs.ignoring_deals(), :thorough, edit rng)
+  var layouts: List<Layout> = [best.to_layout()]
+  deal_count = packed.shop.deals.size
+  if deal_count == 0 { return layouts }
+
+  best = search.improve(best, needs, :thorough, edit rng)
+  layouts.push(best.to_layout())
+
+  // A deal's cost is read from the difference between two layouts, so they should differ in little
+  // else. When one turns out to be better, every deal is therefore tried again from that one.
+  var is_hopeless = List.filled(deal_count, false), tries_since_better = 0
+  for turn in 0..max_rounds * deal_count {
+    if tries_since_better == deal_count { break }
+    tries_since_better += 1
+    deal = turn % deal_count
+    if is_hopeless[deal] { continue }
+    other = reverse_decision(best, needs, deal, edit rng) else {
+      is_hopeless[deal] = true
+      continue
+    }
+
+    layouts.push(other.to_layout())
+    if total(other, needs) > total(best, needs) {
+      best = other
+      tries_since_better = 0
+    }
+  }
+
+  layouts
+}
+
+fn total(draft: Draft, needs: Needs) -> Money { draft.earnings_with(needs.met_deals(draft)) }
+
+// A layout that does without the deal if `best` meets it, and otherwise one that meets it, if any
+// can be found.
+fn reverse_decision(best: Draft, needs: Needs, deal: Int, edit rng: Rng) -> Draft? {
+  if needs.met_deals(best).has(deal) {
+    return search.improve(best, needs.with_stance(deal, :ignored), :gentle, edit rng)
+  }
+
+  required = needs.with_stance(deal, :required)
+  nearby = search.improve(best, required, :gentle, edit rng)
+  if required.shortfall_mm(nearby) == 0 { return nearby }
+
+  // The staples may all have to move, which is easier on empty shelves.
+  packed = search.pack(Draft.empty(best.shop), required, edit rng)
+  if required.shortfall_mm(packed) > 0 { return none }
+  search.improve(packed, required, :thorough, edit rng)
+}
