@@ -8,7 +8,7 @@ import ./sales { Money }
 import ./search
 
 // On a large shop, almost any further search finds a few cents, so the rounds need an end.
-const max_rounds = 6
+const max_rounds = 3
 
 // `packed` has every staple's minimum, and so does each layout that's returned.
 pub fn find(packed: Draft, needs: Needs, edit rng: Rng) -> List<Layout> {

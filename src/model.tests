@@ -191,3 +191,7 @@ test "each deal of a small shop is given its true cost" (seed: u64) { check_cost
 test "a block that only fits with the brand's narrowest pack is found" {
   check_costs(2560441743380599369)
 }
+
+test "another deal's payment doesn't hide a cheaper way to meet a share" {
+  check_costs(10023845052619918836)
+}

@@ -15,7 +15,7 @@ pub fn step(edit draft: Draft, needs: Needs, met: [Int], edit rng: Rng) {
   pursued = pick_deals(needs, met, edit rng)
   var opened = clear_some(edit draft, edit rng)
   if rng.chance(0.4) { force_in(edit draft, opened[0], edit rng) }
-  if rng.chance(0.05) and rng.choice(pursued) is some(deal) {
+  if rng.chance(0.02) and rng.choice(pursued) is some(deal) {
     uproot(edit draft, needs, deal, edit rng)
   }
 
@@ -114,6 +114,12 @@ fn fill(
   // first.
   var queue = Heap.of(candidates, is_worth_more)
   while queue.pop(is_worth_more) is some(next) {
+    if not draft.has_room(next.shelf, next.product) {
+      // Most of the queue won't fit either, and it's quicker to drop those all at once.
+      queue.retain(other => draft.has_room(other.shelf, other.product), is_worth_more)
+      continue
+    }
+
     worth = next.bias * (worth_of(draft, next.shelf, next.product) else continue)
     if worth >= next.worth and not needs.try_add(edit draft, next.shelf, next.product, pursued) {
       continue

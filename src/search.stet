@@ -6,15 +6,22 @@ import ./needs { Needs }
 import ./restore
 import ./rework
 import ./sales { Money }
+import ./shop { Shop }
 
 const packing_steps_per_shelf = 10_000
 
 // How hard to search. At first a step may lose `tolerance_percent` of what the average run earns,
 // since a better layout is often two or three steps away. That falls to nothing by the last step.
-// A gentle search keeps no step that loses, so it leaves alone what it can't improve.
+// A gentle search tolerates little, so it mostly leaves alone what it can't improve.
 pub table Effort | steps_per_shelf: Int | tolerance_percent: Int {
   thorough       | 10_000               | 15
-  gentle         | 1_000                | 0
+  gentle         | 3_000                | 3
+}
+
+// A shop with few shelves is searched as long as one with six, since its steps cost so little.
+fn step_count(shop: Shop, per_shelf: Int) -> Int {
+  if shop.shelves.is_empty() or shop.products.is_empty() { return 0 }
+  per_shelf * max(shop.shelves.size, 6)
 }
 
 // Starts from empty shelves, and places only what's needed. The result is the closest that it came,
@@ -22,7 +29,7 @@ pub table Effort | steps_per_shelf: Int | tolerance_percent: Int {
 pub fn pack(empty: Draft, needs: Needs, edit rng: Rng) -> Draft {
   var draft = empty, shortfall = needs.shortfall_mm(draft)
   var closest = empty, least_shortfall = shortfall
-  for _ in 0..packing_steps_per_shelf * draft.shop.shelves.size {
+  for _ in 0..step_count(draft.shop, packing_steps_per_shelf) {
     if shortfall == 0 { break }
     _ = rework.clear_some(edit draft, edit rng)
     restore.all(edit draft, needs, needs.required_deals(), edit rng)
@@ -77,12 +84,7 @@ pub fn improve(take start: Draft, needs: Needs, effort: Effort, edit rng: Rng) -
   draft.keep_changes()
 
   var score = Score.of(draft, needs), best = draft, best_score = score
-  steps = if draft.shop.products.is_empty() {
-    0
-  } else {
-    effort.steps_per_shelf * draft.shop.shelves.size
-  }
-
+  steps = step_count(draft.shop, effort.steps_per_shelf)
   first_tolerance =
     (draft.earnings.abs() * effort.tolerance_percent).div(max(1, draft.run_count) * 100, :down)
   for step in 0..steps {
