@@ -15,5 +15,17 @@
      "margin": 0.25, "sold_per_day": 4, "restock_days": 4},
     {"name": "Crunch Crisps", "category": "snacks", "brand": "Crunch", "width_mm": 140,
      "height_mm": 200, "depth_mm": 60, "margin": 0.20, "sold_per_day": 0.5, "restock_days": 7}
+  ],
+  "deals": [
+    {"name": "Summer cola", "distributor": "Fizz Ltd", "payment": 3.50, "every_days": 7,
+     "conditions": [
+       {"type": "eye_level", "goods": {"brand": "Fizz"}, "facings": 3},
+       {"type": "share", "goods": {"brand": "Fizz"}, "category": "drinks", "percent": 50}]},
+    {"name": "Crisp corner", "distributor": "Snack Co", "payment": 12,
+     "conditions": [{"type": "block", "goods": {"product": "Crunch Crisps"}, "facings": 2}]},
+    {"name": "Party wall", "distributor": "Snack Co", "payment": 200,
+     "conditions": [
+       {"type": "block", "goods": {"brand": "Fizz"}, "facings": 8, "eye_level": true},
+       {"type": "block", "goods": {"brand": "Crunch"}, "facings": 2}]}
   ]
 }

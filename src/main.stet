@@ -35,7 +35,7 @@ fn run(options: Options) {
     fail if e is Mistake(_) { Failure.bad_input("{e}") } else { Failure.no_plan("{e}") }
   }
 
-  io.with_stdout(printer => printer(report.text(shop, outcome.plan))) catch e {
+  io.with_stdout(printer => printer(report.text(shop, outcome))) catch e {
     fail Failure.write_failed("the output is incomplete: {e.text()}")
   }
 }

@@ -1,13 +1,24 @@
 // The plan in words, for the owner to read.
 import printf
 import unicode
+import ./deal { Condition, Deal, Goods }
 import ./layout { Run }
 import ./plan { Plan }
+import ./planner { Outcome, Verdict }
 import ./sales { Money, period_days }
-import ./shop { Shelf, Shop }
+import ./shop { Product, Shelf, Shop }
+import ./tradeoff { Loss, Tradeoff }
 
-pub fn text(shop: Shop, plan: Plan) -> Text {
+// A deal's smaller losses are added up in one line.
+const max_losses_listed = 5
+
+pub fn text(shop: Shop, outcome: Outcome) -> Text {
+  plan = outcome.plan
   var sections: List<Text> = [summary(shop, plan)]
+  for at, offer in shop.deals {
+    sections.push(deal_section(shop, offer, outcome.verdicts[at]))
+  }
+
   for at, shelf in shop.shelves {
     sections.push(shelf_section(shop, shelf, plan.layout.rows[at]))
   }
@@ -17,12 +28,96 @@ pub fn text(shop: Shop, plan: Plan) -> Text {
 }
 
 fn summary(shop: Shop, plan: Plan) -> Text {
-  var out = line("Every {period_days} days this plan earns {money(plan.sales)}.")
+  var out = line(
+    "Every {period_days} days this plan earns {money(plan.total())}: "
+      + "{money(plan.sales)} from sales and {money(plan.payments)} from deals."
+  )
   if shop.eye_level_lift_percent > 0 {
     out += line("Goods at eye level are taken to sell {shop.eye_level_lift_percent}% faster.")
   }
 
   out
+}
+
+fn deal_section(shop: Shop, offer: Deal, verdict: Verdict) -> Text {
+  decision = if verdict is :accepted(_) { "ACCEPT" } else { "DECLINE" }
+  var out = line("{decision} {offer.name} ({offer.distributor})")
+  for condition in offer.conditions { out += line("  Asks for {condition_words(condition)}.") }
+
+  pays = "  Pays {money(offer.period_payment())}"
+  out + match verdict {
+    :accepted(found) => line(
+      "{pays} and costs {money(found.cost())}, so you gain {money(found.payment - found.cost())}."
+    ) + cost_details(shop, found)
+    :costs_too_much(found) => line(
+      "{pays} but costs {money(found.cost())}, so you would {loss_words(found)}."
+    ) + cost_details(shop, found)
+    :needs_staple_space =>
+      line("{pays}, but no way was found to meet it and keep the staples' minimum.")
+    :does_not_fit =>
+      line("{pays}, but no way was found to meet it on these shelves, even without staples.")
+  }
+}
+
+fn condition_words(condition: Condition) -> Text {
+  match condition {
+    :eye_level(wanted) => "{facings_of(wanted.facings, wanted.goods)} at eye level"
+    :block(wanted) => "{facings_of(wanted.facings, wanted.goods)} side by side"
+      + if wanted.eye_level { " at eye level" } else { "" }
+    :share(wanted) =>
+      "{wanted.percent}% of the width of {wanted.category} to go to {goods_words(wanted.goods)}"
+  }
+}
+
+fn facings_of(count: Int, goods: Goods) -> Text {
+  "{count.with_noun("facing", "facings")} of {goods_words(goods)}"
+}
+
+fn goods_words(goods: Goods) -> Text {
+  [goods.product, goods.brand, goods.category]
+    .filter_map(name => name)
+    .map(name => Text(name))
+    .join(" ")
+}
+
+fn loss_words(found: Tradeoff) -> Text {
+  loss = found.cost() - found.payment
+  if loss == 0 { "gain nothing" } else { "lose {money(loss)}" }
+}
+
+// The parts of a deal's cost, which add up to it.
+fn cost_details(shop: Shop, found: Tradeoff) -> Text {
+  var rows = List<List<Text>>()
+  for loss in found.pushed_out.first_items(max_losses_listed) {
+    rows.push([money(loss.earnings), push_words(shop.products[loss.product], loss)])
+  }
+
+  if found.pushed_out.size > max_losses_listed {
+    rest = found.pushed_out[max_losses_listed..]
+    rows.push([
+      money(rest.sum(loss => loss.earnings)),
+      "lost on {rest.size.with_noun("more product", "more products")}",
+    ])
+  }
+
+  offset = found.lost_sales - found.pushed_out.sum(loss => loss.earnings)
+  if offset != 0 {
+    rows.push([money(offset), "won back by the goods that move in"])
+  }
+
+  for at in found.rules_out { rows.push(other_deal(shop.deals[at], 1, "is ruled out")) }
+  for at in found.brings_in { rows.push(other_deal(shop.deals[at], -1, "is met as well")) }
+  indented_table(rows, [:right], margin: "    ")
+}
+
+fn push_words(product: Product, loss: Loss) -> Text {
+  if product.margin < 0 { return "{product.name} sells more at a loss" }
+  if loss.packs_with >= loss.packs_without { return "{product.name} loses space at eye level" }
+  "{product.name} is cut from {loss.packs_without.with_noun("pack", "packs")} to {loss.packs_with}"
+}
+
+fn other_deal(offer: Deal, sign: Int, what: Str) -> List<Text> {
+  [money(offer.period_payment() * sign), "the deal {offer.name} {what}"]
 }
 
 fn shelf_section(shop: Shop, shelf: Shelf, row: [Run]) -> Text {
@@ -65,6 +160,6 @@ fn money(amount: Money) -> Text { amount.text().with_commas() }
 // Names come from a file, so they mustn't be able to add lines or control the terminal.
 fn line(words: Str) -> Text { printf.replace_control_chars(words) + "\n" }
 
-fn indented_table(rows: [List<Text>], alignments: [unicode.Align]) -> Text {
-  unicode.format_table(rows, alignments).lines().map(row => "  {row}\n").join("")
+fn indented_table(rows: [List<Text>], alignments: [unicode.Align], margin: Str = "  ") -> Text {
+  unicode.format_table(rows, alignments).lines().map(row => "{margin}{row}\n").join("")
 }
