@@ -6,6 +6,7 @@ import ./layout { Layout }
 import ./needs { Needs }
 import ./sales { Money }
 import ./search
+import ./spare
 
 // On a large shop, almost any further search finds a few cents, so the rounds need an end.
 const max_rounds = 3
@@ -13,12 +14,12 @@ const max_rounds = 3
 // `packed` has every staple's minimum, and so does each layout that's returned.
 pub fn find(packed: Draft, needs: Needs, edit rng: Rng) -> List<Layout> {
   var best = search.improve(packed, needs.ignoring_deals(), :thorough, edit rng)
-  var layouts: List<Layout> = [best.to_layout()]
+  var layouts: List<Layout> = [finish(best, needs)]
   deal_count = packed.shop.deals.size
   if deal_count == 0 { return layouts }
 
   best = search.improve(best, needs, :thorough, edit rng)
-  layouts.push(best.to_layout())
+  layouts.push(finish(best, needs))
 
   // A deal's cost is read from the difference between two layouts, so they should differ in little
   // else. When one turns out to be better, every deal is therefore tried again from that one.
@@ -33,7 +34,7 @@ pub fn find(packed: Draft, needs: Needs, edit rng: Rng) -> List<Layout> {
       continue
     }
 
-    layouts.push(other.to_layout())
+    layouts.push(finish(other, needs))
     if total(other, needs) > total(best, needs) {
       best = other
       tries_since_better = 0
@@ -42,6 +43,8 @@ pub fn find(packed: Draft, needs: Needs, edit rng: Rng) -> List<Layout> {
 
   layouts
 }
+
+fn finish(draft: Draft, needs: Needs) -> Layout { spare.share_out(draft, needs).to_layout() }
 
 fn total(draft: Draft, needs: Needs) -> Money { draft.earnings_with(needs.met_deals(draft)) }
 
