@@ -128,3 +128,12 @@ test "a block of several products stands together" {
   expect plan(shop).plan.layout.rows == [[run(1, 1), run(2, 1), run(0, 1)]]
   expect plan(shop).verdicts[0] is :accepted(Tradeoff { lost_sales: 0, .. })
 }
+
+test "the same shop always gets the same plan, even among ties" {
+  shop = Shop {
+    shelves: [shelf("Top", 300), shelf("Low", 300)],
+    products: List.filled_by(12, at => product("Sweet {at}", 1, 1)),
+  }
+
+  expect plan(shop).plan.layout == plan(shop).plan.layout
+}

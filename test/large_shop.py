@@ -1,0 +1,105 @@
+#!/usr/bin/env python3
+# Runs the built program, $PROGRAM, on a shop of a real size and on one with the largest figures, and
+# checks the printed plans against the rules.
+import json
+import math
+import os
+import random
+import re
+import subprocess
+from decimal import Decimal
+
+
+def real_shop():
+    rng = random.Random(1)
+    shelves = [
+        dict(name=f"S{i}", width_mm=rng.choice([900, 1200]), height_mm=rng.choice([250, 400]),
+             depth_mm=rng.choice([300, 400]), eye_level=i % 4 == 0)
+        for i in range(12)
+    ]
+    products = [
+        dict(name=f"P{i}", category=f"C{i % 8}", brand=f"B{i % 24}", width_mm=rng.randint(45, 180),
+             height_mm=rng.randint(60, 300), depth_mm=rng.randint(40, 140),
+             max_stack=rng.randint(1, 3), margin=rng.randint(5, 90) / 100,
+             sold_per_day=rng.randint(1, 12) / 4, restock_days=rng.choice([2, 3, 7]),
+             staple=i % 7 == 0)
+        for i in range(120)
+    ]
+    deals = []
+    for i in range(6):
+        goods = dict(brand=f"B{i}")
+        kinds = [
+            dict(type="eye_level", goods=goods, facings=3 + i),
+            dict(type="block", goods=goods, facings=4 + i),
+            dict(type="share", goods=goods, category=f"C{i}", percent=50),
+        ]
+        deals.append(dict(name=f"D{i}", distributor="Acme", payment=[90, 2][i % 2],
+                          conditions=[kinds[i % 3], kinds[(i + 1) % 3]]))
+    return dict(shelves=shelves, products=products, deals=deals, eye_level_lift_percent=20)
+
+
+def extreme_shop():
+    shelves = [dict(name="S0", width_mm=10_000, height_mm=10_000, depth_mm=10_000, eye_level=True)]
+    products = [
+        dict(name=f"P{i}", category="C", brand=f"B{i}", width_mm=1, height_mm=1, depth_mm=1,
+             max_stack=10_000, margin=1_000_000, sold_per_day=10_000, restock_days=3_660, staple=True)
+        for i in range(2)
+    ]
+    share = dict(type="share", goods=dict(brand="B0"), category="C", percent=99)
+    deals = [dict(name="D0", distributor="Acme", payment=1_000_000_000, conditions=[share])]
+    return dict(shelves=shelves, products=products, deals=deals, eye_level_lift_percent=100)
+
+
+# Each shelf with its facings from left to right, as (product, packs) pairs.
+def read_shelves(shop, report):
+    products = {product["name"]: product for product in shop["products"]}
+    sections = [section for section in report.split("\n\n") if section.startswith("SHELF")]
+    assert len(sections) == len(shop["shelves"])
+    for shelf, section in zip(shop["shelves"], sections):
+        facings, edge = [], 0
+        for line in section.splitlines()[2:]:
+            start, end, name, count, high, deep = line.split()
+            product = products[name]
+            assert int(start) == edge
+            edge += int(count) * product["width_mm"]
+            assert int(end) == edge <= shelf["width_mm"]
+            assert int(high) * product["height_mm"] <= shelf["height_mm"]
+            assert int(deep) * product["depth_mm"] <= shelf["depth_mm"]
+            facings += [(product, int(high) * int(deep))] * int(count)
+        yield shelf, facings
+
+
+def is_met(condition, shelves):
+    brand = condition["goods"]["brand"]
+    marks = [
+        (shelf, "".join("x" if product["brand"] == brand else "." for product, _ in facings))
+        for shelf, facings in shelves
+    ]
+    if condition["type"] == "eye_level":
+        return sum(row.count("x") for shelf, row in marks if shelf["eye_level"]) >= condition["facings"]
+    if condition["type"] == "block":
+        return any("x" * condition["facings"] in row for _, row in marks)
+    shown = [p for _, facings in shelves for p, _ in facings if p["category"] == condition["category"]]
+    theirs = sum(p["width_mm"] for p in shown if p["brand"] == brand)
+    return theirs > 0 and theirs * 100 >= condition["percent"] * sum(p["width_mm"] for p in shown)
+
+
+# Returns whether each deal was accepted.
+def check(shop):
+    report = subprocess.run([os.environ["PROGRAM"]], input=json.dumps(shop), text=True,
+                            stdout=subprocess.PIPE, check=True).stdout
+    shelves = list(read_shelves(shop, report))
+    for product in shop["products"]:
+        packs = sum(n for _, facings in shelves for other, n in facings if other is product)
+        if product["staple"]:
+            assert packs >= math.ceil(product["sold_per_day"] * product["restock_days"]), product
+
+    met = [all(is_met(each, shelves) for each in deal["conditions"]) for deal in shop["deals"]]
+    assert met == [word == "ACCEPT" for word in re.findall("^(ACCEPT|DECLINE) ", report, re.M)]
+    counted = Decimal(re.search(r"([\d,.]+) from deals", report)[1].replace(",", ""))
+    assert counted == sum(deal["payment"] for deal, is_paid in zip(shop["deals"], met) if is_paid)
+    return met
+
+
+assert set(check(real_shop())) == {True, False}
+assert check(extreme_shop()) == [True]
