@@ -24,10 +24,20 @@ pub spec fn Plan.is_sound(self, shop: Shop) -> Bool {
     })
 }
 
+// The sales are those of the packs that the layout puts out, and of no others.
+pub spec fn Plan.counts_its_stock(self, shop: Shop) -> Bool {
+  @earnings.size == shop.products.size
+    and @sales == @earnings.sum()
+    and every at, product in shop.products {
+      @earnings[at] == sales.earnings(product, @layout.stock(shop, at), shop.eye_level_lift_percent)
+    }
+}
+
 // Values a layout, whether it's the planner's or the owner's. Fails if it breaks a rule.
 pub fn Plan.of(shop: Shop, layout: Layout) -> Plan {
   claim succeeds == (all_fit(shop, layout) and protects_staples(shop, layout))
   claim if succeeds { result.layout == layout and result.is_sound(shop) }
+  claim if succeeds { result.counts_its_stock(shop) }
 
   layout.check_rules(shop)
   earnings = List.filled_by(

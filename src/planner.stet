@@ -48,7 +48,10 @@ spec fn is_fair(verdict: Verdict, is_accepted: Bool, payment: Money) -> Bool {
 
 // Fails if the shop's names have a mistake, or if the staples can't have their minimum.
 pub fn plan(shop: Shop) -> Outcome {
-  claim if succeeds { result.plan.is_sound(shop) }
+  claim if succeeds {
+    result.plan.is_sound(shop) and result.plan.counts_its_stock(shop)
+  }
+
   claim if succeeds {
     result.verdicts.size == shop.deals.size and every at, offer in shop.deals {
       is_fair(result.verdicts[at], result.plan.is_accepted[at], offer.period_payment())
