@@ -69,11 +69,11 @@ fn meet(edit draft: Draft, demand: Demand, needs: Needs, pursued: [Int], edit rn
       continue
     }
 
-    removable = occupied(draft, shelves).filter(place => if removes_rival {
-      demand.rivals.has(place.product)
+    removable = if removes_rival {
+      occupied(draft, demand.shelves).filter(place => demand.rivals.has(place.product))
     } else {
-      not helpers.has(place.product)
-    })
+      occupied(draft, shelves).filter(place => not helpers.has(place.product))
+    }
 
     place = cheapest(draft, removable, needs, pursued, edit rng) else return
     draft.adjust(place.shelf, place.product, -1)
