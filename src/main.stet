@@ -24,7 +24,9 @@ fn read_shop(file: cli.File?) -> Shop {
   Shop.from_json(source) catch e { fail Failure.bad_input(with_line_number(e, source)) }
 }
 
+// Some errors give their line already.
 fn with_line_number(error: json.Error, source: [u8]) -> Text {
+  if "{error.reason}".starts_with("line ") { return "{error}" }
   offset = error.offset else return "{error}"
   "line {scan.position(source.utf8_lossy(), offset).line}: {error}"
 }

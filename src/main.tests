@@ -37,6 +37,8 @@ test "exits with 2 if the shop can't be read, and says where" with scenarios {
     expect run_command("x") == refusal(2, `"x": no such file or folder`)
     expect run_command("", input: kiosk.replace("280", "0"))
       == refusal(2, `line 8: "products[0].height_mm": must be 1 to 10000`)
+    expect run_command("", input: kiosk.replace("staple", "stapel"))
+      == refusal(2, `"products[0]": line 9: stapel isn't allowed here. Did you mean staple?`)
     expect run_command("", input: kiosk.replace("Water", "Tea"))
       == refusal(2, `the name "Tea" is used twice`)
   })
