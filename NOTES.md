@@ -12,7 +12,25 @@
 1. My packs fit: they never exceed a shelf's width, height or depth, in whole millimeters.
 2. My staples get their minimum before any paid display. If they can't, I'm told, and get no plan.
 3. A deal's payment is counted only when the plan meets every one of its conditions.
-4. I'm never told to take a deal that costs more than it pays, or to decline one that pays more than
-   it costs.
+4. I'm never told to take a deal whose stated cost is above its payment, or that a deal costs too
+   much when its stated cost is below its payment.
 5. The plan never counts on selling a pack that isn't on the shelf, or that nobody wants.
 6. Every deal gets an answer with a reason, and the same shop always gets the same plan.
+
+## Other rules
+- A deal that only breaks even is declined, unless the best layout meets it anyway.
+- The same packs count toward every deal that they meet, and toward a staple's minimum too.
+- A share of a category that isn't on display is never met.
+- A product that isn't a staple may be left out, and any product may be split over several shelves.
+- Packs stand upright and face front. A row is ordered by brand and then by category, with unbranded
+  goods first.
+- A margin may be negative. Such a product gets only what its minimum or a deal needs, and like any
+  product that earns nothing, no spare width.
+- Each product's earnings are rounded toward zero, to a hundredth.
+- A deal's reason lists its five largest losses, and adds up the rest.
+- A shop is refused if it has an unknown field, a name that's used twice, a brand or category that's
+  spelled in two ways (ignoring case and outer spaces), or a condition that matches no product.
+- So that nothing overflows, sizes, facings and stacks go up to 10,000, sales to 10,000 a day (three
+  decimals), margins to 1,000,000 either way (four decimals), payments to 1,000,000,000 (two
+  decimals), a minimum to 100,000,000 packs, intervals to 3,660 days, the eye-level lift to 100%, and
+  each list to 100,000 entries.
