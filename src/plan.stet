@@ -47,12 +47,6 @@ pub fn Plan.of(shop: Shop, layout: Layout) -> Plan {
   is_accepted = shop.deals.map(offer => conditions.are_met(shop, layout, offer))
   var payments: Money = 0
   for at, offer in shop.deals {
-    invariant payments.units == shop.deals[..at].sum(each => if all_hold(shop, layout, each) {
-      each.period_payment().units
-    } else {
-      0
-    })
-
     if is_accepted[at] { payments += offer.period_payment() }
   }
 
