@@ -56,6 +56,8 @@ fn row_fits(shop: Shop, shelf: Shelf, row: [Run]) -> Bool {
 pub fn Layout.stock(self, shop: Shop, product: Int) -> Stock {
   require @rows.size == shop.shelves.size
   claim result.at_eye_level + result.elsewhere == packs_of(product, @rows)
+  claim result.at_eye_level == range_list(0, @rows.size)
+    .sum(at => if shop.shelves[at].eye_level { packs_of(product, [@rows[at]]) } else { 0 })
 
   var stock = Stock {}
   for at, row in @rows {

@@ -9,7 +9,8 @@ import ./shop { Product, Shelf, Shop }
 type Grid = List<List<Int>>
 
 // The figures are round, so that no earnings need rounding.
-fn random_shop(edit rng: Rng) -> Shop {
+fn round_shop(seed: u64) -> Shop {
+  var rng = random.new(seed)
   shelves = List.filled_by(2, at => Shelf {
     name: "Shelf {at}",
     width_mm: rng.between(200, 400),
@@ -43,6 +44,24 @@ fn random_shop(edit rng: Rng) -> Shop {
   })
 
   Shop { shelves, products, deals, eye_level_lift_percent: [0, 25, 100][rng.below(3)] }
+}
+
+// The figures use all their decimals, in a currency with small numbers or one with large numbers.
+fn uneven_shop(seed: u64) -> Shop {
+  var store = round_shop(seed), rng = random.new(~seed)
+  currency = [1, 100_000][rng.below(2)]
+  store.eye_level_lift_percent = rng.between(0, 100)
+  for edit product in store.products {
+    product.margin = shop.Margin.units(rng.between(-10_000 * currency, 60_000 * currency))
+    product.restock_days = rng.between(1, 14)
+    product.sold_per_day = shop.Rate.units(rng.below(8_000 / product.restock_days))
+  }
+
+  for edit offer in store.deals {
+    offer.payment = deal.Payment.units(rng.below(10_000 * currency))
+  }
+
+  store
 }
 
 fn random_condition(product: Product, edit rng: Rng) -> Condition {
@@ -86,28 +105,35 @@ fn every_grid(store: Shop) -> List<Grid> {
   grids
 }
 
-fn packs_on(store: Shop, grid: Grid, shelf: Int, product: Int) -> F64 {
-  F64(grid[shelf][product] * packs_per_facing(store.shelves[shelf], store.products[product]))
+fn packs_on(store: Shop, grid: Grid, shelf: Int, product: Int) -> Int {
+  grid[shelf][product] * packs_per_facing(store.shelves[shelf], store.products[product])
+}
+
+// A product's margin in cents over 30 days. Only the last division leaves a remainder.
+fn earned_by(store: Shop, grid: Grid, at: Int) -> Int {
+  product = store.products[at]
+  speed = 100 + store.eye_level_lift_percent
+
+  // A tick is the time in which eye level sells 1/100,000 of a pack.
+  ticks = product.restock_days * product.sold_per_day.units * speed
+  fast_ticks = min(ticks, packs_on(store, grid, 0, at) * 100_000)
+
+  pack = 100_000 * speed
+  sold = fast_ticks * speed + min(packs_on(store, grid, 1, at) * pack, (ticks - fast_ticks) * 100)
+  Int(i128(sold) * 30 * product.margin.units * 100 / (pack * product.restock_days * 10_000))
 }
 
 // The margin in cents over 30 days, or none if a staple wouldn't last until it's restocked.
 fn sales_of(store: Shop, grid: Grid) -> Int? {
-  var total = 0.0
+  var total = 0
   for at, product in store.products {
-    high = packs_on(store, grid, 0, at)
-    low = packs_on(store, grid, 1, at)
-    days = F64(product.restock_days)
-    rate = F64(product.sold_per_day)
-    if product.staple and (high + low == 0.0 or high + low < rate * days) { return none }
-    if rate == 0.0 { continue }
-
-    fast_rate = rate * (1.0 + F64(store.eye_level_lift_percent) / 100.0)
-    fast_days = min(days, high / fast_rate)
-    sold = fast_rate * fast_days + min(low, rate * (days - fast_days))
-    total += sold * F64(product.margin) * 30.0 / days
+    packs = packs_on(store, grid, 0, at) + packs_on(store, grid, 1, at)
+    runs_out = packs == 0 or packs * 1000 < product.sold_per_day.units * product.restock_days
+    if product.staple and runs_out { return none }
+    total += earned_by(store, grid, at)
   }
 
-  (total * 100.0).round().to_int()
+  total
 }
 
 fn is_one_of(goods: Goods, product: Product) -> Bool {
@@ -156,17 +182,13 @@ fn total_of(store: Shop, grid: Grid) -> Int? {
   (try sales_of(store, grid)) + payments
 }
 
-fn check_total(seed: u64) {
-  var rng = random.new(seed)
-  store = random_shop(edit rng)
+fn check_total(store: Shop) {
   best = every_grid(store).filter_map(grid => total_of(store, grid)).max()
   planned: Int? = planner.plan(store).plan.total().units catch _ { none }
   expect planned == best
 }
 
-fn check_costs(seed: u64) {
-  var rng = random.new(seed)
-  store = random_shop(edit rng)
+fn check_costs(store: Shop) {
   outcome = planner.plan(store) catch _ { return }  // check_total covers these refusals.
   grids = every_grid(store)
   for at, offer in store.deals {
@@ -184,14 +206,23 @@ fn check_costs(seed: u64) {
   }
 }
 
-test "no layout of a small shop earns more than the plan" (seed: u64) { check_total(seed) }
+test "no layout of a small shop earns more than the plan" (seed: u64) {
+  check_total(round_shop(seed))
+}
 
-test "each deal of a small shop is given its true cost" (seed: u64) { check_costs(seed) }
+test "each deal of a small shop is given its true cost" (seed: u64) {
+  check_costs(round_shop(seed))
+}
+
+test "uneven figures give the true total and costs, to the hundredth" (seed: u64) {
+  check_total(uneven_shop(seed))
+  check_costs(uneven_shop(seed))
+}
 
 test "a block that only fits with the brand's narrowest pack is found" {
-  check_costs(2560441743380599369)
+  check_costs(round_shop(2560441743380599369))
 }
 
 test "another deal's payment doesn't hide a cheaper way to meet a share" {
-  check_costs(10023845052619918836)
+  check_costs(round_shop(10023845052619918836))
 }

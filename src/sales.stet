@@ -41,8 +41,34 @@ fn sold_per_interval(product: Product, stock: Stock, lift: Lift) -> Int {
   stock.packs() * 1000
 }
 
+// The packs that sell between two restockings, times `100_000 * (100 + lift)`, which leaves no
+// fraction. They're the usual sales and the extra ones, as far as the stock goes. Of every
+// `100 + lift` packs that sell from eye level, `lift` are extra.
+spec fn exact_sales(product: Product, stock: Stock, lift: Lift) -> Int {
+  wanted = product.sold_per_day.units * product.restock_days
+  usual = wanted * 100 * (100 + lift)
+  extra = min(stock.at_eye_level * 100_000, wanted * (100 + lift)) * lift
+  min(usual + extra, (stock.at_eye_level + stock.elsewhere) * 100_000 * (100 + lift))
+}
+
+// Whether `amount` is `numerator / denominator`, rounded toward zero to a hundredth.
+spec fn is_rounded_from(amount: Money, numerator: Int, denominator: Int) -> Bool {
+  if numerator >= 0 {
+    amount.units * denominator <= numerator * 100 < (amount.units + 1) * denominator
+  } else {
+    (amount.units - 1) * denominator < numerator * 100 <= amount.units * denominator
+  }
+}
+
 // The margin that a product earns in one period, rounded toward zero.
 pub fn earnings(product: Product, stock: Stock, lift: Lift) -> Money {
+  // It's the exact sales of 30 days times the margin, and only that product is rounded.
+  claim is_rounded_from(
+    result,
+    exact_sales(product, stock, lift) * 30 * product.margin.units,
+    100_000 * (100 + lift) * product.restock_days * 10_000,
+  )
+  claim never panics
   claim if stock.packs() == 0 { result == 0 }
 
   sold = sold_per_interval(product, stock, lift) * period_days / product.restock_days

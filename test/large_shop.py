@@ -8,6 +8,7 @@ import random
 import re
 import subprocess
 from decimal import Decimal
+from fractions import Fraction
 
 
 def real_shop():
@@ -84,6 +85,24 @@ def is_met(condition, shelves):
     return theirs > 0 and theirs * 100 >= condition["percent"] * sum(p["width_mm"] for p in shown)
 
 
+# What the owner gets by exact arithmetic from the printed packs, rounded once, toward zero.
+def earnings(shop, product, shelves):
+    high, low = (
+        sum(n for shelf, facings in shelves for other, n in facings
+            if other is product and shelf["eye_level"] == is_high)
+        for is_high in (True, False)
+    )
+    rate, days = Fraction(str(product["sold_per_day"])), Fraction(product["restock_days"])
+    fast_rate = rate * (100 + shop["eye_level_lift_percent"]) / 100
+    fast_days = min(days, high / fast_rate)
+    sold = fast_rate * fast_days + min(low, rate * (days - fast_days))
+    return Decimal(math.trunc(sold * 30 / days * Fraction(str(product["margin"])) * 100)) / 100
+
+
+def money(text):
+    return Decimal(text.replace(",", ""))
+
+
 # Returns whether each deal was accepted.
 def check(shop):
     report = subprocess.run([os.environ["PROGRAM"]], input=json.dumps(shop), text=True,
@@ -94,9 +113,14 @@ def check(shop):
         if product["staple"]:
             assert packs >= math.ceil(product["sold_per_day"] * product["restock_days"]), product
 
+    printed = [money(line.split()[2]) for line in report.split("\nPRODUCTS\n")[1].splitlines()[1:]]
+    for product, earned in zip(shop["products"], printed, strict=True):
+        assert earned == earnings(shop, product, shelves), (product, earned)
+    assert money(re.search(r"(\S+) from sales", report)[1]) == sum(printed)
+
     met = [all(is_met(each, shelves) for each in deal["conditions"]) for deal in shop["deals"]]
     assert met == [word == "ACCEPT" for word in re.findall("^(ACCEPT|DECLINE) ", report, re.M)]
-    counted = Decimal(re.search(r"([\d,.]+) from deals", report)[1].replace(",", ""))
+    counted = money(re.search(r"(\S+) from deals", report)[1])
     assert counted == sum(deal["payment"] for deal, is_paid in zip(shop["deals"], met) if is_paid)
     return met
 
