@@ -14,10 +14,15 @@ pub data Stock { at_eye_level: Size = 0, elsewhere: Size = 0 }
 
 pub fn Stock.packs(self) -> Int { @at_eye_level + @elsewhere }
 
-// The sales between two restockings, in thousandths of a pack.
+// Sales are counted in parts of a pack, so small that a rate's thousandths can be multiplied or
+// divided by the speed at eye level, `100 + lift` percent, with nothing left over.
+fn parts_per_pack(lift: Lift) -> Int { 1000 * 100 * (100 + lift) }
+
+// The exact sales between two restockings, in parts of a pack.
 fn sold_per_interval(product: Product, stock: Stock, lift: Lift) -> Int {
-  spec usual = product.sold_per_day.units * product.restock_days
-  spec stocked = (stock.at_eye_level + stock.elsewhere) * 1000
+  spec pack = parts_per_pack(lift)
+  spec usual = product.sold_per_day.units * product.restock_days * pack / 1000
+  spec stocked = (stock.at_eye_level + stock.elsewhere) * pack
 
   // Nothing is sold that isn't there, or that nobody wants.
   claim 0 <= result <= stocked
@@ -27,18 +32,16 @@ fn sold_per_interval(product: Product, stock: Stock, lift: Lift) -> Int {
   // No usual sale is lost while there's a pack to sell.
   claim result >= min(usual, stocked)
 
-  demand = product.sold_per_day.units * product.restock_days
-  lifted_demand = demand * (100 + lift) / 100
-  if stock.at_eye_level >= lifted_demand.ceil_div(1000) { return lifted_demand }
+  speed = 100 + lift
+  thousandths = product.sold_per_day.units * product.restock_days
+  lifted_demand = thousandths * speed * speed
+  if i128(stock.at_eye_level) * parts_per_pack(lift) >= lifted_demand { return lifted_demand }
 
   // Eye level sells out partway through the interval, and the usual rate applies to the rest of it.
-  from_eye_level = stock.at_eye_level * 1000
-  remaining_demand = demand - from_eye_level * 100 / (100 + lift)
-  if stock.elsewhere >= remaining_demand.ceil_div(1000) {
-    return min(from_eye_level + remaining_demand, lifted_demand)
-  }
-
-  stock.packs() * 1000
+  // Each pack there took as long to sell as `100 / speed` packs usually do.
+  remaining_demand = thousandths * 100 * speed - stock.at_eye_level * 1000 * 100 * 100
+  from_elsewhere = min(i128(stock.elsewhere) * parts_per_pack(lift), i128(remaining_demand))
+  stock.at_eye_level * parts_per_pack(lift) + Int(from_elsewhere)
 }
 
 // The packs that sell between two restockings, times `100_000 * (100 + lift)`, which leaves no
@@ -60,7 +63,7 @@ spec fn is_rounded_from(amount: Money, numerator: Int, denominator: Int) -> Bool
   }
 }
 
-// The margin that a product earns in one period, rounded toward zero.
+// The margin that a product earns in one period, rounded once, toward zero.
 pub fn earnings(product: Product, stock: Stock, lift: Lift) -> Money {
   // It's the exact sales of 30 days times the margin, and only that product is rounded.
   claim is_rounded_from(
@@ -71,8 +74,10 @@ pub fn earnings(product: Product, stock: Stock, lift: Lift) -> Money {
   claim never panics
   claim if stock.packs() == 0 { result == 0 }
 
-  sold = sold_per_interval(product, stock, lift) * period_days / product.restock_days
+  sold = sold_per_interval(product, stock, lift)
+  prove sold == exact_sales(product, stock, lift)
 
-  // Thousandths of a pack times a margin's ten-thousandths, scaled to hundredths.
-  Money.units(sold * product.margin.units / 100_000)
+  // A margin is in ten-thousandths, and money is in hundredths.
+  earned = i128(sold * period_days) * product.margin.units
+  Money.units(Int(earned / (parts_per_pack(lift) * product.restock_days * 100)))
 }
