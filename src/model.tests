@@ -226,3 +226,7 @@ test "a block that only fits with the brand's narrowest pack is found" {
 test "another deal's payment doesn't hide a cheaper way to meet a share" {
   check_costs(round_shop(10023845052619918836))
 }
+
+test "two shares that leave little of a category to spare are met together" {
+  check_costs(round_shop(6475306491805931607))
+}
