@@ -29,10 +29,16 @@ fn step_count(shop: Shop, per_shelf: Int) -> Int {
 pub fn pack(empty: Draft, needs: Needs, edit rng: Rng) -> Draft {
   var draft = empty, shortfall = needs.shortfall_mm(draft)
   var closest = empty, least_shortfall = shortfall
+  required = needs.required_deals()
   for _ in 0..step_count(draft.shop, packing_steps_per_shelf) {
     if shortfall == 0 { break }
     _ = rework.clear_some(edit draft, edit rng)
-    restore.all(edit draft, needs, needs.required_deals(), edit rng)
+    restore.all(edit draft, needs, required, edit rng)
+
+    // Meeting one of a deal's shares can undo another, and both may only hold after a few turns.
+    while not required.is_empty() and needs.shortfall_mm(draft) > 0 and rng.chance(0.1) {
+      restore.all(edit draft, needs, required, edit rng)
+    }
 
     // A tight fit may only be reached by leaving out a wider pack for a while.
     after = needs.shortfall_mm(draft)
