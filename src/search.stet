@@ -18,6 +18,10 @@ pub table Effort | steps_per_shelf: Int | tolerance_percent: Int {
   gentle         | 3_000                | 3
 }
 
+fn Effort.first_tolerance(self, earnings: Money, run_count: Int) -> Money {
+  (earnings.abs() * @tolerance_percent).div(max(1, run_count) * 100, :down)
+}
+
 // A shop with few shelves is searched as long as one with six, since its steps cost so little.
 fn step_count(shop: Shop, per_shelf: Int) -> Int {
   if shop.shelves.is_empty() or shop.products.is_empty() { return 0 }
@@ -91,8 +95,7 @@ pub fn improve(take start: Draft, needs: Needs, effort: Effort, edit rng: Rng) -
 
   var score = Score.of(draft, needs), best = draft, best_score = score
   steps = step_count(draft.shop, effort.steps_per_shelf)
-  first_tolerance =
-    (draft.earnings.abs() * effort.tolerance_percent).div(max(1, draft.run_count) * 100, :down)
+  first_tolerance = effort.first_tolerance(draft.earnings, draft.run_count)
   for step in 0..steps {
     rework.step(edit draft, needs, score.met_deals, edit rng)
     after = Score.of(draft, needs)
