@@ -19,7 +19,8 @@ pub table Effort | steps_per_shelf: Int | tolerance_percent: Int {
 }
 
 fn Effort.first_tolerance(self, earnings: Money, run_count: Int) -> Money {
-  (earnings.abs() * @tolerance_percent).div(max(1, run_count) * 100, :down)
+  earnings.abs().mul_div(@tolerance_percent, max(1, run_count) * 100, :down)
+    else panic("a fraction of an amount is in range")
 }
 
 // A shop with few shelves is searched as long as one with six, since its steps cost so little.
