@@ -1,14 +1,7 @@
 # Notes
 
 ## Open questions about the spec
-- **What is a staple's minimum?** The spec doesn't list it among what the owner enters. It is taken
-  to be enough packs to last from one restocking to the next, and the owner can give another number.
-- **Does eye level sell more?** The spec gives no figure, so none is assumed. The owner can give one.
-- **A percentage of what?** A category's display is taken to be the width that its packs take up.
-  A distributor who counts facings may get another figure.
-- **May any product go on any shelf?** It may, if it fits. A fridge has to be planned as its own shop.
-- **Does the plan have to be the very best?** It's the best that a search finds, and a deal's cost is
-  measured against the layouts that were found. On a large shop, a close call can go either way.
+None.
 
 ## Rules that must always hold
 1. My packs fit: they never exceed a shelf's width, height or depth, in whole millimeters.
@@ -18,17 +11,19 @@
    it costs.
 5. The plan never counts on selling a pack that isn't on the shelf, or that nobody wants.
 6. Every deal gets an answer with a reason, and the same shop always gets the same plan.
+7. Each product's earnings are what I get by exact arithmetic from the printed packs, rounded once,
+   toward zero.
 
 ## Other rules
 - A deal that only breaks even is declined, unless the best layout meets it anyway.
 - The same packs count toward every deal that they meet, and toward a staple's minimum too.
 - A share of a category that isn't on display is never met.
+- Any product may go on any shelf where it fits, so a fridge has to be planned as its own shop.
 - A product that isn't a staple may be left out, and any product may be split over several shelves.
 - Packs stand upright and face front. A row is ordered by brand and then by category, with unbranded
   goods first.
 - A margin may be negative. Such a product gets only what its minimum or a deal needs, and like any
   product that earns nothing, no spare width.
-- Each product's earnings are rounded toward zero, to a hundredth.
 - A deal's reason lists its five largest losses, and adds up the rest.
 - A shop is refused if it has an unknown field, a name that's used twice, a brand or category that's
   spelled in two ways (ignoring case and outer spaces), or a condition that matches no product.
