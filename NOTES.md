@@ -1,7 +1,8 @@
 # Notes
 
 ## Open questions about the spec
-None.
+- **Is the search still good enough?** The owner accepted it on seeing a deal's cost move by 1.2% of
+  the total. On generated shops of that size it moves further, so README.md gives a limit of 25%.
 
 ## Rules that must always hold
 1. My packs fit: they never exceed a shelf's width, height or depth, in whole millimeters.
@@ -15,6 +16,8 @@ None.
    toward zero.
 
 ## Other rules
+- The best plan that the search finds will do, so long as README.md says how far a cost can be out.
+  The cost in rule 4 is the one that the search finds.
 - A deal that only breaks even is declined, unless the best layout meets it anyway.
 - The same packs count toward every deal that they meet, and toward a staple's minimum too.
 - A share of a category that isn't on display is never met.

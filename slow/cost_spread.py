@@ -1,0 +1,77 @@
+#!/usr/bin/env python3
+# Measures how far a deal's cost moves when only the order of the products changes, and checks that
+# against the limit that README.md gives. It runs the built program, $PROGRAM, for about
+# 15 minutes on four cores.
+import json
+import os
+import random
+import re
+import subprocess
+from concurrent.futures import ThreadPoolExecutor
+
+LIMIT_PERCENT = 25
+ORDER_COUNT = 12
+
+
+def generated_shop(rng, shelf_count, product_count, deal_count):
+    shelves = [
+        dict(name=f"S{i}", width_mm=rng.choice([600, 900]), height_mm=rng.choice([300, 400]),
+             depth_mm=rng.choice([300, 400]), eye_level=i % 4 == 0)
+        for i in range(shelf_count)
+    ]
+    products = [
+        dict(name=f"P{i}", category=f"C{i % 5}", brand=f"B{i % 12}", width_mm=rng.randint(45, 180),
+             height_mm=rng.randint(60, 300), depth_mm=rng.randint(40, 140),
+             max_stack=rng.randint(1, 3), margin=rng.randint(5, 90) / 100,
+             sold_per_day=rng.randint(2, 40) / 10, restock_days=rng.choice([3, 7, 14]),
+             staple=i % 7 == 0)
+        for i in range(product_count)
+    ]
+    deals = []
+    for i in range(deal_count):
+        goods = dict(brand=f"B{i}")
+        kinds = [
+            dict(type="eye_level", goods=goods, facings=rng.randint(2, 6)),
+            dict(type="block", goods=goods, facings=rng.randint(3, 6)),
+            dict(type="share", goods=goods, category=f"C{i % 5}", percent=rng.randint(30, 60)),
+        ]
+        deals.append(dict(name=f"D{i}", distributor="Acme", payment=rng.randint(5, 60),
+                          conditions=rng.sample(kinds, rng.randint(1, 2))))
+    return dict(shelves=shelves, products=products, deals=deals,
+                eye_level_lift_percent=rng.choice([0, 15, 30]))
+
+
+# The plan's total, and the cost of each deal that has one. None if the staples don't fit.
+def figures(shop):
+    run = subprocess.run([os.environ["PROGRAM"]], input=json.dumps(shop), text=True,
+                         capture_output=True)
+    if run.returncode == 1:
+        return None
+    run.check_returncode()
+    report = run.stdout.replace(",", "")
+    costs = re.findall(r"^(?:ACCEPT|DECLINE) (\w+).*\n(?:  Asks.*\n)+.* costs (\S+)", report, re.M)
+    return float(re.search(r"earns (\S+):", report)[1]), {name: float(cost) for name, cost in costs}
+
+
+# The widest range of any deal's cost, as a percentage of the total.
+def spread(size, seed):
+    rng = random.Random(seed)
+    shop = generated_shop(rng, *size)
+    products = shop["products"]
+    orders = [dict(shop, products=rng.sample(products, len(products))) for _ in range(ORDER_COUNT)]
+    with ThreadPoolExecutor(os.cpu_count()) as pool:
+        plans = [plan for plan in pool.map(figures, orders) if plan]
+    ranges = [
+        [costs[deal["name"]] for _, costs in plans if deal["name"] in costs] for deal in shop["deals"]
+    ]
+    widest = max((max(costs) - min(costs) for costs in ranges if costs), default=None)
+    return None if widest is None else 100 * widest / min(total for total, _ in plans)
+
+
+# A size is the number of shelves, products and deals.
+for size, shop_count in [((4, 20, 4), 100), ((8, 38, 6), 150), ((20, 100, 10), 6)]:
+    spreads = [spread(size, seed) for seed in range(shop_count)]
+    spreads = sorted(each for each in spreads if each is not None)
+    print(f"{size}: {len(spreads)} shops, median {spreads[len(spreads) // 2]:.1f}%, nine in ten"
+          f" {spreads[len(spreads) * 9 // 10]:.1f}%, widest {spreads[-1]:.1f}%", flush=True)
+    assert spreads[-1] <= LIMIT_PERCENT
