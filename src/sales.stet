@@ -75,6 +75,8 @@ pub fn earnings(product: Product, stock: Stock, lift: Lift) -> Money {
   claim if stock.packs() == 0 { result == 0 }
 
   sold = sold_per_interval(product, stock, lift)
+
+  // Selling from eye level first comes to the usual sales plus the extra ones.
   prove sold == exact_sales(product, stock, lift)
 
   // A margin is in ten-thousandths, and money is in hundredths.
