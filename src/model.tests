@@ -215,6 +215,7 @@ test "each deal of a small shop is given its true cost" (seed: u64) {
 }
 
 test "uneven figures give the true total and costs, to the hundredth" (seed: u64) {
+  set_time_limit(120s)
   check_total(uneven_shop(seed))
   check_costs(uneven_shop(seed))
 }
