@@ -2,7 +2,9 @@
 // written from the README's words, and calls nothing of the library's.
 import random { Rng }
 import ./deal { Block, Condition, Deal, EyeLevel, Goods, Share }
-import ./planner
+import ./layout { Layout }
+import ./needs { StapleFitsNowhere }
+import ./planner { StaplesDoNotFit, Verdict }
 import ./shop { Product, Shelf, Shop }
 
 // Facings by shelf, and then by product.
@@ -64,9 +66,63 @@ fn uneven_shop(seed: u64) -> Shop {
   store
 }
 
+// Any of the shelves may be at eye level, goods may have no brand, a staple may have the owner's
+// own minimum, and a deal may pay at any interval. More shelves are narrower, so that every layout
+// can still be tried.
+fn varied_shop(seed: u64) -> Shop {
+  var rng = random.new(seed)
+  shelf_count = rng.between(1, 4)
+  widest_mm = [700, 380, 270, 210][shelf_count - 1]
+  shelves = List.filled_by(shelf_count, at => Shelf {
+    name: "Shelf {at}",
+    width_mm: rng.between(widest_mm / 2, widest_mm),
+    height_mm: rng.between(150, 260),
+    depth_mm: rng.between(100, 300),
+    eye_level: rng.chance(0.4),
+  })
+
+  products = List.filled_by(rng.between(1, 6), at => varied_product(at, edit rng))
+  deals = List.filled_by(rng.below(5), at => varied_deal(at, products, edit rng))
+  Shop { shelves, products, deals, eye_level_lift_percent: max(0, rng.between(-25, 100)) }
+}
+
+fn varied_product(at: Int, edit rng: Rng) -> Product {
+  staple = rng.chance(0.25)
+  restock_days = rng.between(1, 14)
+  Product {
+    name: "Product {at}",
+    category: if rng.chance(0.7) { "drinks" } else { "snacks" },
+    brand: if rng.chance(0.3) { none } else if rng.chance(0.6) { "Fizz" } else { "Leaf" },
+    width_mm: rng.between(70, 190),
+    height_mm: rng.between(60, 200),
+    depth_mm: rng.between(60, 120),
+    max_stack: rng.between(1, 3),
+    margin: shop.Margin.units(rng.between(-10_000, 60_000)),
+    sold_per_day: shop.Rate.units(max(0, rng.between(-500, 8_000)) / restock_days),
+    restock_days,
+    staple,
+    minimum_packs: if staple and rng.chance(0.5) { rng.between(1, 8) } else { none },
+  }
+}
+
+// It pays up to 100.00 in 30 days, which is about what a facing earns.
+fn varied_deal(at: Int, products: [Product], edit rng: Rng) -> Deal {
+  every_days = [1, 7, 14, 30, 31, 90, 365][rng.below(7)]
+  Deal {
+    name: "Deal {at}",
+    distributor: "Acme",
+    payment: deal.Payment.units(rng.below(10_000) * every_days / 30),
+    every_days,
+    conditions: List.filled_by(
+      [1, 1, 2, 3][rng.below(4)],
+      _ => random_condition(products[rng.below(products.size)], edit rng),
+    ),
+  }
+}
+
 fn random_condition(product: Product, edit rng: Rng) -> Condition {
   goods = match rng.below(3) {
-    0 => Goods { product: product.name }
+    kind if kind == 0 or product.brand is none => Goods { product: product.name }
     1 => Goods { brand: product.brand }
     else => Goods { brand: product.brand, category: product.category }
   }
@@ -96,17 +152,24 @@ fn every_row(shelf: Shelf, products: [Product], width_mm: Int) -> List<List<Int>
 }
 
 fn every_grid(store: Shop) -> List<Grid> {
-  rows = store.shelves.map(shelf => every_row(shelf, store.products, shelf.width_mm))
-  var grids = List<Grid>()
-  for top in rows[0] {
-    for bottom in rows[1] { grids.push([top, bottom]) }
+  var grids: List<Grid> = [[]]
+  for shelf in store.shelves {
+    rows = every_row(shelf, store.products, shelf.width_mm)
+    grids = grids.flat_map(grid => rows.map(row => grid + [row]))
   }
 
   grids
 }
 
-fn packs_on(store: Shop, grid: Grid, shelf: Int, product: Int) -> Int {
-  grid[shelf][product] * packs_per_facing(store.shelves[shelf], store.products[product])
+// A product's packs on the shelves that are at eye level, or on those that aren't.
+fn packs_on(store: Shop, grid: Grid, product: Int, eye_level: Bool) -> Int {
+  var packs = 0
+  for at, shelf in store.shelves {
+    if shelf.eye_level != eye_level { continue }
+    packs += grid[at][product] * packs_per_facing(shelf, store.products[product])
+  }
+
+  packs
 }
 
 // A product's margin in cents over 30 days. Only the last division leaves a remainder.
@@ -116,20 +179,25 @@ fn earned_by(store: Shop, grid: Grid, at: Int) -> Int {
 
   // A tick is the time in which eye level sells 1/100,000 of a pack.
   ticks = product.restock_days * product.sold_per_day.units * speed
-  fast_ticks = min(ticks, packs_on(store, grid, 0, at) * 100_000)
+  fast_ticks = min(ticks, packs_on(store, grid, at, eye_level: true) * 100_000)
 
   pack = 100_000 * speed
-  sold = fast_ticks * speed + min(packs_on(store, grid, 1, at) * pack, (ticks - fast_ticks) * 100)
+  elsewhere = packs_on(store, grid, at, eye_level: false)
+  sold = fast_ticks * speed + min(elsewhere * pack, (ticks - fast_ticks) * 100)
   Int(i128(sold) * 30 * product.margin.units * 100 / (pack * product.restock_days * 10_000))
 }
 
-// The margin in cents over 30 days, or none if a staple wouldn't last until it's restocked.
+fn is_short(staple: Product, packs: Int) -> Bool {
+  if staple.minimum_packs is some(minimum) { return packs < minimum }
+  packs == 0 or packs * 1000 < staple.sold_per_day.units * staple.restock_days
+}
+
+// The margin in cents over 30 days, or none if a staple is short.
 fn sales_of(store: Shop, grid: Grid) -> Int? {
   var total = 0
   for at, product in store.products {
-    packs = packs_on(store, grid, 0, at) + packs_on(store, grid, 1, at)
-    runs_out = packs == 0 or packs * 1000 < product.sold_per_day.units * product.restock_days
-    if product.staple and runs_out { return none }
+    packs = packs_on(store, grid, at, eye_level: true) + packs_on(store, grid, at, eye_level: false)
+    if product.staple and is_short(product, packs) { return none }
     total += earned_by(store, grid, at)
   }
 
@@ -144,11 +212,24 @@ fn is_one_of(goods: Goods, product: Product) -> Bool {
 
 // Adds up `each_facing` over the facings of one row.
 fn total_over(store: Shop, row: [Int], each_facing: fn(Product) -> Int) -> Int {
-  [0, 1, 2, 3].sum(at => row[at] * each_facing(store.products[at]))
+  var total = 0
+  for at, product in store.products { total += row[at] * each_facing(product) }
+  total
 }
 
-fn facings_of(store: Shop, row: [Int], goods: Goods) -> Int {
-  total_over(store, row, product => if is_one_of(goods, product) { 1 } else { 0 })
+// The goods' facings on each shelf that counts.
+fn facings_of(store: Shop, grid: Grid, goods: Goods, needs_eye_level: Bool) -> List<Int> {
+  var facings = List<Int>()
+  for at, shelf in store.shelves {
+    if needs_eye_level and not shelf.eye_level { continue }
+    facings.push(total_over(store, grid[at], product => if is_one_of(goods, product) {
+      1
+    } else {
+      0
+    }))
+  }
+
+  facings
 }
 
 fn width_of(store: Shop, grid: Grid, counts: fn(Product) -> Bool) -> Int {
@@ -161,9 +242,9 @@ fn width_of(store: Shop, grid: Grid, counts: fn(Product) -> Bool) -> Int {
 
 fn meets(store: Shop, grid: Grid, offer: Deal) -> Bool {
   offer.conditions.all(condition => match condition {
-    :eye_level(wanted) => facings_of(store, grid[0], wanted.goods) >= wanted.facings
-    :block(wanted) => facings_of(store, grid[0], wanted.goods) >= wanted.facings
-      or (not wanted.eye_level and facings_of(store, grid[1], wanted.goods) >= wanted.facings)
+    :eye_level(wanted) => facings_of(store, grid, wanted.goods, true).sum() >= wanted.facings
+    :block(wanted) =>
+      facings_of(store, grid, wanted.goods, wanted.eye_level).any(count => count >= wanted.facings)
     :share(wanted) => {
       whole = width_of(store, grid, product => product.category == wanted.category)
       theirs = width_of(
@@ -176,58 +257,87 @@ fn meets(store: Shop, grid: Grid, offer: Deal) -> Bool {
   })
 }
 
-fn total_of(store: Shop, grid: Grid) -> Int? {
-  payments =
-    store.deals.filter(offer => meets(store, grid, offer)).sum(offer => offer.payment.units)
-  (try sales_of(store, grid)) + payments
-}
+// What one layout earns in cents over 30 days. `sales` is none if a staple is short, and `payments`
+// has none for each deal that isn't met.
+type Worth { sales: Int?, payments: List<Int?> }
 
-fn check_total(store: Shop) {
-  best = every_grid(store).filter_map(grid => total_of(store, grid)).max()
-  planned: Int? = planner.plan(store).plan.total().units catch _ { none }
-  expect planned == best
-}
-
-fn check_costs(store: Shop) {
-  outcome = planner.plan(store) catch _ { return }  // check_total covers these refusals.
-  grids = every_grid(store)
-  for at, offer in store.deals {
-    others = Shop { ..store, deals: store.deals.filter(each => each.name != offer.name) }
-    meeting = grids.filter(grid => meets(store, grid, offer))
-    best_with = meeting.filter_map(grid => total_of(others, grid)).max()
-    best_without =
-      grids.filter_map(grid => total_of(others, grid)).max() else panic("it has a plan")
-    match outcome.verdicts[at] {
-      :accepted(found) | :costs_too_much(found) =>
-        expect best_with == best_without - found.cost().units
-      :needs_staple_space => expect best_with is none and not meeting.is_empty()
-      :does_not_fit => expect meeting.is_empty()
-    }
+fn Worth.of(store: Shop, grid: Grid) -> Worth {
+  Worth {
+    sales: sales_of(store, grid),
+    payments: store.deals.map(offer => if meets(store, grid, offer) {
+      offer.payment.units * 30 / offer.every_days
+    } else {
+      none
+    }),
   }
 }
 
-test "no layout of a small shop earns more than the plan" (seed: u64) {
-  check_total(round_shop(seed))
+fn Worth.total(self) -> Int? { (try @sales) + @payments.sum(payment => payment else 0) }
+
+fn Worth.total_apart_from(self, deal: Int) -> Int? { (try @total()) - (@payments[deal] else 0) }
+
+fn grid_of(store: Shop, layout: Layout) -> Grid {
+  layout.rows.map(
+    row => List.filled_by(
+      store.products.size,
+      product => row.filter(run => run.product == product).sum(run => Int(run.facings)),
+    )
+  )
 }
 
-test "each deal of a small shop is given its true cost" (seed: u64) {
-  check_costs(round_shop(seed))
+fn check(store: Shop) {
+  worths = every_grid(store).map(grid => Worth.of(store, grid))
+  best = worths.filter_map(worth => worth.total()).max()
+  outcome = planner.plan(store) catch e {
+    expect best is none and e is StaplesDoNotFit(_) | StapleFitsNowhere(_)
+    return
+  }
+
+  expect outcome.plan.total().units == best
+  planned = Worth.of(store, grid_of(store, outcome.plan.layout))
+  expect planned.total() == best
+  for deal, verdict in outcome.verdicts {
+    expect (verdict is :accepted(_)) == (planned.payments[deal] is not none)
+    check_cost(worths, deal, verdict)
+  }
+}
+
+fn check_cost(worths: [Worth], deal: Int, verdict: Verdict) {
+  meeting = worths.filter(worth => worth.payments[deal] is not none)
+  best_with = meeting.filter_map(worth => worth.total_apart_from(deal)).max()
+  best_without =
+    worths.filter_map(worth => worth.total_apart_from(deal)).max() else panic("it has a plan")
+  match verdict {
+    :accepted(found) | :costs_too_much(found) =>
+      expect best_with == best_without - found.cost().units
+    :needs_staple_space => expect best_with is none and not meeting.is_empty()
+    :does_not_fit => expect meeting.is_empty()
+  }
+}
+
+test "no layout of a small shop earns more, and each deal is given its true cost" (seed: u64) {
+  set_time_limit(120s)
+  check(round_shop(seed))
 }
 
 test "uneven figures give the true total and costs, to the hundredth" (seed: u64) {
   set_time_limit(120s)
-  check_total(uneven_shop(seed))
-  check_costs(uneven_shop(seed))
+  check(uneven_shop(seed))
+}
+
+test "so do other shelves, unbranded goods, the owner's minimums and other intervals" (seed: u64) {
+  set_time_limit(120s)
+  check(varied_shop(seed))
 }
 
 test "a block that only fits with the brand's narrowest pack is found" {
-  check_costs(round_shop(2560441743380599369))
+  check(round_shop(2560441743380599369))
 }
 
 test "another deal's payment doesn't hide a cheaper way to meet a share" {
-  check_costs(round_shop(10023845052619918836))
+  check(round_shop(10023845052619918836))
 }
 
 test "two shares that leave little of a category to spare are met together" {
-  check_costs(round_shop(6475306491805931607))
+  check(round_shop(6475306491805931607))
 }
