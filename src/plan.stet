@@ -12,6 +12,8 @@ pub type Plan {
   pub readonly payments: Money,
 }
 
+pub spec fn Plan.meets(self, deal: Int) -> Bool { @is_accepted.get(deal) == true }
+
 pub spec fn Plan.is_sound(self, shop: Shop) -> Bool {
   all_fit(shop, @layout)
     and protects_staples(shop, @layout)

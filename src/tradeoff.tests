@@ -47,3 +47,14 @@ test "a deal that the best layout meets anyway costs nothing" {
 test "a deal that no plan meets can't be weighed" {
   expect weigh_among(0, [[run(tea, 2)], [run(cola, 1)]]) is none
 }
+
+test "a deal's cost is lowered by the payment of another that's met along with it" {
+  store = Shop {
+    ..shop_with_deals(),
+    deals: [offer("Two", 100, [block("Fizz", 2)]), offer("One", 5, [block("Fizz", 1)])],
+  }
+
+  plans = [run(tea, 2), run(cola, 2)].map(each => Plan.of(store, Layout { rows: [[each]] }))
+  found = weigh(store, 0, plans, plans[best_of(plans)]) else panic("a plan meets it")
+  expect found.cost() == 90 - 5 and found.brings_in == [1] and found.rules_out == []
+}
