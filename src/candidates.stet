@@ -6,20 +6,25 @@ import ./layout { Layout }
 import ./needs { Needs }
 import ./sales { Money }
 import ./search
+import ./shop { Shop }
 import ./spare
 
 // On a large shop, almost any further search finds a few cents, so the rounds need an end.
 const max_rounds = 3
 
-// `packed` has every staple's minimum, and so does each layout that's returned.
-pub fn find(packed: Draft, needs: Needs, edit rng: Rng) -> List<Layout> {
+// Each of `layouts` has every staple's minimum. Each of the others meets a deal, for which no way
+// was found that keeps the staples too.
+pub data Findings { layouts: List<Layout>, short_of_staples: List<Layout> = [] }
+
+// `packed` has every staple's minimum.
+pub fn find(packed: Draft, needs: Needs, edit rng: Rng) -> Findings {
   var best = search.improve(packed, needs.ignoring_deals(), :thorough, edit rng)
-  var layouts: List<Layout> = [finish(best, needs)]
+  var found = Findings { layouts: [finish(best, needs)] }
   deal_count = packed.shop.deals.size
-  if deal_count == 0 { return layouts }
+  if deal_count == 0 { return found }
 
   best = search.improve(best, needs, :thorough, edit rng)
-  layouts.push(finish(best, needs))
+  found.layouts.push(finish(best, needs))
 
   // A deal's cost is read from the difference between two layouts, so they should differ in little
   // else. When one turns out to be better, every deal is therefore tried again from that one.
@@ -34,14 +39,20 @@ pub fn find(packed: Draft, needs: Needs, edit rng: Rng) -> List<Layout> {
       continue
     }
 
-    layouts.push(finish(other, needs))
+    if needs.shortfall_mm(other) > 0 {
+      is_hopeless[deal] = true
+      found.short_of_staples.push(other.to_layout())
+      continue
+    }
+
+    found.layouts.push(finish(other, needs))
     if total(other, needs) > total(best, needs) {
       best = other
       tries_since_better = 0
     }
   }
 
-  layouts
+  found
 }
 
 fn finish(draft: Draft, needs: Needs) -> Layout { spare.share_out(draft, needs).to_layout() }
@@ -49,7 +60,7 @@ fn finish(draft: Draft, needs: Needs) -> Layout { spare.share_out(draft, needs).
 fn total(draft: Draft, needs: Needs) -> Money { draft.earnings_with(needs.met_deals(draft)) }
 
 // A layout that does without the deal if `best` meets it, and otherwise one that meets it, if any
-// can be found.
+// can be found. As a last resort, that may leave a staple short.
 fn reverse_decision(best: Draft, needs: Needs, deal: Int, edit rng: Rng) -> Draft? {
   if needs.met_deals(best).has(deal) {
     return search.improve(best, needs.with_stance(deal, :ignored), :gentle, edit rng)
@@ -60,7 +71,16 @@ fn reverse_decision(best: Draft, needs: Needs, deal: Int, edit rng: Rng) -> Draf
   if required.shortfall_mm(nearby) == 0 { return nearby }
 
   // The staples may all have to move, which is easier on empty shelves.
-  packed = search.pack(Draft.empty(best.shop), required, edit rng)
-  if required.shortfall_mm(packed) > 0 { return none }
+  var packed = search.pack(Draft.empty(best.shop), required, edit rng)
+  if required.shortfall_mm(packed) > 0 { packed = try pack_without_staples(best.shop, required) }
+  if required.shortfall_mm(packed) > 0 { return packed }
   search.improve(packed, required, :thorough, edit rng)
+}
+
+// This has its own random numbers, so that asking why a deal can't be met doesn't change the plan.
+fn pack_without_staples(shop: Shop, required: Needs) -> Draft? {
+  var rng = random.new(search.seed)
+  alone = Needs { ..required, staples: [] }
+  packed = search.pack(Draft.empty(shop), alone, edit rng)
+  if alone.shortfall_mm(packed) == 0 { packed } else { none }
 }

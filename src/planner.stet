@@ -1,16 +1,16 @@
 // The library's entry point: from a shop to its plan.
 import random
 import ./candidates
+import ./conditions
+import ./deal { Deal }
 import ./draft { Draft }
+import ./layout { Layout }
 import ./needs { Needs }
 import ./plan { Plan }
 import ./sales { Money }
 import ./search
 import ./shop { Shop }
 import ./tradeoff { Tradeoff }
-
-// The seed is fixed, so that the same shop always gets the same plan.
-const seed = 1
 
 // No layout was found with every staple's minimum. `missing` has the packs that the closest lacked.
 pub data StaplesDoNotFit { missing: List<(Text, Int)> }
@@ -59,13 +59,14 @@ pub fn plan(shop: Shop) -> Outcome {
   }
 
   shop.check_names()
-  var rng = random.new(seed)
+  var rng = random.new(search.seed)
   empty = Draft.empty(shop)
   needs = Needs.of(empty)
   packed = search.pack(empty, needs, edit rng)
   check_staples(packed, needs)
 
-  plans = candidates.find(packed, needs, edit rng).map(layout => Plan.of(shop, layout) catch _ {
+  findings = candidates.find(packed, needs, edit rng)
+  plans = findings.layouts.map(layout => Plan.of(shop, layout) catch _ {
     panic("the search only makes layouts that keep the rules")
   })
 
@@ -78,20 +79,18 @@ pub fn plan(shop: Shop) -> Outcome {
       } else {
         :costs_too_much(found)
       }
-      none => obstacle(empty, needs, deal)
+      none => obstacle(shop, shop.deals[deal], findings.short_of_staples)
     },
   )
   Outcome { plan: chosen, verdicts }
 }
 
-// Why no layout was found that meets this deal.
-fn obstacle(empty: Draft, needs: Needs, deal: Int) -> Verdict {
+// Why no plan meets this deal.
+fn obstacle(shop: Shop, offer: Deal, short_of_staples: [Layout]) -> Verdict {
   claim result is :needs_staple_space | :does_not_fit
 
-  var rng = random.new(seed)
-  alone = Needs { ..needs.with_stance(deal, :required), staples: [] }
-  fits_alone = alone.shortfall_mm(search.pack(empty, alone, edit rng)) == 0
-  if fits_alone and not needs.staples.is_empty() { :needs_staple_space } else { :does_not_fit }
+  fits_alone = short_of_staples.any(layout => conditions.are_met(shop, layout, offer))
+  if fits_alone { :needs_staple_space } else { :does_not_fit }
 }
 
 fn check_staples(draft: Draft, needs: Needs) {

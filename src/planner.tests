@@ -84,6 +84,21 @@ test "a deal that the shelves can't meet in full pays nothing" {
   expect outcome.verdicts == [:does_not_fit] and outcome.plan.payments == 0
 }
 
+// The sacks fill the shelves to the millimeter, and only the last search for a way finds it.
+test "a deal isn't said not to fit once a way has been found to meet it" {
+  widths = [284, 395, 321, 266, 315, 419, 280, 376, 344, 365, 370, 265, 347, 303, 350]
+  outcome = plan(Shop {
+    shelves: List.filled_by(5, at => shelf("Shelf {at}", 1000)),
+    products: widths.map(width_mm => Product {
+      ..branded("Mill {width_mm}", product("Sack {width_mm}", 0, 1)),
+      width_mm,
+    }),
+    deals: [offer("Every sack", 100, widths.map(width_mm => block("Mill {width_mm}", 1)))],
+  })
+
+  expect outcome.verdicts[0] is :accepted(_) and outcome.plan.payments == 100
+}
+
 test "of two deals that want the same space, the one that gains more is accepted" {
   outcome =
     plan(shop_with([offer("Cola", 150, [block("Fizz", 2)]), offer("Gum", 170, [block("Chew", 2)])]))

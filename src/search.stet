@@ -8,6 +8,9 @@ import ./rework
 import ./sales { Money }
 import ./shop { Shop }
 
+// The seed is fixed, so that the same shop always gets the same plan.
+pub const seed = 1
+
 const packing_steps_per_shelf = 10_000
 
 // How hard to search. At first a step may lose `tolerance_percent` of what the average run earns,
