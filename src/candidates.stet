@@ -18,6 +18,14 @@ pub data Findings { layouts: List<Layout>, short_of_staples: List<Layout> = [] }
 
 // `packed` has every staple's minimum.
 pub fn find(packed: Draft, needs: Needs, edit rng: Rng) -> Findings {
+  // Every deal gets a search of its own, and no layout from those is thrown away.
+  claim every deal in 0..packed.shop.deals.size { reverse_decision(_, _, deal, _) called }
+  claim every reverse_decision(_, _, _, _) returned reversed {
+    if reversed is some(other) {
+      result.layouts.has(finish(other, needs)) or result.short_of_staples.has(other.to_layout())
+    }
+  }
+
   var best = search.improve(packed, needs.ignoring_deals(), :thorough, edit rng)
   var found = Findings { layouts: [finish(best, needs)] }
   deal_count = packed.shop.deals.size
@@ -30,6 +38,10 @@ pub fn find(packed: Draft, needs: Needs, edit rng: Rng) -> Findings {
   // else. When one turns out to be better, every deal is therefore tried again from that one.
   var is_hopeless = List.filled(deal_count, false), tries_since_better = 0
   for turn in 0..max_rounds * deal_count {
+    invariant tries_since_better <= turn and is_hopeless.size == deal_count
+    invariant every at in turn..deal_count { not is_hopeless[at] }
+    invariant every at in 0..min(turn, deal_count) { reverse_decision(_, _, at, _) called }
+
     if tries_since_better == deal_count { break }
     tries_since_better += 1
     deal = turn % deal_count
@@ -62,6 +74,19 @@ fn total(draft: Draft, needs: Needs) -> Money { draft.earnings_with(needs.met_de
 // A layout that does without the deal if `best` meets it, and otherwise one that meets it, if any
 // can be found. As a last resort, that may leave a staple short.
 fn reverse_decision(best: Draft, needs: Needs, deal: Int, edit rng: Rng) -> Draft? {
+  // A deal that's met is searched for without its payment, or it would seem to cost nothing.
+  claim if needs.met_deals(best).has(deal) {
+    any search.improve(_, asked, _, _) returned other {
+      asked.stances.get(deal) == :ignored and result == other
+    }
+  }
+
+  // It only gives up when every search of empty shelves has fallen short, even one without staples.
+  claim if result is none {
+    (any search.pack(_, asked, _) returned _ { asked.staples.is_empty() })
+      and every search.pack(_, asked, _) returned packed { asked.shortfall_mm(packed) != 0 }
+  }
+
   if needs.met_deals(best).has(deal) {
     return search.improve(best, needs.with_stance(deal, :ignored), :gentle, edit rng)
   }

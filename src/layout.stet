@@ -71,6 +71,7 @@ pub fn Layout.stock(self, shop: Shop, product: Int) -> Stock {
 // Fails with the first rule that the layout breaks.
 pub fn Layout.check_rules(self, shop: Shop) {
   claim succeeds == (all_fit(shop, self) and protects_staples(shop, self))
+  claim (fails :staple_is_short(_)) == (all_fit(shop, self) and not protects_staples(shop, self))
 
   if @rows.size != shop.shelves.size { fail Breach.wrong_shelf_count }
   for at, shelf in shop.shelves {

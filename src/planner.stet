@@ -1,10 +1,10 @@
 // The library's entry point: from a shop to its plan.
 import random
 import ./candidates
-import ./conditions
+import ./conditions { all_hold }
 import ./deal { Deal }
 import ./draft { Draft }
-import ./layout { Layout }
+import ./layout { Layout, all_fit, protects_staples }
 import ./needs { Needs }
 import ./plan { Plan }
 import ./sales { Money }
@@ -31,6 +31,34 @@ pub type Verdict =
 pub type Outcome {
   pub readonly plan: Plan,
   pub readonly verdicts: List<Verdict>,  // For each of the shop's deals.
+
+  // What the search found, which the plan and the verdicts rest on.
+  pub readonly compared: List<Plan>,
+  pub readonly short_of_staples: List<Layout>,
+}
+
+// The plan is the best of those that were found, and they all keep the rules.
+pub spec fn Outcome.is_best_found(self, shop: Shop) -> Bool {
+  @compared.has(@plan) and every other in @compared {
+    other.is_sound(shop)
+      and other.counts_its_stock(shop)
+      and other.sales.units + other.payments.units <= @plan.sales.units + @plan.payments.units
+  }
+}
+
+// A cost is the exact one among the plans that were found, and a deal goes without one only if none
+// of them meets it. The staples are blamed only if a layout fits and meets it by leaving one short.
+spec fn Outcome.supports(self, shop: Shop, deal: Int, offer: Deal, verdict: Verdict) -> Bool {
+  is_unmet = every other in @compared { not all_hold(shop, other.layout, offer) }
+  match verdict {
+    :accepted(found) | :costs_too_much(found) =>
+      found.is_weighed_among(@compared, deal) and found.adds_up(shop)
+    :needs_staple_space => is_unmet and any layout in @short_of_staples {
+      all_fit(shop, layout) and all_hold(shop, layout, offer) and not protects_staples(shop, layout)
+    }
+    :does_not_fit => is_unmet
+      and every layout in @short_of_staples { not all_hold(shop, layout, offer) }
+  }
 }
 
 // A verdict agrees with the plan, and with its own figures.
@@ -58,6 +86,19 @@ pub fn plan(shop: Shop) -> Outcome {
     }
   }
 
+  claim if succeeds {
+    result.is_best_found(shop)
+      and every at, offer in shop.deals { result.supports(shop, at, offer, result.verdicts[at]) }
+  }
+
+  // Nothing that the search found is left out.
+  claim if succeeds {
+    candidates.find called and every candidates.find(_, _, _) returned findings {
+      result.compared.map(each => each.layout) == findings.layouts
+        and result.short_of_staples == findings.short_of_staples
+    }
+  }
+
   shop.check_names()
   var rng = random.new(search.seed)
   empty = Draft.empty(shop)
@@ -69,6 +110,12 @@ pub fn plan(shop: Shop) -> Outcome {
   plans = findings.layouts.map(layout => Plan.of(shop, layout) catch _ {
     panic("the search only makes layouts that keep the rules")
   })
+
+  for layout in findings.short_of_staples {
+    if not only_lacks_staples(shop, layout) {
+      panic("a layout is only set aside for a short staple")
+    }
+  }
 
   chosen = plans[tradeoff.best_of(plans)]
   verdicts = List.filled_by(
@@ -82,12 +129,21 @@ pub fn plan(shop: Shop) -> Outcome {
       none => obstacle(shop, shop.deals[deal], findings.short_of_staples)
     },
   )
-  Outcome { plan: chosen, verdicts }
+  Outcome { plan: chosen, verdicts, compared: plans, short_of_staples: findings.short_of_staples }
+}
+
+fn only_lacks_staples(shop: Shop, layout: Layout) -> Bool {
+  claim result == (all_fit(shop, layout) and not protects_staples(shop, layout))
+
+  layout.check_rules(shop) catch breach { return breach is :staple_is_short(_) }
+  false
 }
 
 // Why no plan meets this deal.
 fn obstacle(shop: Shop, offer: Deal, short_of_staples: [Layout]) -> Verdict {
   claim result is :needs_staple_space | :does_not_fit
+  claim (result is :needs_staple_space)
+    == any layout in short_of_staples { all_hold(shop, layout, offer) }
 
   fits_alone = short_of_staples.any(layout => conditions.are_met(shop, layout, offer))
   if fits_alone { :needs_staple_space } else { :does_not_fit }
