@@ -13,7 +13,7 @@ spec fn shows(shop: Shop, goods: Goods, run: Run) -> Bool {
   shop.products.get(run.product) is some(product) and is_one_of(goods, product)
 }
 
-spec fn is_eye_level(shop: Shop, shelf: Int) -> Bool {
+pub spec fn is_eye_level(shop: Shop, shelf: Int) -> Bool {
   shop.shelves.get(shelf) is some(found) and found.eye_level
 }
 

@@ -1,6 +1,9 @@
 // A layout that's being worked on. It keeps the totals that a search asks for after each change,
 // and can take changes back.
-import ./layout { Layout, Run }
+part proofs/draft
+
+import ./conditions { is_eye_level }
+import ./layout { Layout, Run, packs_of }
 import ./sales { Money, Stock }
 import ./shop { Name, Shop }
 
@@ -20,6 +23,34 @@ pub type Draft {
   pub readonly earnings: Money = 0,
   pub readonly run_count: Int = 0,
   journal: List<Change> = [],
+}
+  claim @slots.size == @shop.shelves.size and @holdings.size == @shop.products.size
+  claim every shelf, slots in @slots {
+    slots.size == @shop.products.size and every product, slot in slots {
+      slot.capacity == @shop.shelves[shelf].capacity(@shop.products[product])
+        and (slot.facings == 0 or (slot.facings > 0 and slot.capacity > 0))
+    }
+  }
+
+  // The totals are never out of date.
+  claim every product, holding in @holdings {
+    holding.facings == @slots.sum(slots => slots.get(product)?.facings else 0)
+      and holding.stock.at_eye_level == packs_at(@shop, @slots, product, true)
+      and holding.stock.elsewhere == packs_at(@shop, @slots, product, false)
+      and holding.earnings
+        == sales.earnings(@shop.products[product], holding.stock, @shop.eye_level_lift_percent)
+  }
+  claim @earnings.units == @holdings.sum(holding => holding.earnings.units)
+  claim every method { @shop == old @shop }
+
+// A product's packs on the shelves that are at eye level, or on those that aren't.
+spec fn packs_at(shop: Shop, slots: [List<Slot>], product: Int, eye_level: Bool) -> Int {
+  range_list(0, slots.size)
+    .sum(at => if is_eye_level(shop, at) == eye_level { packs_in(slots, at, product) } else { 0 })
+}
+
+spec fn packs_in(slots: [List<Slot>], shelf: Int, product: Int) -> Int {
+  if slots.get(shelf)?.get(product) is some(slot) { slot.facings * slot.capacity } else { 0 }
 }
 
 pub fn Draft.empty(shop: Shop) -> Draft {
@@ -44,8 +75,20 @@ pub fn Draft.room_for(self, shelf: Int, product: Int) -> Int {
 
 // The products that have a facing on this shelf.
 pub fn Draft.products_on(self, shelf: Int) -> List<Int> {
+  claim every product in result {
+    @slots[shelf].get(product) is some(slot) and slot.facings > 0
+  }
+
+  claim every product, slot in @slots[shelf] {
+    result.count(each => each == product) == if slot.facings > 0 { 1 } else { 0 }
+  }
+
   var products = List<Int>()
   for product, slot in @slots[shelf] {
+    invariant every at, other in @slots[shelf] {
+      products.count(each => each == at) == if at < product and other.facings > 0 { 1 } else { 0 }
+    }
+
     if slot.facings > 0 { products.push(product) }
   }
 
@@ -102,6 +145,10 @@ pub fn Draft.remove_product(edit self, product: Int) {
 }
 
 fn Draft.apply(edit self, shelf: Int, product: Int, facings: Int) {
+  require @slots[shelf][product].facings + facings >= 0
+  require facings == 0 or @slots[shelf][product].capacity > 0
+
+  spec before = @slots
   holding = @holding_after(shelf, product, facings)
   @earnings += holding.earnings - @holdings[product].earnings
   @holdings[product] = holding
@@ -110,6 +157,12 @@ fn Draft.apply(edit self, shelf: Int, product: Int, facings: Int) {
   if @slots[shelf][product].facings == 0 { @run_count += 1 }
   @slots[shelf][product].facings += facings
   if @slots[shelf][product].facings == 0 { @run_count -= 1 }
+  prove every other in 0..@holdings.size {
+    packs_at(@shop, @slots, other, true) == @holdings[other].stock.at_eye_level
+      and packs_at(@shop, @slots, other, false) == @holdings[other].stock.elsewhere
+  } by {
+    one_shelf_changes(@shop, before, @slots, shelf, other)
+  }
 }
 
 // The shelves that were changed since changes were last kept.
@@ -126,12 +179,33 @@ pub fn Draft.undo_changes(edit self) {
   while @journal.pop() is some(change) { @apply(change.shelf, change.product, -change.facings) }
 }
 
+// The row has one run for each product that has facings in these slots, and no other.
+pub spec fn lays_out(row: [Run], slots: [Slot]) -> Bool {
+  (every run in row {
+    slots.get(run.product) is some(slot)
+      and run.facings == slot.facings
+      and run.high * run.deep == slot.capacity
+  })
+    and every product, slot in slots {
+      row.count(run => run.product == product) == if slot.facings > 0 { 1 } else { 0 }
+    }
+}
+
+pub spec fn Draft.is_laid_out_as(self, layout: Layout) -> Bool {
+  layout.rows.size == @slots.size
+    and every shelf, row in layout.rows { lays_out(row, @slots[shelf]) }
+}
+
 pub fn Draft.to_layout(self) -> Layout {
+  claim @is_laid_out_as(result)
+
   Layout { rows: List.filled_by(@shop.shelves.size, shelf => @row(shelf)) }
 }
 
 // Sorting by brand and then by category puts side by side whatever goods a block can ask for.
 fn Draft.row(self, shelf: Int) -> List<Run> {
+  claim lays_out(result, @slots[shelf])
+
   products = @products_on(shelf)
     .sorted_by(at => (label(@shop.products[at].brand), Text(@shop.products[at].category)))
   products.map(product => Run {

@@ -83,3 +83,15 @@ pub fn earnings(product: Product, stock: Stock, lift: Lift) -> Money {
   earned = i128(sold * period_days) * product.margin.units
   Money.units(Int(earned / (parts_per_pack(lift) * product.restock_days * 100)))
 }
+
+// More packs never earn less, unless they're sold at a loss. Nor do the same packs at eye level.
+pub proof fn more_never_earns_less(product: Product, fewer: Stock, more: Stock, lift: Lift) {
+  require product.margin >= 0
+  require fewer.at_eye_level <= more.at_eye_level
+  require fewer.at_eye_level + fewer.elsewhere <= more.at_eye_level + more.elsewhere
+  claim earnings(product, fewer, lift) <= earnings(product, more, lift)
+}
+
+pub proof fn only_a_margin_earns(product: Product, stock: Stock, lift: Lift) {
+  claim if earnings(product, stock, lift) > 0 { product.margin > 0 }
+}
