@@ -131,8 +131,48 @@ pub fn Draft.width_mm(self, product: Int) -> Int {
   @holdings[product].facings * @shop.products[product].width_mm
 }
 
+// The only difference is this many more facings of one product on one shelf.
+pub spec fn Draft.differs_from(
+  self,
+  before: Draft,
+  shelf: Int,
+  product: Int,
+  facings: Int,
+) -> Bool {
+  @shop == before.shop
+    and 0 <= shelf < @slots.size
+    and 0 <= product < @holdings.size
+    and (every at, slots in @slots {
+      every other, slot in slots {
+        slot.facings
+          == before.slots[at][other].facings
+            + if at == shelf and other == product { facings } else { 0 }
+      }
+    })
+    and (every other, holding in @holdings {
+      other == product or holding == before.holdings[other]
+    })
+    and @holdings[product].facings == before.holdings[product].facings + facings
+    and @holdings[product].stock.at_eye_level
+      == before.holdings[product].stock.at_eye_level
+        + (if @shop.shelves[shelf].eye_level {
+          facings * @slots[shelf][product].capacity
+        } else {
+          0
+        })
+    and @holdings[product].stock.elsewhere
+      == before.holdings[product].stock.elsewhere
+        + (if @shop.shelves[shelf].eye_level {
+          0
+        } else {
+          facings * @slots[shelf][product].capacity
+        })
+}
+
 // Adds facings, or removes them if the number is negative.
 pub fn Draft.adjust(edit self, shelf: Int, product: Int, facings: Int) {
+  claim @differs_from(old self, shelf, product, facings)
+
   @apply(shelf, product, facings)
   @journal.push(Change { shelf, product, facings })
 }

@@ -92,6 +92,8 @@ pub fn Needs.may_need(self, draft: Draft, shelf: Int, product: Int, deals: [Int]
 
 // Adds a facing, unless that would leave one of these deals short of its share.
 pub fn Needs.try_add(self, edit draft: Draft, shelf: Int, product: Int, deals: [Int]) -> Bool {
+  claim draft.differs_from(old draft, shelf, product, if result { 1 } else { 0 })
+
   draft.adjust(shelf, product, 1)
   spoils_share = deals.any(
     deal => @demands[deal].any(

@@ -1,39 +1,106 @@
 // Shares out the width that's left when no further facing would sell more. The products that earn
 // get it in proportion to their earnings, as nearly as whole packs allow.
-import ./draft { Draft }
+part proofs/spare
+
+import ./draft { Draft, stock_is_true }
+import ./layout { Layout }
 import ./needs { Needs }
+import ./sales
 
 // `priority` is the earnings per millimeter that the product would have with one more facing.
 type Claimant { product: Int, priority: F64 }
 
+// No facing is taken away, no product earns less, and one that earns nothing gets no more width.
+spec fn only_adds(before: Draft, after: Draft) -> Bool {
+  after.shop == before.shop
+    and (every product, holding in before.holdings {
+      after.holdings[product].earnings >= holding.earnings
+        and (holding.earnings > 0 or after.holdings[product] == holding)
+    })
+    and every shelf, slots in before.slots {
+      every product, slot in slots {
+        after.slots[shelf][product].facings == slot.facings
+          or (after.slots[shelf][product].facings > slot.facings
+            and before.holdings[product].earnings > 0)
+      }
+    }
+}
+
 // It never lowers the earnings, or spoils a deal that the draft meets.
 pub fn share_out(take start: Draft, needs: Needs) -> Draft {
+  claim only_adds(old start, result)
+
+  spec before = start
   var draft = start
   met_deals = needs.met_deals(draft)
 
   // Widening a run is tidier than starting one on another shelf, so that's tried first.
   for may_start_run in [false, true] {
+    invariant only_adds(before, draft)
+
     var queue = Heap<Claimant>()
     for product, holding in draft.holdings {
+      invariant every each in queue.items() { earns(before, each) }
+
       if holding.earnings > 0 { queue.push(claimant(draft, product), comes_first) }
     }
 
     // A product that a rival's share holds back gets another turn after each facing that's added.
     var held_back = List<Claimant>()
     while queue.pop(comes_first) is some(next) {
+      invariant only_adds(before, draft)
+      invariant every each in queue.items() { earns(before, each) }
+      invariant every each in held_back { earns(before, each) }
+
       shelf = pick_shelf(draft, next.product, may_start_run) else continue
-      if not needs.try_add(edit draft, shelf, next.product, met_deals) {
+      spec earlier = draft
+      is_added = needs.try_add(edit draft, shelf, next.product, met_deals)
+      proof adding_keeps_earnings(
+        before,
+        earlier,
+        draft,
+        shelf,
+        next.product,
+        if is_added { 1 } else { 0 },
+      )
+      if not is_added {
         held_back.push(next)
         continue
       }
 
       queue.push(claimant(draft, next.product), comes_first)
-      while held_back.pop() is some(waiting) { queue.push(waiting, comes_first) }
+      while held_back.pop() is some(waiting) {
+        invariant every each in queue.items() { earns(before, each) }
+        invariant every each in held_back { earns(before, each) }
+
+        queue.push(waiting, comes_first)
+      }
     }
   }
 
   draft.keep_changes()
   draft
+}
+
+// So no product earns less in the layout that's printed.
+pub proof fn keeps_earnings(
+  start: Draft,
+  shared: Draft,
+  before: Layout,
+  after: Layout,
+  product: Int,
+) {
+  require only_adds(start, shared), start.is_laid_out_as(before), shared.is_laid_out_as(after)
+  require 0 <= product < start.shop.products.size
+
+  spec shop = start.shop
+  claim if before.stock(shop, product) returns had and after.stock(shop, product) returns has {
+    sales.earnings(shop.products[product], has, shop.eye_level_lift_percent)
+      >= sales.earnings(shop.products[product], had, shop.eye_level_lift_percent)
+  }
+
+  stock_is_true(start, before, product)
+  stock_is_true(shared, after, product)
 }
 
 fn claimant(draft: Draft, product: Int) -> Claimant {
