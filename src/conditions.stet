@@ -3,13 +3,13 @@ import ./deal { Block, Condition, Deal, EyeLevel, Goods, Share }
 import ./layout { Layout, Run }
 import ./shop { Product, Shop }
 
-spec fn is_one_of(goods: Goods, product: Product) -> Bool {
+pub spec fn is_one_of(goods: Goods, product: Product) -> Bool {
   (goods.product is none or goods.product == product.name)
     and (goods.brand is none or goods.brand == product.brand)
     and (goods.category is none or goods.category == product.category)
 }
 
-spec fn shows(shop: Shop, goods: Goods, run: Run) -> Bool {
+pub spec fn shows(shop: Shop, goods: Goods, run: Run) -> Bool {
   shop.products.get(run.product) is some(product) and is_one_of(goods, product)
 }
 
@@ -17,7 +17,7 @@ pub spec fn is_eye_level(shop: Shop, shelf: Int) -> Bool {
   shop.shelves.get(shelf) is some(found) and found.eye_level
 }
 
-spec fn facings_at_eye_level(shop: Shop, goods: Goods, rows: [List<Run>]) -> Int {
+pub spec fn facings_at_eye_level(shop: Shop, goods: Goods, rows: [List<Run>]) -> Int {
   last = rows.last() else return 0
   facings = last.sum(run => if shows(shop, goods, run) { run.facings } else { 0 })
   facings_at_eye_level(shop, goods, rows[..rows.size - 1])
@@ -25,24 +25,24 @@ spec fn facings_at_eye_level(shop: Shop, goods: Goods, rows: [List<Run>]) -> Int
 }
 
 // The facings of the goods that stand side by side at the right end of these runs.
-spec fn trailing_block(shop: Shop, goods: Goods, runs: [Run]) -> Int {
+pub spec fn trailing_block(shop: Shop, goods: Goods, runs: [Run]) -> Int {
   last = runs.last() else return 0
   if not shows(shop, goods, last) { return 0 }
   trailing_block(shop, goods, runs[..runs.size - 1]) + last.facings
 }
 
-spec fn has_block(shop: Shop, wanted: Block, row: [Run]) -> Bool {
+pub spec fn has_block(shop: Shop, wanted: Block, row: [Run]) -> Bool {
   any end in 0..row.size {
     trailing_block(shop, wanted.goods, row[..end + 1]) >= wanted.facings
   }
 }
 
-spec fn width_in_category(shop: Shop, category: Str, run: Run) -> Int {
+pub spec fn width_in_category(shop: Shop, category: Str, run: Run) -> Int {
   product = shop.products.get(run.product) else return 0
   if product.category == category { run.facings * product.width_mm } else { 0 }
 }
 
-spec fn has_share(shop: Shop, wanted: Share, rows: [List<Run>]) -> Bool {
+pub spec fn has_share(shop: Shop, wanted: Share, rows: [List<Run>]) -> Bool {
   whole = rows.sum(row => row.sum(run => width_in_category(shop, wanted.category, run)))
   theirs = rows.sum(row => row.sum(run => if shows(shop, wanted.goods, run) {
     width_in_category(shop, wanted.category, run)

@@ -1,7 +1,13 @@
 // A deal's condition in the form that the search works with. This only steers the search. Whether a
 // payment is counted is decided by the conditions module.
-import ./deal { Condition }
-import ./draft { Draft }
+part proofs/demand
+
+import ./conditions {
+  facings_at_eye_level, has_block, holds, is_eye_level, shows, trailing_block, width_in_category,
+}
+import ./deal { Block, Condition, Goods, Share }
+import ./draft { Draft, Slot, is_grouped, lays_out }
+import ./layout { Layout, Run }
 import ./shop { Product, Shop }
 
 pub data Demand {
@@ -11,18 +17,79 @@ pub data Demand {
   shelves: List<Int>,  // The shelves where its facings count.
 }
 
-pub fn Demand.of(shop: Shop, condition: Condition) -> Demand {
-  needs_eye_level = match condition {
-    :eye_level(_) => true
-    :block(wanted) => wanted.eye_level
-    :share(_) => false
+pub spec fn Demand.is_for(self, shop: Shop, condition: Condition) -> Bool {
+  @condition == condition
+    and @helpers == range_list(0, shop.products.size)
+      .filter(at => shop.products.get(at) is some(product) and condition.is_helped_by(product))
+    and @rivals == range_list(0, shop.products.size)
+      .filter(at => shop.products.get(at) is some(product) and is_rival(condition, product))
+    and @shelves == range_list(0, shop.shelves.size)
+      .filter(at => is_eye_level(shop, at) or not needs_eye_level(condition))
+}
+
+pub spec fn Demand.is_met(self, draft: Draft) -> Bool {
+  match @condition {
+    :eye_level(wanted) =>
+      @shelves.sum(shelf => facings_of(draft, shelf, @helpers)) >= wanted.facings
+    :block(wanted) => any shelf in @shelves { facings_of(draft, shelf, @helpers) >= wanted.facings }
+    :share(wanted) => {
+      theirs = width_of(draft, @helpers)
+      theirs > 0 and theirs * 100 >= (theirs + width_of(draft, @rivals)) * wanted.percent
+    }
   }
+}
+
+spec fn facings_of(draft: Draft, shelf: Int, products: [Int]) -> Int {
+  products.sum(product => draft.slots.get(shelf)?.get(product)?.facings else 0)
+}
+
+spec fn width_of(draft: Draft, products: [Int]) -> Int {
+  products.sum(
+    product => (draft.holdings.get(product)?.facings else 0)
+      * (draft.shop.products.get(product)?.width_mm else 0)
+  )
+}
+
+// The search takes a condition to be met exactly when the draft's layout meets it.
+pub proof fn agrees_with_layout(
+  demand: Demand,
+  condition: Condition,
+  draft: Draft,
+  layout: Layout,
+) {
+  require demand.is_for(draft.shop, condition), draft.is_laid_out_as(layout)
+  require draft.shop.has_distinct_products()
+  claim demand.is_met(draft) == holds(draft.shop, layout, condition)
+
+  match condition {
+    :eye_level(wanted) =>
+      eye_level_agrees(draft, layout, wanted.goods, demand.helpers, layout.rows.size)
+    :block(wanted) => prove every shelf, row in layout.rows {
+      has_block(draft.shop, wanted, row)
+        == (facings_of(draft, shelf, demand.helpers) >= wanted.facings)
+    } by {
+      block_agrees(draft, layout, wanted, demand.helpers, shelf)
+    }
+    :share(wanted) => share_agrees(draft, layout, wanted, demand)
+  }
+}
+
+pub fn Demand.of(shop: Shop, condition: Condition) -> Demand {
+  claim result.is_for(shop, condition)
 
   Demand {
     condition,
     helpers: positions(shop.products, product => condition.is_helped_by(product)),
     rivals: positions(shop.products, product => is_rival(condition, product)),
-    shelves: positions(shop.shelves, shelf => shelf.eye_level or not needs_eye_level),
+    shelves: positions(shop.shelves, shelf => shelf.eye_level or not needs_eye_level(condition)),
+  }
+}
+
+fn needs_eye_level(condition: Condition) -> Bool {
+  match condition {
+    :eye_level(_) => true
+    :block(wanted) => wanted.eye_level
+    :share(_) => false
   }
 }
 
@@ -33,15 +100,27 @@ fn is_rival(condition: Condition, product: Product) -> Bool {
 }
 
 fn positions<T>(items: [T], is_wanted: fn(T) -> Bool) -> List<Int> {
-  List.filled_by(items.size, at => at).filter(at => is_wanted(items[at]))
+  claim result
+    == range_list(0, items.size).filter(at => items.get(at) is some(item) and is_wanted(item))
+
+  var found = List<Int>()
+  for at, item in items {
+    if is_wanted(item) { found.push(at) }
+  }
+
+  found
 }
 
 pub fn Demand.facings_on(self, draft: Draft, shelf: Int) -> Int {
+  claim result == facings_of(draft, shelf, @helpers)
+
   @helpers.sum(product => draft.slots[shelf][product].facings)
 }
 
 // About how much more width the goods need. It's 0 only if the condition is met.
 pub fn Demand.shortfall_mm(self, draft: Draft) -> Int {
+  claim result >= 0 and (result == 0) == @is_met(draft)
+
   missing_facings = match @condition {
     :eye_level(wanted) => wanted.facings - @shelves.sum(shelf => @facings_on(draft, shelf))
     :block(wanted) => wanted.facings - @largest_block(draft)

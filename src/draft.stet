@@ -5,7 +5,7 @@ part proofs/draft
 import ./conditions { is_eye_level }
 import ./layout { Layout, Run, packs_of }
 import ./sales { Money, Stock }
-import ./shop { Name, Shop }
+import ./shop { Name, Product, Shop }
 
 // One product's place on one shelf. `capacity` is the packs in a facing, or 0 if it doesn't fit.
 pub data Slot { capacity: Int, facings: Int = 0 }
@@ -231,9 +231,29 @@ pub spec fn lays_out(row: [Run], slots: [Slot]) -> Bool {
     }
 }
 
+// Nothing else comes between two runs of one brand, or of one brand and category.
+pub spec fn is_grouped(shop: Shop, row: [Run]) -> Bool {
+  every last in 0..row.size {
+    every middle in 0..last {
+      every first in 0..middle {
+        shop.products.get(row[first].product) is some(left)
+          and shop.products.get(row[middle].product) is some(between)
+          and shop.products.get(row[last].product) is some(right)
+          and may_stand_between(left, between, right)
+      }
+    }
+  }
+}
+
+pub spec fn may_stand_between(left: Product, between: Product, right: Product) -> Bool {
+  left.brand != right.brand
+    or (between.brand == left.brand
+      and (left.category != right.category or between.category == left.category))
+}
+
 pub spec fn Draft.is_laid_out_as(self, layout: Layout) -> Bool {
   layout.rows.size == @slots.size
-    and every shelf, row in layout.rows { lays_out(row, @slots[shelf]) }
+    and every shelf, row in layout.rows { lays_out(row, @slots[shelf]) and is_grouped(@shop, row) }
 }
 
 pub fn Draft.to_layout(self) -> Layout {
@@ -242,12 +262,11 @@ pub fn Draft.to_layout(self) -> Layout {
   Layout { rows: List.filled_by(@shop.shelves.size, shelf => @row(shelf)) }
 }
 
-// Sorting by brand and then by category puts side by side whatever goods a block can ask for.
 fn Draft.row(self, shelf: Int) -> List<Run> {
   claim lays_out(result, @slots[shelf])
+  claim is_grouped(@shop, result)
 
-  products = @products_on(shelf)
-    .sorted_by(at => (label(@shop.products[at].brand), Text(@shop.products[at].category)))
+  products = in_display_order(@shop, @products_on(shelf))
   products.map(product => Run {
     product,
     facings: @slots[shelf][product].facings,
@@ -255,6 +274,31 @@ fn Draft.row(self, shelf: Int) -> List<Run> {
     deep: @shop.shelves[shelf].packs_deep(@shop.products[product]),
   })
 }
+
+// Sorting by brand and then by category puts side by side whatever goods a block can ask for.
+fn in_display_order(shop: Shop, products: [Int]) -> List<Int> {
+  proved require every at in products { 0 <= at < shop.products.size }
+  claim every at in result { products.has(at) }
+  claim every at: Int {
+    result.count(each => each == at) == products.count(each => each == at)
+  }
+
+  claim every last in 0..result.size {
+    every middle in 0..last {
+      every first in 0..middle {
+        may_stand_between(
+          shop.products[result[first]],
+          shop.products[result[middle]],
+          shop.products[result[last]],
+        )
+      }
+    }
+  }
+
+  products.sorted_by(at => sort_key(shop.products[at]))
+}
+
+fn sort_key(product: Product) -> (Text, Text) { (label(product.brand), Text(product.category)) }
 
 fn label(name: Name?) -> Text {
   if name is some(text) { text } else { "" }

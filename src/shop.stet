@@ -93,7 +93,15 @@ pub fn Product.minimum(self) -> Int {
   @minimum_packs else max(1, (@sold_per_day.units * @restock_days).ceil_div(1000))
 }
 
+pub spec fn Shop.has_distinct_products(self) -> Bool {
+  every later in 0..@products.size {
+    every at in 0..later { @products[at].name != @products[later].name }
+  }
+}
+
 pub fn Shop.check_names(self) {
+  claim if succeeds { @has_distinct_products() }
+
   check_distinct(@shelves.map(shelf => shelf.name))
   check_distinct(@products.map(product => product.name))
   check_spelling(@products.map(product => product.category))
@@ -109,6 +117,12 @@ pub fn Shop.check_names(self) {
 }
 
 fn check_distinct(names: [Name]) {
+  claim if succeeds {
+    every later in 0..names.size {
+      every at in 0..later { names[at] != names[later] }
+    }
+  }
+
   var seen = Set<Text>()
   for name in names {
     if not seen.add(unicode.name_key(name)) { fail Mistake.repeated_name(name) }

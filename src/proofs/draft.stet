@@ -53,3 +53,10 @@ pub proof fn stock_is_true(draft: Draft, layout: Layout, product: Int) {
     0
   }) == packs_at(draft.shop, draft.slots, product, true)
 }
+
+proof fn sorting_groups(left: Product, between: Product, right: Product) {
+  about may_stand_between
+  claim if sort_key(left) <= sort_key(between) and sort_key(between) <= sort_key(right) {
+    may_stand_between(left, between, right)
+  }
+}
