@@ -7,7 +7,7 @@ import ./needs { Needs }
 import ./sales { Money }
 import ./search
 import ./shop { Shop }
-import ./spare
+import ./spare { finish }
 
 // On a large shop, almost any further search finds a few cents, so the rounds need an end.
 const max_rounds = 3
@@ -18,11 +18,15 @@ pub data Findings { layouts: List<Layout>, short_of_staples: List<Layout> = [] }
 
 // `packed` has every staple's minimum.
 pub fn find(packed: Draft, needs: Needs, edit rng: Rng) -> Findings {
+  proved require needs.is_for(packed.shop) and packed.shop.has_distinct_products()
+
   // Every deal gets a search of its own, and no layout from those is thrown away.
   claim every deal in 0..packed.shop.deals.size { reverse_decision(_, _, deal, _) called }
   claim every reverse_decision(_, _, _, _) returned reversed {
     if reversed is some(other) {
-      result.layouts.has(finish(other, needs)) or result.short_of_staples.has(other.to_layout())
+      other.shop == packed.shop
+        and (result.layouts.has(finish(other, needs))
+          or result.short_of_staples.has(other.to_layout()))
     }
   }
 
@@ -38,6 +42,7 @@ pub fn find(packed: Draft, needs: Needs, edit rng: Rng) -> Findings {
   // else. When one turns out to be better, every deal is therefore tried again from that one.
   var is_hopeless = List.filled(deal_count, false), tries_since_better = 0
   for turn in 0..max_rounds * deal_count {
+    invariant best.shop == packed.shop
     invariant tries_since_better <= turn and is_hopeless.size == deal_count
     invariant every at in turn..deal_count { not is_hopeless[at] }
     invariant every at in 0..min(turn, deal_count) { reverse_decision(_, _, at, _) called }
@@ -67,13 +72,13 @@ pub fn find(packed: Draft, needs: Needs, edit rng: Rng) -> Findings {
   found
 }
 
-fn finish(draft: Draft, needs: Needs) -> Layout { spare.share_out(draft, needs).to_layout() }
-
 fn total(draft: Draft, needs: Needs) -> Money { draft.earnings_with(needs.met_deals(draft)) }
 
 // A layout that does without the deal if `best` meets it, and otherwise one that meets it, if any
 // can be found. As a last resort, that may leave a staple short.
 fn reverse_decision(best: Draft, needs: Needs, deal: Int, edit rng: Rng) -> Draft? {
+  claim if result is some(other) { other.shop == best.shop }
+
   // A deal that's met is searched for without its payment, or it would seem to cost nothing.
   claim if needs.met_deals(best).has(deal) {
     any search.improve(_, asked, _, _) returned other {

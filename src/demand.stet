@@ -74,6 +74,27 @@ pub proof fn agrees_with_layout(
   }
 }
 
+// Only a rival's facing can spoil a condition that's met.
+pub proof fn stays_met(
+  demand: Demand,
+  before: Draft,
+  after: Draft,
+  shelf: Int,
+  product: Int,
+  facings: Int,
+) {
+  require after.differs_from(before, shelf, product, facings)
+  require facings == 0 or (facings > 0 and not demand.rivals.has(product))
+  claim if demand.is_met(before) { demand.is_met(after) }
+
+  prove every at: Int {
+    facings_of(after, at, demand.helpers) >= facings_of(before, at, demand.helpers)
+  }
+
+  prove width_of(after, demand.helpers) >= width_of(before, demand.helpers)
+  prove width_of(after, demand.rivals) == width_of(before, demand.rivals)
+}
+
 pub fn Demand.of(shop: Shop, condition: Condition) -> Demand {
   claim result.is_for(shop, condition)
 

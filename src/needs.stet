@@ -1,7 +1,8 @@
 // What a draft has to provide before earnings matter, and how far it is from that. This only steers
 // the search. Whether a layout keeps the rules is decided by the layout module.
-import ./demand { Demand }
+import ./demand { Demand, stays_met }
 import ./draft { Draft }
+import ./shop { Shop }
 
 pub data Staple { product: Int, minimum: Int, best_capacity: Int }
 
@@ -22,7 +23,22 @@ pub StapleFitsNowhere is Shown {
   fn text(self) -> Text { "the staple \"{@name}\" doesn't fit on any shelf" }
 }
 
+// These are the demands of the shop's own deals, and the search is free to take any of them.
+pub spec fn Needs.is_for(self, shop: Shop) -> Bool {
+  @demands.size == shop.deals.size == @stances.size and every deal, offer in shop.deals {
+    @stances[deal] is :optional
+      and @demands[deal].size == offer.conditions.size
+      and every at, condition in offer.conditions { @demands[deal][at].is_for(shop, condition) }
+  }
+}
+
+pub spec fn Needs.meets(self, draft: Draft, deal: Int) -> Bool {
+  @demands.get(deal) is some(demands) and every demand in demands { demand.is_met(draft) }
+}
+
 pub fn Needs.of(draft: Draft) -> Needs {
+  claim if succeeds { result.is_for(draft.shop) }
+
   var staples = List<Staple>()
   for at, product in draft.shop.products {
     if not product.staple { continue }
@@ -73,6 +89,10 @@ pub fn Needs.shortfall_mm(self, draft: Draft) -> Int {
 
 // The deals that the draft meets, apart from those that are ignored.
 pub fn Needs.met_deals(self, draft: Draft) -> List<Int> {
+  claim every deal, stance in @stances {
+    result.has(deal) == (stance is not :ignored and @meets(draft, deal))
+  }
+
   var met = List<Int>()
   for deal, stance in @stances {
     if stance is not :ignored and @demands[deal].all(demand => demand.shortfall_mm(draft) == 0) {
@@ -93,7 +113,11 @@ pub fn Needs.may_need(self, draft: Draft, shelf: Int, product: Int, deals: [Int]
 // Adds a facing, unless that would leave one of these deals short of its share.
 pub fn Needs.try_add(self, edit draft: Draft, shelf: Int, product: Int, deals: [Int]) -> Bool {
   claim draft.differs_from(old draft, shelf, product, if result { 1 } else { 0 })
+  claim every deal in deals {
+    if @meets(old draft, deal) { @meets(draft, deal) }
+  }
 
+  spec before = draft
   draft.adjust(shelf, product, 1)
   spoils_share = deals.any(
     deal => @demands[deal].any(
@@ -101,5 +125,15 @@ pub fn Needs.try_add(self, edit draft: Draft, shelf: Int, product: Int, deals: [
     )
   )
   if spoils_share { draft.adjust(shelf, product, -1) }
+  prove every demands in @demands {
+    every demand in demands {
+      if demand.is_met(before) and (spoils_share or not demand.rivals.has(product)) {
+        demand.is_met(draft)
+      }
+    }
+  } by {
+    stays_met(demand, before, draft, shelf, product, if spoils_share { 0 } else { 1 })
+  }
+
   not spoils_share
 }

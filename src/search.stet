@@ -35,6 +35,8 @@ fn step_count(shop: Shop, per_shelf: Int) -> Int {
 // Starts from empty shelves, and places only what's needed. The result is the closest that it came,
 // which may still fall short.
 pub fn pack(empty: Draft, needs: Needs, edit rng: Rng) -> Draft {
+  claim result.shop == empty.shop
+
   var draft = empty, shortfall = needs.shortfall_mm(draft)
   var closest = empty, least_shortfall = shortfall
   required = needs.required_deals()
@@ -93,6 +95,8 @@ fn Score.rank(self, handicap: Money = 0) -> (Int, Money, Int, Int) {
 
 // Returns a draft that's at least as good as `start`, or nearer to having what's needed.
 pub fn improve(take start: Draft, needs: Needs, effort: Effort, edit rng: Rng) -> Draft {
+  claim result.shop == old start.shop
+
   var draft = start
   rework.fill_all(edit draft, needs, edit rng)
   draft.keep_changes()

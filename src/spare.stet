@@ -2,6 +2,8 @@
 // get it in proportion to their earnings, as nearly as whole packs allow.
 part proofs/spare
 
+import ./conditions { all_hold, holds }
+import ./demand { agrees_with_layout }
 import ./draft { Draft, stock_is_true }
 import ./layout { Layout }
 import ./needs { Needs }
@@ -9,6 +11,33 @@ import ./sales
 
 // `priority` is the earnings per millimeter that the product would have with one more facing.
 type Claimant { product: Int, priority: F64 }
+
+// The draft's layout, with its spare width shared out.
+pub fn finish(draft: Draft, needs: Needs) -> Layout {
+  proved require needs.is_for(draft.shop) and draft.shop.has_distinct_products()
+  spec shop = draft.shop
+
+  // No product earns less than in the draft's own layout, and no deal that it met is spoiled.
+  claim if draft.to_layout() returns before {
+    every at, product in shop.products {
+      if before.stock(shop, at) returns had and result.stock(shop, at) returns has {
+        sales.earnings(product, has, shop.eye_level_lift_percent)
+          >= sales.earnings(product, had, shop.eye_level_lift_percent)
+      }
+    }
+  }
+
+  claim if draft.to_layout() returns before {
+    every offer in shop.deals {
+      if all_hold(shop, before, offer) { all_hold(shop, result, offer) }
+    }
+  }
+
+  shared = share_out(draft, needs)
+  layout = shared.to_layout()
+  proof layouts_compare(needs, draft, shared, layout)
+  layout
+}
 
 // No facing is taken away, no product earns less, and one that earns nothing gets no more width.
 spec fn only_adds(before: Draft, after: Draft) -> Bool {
@@ -26,9 +55,15 @@ spec fn only_adds(before: Draft, after: Draft) -> Bool {
     }
 }
 
-// It never lowers the earnings, or spoils a deal that the draft meets.
-pub fn share_out(take start: Draft, needs: Needs) -> Draft {
+spec fn keeps_deals(needs: Needs, before: Draft, after: Draft) -> Bool {
+  every deal, stance in needs.stances {
+    if stance is not :ignored and needs.meets(before, deal) { needs.meets(after, deal) }
+  }
+}
+
+fn share_out(take start: Draft, needs: Needs) -> Draft {
   claim only_adds(old start, result)
+  claim keeps_deals(needs, old start, result)
 
   spec before = start
   var draft = start
@@ -36,7 +71,7 @@ pub fn share_out(take start: Draft, needs: Needs) -> Draft {
 
   // Widening a run is tidier than starting one on another shelf, so that's tried first.
   for may_start_run in [false, true] {
-    invariant only_adds(before, draft)
+    invariant only_adds(before, draft) and keeps_deals(needs, before, draft)
 
     var queue = Heap<Claimant>()
     for product, holding in draft.holdings {
@@ -48,7 +83,7 @@ pub fn share_out(take start: Draft, needs: Needs) -> Draft {
     // A product that a rival's share holds back gets another turn after each facing that's added.
     var held_back = List<Claimant>()
     while queue.pop(comes_first) is some(next) {
-      invariant only_adds(before, draft)
+      invariant only_adds(before, draft) and keeps_deals(needs, before, draft)
       invariant every each in queue.items() { earns(before, each) }
       invariant every each in held_back { earns(before, each) }
 
@@ -80,27 +115,6 @@ pub fn share_out(take start: Draft, needs: Needs) -> Draft {
 
   draft.keep_changes()
   draft
-}
-
-// So no product earns less in the layout that's printed.
-pub proof fn keeps_earnings(
-  start: Draft,
-  shared: Draft,
-  before: Layout,
-  after: Layout,
-  product: Int,
-) {
-  require only_adds(start, shared), start.is_laid_out_as(before), shared.is_laid_out_as(after)
-  require 0 <= product < start.shop.products.size
-
-  spec shop = start.shop
-  claim if before.stock(shop, product) returns had and after.stock(shop, product) returns has {
-    sales.earnings(shop.products[product], has, shop.eye_level_lift_percent)
-      >= sales.earnings(shop.products[product], had, shop.eye_level_lift_percent)
-  }
-
-  stock_is_true(start, before, product)
-  stock_is_true(shared, after, product)
 }
 
 fn claimant(draft: Draft, product: Int) -> Claimant {

@@ -1,7 +1,8 @@
+import random
 import ./layout { Run }
 import ./planner
 import ./samples { branded, offer, product, run, share, shelf, staple }
-import ./shop { Shop }
+import ./shop { Product, Shop }
 
 fn rows(shop: Shop) -> List<List<Run>> { planner.plan(shop).plan.layout.rows }
 
@@ -32,4 +33,34 @@ test "spare width never spoils a share that's paid for" {
   })
 
   expect outcome.plan.payments == 5 and outcome.plan.layout.rows == [[run(0, 5), run(1, 5)]]
+}
+
+// Each product starts with one facing, which holds all that it sells.
+test "no spare facing would be fairer with another product, and none is left unused" (seed: u64) {
+  var rng = random.new(seed)
+  store = Shop {
+    shelves: [shelf("Low", rng.between(600, 5_000))],
+    products: List.filled_by(rng.between(1, 6), at => Product {
+      ..product("Sweet {at}", shop.Margin(rng.between(1, 20)), 1),
+      width_mm: rng.between(30, 100),
+    }),
+  }
+
+  var start = Draft.empty(store)
+  for at in 0..store.products.size { start.adjust(0, at, 1) }
+  row = finish(start, Needs.of(start)).rows[0]
+  free_mm = store.shelves[0].width_mm - row.sum(each => each.width_mm(store))
+  for given in row {
+    goods = store.products[given.product]
+    expect free_mm < goods.width_mm
+    if given.facings == 1 { continue }
+
+    // A rival that fits in its last facing's place would earn no more for its width.
+    for other in row {
+      rival = store.products[other.product]
+      if rival.width_mm > goods.width_mm + free_mm { continue }
+      expect rival.margin * given.width_mm(store)
+        <= goods.margin * (other.width_mm(store) + rival.width_mm)
+    }
+  }
 }

@@ -26,3 +26,54 @@ proof fn adding_keeps_earnings(
     lift,
   )
 }
+
+proof fn deals_agree(needs: Needs, draft: Draft, layout: Layout, deal: Int) {
+  require needs.is_for(draft.shop), draft.shop.has_distinct_products(), draft.is_laid_out_as(layout)
+  require 0 <= deal < draft.shop.deals.size
+  claim needs.meets(draft, deal) == all_hold(draft.shop, layout, draft.shop.deals[deal])
+
+  prove every at, condition in draft.shop.deals[deal].conditions {
+    needs.demands[deal][at].is_met(draft) == holds(draft.shop, layout, condition)
+  } by {
+    agrees_with_layout(needs.demands[deal][at], condition, draft, layout)
+  }
+}
+
+// What's known of the two drafts holds of their layouts too.
+proof fn layouts_compare(needs: Needs, start: Draft, shared: Draft, after: Layout) {
+  require needs.is_for(start.shop), start.shop.has_distinct_products(), shared.is_laid_out_as(after)
+  require only_adds(start, shared), keeps_deals(needs, start, shared)
+
+  spec shop = start.shop
+  claim if start.to_layout() returns before {
+    every at, product in shop.products {
+      if before.stock(shop, at) returns had and after.stock(shop, at) returns has {
+        sales.earnings(product, has, shop.eye_level_lift_percent)
+          >= sales.earnings(product, had, shop.eye_level_lift_percent)
+      }
+    }
+  }
+
+  claim if start.to_layout() returns before {
+    every offer in shop.deals {
+      if all_hold(shop, before, offer) { all_hold(shop, after, offer) }
+    }
+  }
+
+  if start.to_layout() returns before {
+    prove every at, holding in start.holdings {
+      (if before.stock(shop, at) returns had { had == holding.stock })
+        and if after.stock(shop, at) returns has { has == shared.holdings[at].stock }
+    } by {
+      stock_is_true(start, before, at)
+      stock_is_true(shared, after, at)
+    }
+
+    prove every deal, offer in shop.deals {
+      if all_hold(shop, before, offer) { all_hold(shop, after, offer) }
+    } by {
+      deals_agree(needs, start, before, deal)
+      deals_agree(needs, shared, after, deal)
+    }
+  }
+}
