@@ -19,6 +19,8 @@ Options is cli.Cli { shop as "SHOP" }
 
 type Failure = no_plan(Text) | bad_input(Text) | write_failed(Text)
 
+claim never uses Stdout except [run, cli.read, cli.report]
+
 fn read_shop(file: cli.File?) -> Shop {
   source = io.reader_or_stdin(file?.path()).read_all() catch e { fail Failure.bad_input("{e}") }
   Shop.from_json(source) catch e { fail Failure.bad_input(with_line_number(e, source)) }
@@ -32,6 +34,16 @@ fn with_line_number(error: json.Error, source: [u8]) -> Text {
 }
 
 fn run(options: Options) {
+  // Nothing is printed without a plan, and then just the report of the shop that was read.
+  claim before io.with_stdout(_) { planner.plan returned _ }
+  claim if succeeds {
+    any read_shop(_) returned entered {
+      any planner.plan(planned) returned found {
+        planned == entered and io.printed() == report.text(entered, found).bytes
+      }
+    }
+  }
+
   shop = read_shop(options.shop)
   outcome = planner.plan(shop) catch e {
     fail if e is Mistake(_) { Failure.bad_input("{e}") } else { Failure.no_plan("{e}") }

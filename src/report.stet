@@ -2,7 +2,7 @@
 import printf
 import unicode
 import ./deal { Condition, Deal, Goods }
-import ./layout { Run }
+import ./layout { Run, packs_of }
 import ./plan { Plan }
 import ./planner { Outcome, Verdict }
 import ./sales { Money, period_days }
@@ -12,22 +12,44 @@ import ./tradeoff { Loss, Tradeoff }
 // A deal's smaller losses are added up in one line.
 const max_losses_listed = 5
 
-pub fn text(shop: Shop, outcome: Outcome) -> Text {
+const run_alignments: List<unicode.Align> = [:right, :right, :left, :right, :right, :right]
+
+pub fn text(shop: Shop, outcome: Outcome) -> Text { sections(shop, outcome).join("\n") }
+
+fn sections(shop: Shop, outcome: Outcome) -> List<Text> {
+  // Each deal is shown with its own verdict, and each shelf with its own row of the plan.
+  spec first_shelf = 1 + shop.deals.size
+  claim result.size == first_shelf + shop.shelves.size + min(1, shop.products.size)
+  claim result[0] == summary(shop, outcome.plan)
+  claim every at, offer in shop.deals {
+    outcome.verdicts.get(at) is some(verdict)
+      and result[1 + at] == deal_section(shop, offer, verdict)
+  }
+
+  claim every at, shelf in shop.shelves {
+    result[first_shelf + at] == shelf_section(shop, shelf, outcome.plan.layout.rows[at])
+  }
+
+  claim shop.products.is_empty() or result.last() == product_section(shop, outcome.plan)
+
   plan = outcome.plan
-  var sections: List<Text> = [summary(shop, plan)]
-  for at, offer in shop.deals {
-    sections.push(deal_section(shop, offer, outcome.verdicts[at]))
-  }
+  var all: List<Text> = [summary(shop, plan)]
+  for at, offer in shop.deals { all.push(deal_section(shop, offer, outcome.verdicts[at])) }
 
-  for at, shelf in shop.shelves {
-    sections.push(shelf_section(shop, shelf, plan.layout.rows[at]))
-  }
+  for at, shelf in shop.shelves { all.push(shelf_section(shop, shelf, plan.layout.rows[at])) }
 
-  if not shop.products.is_empty() { sections.push(product_section(shop, plan)) }
-  sections.join("\n")
+  if not shop.products.is_empty() { all.push(product_section(shop, plan)) }
+  all
 }
 
 fn summary(shop: Shop, plan: Plan) -> Text {
+  claim result.starts_with(
+    line(
+      "Every 30 days this plan earns {money(plan.sales + plan.payments)}: "
+        + "{money(plan.sales)} from sales and {money(plan.payments)} from deals."
+    )
+  )
+
   var out = line(
     "Every {period_days} days this plan earns {money(plan.total())}: "
       + "{money(plan.sales)} from sales and {money(plan.payments)} from deals."
@@ -120,39 +142,90 @@ fn other_deal(offer: Deal, sign: Int, what: Str) -> List<Text> {
   [money(offer.period_payment() * sign), "the deal {offer.name} {what}"]
 }
 
+// The width that these runs take up.
+spec fn edge_mm(shop: Shop, runs: [Run]) -> Int {
+  runs.sum(run => run.facings * (shop.products.get(run.product)?.width_mm else 0))
+}
+
 fn shelf_section(shop: Shop, shelf: Shelf, row: [Run]) -> Text {
+  claim result.starts_with(
+    line(
+      "SHELF {shelf.name}{if shelf.eye_level { " (eye level)" } else { "" }}: "
+        + "{row.sum(run => run.width_mm(shop))} of {shelf.width_mm} mm used"
+    )
+  )
+  claim row.is_empty() or result.ends_with(indented_table(run_cells(shop, row), run_alignments))
+
+  used_mm = row.sum(run => run.width_mm(shop))
+  level = if shelf.eye_level { " (eye level)" } else { "" }
+  heading = line("SHELF {shelf.name}{level}: {used_mm} of {shelf.width_mm} mm used")
+  if row.is_empty() { return heading }
+  heading + indented_table(run_cells(shop, row), run_alignments)
+}
+
+fn run_cells(shop: Shop, row: [Run]) -> List<List<Text>> {
+  // Every run is listed once, from left to right, with its own figures.
+  claim result.size == 1 + row.size
+  claim result[0] == ["From", "To", "Product", "Facings", "High", "Deep"]
+  claim every at, run in row {
+    result[1 + at] is [from, to, name, facings, high, deep]
+      and from == signed_decimal(edge_mm(shop, row[..at]))
+      and to == signed_decimal(edge_mm(shop, row[..at + 1]))
+      and name == shop.products[run.product].name
+      and facings == "{run.facings}"
+      and high == "{run.high}"
+      and deep == "{run.deep}"
+  }
+
   var rows: List<List<Text>> = [["From", "To", "Product", "Facings", "High", "Deep"]], used_mm = 0
-  for run in row {
+  for at, run in row {
+    invariant used_mm == edge_mm(shop, row[..at])
+
     end_mm = used_mm + run.width_mm(shop)
     name = shop.products[run.product].name
     rows.push(["{used_mm}", "{end_mm}", name, "{run.facings}", "{run.high}", "{run.deep}"])
     used_mm = end_mm
   }
 
-  level = if shelf.eye_level { " (eye level)" } else { "" }
-  heading = line("SHELF {shelf.name}{level}: {used_mm} of {shelf.width_mm} mm used")
-  if row.is_empty() { return heading }
-  heading + indented_table(rows, [:right, :right, :left, :right, :right, :right])
+  rows
 }
 
 fn product_section(shop: Shop, plan: Plan) -> Text {
+  claim result.ends_with(indented_table(product_cells(shop, plan), [:left, :right, :right]))
+
+  line("PRODUCTS") + indented_table(product_cells(shop, plan), [:left, :right, :right])
+}
+
+fn product_cells(shop: Shop, plan: Plan) -> List<List<Text>> {
+  // Every product is listed once, with the packs that are on the shelves and its own earnings.
+  claim result.size == 1 + shop.products.size
+  claim result[0] == ["Product", "Packs", "Earns", "Note"]
+  claim every at, product in shop.products {
+    result[1 + at] is [name, packs, earns, _]
+      and name == product.name
+      and packs == signed_decimal(packs_of(at, plan.layout.rows))
+      and earns == money(plan.earnings[at])
+  }
+
   var rows: List<List<Text>> = [["Product", "Packs", "Earns", "Note"]]
   for at, product in shop.products {
     packs = plan.layout.stock(shop, at).packs()
-    note = if product.staple {
-      "staple, at least {product.minimum()}"
-    } else if packs > 0 {
-      ""
-    } else if shop.shelves.any(shelf => shelf.capacity(product) > 0) {
-      "left out"
-    } else {
-      "fits on no shelf"
-    }
-
-    rows.push([product.name, "{packs}", money(plan.earnings[at]), note])
+    rows.push([product.name, "{packs}", money(plan.earnings[at]), note(shop, product, packs)])
   }
 
-  line("PRODUCTS") + indented_table(rows, [:left, :right, :right])
+  rows
+}
+
+fn note(shop: Shop, product: Product, packs: Int) -> Text {
+  if product.staple {
+    "staple, at least {product.minimum()}"
+  } else if packs > 0 {
+    ""
+  } else if shop.shelves.any(shelf => shelf.capacity(product) > 0) {
+    "left out"
+  } else {
+    "fits on no shelf"
+  }
 }
 
 fn money(amount: Money) -> Text { amount.text().with_commas() }
