@@ -62,22 +62,46 @@ fn summary(shop: Shop, plan: Plan) -> Text {
 }
 
 fn deal_section(shop: Shop, offer: Deal, verdict: Verdict) -> Text {
+  claim result.starts_with(
+    line(
+      "{if verdict is :accepted(_) { "ACCEPT" } else { "DECLINE" }} {offer.name} ({offer.distributor})"
+    )
+  )
+  claim match verdict {
+    :accepted(found) | :costs_too_much(found) =>
+      result.ends_with(line(reason(offer, verdict)) + cost_details(shop, found))
+    :needs_staple_space | :does_not_fit => result.ends_with(line(reason(offer, verdict)))
+  }
+
   decision = if verdict is :accepted(_) { "ACCEPT" } else { "DECLINE" }
   var out = line("{decision} {offer.name} ({offer.distributor})")
   for condition in offer.conditions { out += line("  Asks for {condition_words(condition)}.") }
 
+  out += line(reason(offer, verdict))
+  if verdict is :accepted(found) | :costs_too_much(found) { out += cost_details(shop, found) }
+  out
+}
+
+fn reason(offer: Deal, verdict: Verdict) -> Text {
+  // The figures are the deal's own, and only a deal without a cost is said to have no way.
+  spec payment = money(offer.period_payment())
+  claim match verdict {
+    :accepted(found) => result.starts_with("  Pays {payment} and costs {money(found.cost())}, ")
+    :costs_too_much(found) =>
+      result.starts_with("  Pays {payment} but costs {money(found.cost())}, ")
+    :needs_staple_space | :does_not_fit =>
+      result.starts_with("  Pays {payment}, but no way was found")
+  }
+
   pays = "  Pays {money(offer.period_payment())}"
-  out + match verdict {
-    :accepted(found) => line(
+  match verdict {
+    :accepted(found) =>
       "{pays} and costs {money(found.cost())}, so you gain {money(found.payment - found.cost())}."
-    ) + cost_details(shop, found)
-    :costs_too_much(found) => line(
+    :costs_too_much(found) =>
       "{pays} but costs {money(found.cost())}, so you would {loss_words(found)}."
-    ) + cost_details(shop, found)
-    :needs_staple_space =>
-      line("{pays}, but no way was found to meet it and keep the staples' minimum.")
+    :needs_staple_space => "{pays}, but no way was found to meet it and keep the staples' minimum."
     :does_not_fit =>
-      line("{pays}, but no way was found to meet it on these shelves, even without staples.")
+      "{pays}, but no way was found to meet it on these shelves, even without staples."
   }
 }
 
@@ -107,29 +131,47 @@ fn loss_words(found: Tradeoff) -> Text {
   if loss == 0 { "gain nothing" } else { "lose {money(loss)}" }
 }
 
-// The parts of a deal's cost, which add up to it.
+// One line of a deal's cost.
+type Part { amount: Money, words: Text }
+
 fn cost_details(shop: Shop, found: Tradeoff) -> Text {
-  var rows = List<List<Text>>()
-  for loss in found.pushed_out.first_items(max_losses_listed) {
-    rows.push([money(loss.earnings), push_words(shop.products[loss.product], loss)])
+  rows: List<List<Text>> = cost_parts(shop, found).map(part => [money(part.amount), part.words])
+  indented_table(rows, [:right], margin: "    ")
+}
+
+fn cost_parts(shop: Shop, found: Tradeoff) -> List<Part> {
+  // The largest losses come first, and all the lines add up to the cost.
+  claim every at, loss in found.pushed_out.first_items(5) {
+    result.get(at) is some(part)
+      and part.amount == loss.earnings
+      and part.words == push_words(shop.products[loss.product], loss)
   }
+
+  claim if found.adds_up(shop) {
+    result.sum(part => part.amount.units) == found.lost_sales.units + found.lost_payments.units
+  }
+
+  var parts = found.pushed_out.first_items(max_losses_listed).map(loss => Part {
+    amount: loss.earnings,
+    words: push_words(shop.products[loss.product], loss),
+  })
 
   if found.pushed_out.size > max_losses_listed {
     rest = found.pushed_out[max_losses_listed..]
-    rows.push([
-      money(rest.sum(loss => loss.earnings)),
-      "lost on {rest.size.with_noun("more product", "more products")}",
-    ])
+    parts.push(Part {
+      amount: rest.sum(loss => loss.earnings),
+      words: "lost on {rest.size.with_noun("more product", "more products")}",
+    })
   }
 
   offset = found.lost_sales - found.pushed_out.sum(loss => loss.earnings)
   if offset != 0 {
-    rows.push([money(offset), "won back by the goods that move in"])
+    parts.push(Part { amount: offset, words: "won back by the goods that move in" })
   }
 
-  for at in found.rules_out { rows.push(other_deal(shop.deals[at], 1, "is ruled out")) }
-  for at in found.brings_in { rows.push(other_deal(shop.deals[at], -1, "is met as well")) }
-  indented_table(rows, [:right], margin: "    ")
+  for at in found.rules_out { parts.push(other_deal(shop.deals[at], 1, "is ruled out")) }
+  for at in found.brings_in { parts.push(other_deal(shop.deals[at], -1, "is met as well")) }
+  parts
 }
 
 fn push_words(product: Product, loss: Loss) -> Text {
@@ -138,8 +180,8 @@ fn push_words(product: Product, loss: Loss) -> Text {
   "{product.name} is cut from {loss.packs_without.with_noun("pack", "packs")} to {loss.packs_with}"
 }
 
-fn other_deal(offer: Deal, sign: Int, what: Str) -> List<Text> {
-  [money(offer.period_payment() * sign), "the deal {offer.name} {what}"]
+fn other_deal(offer: Deal, sign: Int, what: Str) -> Part {
+  Part { amount: offer.period_payment() * sign, words: "the deal {offer.name} {what}" }
 }
 
 // The width that these runs take up.
