@@ -4,7 +4,9 @@ import random { Rng }
 import ./deal { Block, Condition, Deal, EyeLevel, Goods, Share }
 import ./layout { Layout }
 import ./needs { StapleFitsNowhere }
-import ./planner { StaplesDoNotFit, Verdict }
+import ./planner { Outcome, StaplesDoNotFit, Verdict }
+import ./printed { Printed, PrintedProduct, PrintedRun }
+import ./report
 import ./shop { Product, Shelf, Shop }
 
 // Facings by shelf, and then by product.
@@ -300,6 +302,8 @@ fn check(store: Shop) {
     expect (verdict is :accepted(_)) == (planned.payments[deal] is not none)
     check_cost(worths, deal, verdict)
   }
+
+  check_printed(store, outcome)
 }
 
 fn check_cost(worths: [Worth], deal: Int, verdict: Verdict) {
@@ -312,6 +316,54 @@ fn check_cost(worths: [Worth], deal: Int, verdict: Verdict) {
       expect best_with == best_without - found.cost().units
     :needs_staple_space => expect best_with is none and not meeting.is_empty()
     :does_not_fit => expect meeting.is_empty()
+  }
+}
+
+// The printed shelves can be stocked as they stand, and every printed figure follows from them.
+fn check_printed(store: Shop, outcome: Outcome) {
+  printed = Printed.read(report.text(store, outcome))
+  expect printed.shelves.size == store.shelves.size
+  for at, shelf in store.shelves { check_printed_row(store, shelf, printed.shelves[at]) }
+
+  grid = printed.shelves.map(
+    row => store.products.map(
+      product => row.filter(run => run.name == product.name).sum(run => run.facings)
+    )
+  )
+  worth = Worth.of(store, grid)
+  expect grid == grid_of(store, outcome.plan.layout)
+  expect printed.total == worth.total() and printed.sales == worth.sales
+  expect printed.payments == printed.total - printed.sales
+  expect printed.products == List.filled_by(store.products.size, at => PrintedProduct {
+    name: store.products[at].name,
+    packs: packs_on(store, grid, at, eye_level: true) + packs_on(store, grid, at, eye_level: false),
+    earnings: earned_by(store, grid, at),
+  })
+
+  expect printed.deals.size == store.deals.size
+  for at, offer in store.deals {
+    shown = printed.deals[at]
+    expect shown.is_accepted == meets(store, grid, offer)
+    expect shown.payment == offer.payment.units * 30 / offer.every_days
+    if outcome.verdicts[at] is :accepted(found) | :costs_too_much(found) {
+      cost = found.cost().units
+      expect shown.cost == cost and shown.parts.sum() == cost and shown.gain == shown.payment - cost
+    } else {
+      expect shown.cost is none and shown.gain is none and shown.parts.is_empty()
+    }
+  }
+}
+
+fn check_printed_row(store: Shop, shelf: Shelf, row: [PrintedRun]) {
+  var edge_mm = 0
+  for run in row {
+    product = store.products.first_where(each => each.name == run.name) else panic("it's sold here")
+    expect run.from_mm == edge_mm
+    edge_mm += run.facings * product.width_mm
+    expect run.to_mm == edge_mm and edge_mm <= shelf.width_mm
+    expect run.high * product.height_mm <= shelf.height_mm and run.high <= product.max_stack
+    expect run.deep * product.depth_mm <= shelf.depth_mm
+    expect run.high * run.deep == packs_per_facing(shelf, product)
   }
 }
 
