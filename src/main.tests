@@ -41,6 +41,10 @@ test "exits with 2 if the shop can't be read, and says where" with scenarios {
       == refusal(2, `"products[0]": line 9: stapel isn't allowed here. Did you mean staple?`)
     expect run_command("", input: kiosk.replace("Water", "Tea"))
       == refusal(2, `the name "Tea" is used twice`)
+    expect run_command("", input: kiosk.replace("snacks", "Drinks"))
+      == refusal(2, `"drinks" is also spelled "Drinks"`)
+    expect run_command("", input: kiosk.replace(`{"brand": "Crunch"}`, `{"brand": "Munch"}`))
+      == refusal(2, `a condition of the deal "Party wall" matches none of the products`)
   })
 }
 
