@@ -8,7 +8,8 @@ import random
 import re
 import subprocess
 from decimal import Decimal
-from fractions import Fraction
+
+from rules import earnings, is_met
 
 
 def real_shop():
@@ -68,35 +69,6 @@ def read_shelves(shop, report):
             assert int(deep) * product["depth_mm"] <= shelf["depth_mm"]
             facings += [(product, int(high) * int(deep))] * int(count)
         yield shelf, facings
-
-
-def is_met(condition, shelves):
-    brand = condition["goods"]["brand"]
-    marks = [
-        (shelf, "".join("x" if product["brand"] == brand else "." for product, _ in facings))
-        for shelf, facings in shelves
-    ]
-    if condition["type"] == "eye_level":
-        return sum(row.count("x") for shelf, row in marks if shelf["eye_level"]) >= condition["facings"]
-    if condition["type"] == "block":
-        return any("x" * condition["facings"] in row for _, row in marks)
-    shown = [p for _, facings in shelves for p, _ in facings if p["category"] == condition["category"]]
-    theirs = sum(p["width_mm"] for p in shown if p["brand"] == brand)
-    return theirs > 0 and theirs * 100 >= condition["percent"] * sum(p["width_mm"] for p in shown)
-
-
-# What the owner gets by exact arithmetic from the printed packs, rounded once, toward zero.
-def earnings(shop, product, shelves):
-    high, low = (
-        sum(n for shelf, facings in shelves for other, n in facings
-            if other is product and shelf["eye_level"] == is_high)
-        for is_high in (True, False)
-    )
-    rate, days = Fraction(str(product["sold_per_day"])), Fraction(product["restock_days"])
-    fast_rate = rate * (100 + shop["eye_level_lift_percent"]) / 100
-    fast_days = min(days, high / fast_rate)
-    sold = fast_rate * fast_days + min(low, rate * (days - fast_days))
-    return Decimal(math.trunc(sold * 30 / days * Fraction(str(product["margin"])) * 100)) / 100
 
 
 def money(text):
