@@ -43,7 +43,6 @@ pub fn find(packed: Draft, needs: Needs, edit rng: Rng) -> Findings {
   var is_hopeless = List.filled(deal_count, false), tries_since_better = 0
   for turn in 0..max_rounds * deal_count {
     invariant best.shop == packed.shop
-    invariant tries_since_better <= turn and is_hopeless.size == deal_count
     invariant every at in turn..deal_count { not is_hopeless[at] }
     invariant every at in 0..min(turn, deal_count) { reverse_decision(_, _, at, _) called }
 

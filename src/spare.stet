@@ -106,7 +106,6 @@ fn share_out(take start: Draft, needs: Needs) -> Draft {
       queue.push(claimant(draft, next.product), comes_first)
       while held_back.pop() is some(waiting) {
         invariant every each in queue.items() { earns(before, each) }
-        invariant every each in held_back { earns(before, each) }
 
         queue.push(waiting, comes_first)
       }

@@ -99,26 +99,9 @@ spec fn stand_together(shop: Shop, goods: Goods, row: [Run]) -> Bool {
   }
 }
 
-proof fn no_product_twice(row: [Run], slots: [Slot], first: Int, last: Int) {
-  require lays_out(row, slots), 0 <= first < last < row.size
-  claim row[first].product != row[last].product
-
-  product = row[first].product
-  prove row[..last].count(run => run.product == product) >= 1
-  prove row.count(run => run.product == product)
-    == row[..last].count(run => run.product == product)
-      + row[last..].count(run => run.product == product)
-}
-
 proof fn goods_stand_together(shop: Shop, goods: Goods, row: [Run], slots: [Slot]) {
   require lays_out(row, slots), is_grouped(shop, row), shop.has_distinct_products()
   claim stand_together(shop, goods, row)
-
-  prove every last in 0..row.size {
-    every first in 0..last { row[first].product != row[last].product }
-  } by {
-    no_product_twice(row, slots, first, last)
-  }
 }
 
 // Goods that stand together make one block, which has all of their facings.
@@ -132,13 +115,7 @@ proof fn one_block(shop: Shop, goods: Goods, row: [Run], end: Int) {
       0
     }
 
-  if end > 0 {
-    one_block(shop, goods, row, end - 1)
-    prove row[..end][..end - 1] == row[..end - 1]
-    if end > 1 and shows(shop, goods, row[end - 1]) and not shows(shop, goods, row[end - 2]) {
-      prove every run in row[..end - 1] { not shows(shop, goods, run) }
-    }
-  }
+  if end > 0 { one_block(shop, goods, row, end - 1) }
 }
 
 proof fn block_is_total(shop: Shop, wanted: Block, row: [Run], count: Int) {
@@ -181,13 +158,6 @@ proof fn layout_sum_by_product(draft: Draft, layout: Layout, weight: fn(Int) -> 
       == products.sum(at => (draft.slots[shelf].get(at)?.facings else 0) * weight(at))
   } by {
     sum_by_product(row, draft.slots[shelf], weight)
-  }
-
-  prove layout.rows.sum(row => row.sum(run => run.facings * weight(run.product)))
-    == draft.slots.sum(slots => products.sum(at => (slots.get(at)?.facings else 0) * weight(at)))
-  prove every at in products {
-    (draft.holdings.get(at)?.facings else 0) * weight(at)
-      == draft.slots.sum(slots => (slots.get(at)?.facings else 0) * weight(at))
   }
 
   sum_by_rows_or_columns(

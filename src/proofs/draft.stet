@@ -42,8 +42,6 @@ pub proof fn stock_is_true(draft: Draft, layout: Layout, product: Int) {
 
   shelves = range_list(0, layout.rows.size)
   prove packs_of(product, layout.rows) == shelves.sum(at => packs_of(product, [layout.rows[at]]))
-  prove shelves.sum(at => packs_of(product, [layout.rows[at]]))
-    == shelves.sum(at => packs_in(draft.slots, at, product))
   prove shelves.sum(at => packs_in(draft.slots, at, product))
     == packs_at(draft.shop, draft.slots, product, true)
       + packs_at(draft.shop, draft.slots, product, false)

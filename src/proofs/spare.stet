@@ -61,6 +61,7 @@ proof fn layouts_compare(needs: Needs, start: Draft, shared: Draft, after: Layou
   }
 
   if start.to_layout() returns before {
+    // Each layout has its own draft's stock.
     prove every at, holding in start.holdings {
       (if before.stock(shop, at) returns had { had == holding.stock })
         and if after.stock(shop, at) returns has { has == shared.holdings[at].stock }
@@ -69,6 +70,7 @@ proof fn layouts_compare(needs: Needs, start: Draft, shared: Draft, after: Layou
       stock_is_true(shared, after, at)
     }
 
+    // Each layout meets the same deals as its own draft.
     prove every deal, offer in shop.deals {
       if all_hold(shop, before, offer) { all_hold(shop, after, offer) }
     } by {

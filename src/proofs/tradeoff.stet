@@ -7,7 +7,7 @@ proof fn other_payments_differ(shop: Shop, deal: Int, a: Plan, b: Plan) {
     == (a.payments.units - paid(shop, a, deal)) - (b.payments.units - paid(shop, b, deal))
 
   payments_by_position(shop, a)
-  payments_by_position(shop, b)
+  payments_by_position(shop, b)  // Both totals become sums over the same positions.
   first_payments_differ(shop, deal, a, b, shop.deals.size)
 }
 
