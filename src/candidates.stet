@@ -1,13 +1,14 @@
 // Finds the layouts that the planner chooses among: the best that it can, and for each deal, the
 // best that treats that deal the other way.
 import random { Rng }
+import ./conditions { all_hold }
 import ./draft { Draft }
 import ./layout { Layout }
 import ./needs { Needs }
 import ./sales { Money }
 import ./search
 import ./shop { Shop }
-import ./spare { finish }
+import ./spare { deals_agree, finish }
 
 // On a large shop, almost any further search finds a few cents, so the rounds need an end.
 const max_rounds = 3
@@ -15,6 +16,14 @@ const max_rounds = 3
 // Each of `layouts` has every staple's minimum. Each of the others meets a deal, for which no way
 // was found that keeps the staples too.
 pub data Findings { layouts: List<Layout>, short_of_staples: List<Layout> = [] }
+
+spec fn any_meets(layouts: [Layout], shop: Shop, deal: Int) -> Bool {
+  shop.deals.get(deal) is some(offer) and any layout in layouts { all_hold(shop, layout, offer) }
+}
+
+spec fn Findings.meet(self, shop: Shop, deal: Int) -> Bool {
+  any_meets(@layouts, shop, deal) or any_meets(@short_of_staples, shop, deal)
+}
 
 // `packed` has every staple's minimum.
 pub fn find(packed: Draft, needs: Needs, edit rng: Rng) -> Findings {
@@ -30,6 +39,11 @@ pub fn find(packed: Draft, needs: Needs, edit rng: Rng) -> Findings {
     }
   }
 
+  // Some layout meets each deal, unless the search for one gave up.
+  claim every deal in 0..packed.shop.deals.size {
+    result.meet(packed.shop, deal) or reverse_decision(_, _, deal, _) returned none
+  }
+
   var best = search.improve(packed, needs.ignoring_deals(), :thorough, edit rng)
   var found = Findings { layouts: [finish(best, needs)] }
   deal_count = packed.shop.deals.size
@@ -43,6 +57,14 @@ pub fn find(packed: Draft, needs: Needs, edit rng: Rng) -> Findings {
   var is_hopeless = List.filled(deal_count, false), tries_since_better = 0
   for turn in 0..max_rounds * deal_count {
     invariant best.shop == packed.shop
+    invariant every at in 0..deal_count {
+      not needs.meets(best, at) or any_meets(found.layouts, packed.shop, at)
+    }
+
+    invariant every at in 0..min(turn, deal_count) {
+      found.meet(packed.shop, at) or reverse_decision(_, _, at, _) returned none
+    }
+
     invariant every at in turn..deal_count { not is_hopeless[at] }
     invariant every at in 0..min(turn, deal_count) { reverse_decision(_, _, at, _) called }
 
@@ -57,7 +79,9 @@ pub fn find(packed: Draft, needs: Needs, edit rng: Rng) -> Findings {
 
     if needs.shortfall_mm(other) > 0 {
       is_hopeless[deal] = true
-      found.short_of_staples.push(other.to_layout())
+      layout = other.to_layout()
+      proof deals_agree(needs, other, layout, deal)
+      found.short_of_staples.push(layout)
       continue
     }
 
@@ -84,6 +108,9 @@ fn reverse_decision(best: Draft, needs: Needs, deal: Int, edit rng: Rng) -> Draf
       asked.stances.get(deal) == :ignored and result == other
     }
   }
+
+  // Otherwise what it finds meets the deal.
+  claim if result is some(other) { needs.meets(best, deal) or needs.meets(other, deal) }
 
   // It only gives up when every search of empty shelves has fallen short, even one without staples.
   claim if result is none {

@@ -2,9 +2,9 @@
 // the search. Whether a layout keeps the rules is decided by the layout module.
 import ./demand { Demand, stays_met }
 import ./draft { Draft }
-import ./shop { Shop }
+import ./shop { Packs, Shop }
 
-pub data Staple { product: Int, minimum: Int, best_capacity: Int }
+pub data Staple { product: Int, minimum: Int, best_capacity: Packs }
 
 pub data Needs {
   staples: List<Staple>,
@@ -34,6 +34,14 @@ pub spec fn Needs.is_for(self, shop: Shop) -> Bool {
 
 pub spec fn Needs.meets(self, draft: Draft, deal: Int) -> Bool {
   @demands.get(deal) is some(demands) and every demand in demands { demand.is_met(draft) }
+}
+
+// The draft has every staple's minimum, and meets every required deal.
+pub spec fn Needs.are_provided(self, draft: Draft) -> Bool {
+  (every staple in @staples {
+    draft.holdings.get(staple.product) is some(holding)
+      and holding.stock.at_eye_level + holding.stock.elsewhere >= staple.minimum
+  }) and every deal, stance in @stances { stance is not :required or @meets(draft, deal) }
 }
 
 pub fn Needs.of(draft: Draft) -> Needs {
@@ -67,6 +75,8 @@ pub fn Needs.ignoring_deals(self) -> Needs {
 }
 
 pub fn Needs.required_deals(self) -> List<Int> {
+  claim every deal: Int { result.has(deal) == (@stances.get(deal) == :required) }
+
   var required = List<Int>()
   for deal, stance in @stances {
     if stance is :required { required.push(deal) }
@@ -78,6 +88,8 @@ pub fn Needs.required_deals(self) -> List<Int> {
 // About how much more width the staples and the required deals need. It's 0 only if they have it
 // all.
 pub fn Needs.shortfall_mm(self, draft: Draft) -> Int {
+  claim result >= 0 and (result == 0) == @are_provided(draft)
+
   for_staples = @staples.sum(staple => {
     width_mm = draft.shop.products[staple.product].width_mm
     (staple.missing_packs(draft) * width_mm).ceil_div(staple.best_capacity)

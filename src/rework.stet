@@ -87,6 +87,9 @@ fn force_in(edit draft: Draft, target: Int, edit rng: Rng) {
 }
 
 pub fn fill_all(edit draft: Draft, needs: Needs, edit rng: Rng) {
+  claim draft.shop == old draft.shop
+  claim if needs.are_provided(old draft) { needs.are_provided(draft) }
+
   shelves = List.filled_by(draft.shop.shelves.size, shelf => shelf)
   fill(edit draft, shelves, needs, needs.met_deals(draft), 0.0, edit rng)
 }
@@ -101,6 +104,8 @@ fn fill(
   noise: F64,
   edit rng: Rng,
 ) {
+  claim only_gains(needs, pursued, old draft, draft)
+
   var candidates = List<Candidate>()
   for shelf in shelves {
     for product in 0..draft.shop.products.size {
@@ -114,6 +119,8 @@ fn fill(
   // first.
   var queue = Heap.of(candidates, is_worth_more)
   while queue.pop(is_worth_more) is some(next) {
+    invariant only_gains(needs, pursued, old draft, draft)
+
     if not draft.has_room(next.shelf, next.product) {
       // Most of the queue won't fit either, and it's quicker to drop those all at once.
       queue.retain(other => draft.has_room(other.shelf, other.product), is_worth_more)
@@ -127,6 +134,16 @@ fn fill(
 
     queue.push(Candidate { ..next, worth }, is_worth_more)
   }
+}
+
+// No product has fewer packs, and each of these deals that was met still is.
+spec fn only_gains(needs: Needs, deals: [Int], before: Draft, after: Draft) -> Bool {
+  after.shop == before.shop
+    and (every at, holding in before.holdings {
+      after.holdings[at].stock.at_eye_level >= holding.stock.at_eye_level
+        and after.holdings[at].stock.elsewhere >= holding.stock.elsewhere
+    })
+    and every deal in deals { not needs.meets(before, deal) or needs.meets(after, deal) }
 }
 
 fn is_worth_more(a: Candidate, b: Candidate) -> Bool { a.worth > b.worth }

@@ -96,6 +96,7 @@ fn Score.rank(self, handicap: Money = 0) -> (Int, Money, Int, Int) {
 // Returns a draft that's at least as good as `start`, or nearer to having what's needed.
 pub fn improve(take start: Draft, needs: Needs, effort: Effort, edit rng: Rng) -> Draft {
   claim result.shop == old start.shop
+  claim if needs.are_provided(old start) { needs.are_provided(result) }
 
   var draft = start
   rework.fill_all(edit draft, needs, edit rng)
@@ -105,6 +106,10 @@ pub fn improve(take start: Draft, needs: Needs, effort: Effort, edit rng: Rng) -
   steps = step_count(draft.shop, effort.steps_per_shelf)
   first_tolerance = effort.first_tolerance(draft.earnings, draft.run_count)
   for step in 0..steps {
+    invariant if needs.are_provided(old start) {
+      needs.are_provided(best) and best_score.shortfall_mm == 0
+    }
+
     rework.step(edit draft, needs, score.met_deals, edit rng)
     after = Score.of(draft, needs)
     tolerance = first_tolerance.mul_div(rng.below(steps - step), steps, :down)

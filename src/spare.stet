@@ -33,9 +33,19 @@ pub fn finish(draft: Draft, needs: Needs) -> Layout {
     }
   }
 
+  claim every deal, offer in shop.deals {
+    not needs.meets(draft, deal) or all_hold(shop, result, offer)
+  }
+
   shared = share_out(draft, needs)
   layout = shared.to_layout()
   proof layouts_compare(needs, draft, shared, layout)
+  prove every deal, offer in shop.deals {
+    not needs.meets(shared, deal) or all_hold(shop, layout, offer)
+  } by {
+    deals_agree(needs, shared, layout, deal)
+  }
+
   layout
 }
 

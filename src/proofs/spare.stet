@@ -27,7 +27,7 @@ proof fn adding_keeps_earnings(
   )
 }
 
-proof fn deals_agree(needs: Needs, draft: Draft, layout: Layout, deal: Int) {
+pub proof fn deals_agree(needs: Needs, draft: Draft, layout: Layout, deal: Int) {
   require needs.is_for(draft.shop), draft.shop.has_distinct_products(), draft.is_laid_out_as(layout)
   require 0 <= deal < draft.shop.deals.size
   claim needs.meets(draft, deal) == all_hold(draft.shop, layout, draft.shop.deals[deal])
