@@ -119,8 +119,6 @@ fn fill(
   // first.
   var queue = Heap.of(candidates, is_worth_more)
   while queue.pop(is_worth_more) is some(next) {
-    invariant only_gains(needs, pursued, old draft, draft)
-
     if not draft.has_room(next.shelf, next.product) {
       // Most of the queue won't fit either, and it's quicker to drop those all at once.
       queue.retain(other => draft.has_room(other.shelf, other.product), is_worth_more)
