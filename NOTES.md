@@ -3,6 +3,8 @@
 ## Open questions about the spec
 - **Is the search still good enough?** The owner accepted it on seeing a deal's cost move by 1.2% of
   the total. On generated shops of that size it moves further, so README.md gives a limit of 25%.
+  Against true figures, one deal that pays 45.00 and really costs 44.96 was said to cost 80.31 (shop 8
+  in test/solved_shops.py, which earns about 1,465).
 
 ## Rules that must always hold
 1. My packs fit: they never exceed a shelf's width, height or depth, in whole millimeters.
@@ -14,6 +16,9 @@
 6. Every deal gets an answer with a reason, and the same shop always gets the same plan.
 7. Each product's earnings are what I get by exact arithmetic from the printed packs, rounded once,
    toward zero.
+8. I'm never told that no way was found to meet a deal if one was.
+9. Sharing spare width never lowers a product's earnings, or spoils a deal that was met.
+10. What's printed is the plan, and the lines under a deal add up to its cost.
 
 ## Other rules
 - The best plan that the search finds will do, so long as README.md says how far a cost can be out.

@@ -1,6 +1,6 @@
 # Finds the very best layout of a shop of a real size, without the program's help. It needs a shop of
-# this form: the shelves at eye level have one height and depth, and so do the others; and each deal pays
-# every 30 days, for a brand that's sold in just one category, which no other deal touches.
+# this form: the shelves at eye level have one height and depth, and so do the others; and each deal
+# pays every 30 days, for a brand that's sold in just one category, which no other deal touches.
 #
 # It first treats each level as one long shelf, where the best choice can be found exactly. No real
 # layout can earn more than that. It then cuts that choice into the real shelves, and checks the result
@@ -25,7 +25,7 @@ class CannotCut(Exception):
 
 
 def levels(shop):
-    return [[shelf for shelf in shop["shelves"] if shelf["eye_level"] == high] for high in (True, False)]
+    return [[each for each in shop["shelves"] if each["eye_level"] == high] for high in (True, False)]
 
 
 def demand(product):
