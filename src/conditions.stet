@@ -3,7 +3,7 @@ import ./deal { Block, Condition, Deal, EyeLevel, Goods, Share }
 import ./layout { Layout, Run }
 import ./shop { Product, Shop }
 
-pub spec fn is_one_of(goods: Goods, product: Product) -> Bool {
+spec fn is_one_of(goods: Goods, product: Product) -> Bool {
   (goods.product is none or goods.product == product.name)
     and (goods.brand is none or goods.brand == product.brand)
     and (goods.category is none or goods.category == product.category)
@@ -42,7 +42,7 @@ pub spec fn width_in_category(shop: Shop, category: Str, run: Run) -> Int {
   if product.category == category { run.facings * product.width_mm } else { 0 }
 }
 
-pub spec fn has_share(shop: Shop, wanted: Share, rows: [List<Run>]) -> Bool {
+spec fn has_share(shop: Shop, wanted: Share, rows: [List<Run>]) -> Bool {
   whole = rows.sum(row => row.sum(run => width_in_category(shop, wanted.category, run)))
   theirs = rows.sum(row => row.sum(run => if shows(shop, wanted.goods, run) {
     width_in_category(shop, wanted.category, run)
