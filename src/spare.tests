@@ -25,6 +25,19 @@ test "a shelf that nothing needs is filled too" {
   }) == [[run(0, 2)], [run(0, 3)]]
 }
 
+test "a product doesn't get a whole shelf's spare width just because it stands there alone" {
+  store = Shop {
+    shelves: [shelf("Top", 600), shelf("Middle", 900), shelf("Low", 900)],
+    products: [product("Tea", 23, 1), product("Gum", 1, 1)],
+  }
+
+  var start = Draft.empty(store)
+  start.adjust(0, 0, 1)
+  start.adjust(2, 1, 1)
+  shared = finish(start, Needs.of(start))
+  expect shared.stock(store, 0).packs() == 23 and shared.stock(store, 1).packs() == 1
+}
+
 test "spare width never spoils a share that's paid for" {
   outcome = planner.plan(Shop {
     shelves: [shelf("Low", 1_000)],
