@@ -79,46 +79,41 @@ fn share_out(take start: Draft, needs: Needs) -> Draft {
   var draft = start
   met_deals = needs.met_deals(draft)
 
-  // Widening a run is tidier than starting one on another shelf, so that's tried first.
-  for may_start_run in [false, true] {
+  var queue = Heap<Claimant>()
+  for product, holding in draft.holdings {
+    invariant every each in queue.items() { earns(before, each) }
+
+    if holding.earnings > 0 { queue.push(claimant(draft, product), comes_first) }
+  }
+
+  // A product that a rival's share holds back gets another turn after each facing that's added.
+  var held_back = List<Claimant>()
+  while queue.pop(comes_first) is some(next) {
     invariant only_adds(before, draft) and keeps_deals(needs, before, draft)
+    invariant every each in queue.items() { earns(before, each) }
+    invariant every each in held_back { earns(before, each) }
 
-    var queue = Heap<Claimant>()
-    for product, holding in draft.holdings {
-      invariant every each in queue.items() { earns(before, each) }
-
-      if holding.earnings > 0 { queue.push(claimant(draft, product), comes_first) }
+    shelf = pick_shelf(draft, next.product) else continue
+    spec earlier = draft
+    is_added = needs.try_add(edit draft, shelf, next.product, met_deals)
+    proof adding_keeps_earnings(
+      before,
+      earlier,
+      draft,
+      shelf,
+      next.product,
+      if is_added { 1 } else { 0 },
+    )
+    if not is_added {
+      held_back.push(next)
+      continue
     }
 
-    // A product that a rival's share holds back gets another turn after each facing that's added.
-    var held_back = List<Claimant>()
-    while queue.pop(comes_first) is some(next) {
-      invariant only_adds(before, draft) and keeps_deals(needs, before, draft)
+    queue.push(claimant(draft, next.product), comes_first)
+    while held_back.pop() is some(waiting) {
       invariant every each in queue.items() { earns(before, each) }
-      invariant every each in held_back { earns(before, each) }
 
-      shelf = pick_shelf(draft, next.product, may_start_run) else continue
-      spec earlier = draft
-      is_added = needs.try_add(edit draft, shelf, next.product, met_deals)
-      proof adding_keeps_earnings(
-        before,
-        earlier,
-        draft,
-        shelf,
-        next.product,
-        if is_added { 1 } else { 0 },
-      )
-      if not is_added {
-        held_back.push(next)
-        continue
-      }
-
-      queue.push(claimant(draft, next.product), comes_first)
-      while held_back.pop() is some(waiting) {
-        invariant every each in queue.items() { earns(before, each) }
-
-        queue.push(waiting, comes_first)
-      }
+      queue.push(waiting, comes_first)
     }
   }
 
@@ -135,13 +130,18 @@ fn comes_first(a: Claimant, b: Claimant) -> Bool {
   (a.priority, b.product) > (b.priority, a.product)
 }
 
-fn pick_shelf(draft: Draft, product: Int, may_start_run: Bool) -> Int? {
-  var unused: Int? = none
+// Widening a run is tidier than starting one, and a new run can grow most on the emptiest shelf.
+// This only decides where a facing goes, so that a product's share doesn't depend on its shelf.
+fn pick_shelf(draft: Draft, product: Int) -> Int? {
+  var emptiest: Int? = none, most_free_mm = 0
   for shelf, slots in draft.slots {
     if not draft.has_room(shelf, product) { continue }
     if slots[product].facings > 0 { return shelf }
-    if may_start_run and unused is none { unused = shelf }
+    if draft.free_mm[shelf] > most_free_mm {
+      emptiest = shelf
+      most_free_mm = draft.free_mm[shelf]
+    }
   }
 
-  unused
+  emptiest
 }
