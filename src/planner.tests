@@ -1,6 +1,6 @@
 import ./samples { block, branded, eye_level, eye_shelf, offer, product, run, share, shelf, staple }
 import ./deal { Deal }
-import ./shop { Product }
+import ./shop { Millimeters, Product }
 
 test "width goes to what earns most, until customers want no more of it" {
   shop = Shop {
@@ -84,19 +84,30 @@ test "a deal that the shelves can't meet in full pays nothing" {
   expect outcome.verdicts == [:does_not_fit] and outcome.plan.payments == 0
 }
 
-// The sacks fill the shelves to the millimeter, and only the last search for a way finds it.
-test "a deal isn't said not to fit once a way has been found to meet it" {
-  widths = [284, 395, 321, 266, 315, 419, 280, 376, 344, 365, 370, 265, 347, 303, 350]
-  outcome = plan(Shop {
+// Five shelves, and a deal that asks for one of each of these sacks.
+fn sack_shop(widths: [Millimeters]) -> Shop {
+  Shop {
     shelves: List.filled_by(5, at => shelf("Shelf {at}", 1000)),
     products: widths.map(width_mm => Product {
       ..branded("Mill {width_mm}", product("Sack {width_mm}", 0, 1)),
       width_mm,
     }),
     deals: [offer("Every sack", 100, widths.map(width_mm => block("Mill {width_mm}", 1)))],
-  })
+  }
+}
 
+// The sacks fill the shelves to the millimeter, and only the last search for a way finds it.
+test "a deal isn't said not to fit once a way has been found to meet it" {
+  outcome =
+    plan(sack_shop([284, 395, 321, 266, 315, 419, 280, 376, 344, 365, 370, 265, 347, 303, 350]))
   expect outcome.verdicts[0] is :accepted(_) and outcome.plan.payments == 100
+}
+
+test "a deal isn't declined for the sake of a staple that has a shelf to itself" {
+  var store = sack_shop([423, 301, 425, 300, 320, 397, 332, 256, 271, 275, 260, 323, 424, 376, 317])
+  store.shelves.push(shelf("Small", 200))
+  store.products.push(Product { ..product("Salt", 1, 1), staple: true })
+  expect plan(store).verdicts[0] is :accepted(_)
 }
 
 test "of two deals that want the same space, the one that gains more is accepted" {
