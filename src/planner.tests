@@ -1,3 +1,4 @@
+import random
 import ./samples { block, branded, eye_level, eye_shelf, offer, product, run, share, shelf, staple }
 import ./deal { Deal }
 import ./shop { Millimeters, Product }
@@ -108,6 +109,29 @@ test "a deal isn't declined for the sake of a staple that has a shelf to itself"
   store.shelves.push(shelf("Small", 200))
   store.products.push(Product { ..product("Salt", 1, 1), staple: true })
   expect plan(store).verdicts[0] is :accepted(_)
+}
+
+// The sacks fill their shelves to the millimeter, so a search may find no way for them. But they're
+// too wide for the small shelves, which hold every staple's minimum.
+test "staples are never blamed for a deal that can't use their space" (seed: u64) {
+  set_time_limit(120s)
+  var rng = random.new(seed), widths = List<Millimeters>()
+  while widths.size < 15 {
+    first = rng.between(251, 449)
+    second = rng.between(251, 749 - first)
+    row: List<Millimeters> = [first, second, 1000 - first - second]
+    if Set.of(widths + row).size == widths.size + 3 { widths += row }
+  }
+
+  rng.shuffle(edit widths)
+  var store = sack_shop(widths)
+  for at in 0..rng.between(1, 2) {
+    packs = rng.between(1, 5)
+    store.shelves.push(shelf("Small {at}", rng.between(50 * packs, 250)))
+    store.products.push(Product { ..staple("Spice {at}", packs), width_mm: 50 })
+  }
+
+  expect plan(store).verdicts[0] is not :needs_staple_space
 }
 
 test "of two deals that want the same space, the one that gains more is accepted" {
