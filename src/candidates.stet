@@ -5,6 +5,7 @@ import ./conditions { all_hold }
 import ./draft { Draft }
 import ./layout { Layout }
 import ./needs { Needs }
+import ./restore
 import ./sales { Money }
 import ./search
 import ./shop { Shop }
@@ -128,15 +129,23 @@ fn reverse_decision(best: Draft, needs: Needs, deal: Int, edit rng: Rng) -> Draf
 
   // The staples may all have to move, which is easier on empty shelves.
   var packed = search.pack(Draft.empty(best.shop), required, edit rng)
-  if required.shortfall_mm(packed) > 0 { packed = try pack_without_staples(best.shop, required) }
+  if required.shortfall_mm(packed) > 0 { packed = try pack_deal_first(best.shop, required) }
   if required.shortfall_mm(packed) > 0 { return packed }
   search.improve(packed, required, :thorough, edit rng)
 }
 
-// This has its own random numbers, so that asking why a deal can't be met doesn't change the plan.
-fn pack_without_staples(shop: Shop, required: Needs) -> Draft? {
+// Places the deal's goods on empty shelves, and then the staples too if it can. This has its own
+// random numbers, so that asking why a deal can't be met doesn't change the plan.
+fn pack_deal_first(shop: Shop, required: Needs) -> Draft? {
   var rng = random.new(search.seed)
   alone = Needs { ..required, staples: [] }
-  packed = search.pack(Draft.empty(shop), alone, edit rng)
-  if alone.shortfall_mm(packed) == 0 { packed } else { none }
+  without_staples = search.pack(Draft.empty(shop), alone, edit rng)
+  if alone.shortfall_mm(without_staples) > 0 { return none }
+
+  // The staples get the free width first, or the search could give up a tight fit to gain one.
+  var packed = copy without_staples
+  restore.staples(edit packed, required, edit rng)
+  packed.keep_changes()
+  packed = search.pack(packed, required, edit rng)
+  if required.shortfall_mm(packed) == 0 { packed } else { without_staples }
 }

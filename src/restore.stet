@@ -10,18 +10,18 @@ type Place { shelf: Int, product: Int }
 // Puts back what the staples and these deals lack. Deals may push other goods out, even a staple
 // that then finds no other room, so the caller has to judge the result.
 pub fn all(edit draft: Draft, needs: Needs, pursued: [Int], edit rng: Rng) {
-  if rng.chance(0.5) { restore_staples(edit draft, needs, edit rng) }
+  if rng.chance(0.5) { staples(edit draft, needs, edit rng) }
   for deal in pursued {
     for demand in needs.demands[deal] {
       if demand.shortfall_mm(draft) > 0 { meet(edit draft, demand, needs, pursued, edit rng) }
     }
   }
 
-  restore_staples(edit draft, needs, edit rng)
+  staples(edit draft, needs, edit rng)
 }
 
 // Gives free width to the staples that are short, as far as it goes.
-fn restore_staples(edit draft: Draft, needs: Needs, edit rng: Rng) {
+pub fn staples(edit draft: Draft, needs: Needs, edit rng: Rng) {
   var short = needs.staples.filter(staple => staple.missing_packs(draft) > 0)
   rng.shuffle(edit short)
   for staple in short { restore_staple(edit draft, staple, edit rng) }

@@ -32,13 +32,12 @@ fn step_count(shop: Shop, per_shelf: Int) -> Int {
   per_shelf * max(shop.shelves.size, 6)
 }
 
-// Starts from empty shelves, and places only what's needed. The result is the closest that it came,
-// which may still fall short.
-pub fn pack(empty: Draft, needs: Needs, edit rng: Rng) -> Draft {
-  claim result.shop == empty.shop
+// Places only what's needed. The result is the closest that it came, which may still fall short.
+pub fn pack(take start: Draft, needs: Needs, edit rng: Rng) -> Draft {
+  claim result.shop == old start.shop
 
-  var draft = empty, shortfall = needs.shortfall_mm(draft)
-  var closest = empty, least_shortfall = shortfall
+  var draft = start, shortfall = needs.shortfall_mm(draft)
+  var closest = draft, least_shortfall = shortfall
   required = needs.required_deals()
   for _ in 0..step_count(draft.shop, packing_steps_per_shelf) {
     if shortfall == 0 { break }
