@@ -113,9 +113,9 @@ test "a deal isn't declined for the sake of a staple that has a shelf to itself"
 
 // The sacks fill their shelves to the millimeter, so a search may find no way for them. But they're
 // too wide for the small shelves, which hold every staple's minimum.
-test "staples are never blamed for a deal that can't use their space" (seed: u64) {
+test "staples are never blamed for a deal that can't use their space" {
   set_time_limit(120s)
-  var rng = random.new(seed), widths = List<Millimeters>()
+  var rng = random.new(u64(each(0..30))), widths = List<Millimeters>()
   while widths.size < 15 {
     first = rng.between(251, 449)
     second = rng.between(251, 749 - first)
