@@ -1,4 +1,5 @@
-import ./samples { block, branded, offer, product, run, shelf, staple }
+import ./samples { block, branded, offer, product, run, share, shelf, staple }
+import ./shop { Product }
 
 fn shop_with_deals() -> Shop {
   Shop {
@@ -16,4 +17,18 @@ test "a plan counts the payments of just the deals that it meets" {
 
 test "no payment makes a plan of a layout that leaves out a staple" {
   expect Plan.of(shop_with_deals(), Layout { rows: [[run(1, 4)]] }) fails :staple_is_short(0)
+}
+
+test "a share isn't counted as met because a rival's category is spelled differently" {
+  store = Shop {
+    shelves: [shelf("Low", 400)],
+    products: [
+      branded("Fizz", product("Cola", 1, 1)),
+      Product { ..product("Tea", 1, 1), category: "Food" },
+    ],
+    deals: [offer("All", 50, [share("Fizz", 100)])],
+  }
+
+  layout = Layout { rows: [[run(0, 1), run(1, 3)]] }
+  expect Plan.of(store, layout) fails _
 }
