@@ -40,6 +40,7 @@ pub fn Plan.of(shop: Shop, layout: Layout) -> Plan {
   claim succeeds == (all_fit(shop, layout) and protects_staples(shop, layout))
   claim if succeeds { result.layout == layout and result.is_sound(shop) }
   claim if succeeds { result.counts_its_stock(shop) }
+  claim if succeeds { shop.has_clear_names() }
 
   layout.check_rules(shop)
   earnings = List.filled_by(

@@ -99,8 +99,23 @@ pub spec fn Shop.has_distinct_products(self) -> Bool {
   }
 }
 
+spec fn has_one_spelling(labels: [Name]) -> Bool {
+  every first in labels {
+    every second in labels {
+      unicode.name_key(first) != unicode.name_key(second) or first == second
+    }
+  }
+}
+
+// A deal can't count the wrong goods, or overlook a rival, through a slip in a name.
+pub spec fn Shop.has_clear_names(self) -> Bool {
+  @has_distinct_products()
+    and has_one_spelling(@products.map(product => product.category))
+    and has_one_spelling(@products.filter_map(product => product.brand))
+}
+
 pub fn Shop.check_names(self) {
-  claim if succeeds { @has_distinct_products() }
+  claim if succeeds { @has_clear_names() }
 
   check_distinct(@shelves.map(shelf => shelf.name))
   check_distinct(@products.map(product => product.name))
@@ -131,8 +146,14 @@ fn check_distinct(names: [Name]) {
 
 // "Drinks" beside "drinks" would split a category in two, and overstate a brand's share of it.
 fn check_spelling(labels: [Name]) {
+  claim if succeeds { has_one_spelling(labels) }
+
   var spellings = Map<Text, Text>()
-  for label in labels {
+  for at, label in labels {
+    invariant every earlier in 0..at {
+      spellings.get(unicode.name_key(labels[earlier])) == labels[earlier]
+    }
+
     first = spellings.get_or_insert(unicode.name_key(label), label)
     if first != label { fail Mistake.two_spellings(first, label) }
   }
