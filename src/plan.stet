@@ -35,13 +35,16 @@ pub spec fn Plan.counts_its_stock(self, shop: Shop) -> Bool {
     }
 }
 
-// Values a layout, whether it's the planner's or the owner's. Fails if it breaks a rule.
+// Values a layout, whether it's the planner's or the owner's. Fails if it breaks a rule, or if the
+// shop's names have a mistake.
 pub fn Plan.of(shop: Shop, layout: Layout) -> Plan {
-  claim succeeds == (all_fit(shop, layout) and protects_staples(shop, layout))
+  claim succeeds
+    == (shop.check_names() succeeds and all_fit(shop, layout) and protects_staples(shop, layout))
   claim if succeeds { result.layout == layout and result.is_sound(shop) }
   claim if succeeds { result.counts_its_stock(shop) }
   claim if succeeds { shop.has_clear_names() }
 
+  shop.check_names()
   layout.check_rules(shop)
   earnings = List.filled_by(
     shop.products.size,

@@ -30,5 +30,5 @@ test "a share isn't counted as met because a rival's category is spelled differe
   }
 
   layout = Layout { rows: [[run(0, 1), run(1, 3)]] }
-  expect Plan.of(store, layout) fails _
+  expect Plan.of(store, layout) fails :two_spellings("food", "Food")
 }
