@@ -69,7 +69,7 @@ pub fn Layout.stock(self, shop: Shop, product: Int) -> Stock {
 }
 
 // Fails with the first rule that the layout breaks.
-pub fn Layout.check_rules(self, shop: Shop) {
+pub fn Layout.check_rules(self, shop: Shop) fails Breach {
   claim succeeds == (all_fit(shop, self) and protects_staples(shop, self))
   claim (fails :staple_is_short(_)) == (all_fit(shop, self) and not protects_staples(shop, self))
 

@@ -1,8 +1,8 @@
 // A layout that keeps the rules, with what it earns.
 import ./conditions { all_hold }
-import ./layout { Layout, all_fit, protects_staples }
+import ./layout { Breach, Layout, all_fit, protects_staples }
 import ./sales { Money }
-import ./shop { Shop }
+import ./shop { Mistake, Shop }
 
 pub type Plan {
   pub readonly layout: Layout,
@@ -37,7 +37,7 @@ pub spec fn Plan.counts_its_stock(self, shop: Shop) -> Bool {
 
 // Values a layout, whether it's the planner's or the owner's. Fails if it breaks a rule, or if the
 // shop's names have a mistake.
-pub fn Plan.of(shop: Shop, layout: Layout) -> Plan {
+pub fn Plan.of(shop: Shop, layout: Layout) -> Plan fails Breach | Mistake {
   claim succeeds
     == (shop.check_names() succeeds and all_fit(shop, layout) and protects_staples(shop, layout))
   claim if succeeds { result.layout == layout and result.is_sound(shop) }

@@ -65,7 +65,7 @@ pub Mistake is Shown {
 }
 
 // Unknown fields are refused, since a misspelled "staple" would leave a staple unprotected.
-pub fn Shop.from_json(source: [u8]) -> Shop { json.decode_strict<Shop>(source) }
+pub fn Shop.from_json(source: [u8]) -> Shop fails json.Error { json.decode_strict<Shop>(source) }
 
 pub fn Shelf.packs_high(self, product: Product) -> Int {
   min(product.max_stack, @height_mm / product.height_mm)
@@ -114,7 +114,7 @@ pub spec fn Shop.has_clear_names(self) -> Bool {
     and has_one_spelling(@products.filter_map(product => product.brand))
 }
 
-pub fn Shop.check_names(self) {
+pub fn Shop.check_names(self) fails Mistake {
   claim if succeeds { @has_clear_names() }
 
   check_distinct(@shelves.map(shelf => shelf.name))
