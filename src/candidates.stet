@@ -98,9 +98,16 @@ pub fn find(packed: Draft, needs: Needs, edit rng: Rng) -> Findings {
 
 fn total(draft: Draft, needs: Needs) -> Money { draft.earnings_with(needs.met_deals(draft)) }
 
+spec fn asks_only_for(asked: Needs, needs: Needs, deal: Int) -> Bool {
+  asked.staples.is_empty()
+    and asked.demands == needs.demands
+    and every at, stance in asked.stances { (stance is :required) == (at == deal) }
+}
+
 // A layout that does without the deal if `best` meets it, and otherwise one that meets it, if any
 // can be found. As a last resort, that may leave a staple short.
 fn reverse_decision(best: Draft, needs: Needs, deal: Int, edit rng: Rng) -> Draft? {
+  proved require needs.is_for(best.shop)
   claim if result is some(other) { other.shop == best.shop }
 
   // A deal that's met is searched for without its payment, or it would seem to cost nothing.
@@ -113,10 +120,14 @@ fn reverse_decision(best: Draft, needs: Needs, deal: Int, edit rng: Rng) -> Draf
   // Otherwise what it finds meets the deal.
   claim if result is some(other) { needs.meets(best, deal) or needs.meets(other, deal) }
 
-  // It only gives up when every search of empty shelves has fallen short, even one without staples.
+  // It only gives up when every search has fallen short, even one of empty shelves that asked for
+  // this deal and nothing else.
   claim if result is none {
-    (any search.pack(_, asked, _) returned _ { asked.staples.is_empty() })
-      and every search.pack(_, asked, _) returned packed { asked.shortfall_mm(packed) != 0 }
+    (any search.pack(start, asked, _) returned _ {
+      start.shop == best.shop
+        and (every holding in start.holdings { holding.facings == 0 })
+        and asks_only_for(asked, needs, deal)
+    }) and every search.pack(_, asked, _) returned packed { asked.shortfall_mm(packed) != 0 }
   }
 
   if needs.met_deals(best).has(deal) {
