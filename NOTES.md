@@ -2,9 +2,12 @@
 
 ## Open questions about the spec
 - **Is the search still good enough?** The owner accepted it on seeing a deal's cost move by 1.2% of
-  the total. On generated shops of that size it moves further, so README.md gives a limit of 25%.
-  Against true figures, one deal that pays 45.00 and really costs 44.96 was said to cost 80.31 (shop 8
-  in test/solved_shops.py, which earns about 1,465).
+  the total. On generated shops it moves by up to 19%, and by up to 60% where large deals want the
+  same shelves. A deal that pays 45.00 and really costs 44.96 is said to cost 80.31 (shop 8 in
+  test/solved_shops.py), and a plan can earn 14% less than one for the same shop in another order. A
+  shop whose staples fit with only a few centimeters to spare on each shelf may be refused. Ten times
+  the steps (`Effort` in src/search.stet) mended shop 8 and seven of eight other bad costs, but takes
+  ten times as long.
 
 ## Rules that must always hold
 1. My packs fit: they never exceed a shelf's width, height or depth, in whole millimeters.

@@ -1,7 +1,7 @@
 #!/usr/bin/env python3
 # Measures how far a deal's cost moves when only the order of the products changes, and checks that
-# against the limit that README.md gives. It runs the built program, $PROGRAM, for about
-# 15 minutes on four cores.
+# against the limits that README.md gives. It runs the built program, $PROGRAM, for about
+# 20 minutes on four cores.
 import json
 import os
 import random
@@ -10,6 +10,7 @@ import subprocess
 from concurrent.futures import ThreadPoolExecutor
 
 LIMIT_PERCENT = 25
+LARGE_DEALS_LIMIT_PERCENT = 75
 ORDER_COUNT = 12
 
 
@@ -41,6 +42,24 @@ def generated_shop(rng, shelf_count, product_count, deal_count):
                 eye_level_lift_percent=rng.choice([0, 15, 30]))
 
 
+# Four brands want much of the same shelves, and their payments can outweigh all the sales.
+def shop_with_large_deals(rng):
+    shop = generated_shop(rng, rng.randint(2, 6), rng.randint(6, 16), 0)
+    for product in shop["products"]:
+        product.update(category=f"C{rng.randrange(3)}", brand=f"B{rng.randrange(4)}")
+    for i in range(rng.randint(2, 6)):
+        product = rng.choice(shop["products"])
+        goods = dict(brand=product["brand"])
+        kinds = [
+            dict(type="eye_level", goods=goods, facings=rng.randint(2, 8)),
+            dict(type="block", goods=goods, facings=rng.randint(3, 8)),
+            dict(type="share", goods=goods, category=product["category"], percent=rng.randint(30, 80)),
+        ]
+        shop["deals"].append(dict(name=f"D{i}", distributor="Acme", payment=rng.randint(20, 600),
+                                  conditions=rng.sample(kinds, rng.randint(1, 2))))
+    return shop
+
+
 # The plan's total, and the cost of each deal that has one. None if the staples don't fit.
 def figures(shop):
     run = subprocess.run([os.environ["PROGRAM"]], input=json.dumps(shop), text=True,
@@ -54,9 +73,9 @@ def figures(shop):
 
 
 # The widest range of any deal's cost, as a percentage of the total.
-def spread(size, seed):
+def spread(make_shop, seed):
     rng = random.Random(seed)
-    shop = generated_shop(rng, *size)
+    shop = make_shop(rng)
     products = shop["products"]
     orders = [dict(shop, products=rng.sample(products, len(products))) for _ in range(ORDER_COUNT)]
     with ThreadPoolExecutor(os.cpu_count()) as pool:
@@ -68,10 +87,17 @@ def spread(size, seed):
     return None if widest is None else 100 * widest / min(total for total, _ in plans)
 
 
+def check(label, make_shop, shop_count, limit_percent):
+    spreads = [spread(make_shop, seed) for seed in range(shop_count)]
+    spreads = sorted(each for each in spreads if each is not None)
+    print(f"{label}: {len(spreads)} shops, median {spreads[len(spreads) // 2]:.1f}%, nine in ten"
+          f" {spreads[len(spreads) * 9 // 10]:.1f}%, widest {spreads[-1]:.1f}%,"
+          f" {sum(each > LIMIT_PERCENT for each in spreads)} over {LIMIT_PERCENT}%", flush=True)
+    assert spreads[-1] <= limit_percent
+
+
+check("large deals", shop_with_large_deals, 300, LARGE_DEALS_LIMIT_PERCENT)
+
 # A size is the number of shelves, products and deals.
 for size, shop_count in [((4, 20, 4), 100), ((8, 38, 6), 150), ((20, 100, 10), 6)]:
-    spreads = [spread(size, seed) for seed in range(shop_count)]
-    spreads = sorted(each for each in spreads if each is not None)
-    print(f"{size}: {len(spreads)} shops, median {spreads[len(spreads) // 2]:.1f}%, nine in ten"
-          f" {spreads[len(spreads) * 9 // 10]:.1f}%, widest {spreads[-1]:.1f}%", flush=True)
-    assert spreads[-1] <= LIMIT_PERCENT
+    check(size, lambda rng: generated_shop(rng, *size), shop_count, LIMIT_PERCENT)
