@@ -8,6 +8,10 @@
   shop whose staples fit with only a few centimeters to spare on each shelf may be refused. Ten times
   the steps (`Effort` in src/search.stet) mended shop 8 and seven of eight other bad costs, but takes
   ten times as long.
+- **Should a staple at eye level get a larger minimum?** Its minimum lasts at its usual rate, but it
+  sells faster there. With a lift of 50%, six packs that should last ten days run out on the seventh,
+  and a deal can be what puts them there. The alternative is to count the faster rate, which takes
+  more width. For now the owner can give a `minimum_packs`.
 
 ## Rules that must always hold
 1. My packs fit: they never exceed a shelf's width, height or depth, in whole millimeters.
@@ -35,6 +39,8 @@
   goods first.
 - A margin may be negative. Such a product gets only what its minimum or a deal needs, and like any
   product that earns nothing, no spare width.
+- A spare facing goes to the product that's owed most. It widens one of that product's runs if there's
+  room, and otherwise starts one on the emptiest shelf.
 - A deal's reason lists its five largest losses, and adds up the rest.
 - A shop is refused if it has an unknown field, a name that's used twice, a brand or category that's
   spelled in two ways (ignoring case and outer spaces), or a condition that matches no product.
