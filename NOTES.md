@@ -1,17 +1,7 @@
 # Notes
 
 ## Open questions about the spec
-- **Is the search still good enough?** The owner accepted it on seeing a deal's cost move by 1.2% of
-  the total. On generated shops it moves by up to 19%, and by up to 60% where large deals want the
-  same shelves. A deal that pays 45.00 and really costs 44.96 is said to cost 80.31 (shop 8 in
-  test/solved_shops.py), and a plan can earn 14% less than one for the same shop in another order. A
-  shop whose staples fit with only a few centimeters to spare on each shelf may be refused. Ten times
-  the steps (`Effort` in src/search.stet) mended shop 8 and seven of eight other bad costs, but takes
-  ten times as long.
-- **Should a staple at eye level get a larger minimum?** Its minimum lasts at its usual rate, but it
-  sells faster there. With a lift of 50%, six packs that should last ten days run out on the seventh,
-  and a deal can be what puts them there. The alternative is to count the faster rate, which takes
-  more width. For now the owner can give a `minimum_packs`.
+None.
 
 ## Rules that must always hold
 1. My packs fit: they never exceed a shelf's width, height or depth, in whole millimeters.
@@ -26,10 +16,21 @@
 8. I'm never told that no way was found to meet a deal if one was.
 9. Sharing spare width never lowers a product's earnings, or spoils a deal that was met.
 10. What's printed is the plan, and the lines under a deal add up to its cost.
+11. Unless I gave my own minimum, no staple runs out before it's restocked, whatever deals are
+    accepted.
+12. I'm never told to decline a deal for ruling out accepted ones unless a search for them all
+    together found nothing better.
 
 ## Other rules
 - The best plan that the search finds will do, so long as README.md says how far a cost can be out.
-  The cost in rule 4 is the one that the search finds.
+  The cost in rule 4 is the one that the search finds. On the shops of slow/cost_spread.py, a cost
+  should move by at most 25% of the total, and README.md says how many go past that, and how far.
+- Staples that only just fit may be refused, so long as I'm told that no room was found.
+- A facing that earns under a hundredth a month may be left out.
+- A staple's minimum is all that customers want between restockings, given where its packs stand,
+  rounded up, and at least one. Lasting exactly until the restocking is enough. My own
+  `minimum_packs` is a plain count, wherever the packs stand.
+- The note "staple, at least N" gives the minimum for the packs that the plan puts at eye level.
 - A deal that only breaks even is declined, unless the best layout meets it anyway.
 - The same packs count toward every deal that they meet, and toward a staple's minimum too.
 - A share of a category that isn't on display is never met.
