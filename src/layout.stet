@@ -1,6 +1,6 @@
 // Where the packs stand, and the rules that any layout has to keep.
 import ./sales { Stock }
-import ./shop { Count, Shelf, Shop }
+import ./shop { Count, Product, Shelf, Shop }
 
 // Packs of one product that stand side by side. `product` is its position in the shop's list. A
 // facing is one pack's width of shelf, and holds `high` times `deep` packs.
@@ -39,8 +39,31 @@ pub spec fn packs_of(product: Int, rows: [List<Run>]) -> Int {
   }))
 }
 
+pub spec fn packs_at_eye_level(shop: Shop, product: Int, rows: [List<Run>]) -> Int {
+  range_list(0, rows.size)
+    .sum(at => if shop.shelves.get(at)?.eye_level == true { packs_of(product, [rows[at]]) } else { 0 })
+}
+
+// The days that the packs at eye level take to sell at their faster rate, and the days that the rest
+// then take at the usual one, add up to the restocking interval or more. Both sides are multiplied by
+// the faster rate.
+spec fn lasts(product: Product, at_eye_level: Int, elsewhere: Int, lift: Int) -> Bool {
+  (at_eye_level * 100 + elsewhere * (100 + lift)) * 1000
+    >= product.restock_days * product.sold_per_day.units * (100 + lift)
+}
+
+spec fn is_protected(staple: Product, packs: Int, at_eye_level: Int, lift: Int) -> Bool {
+  match staple.minimum_packs {
+    some(owners) => packs >= owners
+    none => packs > 0 and lasts(staple, at_eye_level, packs - at_eye_level, lift)
+  }
+}
+
+// Each staple has the packs that the owner asked for, or else doesn't run out before it's restocked.
 pub spec fn protects_staples(shop: Shop, layout: Layout) -> Bool {
-  every at, product in shop.products { packs_of(at, layout.rows) >= product.minimum() }
+  every at, product in shop.products {
+    not product.staple or is_protected(product, packs_of(at, layout.rows), packs_at_eye_level(shop, at, layout.rows), shop.eye_level_lift_percent)
+  }
 }
 
 fn row_fits(shop: Shop, shelf: Shelf, row: [Run]) -> Bool {
@@ -56,8 +79,7 @@ fn row_fits(shop: Shop, shelf: Shelf, row: [Run]) -> Bool {
 pub fn Layout.stock(self, shop: Shop, product: Int) -> Stock {
   require @rows.size == shop.shelves.size
   claim result.at_eye_level + result.elsewhere == packs_of(product, @rows)
-  claim result.at_eye_level == range_list(0, @rows.size)
-    .sum(at => if shop.shelves[at].eye_level { packs_of(product, [@rows[at]]) } else { 0 })
+  claim result.at_eye_level == packs_at_eye_level(shop, product, @rows)
 
   var stock = Stock {}
   for at, row in @rows {

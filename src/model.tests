@@ -189,9 +189,16 @@ fn earned_by(store: Shop, grid: Grid, at: Int) -> Int {
   Int(i128(sold) * 30 * product.margin.units * 100 / (pack * product.restock_days * 10_000))
 }
 
-fn is_short(staple: Product, packs: Int) -> Bool {
-  if staple.minimum_packs is some(minimum) { return packs < minimum }
-  packs == 0 or packs * 1000 < staple.sold_per_day.units * staple.restock_days
+// The fewest packs that a staple may have in all, with as many at eye level as it has here.
+fn minimum_of(store: Shop, grid: Grid, at: Int) -> Int {
+  staple = store.products[at]
+  if staple.minimum_packs is some(minimum) { return minimum }
+
+  speed = 100 + store.eye_level_lift_percent
+  ticks = staple.restock_days * staple.sold_per_day.units * speed
+  fast_ticks = min(ticks, packs_on(store, grid, at, eye_level: true) * 100_000)
+  wanted = fast_ticks * speed + (ticks - fast_ticks) * 100
+  max(1, wanted.ceil_div(100_000 * speed))
 }
 
 // The margin in cents over 30 days, or none if a staple is short.
@@ -199,7 +206,7 @@ fn sales_of(store: Shop, grid: Grid) -> Int? {
   var total = 0
   for at, product in store.products {
     packs = packs_on(store, grid, at, eye_level: true) + packs_on(store, grid, at, eye_level: false)
-    if product.staple and is_short(product, packs) { return none }
+    if product.staple and packs < minimum_of(store, grid, at) { return none }
     total += earned_by(store, grid, at)
   }
 
@@ -338,6 +345,7 @@ fn check_printed(store: Shop, outcome: Outcome) {
     name: store.products[at].name,
     packs: packs_on(store, grid, at, eye_level: true) + packs_on(store, grid, at, eye_level: false),
     earnings: earned_by(store, grid, at),
+    minimum: if store.products[at].staple { minimum_of(store, grid, at) } else { none },
   })
 
   expect printed.deals.size == store.deals.size

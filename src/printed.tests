@@ -15,7 +15,8 @@ pub data PrintedDeal { is_accepted: Bool, payment: Int, cost: Int?, gain: Int?, 
 
 pub data PrintedRun { from_mm: Int, to_mm: Int, name: Text, facings: Int, high: Int, deep: Int }
 
-pub data PrintedProduct { name: Text, packs: Int, earnings: Int }
+// Only a staple has a `minimum`.
+pub data PrintedProduct { name: Text, packs: Int, earnings: Int, minimum: Int? }
 
 pub fn Printed.read(report: Str) -> Printed {
   sections = report.split_text("\n\n").list()
@@ -64,7 +65,7 @@ fn read_run(cells: [Text]) -> PrintedRun {
 }
 
 fn read_product(cells: [Text]) -> PrintedProduct {
-  PrintedProduct { name: cells[0], packs: number(cells[1]), earnings: cents(cells[2]) }
+  PrintedProduct { name: cells[0], packs: number(cells[1]), earnings: cents(cells[2]), minimum: cells.get(3)?.strip_prefix("staple, at least ").map(digits => number(digits)) }
 }
 
 // The rows below a section's title and its column headings.
