@@ -11,7 +11,7 @@ import random
 from collections import namedtuple
 from fractions import Fraction
 
-from rules import capacity, earnings, earnings_of_packs, is_met
+from rules import capacity, earnings, earnings_of_packs, is_met, is_short, stock
 
 # The width that some products take at each level, what they earn, and their facings, as
 # (product, at eye level, elsewhere).
@@ -32,10 +32,6 @@ def demand(product):
     return Fraction(str(product["sold_per_day"])) * product["restock_days"]
 
 
-def minimum(product):
-    return math.ceil(demand(product)) if product["staple"] else 0
-
-
 # Every choice for one product, up to the facings that hold all that it can sell, or `wanted` of them.
 def product_choices(shop, product, wanted=0):
     most_packs = demand(product) * (100 + shop["eye_level_lift_percent"]) / 100
@@ -47,7 +43,7 @@ def product_choices(shop, product, wanted=0):
                int(100 * earnings_of_packs(shop, product, eye * eye_packs, low * low_packs)),
                ((product, eye, low),))
         for eye, low in itertools.product(*counts)
-        if eye * eye_packs + low * low_packs >= minimum(product)
+        if not is_short(shop, product, eye * eye_packs, low * low_packs)
     ]
 
 
@@ -195,7 +191,7 @@ def to_layout(shop, choice):
 # What a layout earns by the rules, apart from the payment of the deal that's set aside.
 def value(shop, layout, set_aside):
     for product in shop["products"]:
-        assert sum(n for _, row in layout for each, n in row if each is product) >= minimum(product)
+        assert not is_short(shop, product, *stock(product, layout))
     payments = sum(deal["payment"] for deal in shop["deals"] if deal is not set_aside
                    and all(is_met(each, layout) for each in deal["conditions"]))
     return int(100 * (payments + sum(earnings(shop, each, layout) for each in shop["products"])))

@@ -95,7 +95,8 @@ pub fn Draft.products_on(self, shelf: Int) -> List<Int> {
   products
 }
 
-fn Draft.holding_after(self, shelf: Int, product: Int, facings: Int) -> Holding {
+// The product's packs if it had this many more facings on the shelf.
+pub fn Draft.stock_after(self, shelf: Int, product: Int, facings: Int) -> Stock {
   packs = facings * @slots[shelf][product].capacity
   var stock = @holdings[product].stock
   if @shop.shelves[shelf].eye_level {
@@ -104,6 +105,11 @@ fn Draft.holding_after(self, shelf: Int, product: Int, facings: Int) -> Holding 
     stock.elsewhere += packs
   }
 
+  stock
+}
+
+fn Draft.holding_after(self, shelf: Int, product: Int, facings: Int) -> Holding {
+  stock = @stock_after(shelf, product, facings)
   Holding {
     facings: @holdings[product].facings + facings,
     stock,

@@ -40,13 +40,16 @@ pub spec fn packs_of(product: Int, rows: [List<Run>]) -> Int {
 }
 
 pub spec fn packs_at_eye_level(shop: Shop, product: Int, rows: [List<Run>]) -> Int {
-  range_list(0, rows.size)
-    .sum(at => if shop.shelves.get(at)?.eye_level == true { packs_of(product, [rows[at]]) } else { 0 })
+  range_list(0, rows.size).sum(at => if shop.shelves.get(at)?.eye_level == true {
+    packs_of(product, [rows[at]])
+  } else {
+    0
+  })
 }
 
-// The days that the packs at eye level take to sell at their faster rate, and the days that the rest
-// then take at the usual one, add up to the restocking interval or more. Both sides are multiplied by
-// the faster rate.
+// The days that the packs at eye level take to sell at their faster rate, and the days that the
+// rest then take at the usual one, add up to the restocking interval or more. Both sides are
+// multiplied by the faster rate.
 spec fn lasts(product: Product, at_eye_level: Int, elsewhere: Int, lift: Int) -> Bool {
   (at_eye_level * 100 + elsewhere * (100 + lift)) * 1000
     >= product.restock_days * product.sold_per_day.units * (100 + lift)
@@ -59,10 +62,17 @@ spec fn is_protected(staple: Product, packs: Int, at_eye_level: Int, lift: Int) 
   }
 }
 
-// Each staple has the packs that the owner asked for, or else doesn't run out before it's restocked.
+// Each staple has the packs that the owner asked for, or else doesn't run out before it's
+// restocked.
 pub spec fn protects_staples(shop: Shop, layout: Layout) -> Bool {
   every at, product in shop.products {
-    not product.staple or is_protected(product, packs_of(at, layout.rows), packs_at_eye_level(shop, at, layout.rows), shop.eye_level_lift_percent)
+    not product.staple
+      or is_protected(
+        product,
+        packs_of(at, layout.rows),
+        packs_at_eye_level(shop, at, layout.rows),
+        shop.eye_level_lift_percent,
+      )
   }
 }
 
@@ -101,6 +111,9 @@ pub fn Layout.check_rules(self, shop: Shop) fails Breach {
   }
 
   for at, product in shop.products {
-    if @stock(shop, at).packs() < product.minimum() { fail Breach.staple_is_short(at) }
+    stock = @stock(shop, at)
+    if stock.packs() < product.minimum(stock, shop.eye_level_lift_percent) {
+      fail Breach.staple_is_short(at)
+    }
   }
 }

@@ -390,14 +390,27 @@ test "so do other shelves, unbranded goods, the owner's minimums and other inter
   check(varied_shop(seed))
 }
 
+// These shops were found when every staple's minimum came from its usual rate, so each is also
+// tried with that minimum as the owner's own.
+fn check_found(seed: u64) {
+  var store = round_shop(seed)
+  check(store)
+  for edit product in store.products {
+    if not product.staple { continue }
+    product.minimum_packs = max(1, product.sold_per_day.units * product.restock_days / 1000)
+  }
+
+  check(store)
+}
+
 test "a block that only fits with the brand's narrowest pack is found" {
-  check(round_shop(2560441743380599369))
+  check_found(2560441743380599369)
 }
 
 test "another deal's payment doesn't hide a cheaper way to meet a share" {
-  check(round_shop(10023845052619918836))
+  check_found(10023845052619918836)
 }
 
 test "two shares that leave little of a category to spare are met together" {
-  check(round_shop(6475306491805931607))
+  check_found(6475306491805931607)
 }

@@ -2,9 +2,10 @@
 // the search. Whether a layout keeps the rules is decided by the layout module.
 import ./demand { Demand, stays_met }
 import ./draft { Draft }
+import ./sales { Stock }
 import ./shop { Packs, Shop }
 
-pub data Staple { product: Int, minimum: Int, best_capacity: Packs }
+pub data Staple { product: Int, best_capacity: Packs }
 
 pub data Needs {
   staples: List<Staple>,
@@ -36,12 +37,16 @@ pub spec fn Needs.meets(self, draft: Draft, deal: Int) -> Bool {
   @demands.get(deal) is some(demands) and every demand in demands { demand.is_met(draft) }
 }
 
+spec fn Staple.is_provided(self, draft: Draft) -> Bool {
+  draft.holdings.get(@product) is some(holding)
+    and holding.stock.at_eye_level + holding.stock.elsewhere
+      >= draft.shop.products[@product].minimum(holding.stock, draft.shop.eye_level_lift_percent)
+}
+
 // The draft has every staple's minimum, and meets every required deal.
 pub spec fn Needs.are_provided(self, draft: Draft) -> Bool {
-  (every staple in @staples {
-    draft.holdings.get(staple.product) is some(holding)
-      and holding.stock.at_eye_level + holding.stock.elsewhere >= staple.minimum
-  }) and every deal, stance in @stances { stance is not :required or @meets(draft, deal) }
+  (every staple in @staples { staple.is_provided(draft) })
+    and every deal, stance in @stances { stance is not :required or @meets(draft, deal) }
 }
 
 pub fn Needs.of(draft: Draft) -> Needs {
@@ -52,7 +57,7 @@ pub fn Needs.of(draft: Draft) -> Needs {
     if not product.staple { continue }
     best_capacity = draft.slots.map(slots => slots[at].capacity).filter(packs => packs > 0).max()
       else fail StapleFitsNowhere { name: product.name }
-    staples.push(Staple { product: at, minimum: product.minimum(), best_capacity })
+    staples.push(Staple { product: at, best_capacity })
   }
 
   shop = draft.shop
@@ -61,7 +66,15 @@ pub fn Needs.of(draft: Draft) -> Needs {
 }
 
 pub fn Staple.missing_packs(self, draft: Draft) -> Int {
-  max(0, @minimum - draft.holdings[@product].stock.packs())
+  claim result >= 0 and (result == 0) == @is_provided(draft)
+
+  missing_from(draft.holdings[@product].stock, draft.shop, @product)
+}
+
+// Packs at eye level raise a staple's minimum, so it can take more than this many there to reach
+// it.
+fn missing_from(stock: Stock, shop: Shop, product: Int) -> Int {
+  max(0, shop.products[product].minimum(stock, shop.eye_level_lift_percent) - stock.packs())
 }
 
 pub fn Needs.with_stance(self, deal: Int, stance: Stance) -> Needs {
@@ -117,8 +130,7 @@ pub fn Needs.met_deals(self, draft: Draft) -> List<Int> {
 
 // Whether a staple's minimum, or one of these deals, may depend on this facing.
 pub fn Needs.may_need(self, draft: Draft, shelf: Int, product: Int, deals: [Int]) -> Bool {
-  packs_left = draft.holdings[product].stock.packs() - draft.slots[shelf][product].capacity
-  packs_left < draft.shop.products[product].minimum()
+  missing_from(draft.stock_after(shelf, product, -1), draft.shop, product) > 0
     or deals.any(deal => @demands[deal].any(demand => demand.helpers.has(product)))
 }
 

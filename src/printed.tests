@@ -65,7 +65,12 @@ fn read_run(cells: [Text]) -> PrintedRun {
 }
 
 fn read_product(cells: [Text]) -> PrintedProduct {
-  PrintedProduct { name: cells[0], packs: number(cells[1]), earnings: cents(cells[2]), minimum: cells.get(3)?.strip_prefix("staple, at least ").map(digits => number(digits)) }
+  PrintedProduct {
+    name: cells[0],
+    packs: number(cells[1]),
+    earnings: cents(cells[2]),
+    minimum: cells.get(3)?.strip_prefix("staple, at least ").map(digits => number(digits)),
+  }
 }
 
 // The rows below a section's title and its column headings.

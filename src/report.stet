@@ -5,7 +5,7 @@ import ./deal { Condition, Deal, Goods }
 import ./layout { Run, packs_of }
 import ./plan { Plan }
 import ./planner { Outcome, Verdict }
-import ./sales { Money, period_days }
+import ./sales { Money, Stock, period_days }
 import ./shop { Product, Shelf, Shop }
 import ./tradeoff { Loss, Tradeoff }
 
@@ -251,17 +251,22 @@ fn product_cells(shop: Shop, plan: Plan) -> List<List<Text>> {
 
   var rows: List<List<Text>> = [["Product", "Packs", "Earns", "Note"]]
   for at, product in shop.products {
-    packs = plan.layout.stock(shop, at).packs()
-    rows.push([product.name, "{packs}", money(plan.earnings[at]), note(shop, product, packs)])
+    stock = plan.layout.stock(shop, at)
+    rows.push([
+      product.name,
+      "{stock.packs()}",
+      money(plan.earnings[at]),
+      note(shop, product, stock),
+    ])
   }
 
   rows
 }
 
-fn note(shop: Shop, product: Product, packs: Int) -> Text {
+fn note(shop: Shop, product: Product, stock: Stock) -> Text {
   if product.staple {
-    "staple, at least {product.minimum()}"
-  } else if packs > 0 {
+    "staple, at least {product.minimum(stock, shop.eye_level_lift_percent)}"
+  } else if stock.packs() > 0 {
     ""
   } else if shop.shelves.any(shelf => shelf.capacity(product) > 0) {
     "left out"

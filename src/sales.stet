@@ -18,6 +18,22 @@ pub fn Stock.packs(self) -> Int { @at_eye_level + @elsewhere }
 // divided by the speed at eye level, `100 + lift` percent, with nothing left over.
 fn parts_per_pack(lift: Lift) -> Int { 1000 * 100 * (100 + lift) }
 
+// What customers want between two restockings, in parts of a pack.
+fn wanted_per_interval(product: Product, stock: Stock, lift: Lift) -> Int {
+  // Selling from eye level first comes to the usual sales plus the extra ones.
+  claim result == exact_demand(product, stock, lift)
+
+  speed = 100 + lift
+  thousandths = product.sold_per_day.units * product.restock_days
+  lifted_demand = thousandths * speed * speed
+  if i128(stock.at_eye_level) * parts_per_pack(lift) >= lifted_demand { return lifted_demand }
+
+  // Eye level sells out partway through the interval, and the usual rate applies to the rest of it.
+  // Each pack there took as long to sell as `100 / speed` packs usually do.
+  remaining_demand = thousandths * 100 * speed - stock.at_eye_level * 1000 * 100 * 100
+  stock.at_eye_level * parts_per_pack(lift) + remaining_demand
+}
+
 // The exact sales between two restockings, in parts of a pack.
 fn sold_per_interval(product: Product, stock: Stock, lift: Lift) -> Int {
   spec pack = parts_per_pack(lift)
@@ -32,26 +48,34 @@ fn sold_per_interval(product: Product, stock: Stock, lift: Lift) -> Int {
   // No usual sale is lost while there's a pack to sell.
   claim result >= min(usual, stocked)
 
-  speed = 100 + lift
-  thousandths = product.sold_per_day.units * product.restock_days
-  lifted_demand = thousandths * speed * speed
-  if i128(stock.at_eye_level) * parts_per_pack(lift) >= lifted_demand { return lifted_demand }
-
-  // Eye level sells out partway through the interval, and the usual rate applies to the rest of it.
-  // Each pack there took as long to sell as `100 / speed` packs usually do.
-  remaining_demand = thousandths * 100 * speed - stock.at_eye_level * 1000 * 100 * 100
-  from_elsewhere = min(i128(stock.elsewhere) * parts_per_pack(lift), i128(remaining_demand))
-  stock.at_eye_level * parts_per_pack(lift) + Int(from_elsewhere)
+  wanted = wanted_per_interval(product, stock, lift)
+  Int(min(i128(wanted), i128(stock.packs()) * parts_per_pack(lift)))
 }
 
-// The packs that sell between two restockings, times `100_000 * (100 + lift)`, which leaves no
-// fraction. They're the usual sales and the extra ones, as far as the stock goes. Of every
-// `100 + lift` packs that sell from eye level, `lift` are extra.
-spec fn exact_sales(product: Product, stock: Stock, lift: Lift) -> Int {
+// The packs that customers want between two restockings, times `100_000 * (100 + lift)`, which
+// leaves no fraction. They're the usual sales and the extra ones. Of every `100 + lift` packs that
+// sell from eye level, `lift` are extra.
+pub spec fn exact_demand(product: Product, stock: Stock, lift: Lift) -> Int {
   wanted = product.sold_per_day.units * product.restock_days
   usual = wanted * 100 * (100 + lift)
   extra = min(stock.at_eye_level * 100_000, wanted * (100 + lift)) * lift
-  min(usual + extra, (stock.at_eye_level + stock.elsewhere) * 100_000 * (100 + lift))
+  usual + extra
+}
+
+// What's wanted sells, as far as the stock goes.
+spec fn exact_sales(product: Product, stock: Stock, lift: Lift) -> Int {
+  min(
+    exact_demand(product, stock, lift),
+    (stock.at_eye_level + stock.elsewhere) * 100_000 * (100 + lift),
+  )
+}
+
+// What customers want between two restockings, rounded up to whole packs.
+pub fn packs_wanted(product: Product, stock: Stock, lift: Lift) -> Int {
+  spec pack = 100_000 * (100 + lift)
+  claim (result - 1) * pack < exact_demand(product, stock, lift) <= result * pack
+
+  wanted_per_interval(product, stock, lift).ceil_div(parts_per_pack(lift))
 }
 
 // Whether `amount` is `numerator / denominator`, rounded toward zero to a hundredth.
@@ -75,8 +99,6 @@ pub fn earnings(product: Product, stock: Stock, lift: Lift) -> Money {
   claim if stock.packs() == 0 { result == 0 }
 
   sold = sold_per_interval(product, stock, lift)
-
-  // Selling from eye level first comes to the usual sales plus the extra ones.
   prove sold == exact_sales(product, stock, lift)
 
   // A margin is in ten-thousandths, and money is in hundredths.

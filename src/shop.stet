@@ -3,6 +3,7 @@
 import json { Json }
 import unicode
 import ./deal { Deal }
+import ./sales { Stock, exact_demand }
 
 pub type Name = Text where not it.is_blank(), "can't be blank"
 pub type Millimeters = Int where 1 <= it <= 10_000
@@ -78,19 +79,21 @@ pub fn Shelf.capacity(self, product: Product) -> Int {
   if product.width_mm > @width_mm { 0 } else { @packs_high(product) * @packs_deep(product) }
 }
 
-// The fewest packs of this product that a plan may put out.
-pub fn Product.minimum(self) -> Int {
+// The fewest packs of this product that a plan may put out in all, if it has as many at eye level
+// as `stock` does.
+pub fn Product.minimum(self, stock: Stock, lift: Lift) -> Int {
   claim (result > 0) == @staple and result >= 0
   claim if @minimum_packs is some(packs) { result == packs }
 
-  // Otherwise a staple has enough to last until it's restocked, and no pack more.
+  // Otherwise a staple has all that customers want until it's restocked, and no pack more.
+  spec pack = 100_000 * (100 + lift)
   claim if @staple and @minimum_packs is none {
-    result * 1000 >= @sold_per_day.units * @restock_days
-      and (result == 1 or (result - 1) * 1000 < @sold_per_day.units * @restock_days)
+    result * pack >= exact_demand(self, stock, lift)
+      and (result == 1 or (result - 1) * pack < exact_demand(self, stock, lift))
   }
 
   if not @staple { return 0 }
-  @minimum_packs else max(1, (@sold_per_day.units * @restock_days).ceil_div(1000))
+  @minimum_packs else max(1, sales.packs_wanted(self, stock, lift))
 }
 
 pub spec fn Shop.has_distinct_products(self) -> Bool {

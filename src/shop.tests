@@ -9,7 +9,7 @@ const rice_shop = """
 test "a shop is read from JSON" {
   shop = Shop.from_json(rice_shop)
   expect shop.shelves == [Shelf { name: "Low", width_mm: 900, height_mm: 300, depth_mm: 400 }]
-  expect shop.products[0].margin == 0.25 and shop.products[0].minimum() == 11
+  expect shop.products[0].margin == 0.25 and shop.products[0].minimum(Stock {}, 0) == 11
 }
 
 test "a size has to be a whole, positive number of millimeters" {
@@ -26,9 +26,18 @@ test "a staple isn't left unprotected by a slip" {
 }
 
 test "only staples have a minimum, and it's at least one pack" {
-  expect product("Gum", 1, 5).minimum() == 0
-  expect Product { ..product("Salt", 1, 0), staple: true }.minimum() == 1
-  expect staple("Rice", 4).minimum() == 4
+  expect product("Gum", 1, 5).minimum(Stock {}, 0) == 0
+  expect Product { ..product("Salt", 1, 0), staple: true }.minimum(Stock {}, 0) == 1
+  expect staple("Rice", 4).minimum(Stock {}, 0) == 4
+}
+
+test "a staple's minimum rises with its packs at eye level, until they last the whole interval" {
+  flour = Product { ..product("Flour", 1, 0.6), restock_days: 10, staple: true }
+  expect [0, 1, 3, 4, 6, 7, 9, 99].map(
+    packs => flour.minimum(Stock { at_eye_level: Size(packs) }, 50)
+  ) == [6, 7, 7, 8, 8, 9, 9, 9]
+  expect flour.minimum(Stock { at_eye_level: 99 }, 0) == 6
+  expect flour.minimum(Stock { elsewhere: 99 }, 50) == 6
 }
 
 test "names are distinct, and each label has one spelling" {

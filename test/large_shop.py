@@ -2,14 +2,13 @@
 # Runs the built program, $PROGRAM, on a shop of a real size and on one with the largest figures, and
 # checks the printed plans against the rules.
 import json
-import math
 import os
 import random
 import re
 import subprocess
 from decimal import Decimal
 
-from rules import earnings, is_met
+from rules import earnings, is_met, is_short, stock
 
 
 def real_shop():
@@ -81,9 +80,7 @@ def check(shop):
                             stdout=subprocess.PIPE, check=True).stdout
     shelves = list(read_shelves(shop, report))
     for product in shop["products"]:
-        packs = sum(n for _, facings in shelves for other, n in facings if other is product)
-        if product["staple"]:
-            assert packs >= math.ceil(product["sold_per_day"] * product["restock_days"]), product
+        assert not is_short(shop, product, *stock(product, shelves)), product
 
     printed = [money(line.split()[2]) for line in report.split("\nPRODUCTS\n")[1].splitlines()[1:]]
     for product, earned in zip(shop["products"], printed, strict=True):

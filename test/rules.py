@@ -25,14 +25,25 @@ def is_met(condition, shelves):
     return theirs > 0 and theirs * 100 >= condition["percent"] * sum(p["width_mm"] for p in shown)
 
 
-# What the owner gets by exact arithmetic from the printed packs, rounded once, toward zero.
-def earnings(shop, product, shelves):
-    high, low = (
+# The product's packs at eye level, and elsewhere.
+def stock(product, shelves):
+    return [
         sum(n for shelf, facings in shelves for other, n in facings
             if other is product and shelf["eye_level"] == is_high)
         for is_high in (True, False)
-    )
-    return earnings_of_packs(shop, product, high, low)
+    ]
+
+
+# Whether it's a staple that runs out before it's restocked. No staple here has the owner's minimum.
+def is_short(shop, product, high, low):
+    rate = Fraction(str(product["sold_per_day"]))
+    fast_rate = rate * (100 + shop["eye_level_lift_percent"]) / 100
+    return product["staple"] and high / fast_rate + low / rate < product["restock_days"]
+
+
+# What the owner gets by exact arithmetic from the printed packs, rounded once, toward zero.
+def earnings(shop, product, shelves):
+    return earnings_of_packs(shop, product, *stock(product, shelves))
 
 
 def earnings_of_packs(shop, product, high, low):

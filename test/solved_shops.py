@@ -11,22 +11,22 @@ TRUE_FIGURES = {
     1: (99316, [1335, 639, 2114, 496, 0, 725]),
     3: (105797, [0, 1505, 1937, 1163, 0, 2016]),
     4: (170971, [0, 0, 348, 654, 0, 0]),
-    5: (106562, [1304, 0, 0, 9165, 212, 3217]),
+    5: (106022, [1147, 0, 0, 9170, 199, 3274]),
     6: (154679, [0, 0, 0, 1688, 0, 0]),
     7: (145194, [1039, 1442, 1429, 1302, 0, 2190]),
     8: (146544, [737, 4496, 2294, 3773, 1504, 2217]),
     9: (124278, [0, 0, 644, 26, 0, 401]),
     10: (166097, [6428, 0, 1525, 2151, 0, 1019]),
     12: (161586, [1366, 0, 716, 671, 519, 0]),
-    13: (152173, [960, 3674, 782, 7692, 1183, 987]),
+    13: (152116, [1003, 3634, 686, 7635, 1213, 1044]),
     14: (125122, [328, 1895, 559, 940, 0, 4027]),
-    15: (130302, [1578, 3251, 5871, 2685, 1339, 3575]),
-    16: (188826, [583, 0, 1246, 1962, 2187, 792]),
+    15: (130302, [1515, 3251, 5959, 2685, 1236, 3523]),
+    16: (188826, [583, 0, 1246, 2030, 2187, 687]),
     17: (118687, [844, 526, 0, 1624, 680, 248]),
     19: (107712, [718, 392, 315, 978, 593, 1095]),
     20: (160117, [0, 0, 4016, 1923, 523, 440]),
     21: (144452, [0, 6031, 1488, 0, 3012, 1081]),
-    23: (147243, [2947, 1284, 2188, 1472, 200, 1532]),
+    23: (146413, [3757, 1366, 2044, 1511, 16, 1361]),
 }
 
 
