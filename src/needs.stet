@@ -33,6 +33,14 @@ pub spec fn Needs.is_for(self, shop: Shop) -> Bool {
   }
 }
 
+// These are the same staples and demands as in `needs`, with just the wanted deals required.
+pub spec fn Needs.asks_for(self, needs: Needs, is_wanted: [Bool]) -> Bool {
+  @staples == needs.staples
+    and @demands == needs.demands
+    and @stances.size == is_wanted.size
+    and every deal, stance in @stances { (stance is :required) == is_wanted[deal] }
+}
+
 pub spec fn Needs.meets(self, draft: Draft, deal: Int) -> Bool {
   @demands.get(deal) is some(demands) and every demand in demands { demand.is_met(draft) }
 }

@@ -60,3 +60,11 @@ pub fn Plan.of(shop: Shop, layout: Layout) -> Plan fails Breach | Mistake {
 }
 
 pub fn Plan.total(self) -> Money { @sales + @payments }
+
+// For each of the shop's deals, whether it's accepted or is this one.
+pub fn Plan.accepted_with(self, deal: Int) -> List<Bool> {
+  claim result.size == @is_accepted.size
+  claim every at, is_included in result { is_included == (at == deal or @meets(at)) }
+
+  List.filled_by(@is_accepted.size, at => at == deal or @is_accepted[at])
+}

@@ -28,6 +28,10 @@ pub type Verdict =
   | needs_staple_space  // It could only be met by leaving a staple short.
   | does_not_fit        // No layout was found that meets it, even without the staples.
 
+fn Verdict.blames_other_deals(self) -> Bool {
+  self is :costs_too_much(found) and not found.rules_out.is_empty()
+}
+
 pub type Outcome {
   pub readonly plan: Plan,
   pub readonly verdicts: List<Verdict>,  // For each of the shop's deals.
@@ -89,6 +93,18 @@ pub fn plan(shop: Shop) -> Outcome {
   claim if succeeds {
     result.is_best_found(shop)
       and every at, offer in shop.deals { result.supports(shop, at, offer, result.verdicts[at]) }
+  }
+
+  // A deal is only declined for ruling out others after a search for the staples, that deal and all
+  // those that are accepted.
+  claim if succeeds {
+    any Needs.of(_) returned needs {
+      every deal, verdict in result.verdicts {
+        not verdict.blames_other_deals() or any search.improve(_, asked, _, _) returned _ {
+          asked.asks_for(needs, result.plan.accepted_with(deal))
+        }
+      }
+    }
   }
 
   // Nothing that the search found is left out.

@@ -1,4 +1,5 @@
 // Deals that fit together are accepted together, even if that takes a very different layout.
+import random
 import ./deal { Condition, Goods, Percent, Share }
 import ./planner
 import ./samples { block, branded, eye_level, offer }
@@ -79,4 +80,42 @@ test "with a millimeter less they clash, and are weighed against each other" {
   expect outcome.verdicts[0] is :costs_too_much(found)
     and found.cost() == 596.57
     and found.rules_out == [1]
+}
+
+// Fills each shelf with two runs, with little to spare. Each run is a product of its own, and is
+// either a staple's minimum or just what a deal asks for, so one layout meets every deal. Each
+// brand also has a wider pack that earns more, and each payment outweighs all the sales.
+fn shop_where_all_fit(seed: u64) -> Shop {
+  var rng = random.new(seed), store = Shop { shelves: [], products: [] }
+  for level in 0..rng.between(2, 4) {
+    var used_mm = 0
+    for side in ["left", "right"] {
+      name: Name = "{level} {side}"
+      facings = rng.between(2, 6)
+      pack = goods(name, "food", rng.between(60, 160), Margin.units(rng.between(1_000, 9_000)), 3)
+      used_mm += facings * pack.width_mm
+      if rng.chance(0.3) {
+        store.products.push(Product { ..pack, staple: true, minimum_packs: facings * 4 })
+        continue
+      }
+
+      store.products.push(branded(name, pack))
+      store.products.push(branded(name, goods("Big {name}", "food", pack.width_mm + 50, 1, 3)))
+      condition = if level == 0 { eye_level(name, facings) } else { block(name, facings) }
+      store.deals.push(offer(name, 10_000, [condition]))
+    }
+
+    store.shelves.push(Shelf {
+      ..shelf("Shelf {level}", used_mm + rng.below(30)),
+      eye_level: level == 0,
+    })
+  }
+
+  store
+}
+
+test "deals that one layout meets are all accepted" {
+  set_time_limit(120s)
+  outcome = planner.plan(shop_where_all_fit(u64(each(0..20))))
+  expect outcome.verdicts.all(verdict => verdict is :accepted(_))
 }
