@@ -14,9 +14,15 @@ import ./spare { deals_agree, finish }
 // On a large shop, almost any further search finds a few cents, so the rounds need an end.
 const max_rounds = 3
 
-// Each of `layouts` has every staple's minimum. Each of the others meets a deal, for which no way
-// was found that keeps the staples too.
-pub data Findings { layouts: List<Layout>, short_of_staples: List<Layout> = [] }
+// Each of `layouts` has every staple's minimum. Each of `short_of_staples` meets a deal, for which
+// no way was found that keeps the staples too.
+pub type Findings {
+  pub readonly layouts: List<Layout>,
+  pub readonly short_of_staples: List<Layout> = [],
+  best: Draft,              // Where each further search starts.
+  is_hopeless: List<Bool>,  // For each of the shop's deals.
+}
+  claim @is_hopeless.size == @best.shop.deals.size
 
 spec fn any_meets(layouts: [Layout], shop: Shop, deal: Int) -> Bool {
   shop.deals.get(deal) is some(offer) and any layout in layouts { all_hold(shop, layout, offer) }
@@ -45,55 +51,60 @@ pub fn find(packed: Draft, needs: Needs, edit rng: Rng) -> Findings {
     result.meet(packed.shop, deal) or reverse_decision(_, _, deal, _) returned none
   }
 
-  var best = search.improve(packed, needs.ignoring_deals(), :thorough, edit rng)
-  var found = Findings { layouts: [finish(best, needs)] }
   deal_count = packed.shop.deals.size
-  if deal_count == 0 { return found }
+  var best = search.improve(packed, needs.ignoring_deals(), :thorough, edit rng)
+  var layouts: List<Layout> = [finish(best, needs)]
+  if deal_count > 0 {
+    best = search.improve(best, needs, :thorough, edit rng)
+    layouts.push(finish(best, needs))
+  }
 
-  best = search.improve(best, needs, :thorough, edit rng)
-  found.layouts.push(finish(best, needs))
+  var found = Findings { layouts, best, is_hopeless: List.filled(deal_count, false) }
+  found.reverse_each(needs, max_rounds, edit rng)
+  found
+}
 
-  // A deal's cost is read from the difference between two layouts, so they should differ in little
-  // else. When one turns out to be better, every deal is therefore tried again from that one.
-  var is_hopeless = List.filled(deal_count, false), tries_since_better = 0
-  for turn in 0..max_rounds * deal_count {
-    invariant best.shop == packed.shop
-    invariant every at in 0..deal_count {
-      not needs.meets(best, at) or any_meets(found.layouts, packed.shop, at)
-    }
+// Looks for a way to meet all the wanted deals, just as for one deal with all their conditions.
+pub fn Findings.try_together(edit self, needs: Needs, is_wanted: [Bool], edit rng: Rng) {
+  required = needs.requiring(is_wanted)
+  other = meet_required(@best, required, edit rng) else return
+  if required.shortfall_mm(other) > 0 { return }
+  if @keep(other, needs) { @reverse_each(needs, 1, edit rng) }
+}
 
-    invariant every at in 0..min(turn, deal_count) {
-      found.meet(packed.shop, at) or reverse_decision(_, _, at, _) returned none
-    }
-
-    invariant every at in turn..deal_count { not is_hopeless[at] }
-    invariant every at in 0..min(turn, deal_count) { reverse_decision(_, _, at, _) called }
-
+// A deal's cost is read from the difference between two layouts, so they should differ in little
+// else. When one turns out to be better, every deal is therefore tried again from that one.
+fn Findings.reverse_each(edit self, needs: Needs, rounds: Int, edit rng: Rng) {
+  deal_count = @is_hopeless.size
+  var tries_since_better = 0
+  for turn in 0..rounds * deal_count {
     if tries_since_better == deal_count { break }
     tries_since_better += 1
     deal = turn % deal_count
-    if is_hopeless[deal] { continue }
-    other = reverse_decision(best, needs, deal, edit rng) else {
-      is_hopeless[deal] = true
+    if @is_hopeless[deal] { continue }
+    other = reverse_decision(@best, needs, deal, edit rng) else {
+      @is_hopeless[deal] = true
       continue
     }
 
     if needs.shortfall_mm(other) > 0 {
-      is_hopeless[deal] = true
+      @is_hopeless[deal] = true
       layout = other.to_layout()
       proof deals_agree(needs, other, layout, deal)
-      found.short_of_staples.push(layout)
+      @short_of_staples.push(layout)
       continue
     }
 
-    found.layouts.push(finish(other, needs))
-    if total(other, needs) > total(best, needs) {
-      best = other
-      tries_since_better = 0
-    }
+    if @keep(other, needs) { tries_since_better = 0 }
   }
+}
 
-  found
+// Returns whether this draft is the new best.
+fn Findings.keep(edit self, draft: Draft, needs: Needs) -> Bool {
+  @layouts.push(finish(draft, needs))
+  is_better = total(draft, needs) > total(@best, needs)
+  if is_better { @best = draft }
+  is_better
 }
 
 fn total(draft: Draft, needs: Needs) -> Money { draft.earnings_with(needs.met_deals(draft)) }
@@ -134,7 +145,12 @@ fn reverse_decision(best: Draft, needs: Needs, deal: Int, edit rng: Rng) -> Draf
     return search.improve(best, needs.with_stance(deal, :ignored), :gentle, edit rng)
   }
 
-  required = needs.with_stance(deal, :required)
+  meet_required(best, needs.with_stance(deal, :required), edit rng)
+}
+
+// A layout that meets the required deals, if any can be found. As a last resort, that may leave a
+// staple short.
+fn meet_required(best: Draft, required: Needs, edit rng: Rng) -> Draft? {
   nearby = search.improve(best, required, :gentle, edit rng)
   if required.shortfall_mm(nearby) == 0 { return nearby }
 

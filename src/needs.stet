@@ -91,6 +91,15 @@ pub fn Needs.with_stance(self, deal: Int, stance: Stance) -> Needs {
   changed
 }
 
+pub fn Needs.requiring(self, is_wanted: [Bool]) -> Needs {
+  claim result.asks_for(self, is_wanted)
+
+  Needs {
+    ..self,
+    stances: is_wanted.map(wanted => if wanted { Stance.required } else { :optional }),
+  }
+}
+
 pub fn Needs.ignoring_deals(self) -> Needs {
   Needs { ..self, stances: List.filled(@stances.size, Stance.ignored) }
 }

@@ -1,6 +1,6 @@
 // The library's entry point: from a shop to its plan.
 import random
-import ./candidates
+import ./candidates { Findings }
 import ./conditions { all_hold }
 import ./deal { Deal }
 import ./draft { Draft }
@@ -122,7 +122,30 @@ pub fn plan(shop: Shop) -> Outcome {
   packed = search.pack(empty, needs, edit rng)
   check_staples(packed, needs)
 
-  findings = candidates.find(packed, needs, edit rng)
+  // A search for several deals may change the plan, and so which deals have to be tried together.
+  // No set of them is tried twice, so this ends.
+  var findings = candidates.find(packed, needs, edit rng), tried = List<List<Bool>>()
+  loop {
+    outcome = decide(shop, findings)
+    is_wanted = outcome.untried_clash(tried) else return outcome
+    findings.try_together(needs, is_wanted, edit rng)
+    tried.push(is_wanted)
+  }
+}
+
+// A deal that's declined for ruling out others and all the accepted deals, if they haven't yet been
+// tried together.
+fn Outcome.untried_clash(self, tried: [List<Bool>]) -> List<Bool>? {
+  for deal, verdict in @verdicts {
+    is_wanted = @plan.accepted_with(deal)
+    if verdict.blames_other_deals() and not tried.has(is_wanted) { return is_wanted }
+  }
+
+  none
+}
+
+// Picks the best of the layouts that have been found, and weighs each deal among them.
+fn decide(shop: Shop, findings: Findings) -> Outcome {
   plans = findings.layouts.map(layout => Plan.of(shop, layout) catch _ {
     panic("the search only makes layouts that keep the rules")
   })
