@@ -69,13 +69,14 @@ fn meet(edit draft: Draft, demand: Demand, needs: Needs, pursued: [Int], edit rn
       continue
     }
 
-    removable = if removes_rival {
-      occupied(draft, demand.shelves).filter(place => demand.rivals.has(place.product))
-    } else {
-      occupied(draft, shelves).filter(place => not helpers.has(place.product))
-    }
-
-    place = cheapest(draft, removable, needs, pursued, edit rng) else return
+    place = cheapest(
+      draft,
+      if removes_rival { demand.shelves[..] } else { shelves[..] },
+      product => if removes_rival { demand.rivals.has(product) } else { not helpers.has(product) },
+      needs,
+      pursued,
+      edit rng,
+    ) else return
     draft.adjust(place.shelf, place.product, -1)
   }
 }
@@ -98,10 +99,6 @@ fn pick_shelves(draft: Draft, demand: Demand, edit rng: Rng) -> List<Int> {
   copy shuffled.first_items(1)
 }
 
-fn occupied(draft: Draft, shelves: [Int]) -> List<Place> {
-  shelves.flat_map(shelf => draft.products_on(shelf).map(product => Place { shelf, product }))
-}
-
 // A facing of one of these products that there's room for, and that earns well for its width.
 fn best_addition(draft: Draft, shelves: [Int], products: [Int], edit rng: Rng) -> Place? {
   var best: Place? = none, best_worth = 0.0
@@ -119,19 +116,37 @@ fn best_addition(draft: Draft, shelves: [Int], products: [Int], edit rng: Rng) -
   best
 }
 
-// A facing that earns little for its width. One that a staple or a deal may need usually goes last.
-fn cheapest(draft: Draft, places: [Place], needs: Needs, pursued: [Int], edit rng: Rng) -> Place? {
+// A facing on these shelves that may go, and that earns little for its width. One that a staple or
+// a deal may need usually goes last. Deals that clash spend most of their time here, so it builds
+// no lists.
+fn cheapest(
+  draft: Draft,
+  shelves: [Int],
+  may_go: fn(Int) -> Bool,
+  needs: Needs,
+  pursued: [Int],
+  edit rng: Rng,
+) -> Place? {
   spares_needed = rng.chance(0.9)
-  places.min_by(
-    place => (
-      spares_needed and needs.may_need(draft, place.shelf, place.product, pursued),
-      rough_worth(draft, place.product, draft.loss(place.shelf, place.product), edit rng),
-    )
-  )
+  var best: Place? = none, best_is_needed = true, least_worth = F64.infinity()
+  for shelf in shelves {
+    for product, slot in draft.slots[shelf] {
+      if slot.facings == 0 or not may_go(product) { continue }
+      is_needed = spares_needed and needs.may_need(draft, shelf, product, pursued)
+      worth = rough_worth(draft, product, draft.loss(shelf, product), edit rng)
+      if (is_needed, worth) < (best_is_needed, least_worth) {
+        best = Place { shelf, product }
+        best_is_needed = is_needed
+        least_worth = worth
+      }
+    }
+  }
+
+  best
 }
 
 // Earnings per millimeter, blurred by chance. The added cent lets width decide among facings that
 // earn nothing.
 fn rough_worth(draft: Draft, product: Int, earnings: Money, edit rng: Rng) -> F64 {
-  F64(earnings + 0.01) / F64(draft.shop.products[product].width_mm) * (0.3 + rng.float())
+  F64(earnings.units + 1) / F64(draft.shop.products[product].width_mm) * (0.3 + rng.float())
 }
