@@ -13,6 +13,10 @@ pub const seed = 1
 
 const packing_steps_per_shelf = 10_000
 
+// Deals that fit are nearly always met by then, or lack no more than one facing. So only such a
+// near miss gets the rest of the steps, or each clash would take longer than the whole plan.
+const patience_per_shelf = 2_000
+
 // How hard to search. At first a step may lose `tolerance_percent` of what the average run earns,
 // since a better layout is often two or three steps away. That falls to nothing by the last step.
 // A gentle search tolerates little, so it mostly leaves alone what it can't improve.
@@ -32,6 +36,10 @@ fn step_count(shop: Shop, per_shelf: Int) -> Int {
   per_shelf * max(shop.shelves.size, 6)
 }
 
+fn is_near_miss(shop: Shop, shortfall_mm: Int) -> Bool {
+  shop.products.any(product => product.width_mm >= shortfall_mm)
+}
+
 // Places only what's needed. The result is the closest that it came, which may still fall short.
 pub fn pack(take start: Draft, needs: Needs, edit rng: Rng) -> Draft {
   claim result.shop == old start.shop
@@ -39,8 +47,15 @@ pub fn pack(take start: Draft, needs: Needs, edit rng: Rng) -> Draft {
   var draft = start, shortfall = needs.shortfall_mm(draft)
   var closest = draft, least_shortfall = shortfall
   required = needs.required_deals()
-  for _ in 0..step_count(draft.shop, packing_steps_per_shelf) {
+  patience = step_count(draft.shop, patience_per_shelf)
+  for step in 0..step_count(draft.shop, packing_steps_per_shelf) {
     if shortfall == 0 { break }
+    if step == patience
+        and not required.is_empty()
+        and not is_near_miss(draft.shop, least_shortfall) {
+      break
+    }
+
     _ = rework.clear_some(edit draft, edit rng)
     restore.all(edit draft, needs, required, edit rng)
 
