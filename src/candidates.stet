@@ -4,6 +4,7 @@ import random { Rng }
 import ./conditions { all_hold }
 import ./draft { Draft }
 import ./layout { Layout }
+import ./leads { Leads, Mix }
 import ./needs { Needs }
 import ./restore
 import ./sales { Money }
@@ -14,6 +15,9 @@ import ./spare { deals_agree, finish }
 // On a large shop, almost any further search finds a few cents, so the rounds need an end.
 const max_rounds = 3
 
+// Most leads come to nothing, and most that fit do so within a few hundred steps.
+const lead_steps_per_shelf = 500
+
 // Each of `layouts` has every staple's minimum. Each of `short_of_staples` meets a deal, for which
 // no way was found that keeps the staples too.
 pub type Findings {
@@ -21,6 +25,7 @@ pub type Findings {
   pub readonly short_of_staples: List<Layout> = [],
   best: Draft,              // Where each further search starts.
   is_hopeless: List<Bool>,  // For each of the shop's deals.
+  leads: Leads,
 }
   claim @is_hopeless.size == @best.shop.deals.size
 
@@ -52,15 +57,20 @@ pub fn find(packed: Draft, needs: Needs, edit rng: Rng) -> Findings {
   }
 
   deal_count = packed.shop.deals.size
-  var best = search.improve(packed, needs.ignoring_deals(), :thorough, edit rng)
-  var layouts: List<Layout> = [finish(best, needs)]
-  if deal_count > 0 {
-    best = search.improve(best, needs, :thorough, edit rng)
-    layouts.push(finish(best, needs))
+  plain = search.improve(packed, needs.ignoring_deals(), :thorough, edit rng)
+  var found = Findings {
+    layouts: [],
+    best: plain,
+    is_hopeless: List.filled(deal_count, false),
+    leads: Leads(packed.shop.deals.map(offer => offer.period_payment())),
   }
 
-  var found = Findings { layouts, best, is_hopeless: List.filled(deal_count, false) }
+  _ = found.keep(plain, needs)
+  if deal_count == 0 { return found }
+
+  _ = found.keep(search.improve(plain, needs, :thorough, edit rng), needs)
   found.reverse_each(needs, max_rounds, edit rng)
+  found.follow_leads(needs, edit rng)
   found
 }
 
@@ -70,6 +80,28 @@ pub fn Findings.try_together(edit self, needs: Needs, is_wanted: [Bool], edit rn
   other = meet_required(@best, required, edit rng) else return
   if required.shortfall_mm(other) > 0 { return }
   if @keep(other, needs) { @reverse_each(needs, 1, edit rng) }
+  @follow_leads(needs, edit rng)
+}
+
+// Gives a short search to each set of deals that could change the plan or a cost by much.
+fn Findings.follow_leads(edit self, needs: Needs, edit rng: Rng) {
+  var has_new_best = false
+  loop {
+    if @leads.next() is some(lead) {
+      required = needs.requiring(lead.has_deal)
+      packed = search.pack(Draft.empty(@best.shop), required, edit rng, lead_steps_per_shelf)
+      if required.shortfall_mm(packed) > 0 {
+        @leads.add_missed(lead)
+      } else if @keep(search.improve(packed, required, :gentle, edit rng), needs) {
+        has_new_best = true
+      }
+    } else if has_new_best {
+      has_new_best = false
+      @reverse_each(needs, 1, edit rng)
+    } else {
+      return
+    }
+  }
 }
 
 // A deal's cost is read from the difference between two layouts, so they should differ in little
@@ -102,6 +134,12 @@ fn Findings.reverse_each(edit self, needs: Needs, rounds: Int, edit rng: Rng) {
 // Returns whether this draft is the new best.
 fn Findings.keep(edit self, draft: Draft, needs: Needs) -> Bool {
   @layouts.push(finish(draft, needs))
+  met = needs.met_deals(draft)
+  @leads.add_found(Mix {
+    has_deal: List.filled_by(needs.stances.size, deal => met.has(deal)),
+    total: total(draft, needs),
+  })
+
   is_better = total(draft, needs) > total(@best, needs)
   if is_better { @best = draft }
   is_better

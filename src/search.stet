@@ -41,14 +41,19 @@ fn is_near_miss(shop: Shop, shortfall_mm: Int) -> Bool {
 }
 
 // Places only what's needed. The result is the closest that it came, which may still fall short.
-pub fn pack(take start: Draft, needs: Needs, edit rng: Rng) -> Draft {
+pub fn pack(
+  take start: Draft,
+  needs: Needs,
+  edit rng: Rng,
+  steps_per_shelf: Int = packing_steps_per_shelf,
+) -> Draft {
   claim result.shop == old start.shop
 
   var draft = start, shortfall = needs.shortfall_mm(draft)
   var closest = draft, least_shortfall = shortfall
   required = needs.required_deals()
   patience = step_count(draft.shop, patience_per_shelf)
-  for step in 0..step_count(draft.shop, packing_steps_per_shelf) {
+  for step in 0..step_count(draft.shop, steps_per_shelf) {
     if shortfall == 0 { break }
     if step == patience
         and not required.is_empty()

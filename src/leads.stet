@@ -1,0 +1,109 @@
+// Chooses which sets of deals to look for next. The search moves a few facings at a time, so it can
+// miss that large deals fit together in a very different layout, and a cost can then be out by a
+// whole payment. This only steers the search.
+import ./sales { Money }
+
+// There are too many sets to try them all, so only this many of the most promising are.
+const max_tries = 24
+
+// A set is only worth trying if it could move the total or a cost by more than this much of the
+// total.
+const least_gain_percent = 5
+
+// Some of the shop's deals, and what a layout that meets them earns, or is hoped to.
+pub data Mix { has_deal: List<Bool>, total: Money }
+
+fn Mix.includes(self, other: Mix) -> Bool {
+  for deal, is_theirs in other.has_deal {
+    if is_theirs and not @has_deal[deal] { return false }
+  }
+
+  true
+}
+
+pub type Leads {
+  payments: List<Money>,  // For each of the shop's deals.
+  found: List<Mix> = [],
+  missed: List<Mix> = [],
+  tries_left: Int = max_tries,
+}
+
+pub fn Leads.new(take payments: List<Money>) -> Leads { Leads { payments } }
+
+// A layout meets just these deals.
+pub fn Leads.add_found(edit self, take mix: Mix) { @found.push(mix) }
+
+// No layout was found for this lead.
+pub fn Leads.add_missed(edit self, take lead: Mix) { @missed.push(lead) }
+
+// The untried set that could matter most. It has one deal more than a set that was found, or one
+// fewer than a set that was missed, and is hoped to lose no sales.
+pub fn Leads.next(edit self) -> Mix? {
+  if @tries_left == 0 { return none }
+  best = try @found.max_by(mix => mix.total)
+  runners_up = List.filled_by(@payments.size, deal => @runner_up(best, deal))
+
+  var leads = List<Mix>()
+  for deal, runner_up in runners_up {
+    // A deal that has never been met has had its own search, and others won't make it easier.
+    if runner_up is none { continue }
+    for mix in @found {
+      if not mix.has_deal[deal] { leads.push(@reversed(mix, deal)) }
+    }
+
+    for mix in @missed {
+      if mix.has_deal[deal] { leads.push(@reversed(mix, deal)) }
+    }
+  }
+
+  var choice: Mix? = none
+  var most_gain = best.total.abs().mul_div(least_gain_percent, 100, :down)
+    else panic("a fraction of an amount is in range")
+  for lead in leads {
+    gain = hoped_gain(lead, best, runners_up)
+    if gain > most_gain and @is_open(lead) {
+      choice = lead
+      most_gain = gain
+    }
+  }
+
+  if choice is not none { @tries_left -= 1 }
+  choice
+}
+
+// The most that's been earned with the opposite decision on this deal from the best one, which is
+// what the deal's cost is read from. None if the deal has never been met.
+fn Leads.runner_up(self, best: Mix, deal: Int) -> Money? {
+  if best.has_deal[deal] {
+    @found
+      .map(mix => if mix.has_deal[deal] { mix.total - @payments[deal] } else { mix.total })
+      .max()
+  } else {
+    @found.filter(mix => mix.has_deal[deal]).map(mix => mix.total).max()
+  }
+}
+
+fn Leads.reversed(self, take mix: Mix, deal: Int) -> Mix {
+  var changed = mix
+  changed.has_deal[deal] = not changed.has_deal[deal]
+  changed.total += if changed.has_deal[deal] { @payments[deal] } else { -@payments[deal] }
+  changed
+}
+
+// Whether it's still unknown if these deals fit together.
+fn Leads.is_open(self, lead: Mix) -> Bool {
+  not @found.any(mix => mix.includes(lead)) and not @missed.any(mix => lead.includes(mix))
+}
+
+// How far the lead could raise the best total, or the runner-up of a deal that it decides
+// otherwise.
+fn hoped_gain(lead: Mix, best: Mix, runners_up: [Money?]) -> Money {
+  var to_beat = best.total
+  for deal, runner_up in runners_up {
+    if lead.has_deal[deal] != best.has_deal[deal] and runner_up is some(total) {
+      to_beat = min(to_beat, total)
+    }
+  }
+
+  lead.total - to_beat
+}

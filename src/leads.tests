@@ -1,0 +1,36 @@
+fn mix(has_deal: [Bool], total: Money) -> Mix { Mix { has_deal: copy has_deal, total } }
+
+// Each of three deals has been met alone, with sales of 100.
+fn three_deals() -> Leads {
+  var leads = Leads([500, 300, 200])
+  leads.add_found(mix([true, false, false], 600))
+  leads.add_found(mix([false, true, false], 400))
+  leads.add_found(mix([false, false, true], 300))
+  leads
+}
+
+test "the most promising set comes first, and none that includes a missed one follows" {
+  var leads = three_deals(), tried = List<List<Bool>>()
+  while leads.next() is some(lead) {
+    tried.push(lead.has_deal)
+    leads.add_missed(lead)
+  }
+
+  expect tried == [[true, true, false], [true, false, true], [false, true, true]]
+}
+
+test "a missed set is tried again without one of its deals" {
+  var leads = Leads([500, 10, 300, 400])
+  leads.add_found(mix([true, true, false, false], 610))
+  leads.add_found(mix([false, false, true, true], 800))
+  leads.add_missed(mix([true, true, false, true], 1_010))
+  leads.add_missed(mix([true, false, true, true], 1_300))
+  expect leads.next() == mix([true, false, false, true], 1_000)
+}
+
+test "a set isn't tried if it could change little, or has a deal that was never met" {
+  var leads = Leads([5, 4, 900])
+  leads.add_found(mix([true, false, false], 1_005))
+  leads.add_found(mix([false, true, false], 1_004))
+  expect leads.next() is none
+}
