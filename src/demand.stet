@@ -151,6 +151,15 @@ pub fn Demand.shortfall_mm(self, draft: Draft) -> Int {
   max(0, missing_facings) * draft.shop.products[@helpers[0]].width_mm
 }
 
+// Whether these are shares of one category, for different goods, that add up to more than all of
+// it.
+pub fn Demand.overlaps(self, other: Demand) -> Bool {
+  @condition is :share(ours)
+    and other.condition is :share(theirs)
+    and ours.percent + theirs.percent > 100
+    and @helpers.all(product => other.rivals.has(product))
+}
+
 // A draft's rows keep the same goods together, so all their facings on a shelf make one block.
 fn Demand.largest_block(self, draft: Draft) -> Int {
   var largest = 0

@@ -115,6 +115,13 @@ pub fn Needs.required_deals(self) -> List<Int> {
   required
 }
 
+// No layout meets the required deals if so, though one that shows little of the category comes
+// close.
+pub fn Needs.has_overlapping_shares(self) -> Bool {
+  demands = @required_deals().flat_map(deal => @demands[deal])
+  demands.any(demand => demands.any(other => demand.overlaps(other)))
+}
+
 // About how much more width the staples and the required deals need. It's 0 only if they have it
 // all.
 pub fn Needs.shortfall_mm(self, draft: Draft) -> Int {

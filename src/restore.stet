@@ -133,6 +133,7 @@ fn cheapest(
     for product, slot in draft.slots[shelf] {
       if slot.facings == 0 or not may_go(product) { continue }
       is_needed = spares_needed and needs.may_need(draft, shelf, product, pursued)
+      if is_needed and not best_is_needed { continue }
       worth = rough_worth(draft, product, draft.loss(shelf, product), edit rng)
       if (is_needed, worth) < (best_is_needed, least_worth) {
         best = Place { shelf, product }

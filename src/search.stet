@@ -36,8 +36,9 @@ fn step_count(shop: Shop, per_shelf: Int) -> Int {
   per_shelf * max(shop.shelves.size, 6)
 }
 
-fn is_near_miss(shop: Shop, shortfall_mm: Int) -> Bool {
+fn is_near_miss(shop: Shop, needs: Needs, shortfall_mm: Int) -> Bool {
   shop.products.any(product => product.width_mm >= shortfall_mm)
+    and not needs.has_overlapping_shares()
 }
 
 // Places only what's needed. The result is the closest that it came, which may still fall short.
@@ -57,7 +58,7 @@ pub fn pack(
     if shortfall == 0 { break }
     if step == patience
         and not required.is_empty()
-        and not is_near_miss(draft.shop, least_shortfall) {
+        and not is_near_miss(draft.shop, needs, least_shortfall) {
       break
     }
 
