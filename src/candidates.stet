@@ -1,5 +1,5 @@
-// Finds the layouts that the planner chooses among: the best that it can, and for each deal, the
-// best that treats that deal the other way.
+// Finds the layouts that the planner chooses among: the best that it can, for each deal the best
+// that treats that deal the other way, and those that meet several deals together.
 import random { Rng }
 import ./conditions { all_hold }
 import ./draft { Draft }
@@ -37,9 +37,27 @@ spec fn Findings.meet(self, shop: Shop, deal: Int) -> Bool {
   any_meets(@layouts, shop, deal) or any_meets(@short_of_staples, shop, deal)
 }
 
+pub spec fn Findings.are_for(self, needs: Needs) -> Bool {
+  needs.is_for(@best.shop) and @best.shop.has_distinct_products()
+}
+
+// They're for the same shop, and no layout has been thrown away.
+pub spec fn Findings.include(self, earlier: Findings) -> Bool {
+  @best.shop == earlier.best.shop
+    and (every layout in earlier.layouts { @layouts.has(layout) })
+    and every layout in earlier.short_of_staples { @short_of_staples.has(layout) }
+}
+
+spec fn Findings.show_best(self, needs: Needs) -> Bool {
+  every deal in 0..@is_hopeless.size {
+    not needs.meets(@best, deal) or any_meets(@layouts, @best.shop, deal)
+  }
+}
+
 // `packed` has every staple's minimum.
 pub fn find(packed: Draft, needs: Needs, edit rng: Rng) -> Findings {
   proved require needs.is_for(packed.shop) and packed.shop.has_distinct_products()
+  claim result.are_for(needs)
 
   // Every deal gets a search of its own, and no layout from those is thrown away.
   claim every deal in 0..packed.shop.deals.size { reverse_decision(_, _, deal, _) called }
@@ -76,6 +94,20 @@ pub fn find(packed: Draft, needs: Needs, edit rng: Rng) -> Findings {
 
 // Looks for a way to meet all the wanted deals, just as for one deal with all their conditions.
 pub fn Findings.try_together(edit self, needs: Needs, is_wanted: [Bool], edit rng: Rng) {
+  proved require @are_for(needs)
+  claim @include(old self) and @are_for(needs)
+
+  // If the search meets them all and keeps the staples, its layout is kept.
+  claim any meet_required(_, asked, _) returned found {
+    asked.asks_for(needs, is_wanted)
+      and if found is some(other) {
+        other.shop == @best.shop
+          and (not asked.are_provided(other) or @layouts.has(finish(other, needs)))
+      }
+  }
+
+  claim any search.improve(_, asked, _, _) returned _ { asked.asks_for(needs, is_wanted) }
+
   required = needs.requiring(is_wanted)
   other = meet_required(@best, required, edit rng) else return
   if required.shortfall_mm(other) > 0 { return }
@@ -85,8 +117,19 @@ pub fn Findings.try_together(edit self, needs: Needs, is_wanted: [Bool], edit rn
 
 // Gives a short search to each set of deals that could change the plan or a cost by much.
 fn Findings.follow_leads(edit self, needs: Needs, edit rng: Rng) {
+  proved require @are_for(needs)
+  claim @include(old self)
+  claim every reverse_decision(_, _, _, _) returned reversed {
+    if reversed is some(other) {
+      other.shop == @best.shop
+        and (@layouts.has(finish(other, needs)) or @short_of_staples.has(other.to_layout()))
+    }
+  }
+
   var has_new_best = false
   loop {
+    invariant @include(old self)
+
     if @leads.next() is some(lead) {
       required = needs.requiring(lead.has_deal)
       packed = search.pack(Draft.empty(@best.shop), required, edit rng, lead_steps_per_shelf)
@@ -107,9 +150,42 @@ fn Findings.follow_leads(edit self, needs: Needs, edit rng: Rng) {
 // A deal's cost is read from the difference between two layouts, so they should differ in little
 // else. When one turns out to be better, every deal is therefore tried again from that one.
 fn Findings.reverse_each(edit self, needs: Needs, rounds: Int, edit rng: Rng) {
+  proved require @are_for(needs) and rounds > 0
+  claim @include(old self)
+  claim every reverse_decision(_, _, _, _) returned reversed {
+    if reversed is some(other) {
+      other.shop == @best.shop
+        and (@layouts.has(finish(other, needs)) or @short_of_staples.has(other.to_layout()))
+    }
+  }
+
+  spec is_first = (old self).show_best(needs) and not (old @is_hopeless).has(true)
+  claim if is_first {
+    every deal in 0..@is_hopeless.size {
+      reverse_decision(_, _, deal, _) called
+        and (@meet(@best.shop, deal) or reverse_decision(_, _, deal, _) returned none)
+    }
+  }
+
   deal_count = @is_hopeless.size
   var tries_since_better = 0
   for turn in 0..rounds * deal_count {
+    invariant @include(old self)
+    invariant if is_first { @show_best(needs) }
+    invariant if is_first {
+      every at in 0..min(turn, deal_count) {
+        @meet(@best.shop, at) or reverse_decision(_, _, at, _) returned none
+      }
+    }
+
+    invariant if is_first {
+      every at in turn..deal_count { not @is_hopeless[at] }
+    }
+
+    invariant if is_first {
+      every at in 0..min(turn, deal_count) { reverse_decision(_, _, at, _) called }
+    }
+
     if tries_since_better == deal_count { break }
     tries_since_better += 1
     deal = turn % deal_count
@@ -133,6 +209,11 @@ fn Findings.reverse_each(edit self, needs: Needs, rounds: Int, edit rng: Rng) {
 
 // Returns whether this draft is the new best.
 fn Findings.keep(edit self, draft: Draft, needs: Needs) -> Bool {
+  proved require @are_for(needs) and draft.shop == @best.shop
+  claim @layouts == old @layouts + [finish(draft, needs)]
+  claim @short_of_staples == old @short_of_staples and @is_hopeless == old @is_hopeless
+  claim @best == draft or @best == old @best
+
   @layouts.push(finish(draft, needs))
   met = needs.met_deals(draft)
   @leads.add_found(Mix {
@@ -189,6 +270,17 @@ fn reverse_decision(best: Draft, needs: Needs, deal: Int, edit rng: Rng) -> Draf
 // A layout that meets the required deals, if any can be found. As a last resort, that may leave a
 // staple short.
 fn meet_required(best: Draft, required: Needs, edit rng: Rng) -> Draft? {
+  claim if result is some(other) { other.shop == best.shop }
+  claim any search.improve(_, asked, _, _) returned _ { asked == required }
+
+  // It only comes back short if a search of empty shelves for all that's required fell short too.
+  claim (result is some(other) and required.are_provided(other))
+    or any search.pack(start, asked, _) returned packed {
+      asked == required
+        and (every holding in start.holdings { holding.facings == 0 })
+        and not required.are_provided(packed)
+    }
+
   nearby = search.improve(best, required, :gentle, edit rng)
   if required.shortfall_mm(nearby) == 0 { return nearby }
 

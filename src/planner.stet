@@ -65,6 +65,12 @@ spec fn Outcome.supports(self, shop: Shop, deal: Int, offer: Deal, verdict: Verd
   }
 }
 
+spec fn Outcome.rests_on(self, findings: Findings) -> Bool {
+  (every layout in findings.layouts {
+    any other in @compared { other.layout == layout }
+  }) and every layout in findings.short_of_staples { @short_of_staples.has(layout) }
+}
+
 // A verdict agrees with the plan, and with its own figures.
 spec fn is_fair(verdict: Verdict, is_accepted: Bool, payment: Money) -> Bool {
   match verdict {
@@ -109,10 +115,9 @@ pub fn plan(shop: Shop) -> Outcome {
 
   // Nothing that the search found is left out.
   claim if succeeds {
-    candidates.find called and every candidates.find(_, _, _) returned findings {
-      result.compared.map(each => each.layout) == findings.layouts
-        and result.short_of_staples == findings.short_of_staples
-    }
+    candidates.find called
+      and (every candidates.find(_, _, _) returned findings { result.rests_on(findings) })
+      and every Findings.try_together(findings, _, _, _) returned _ { result.rests_on(findings) }
   }
 
   shop.check_names()
@@ -126,6 +131,13 @@ pub fn plan(shop: Shop) -> Outcome {
   // No set of them is tried twice, so this ends.
   var findings = candidates.find(packed, needs, edit rng), tried = List<List<Bool>>()
   loop {
+    invariant findings.are_for(needs)
+    invariant every candidates.find(_, _, _) returned earlier { findings.include(earlier) }
+    invariant every Findings.try_together(earlier, _, _, _) returned _ { findings.include(earlier) }
+    invariant every deals in tried {
+      any search.improve(_, asked, _, _) returned _ { asked.asks_for(needs, deals) }
+    }
+
     outcome = decide(shop, findings)
     is_wanted = outcome.untried_clash(tried) else return outcome
     findings.try_together(needs, is_wanted, edit rng)
@@ -136,6 +148,12 @@ pub fn plan(shop: Shop) -> Outcome {
 // A deal that's declined for ruling out others and all the accepted deals, if they haven't yet been
 // tried together.
 fn Outcome.untried_clash(self, tried: [List<Bool>]) -> List<Bool>? {
+  claim if result is none {
+    every deal, verdict in @verdicts {
+      not verdict.blames_other_deals() or tried.has(@plan.accepted_with(deal))
+    }
+  }
+
   for deal, verdict in @verdicts {
     is_wanted = @plan.accepted_with(deal)
     if verdict.blames_other_deals() and not tried.has(is_wanted) { return is_wanted }
@@ -146,6 +164,15 @@ fn Outcome.untried_clash(self, tried: [List<Bool>]) -> List<Bool>? {
 
 // Picks the best of the layouts that have been found, and weighs each deal among them.
 fn decide(shop: Shop, findings: Findings) -> Outcome {
+  claim result.plan.is_sound(shop) and result.plan.counts_its_stock(shop)
+  claim result.verdicts.size == shop.deals.size and every at, offer in shop.deals {
+    is_fair(result.verdicts[at], result.plan.is_accepted[at], offer.period_payment())
+  }
+
+  claim result.is_best_found(shop)
+    and every at, offer in shop.deals { result.supports(shop, at, offer, result.verdicts[at]) }
+  claim result.rests_on(findings)
+
   plans = findings.layouts.map(layout => Plan.of(shop, layout) catch _ {
     panic("the search only makes layouts that keep the rules")
   })
