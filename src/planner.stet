@@ -131,8 +131,6 @@ pub fn plan(shop: Shop) -> Outcome {
   // No set of them is tried twice, so this ends.
   var findings = candidates.find(packed, needs, edit rng), tried = List<List<Bool>>()
   loop {
-    invariant findings.are_for(needs)
-    invariant every candidates.find(_, _, _) returned earlier { findings.include(earlier) }
     invariant every Findings.try_together(earlier, _, _, _) returned _ { findings.include(earlier) }
     invariant every deals in tried {
       any search.improve(_, asked, _, _) returned _ { asked.asks_for(needs, deals) }

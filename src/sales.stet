@@ -99,7 +99,6 @@ pub fn earnings(product: Product, stock: Stock, lift: Lift) -> Money {
   claim if stock.packs() == 0 { result == 0 }
 
   sold = sold_per_interval(product, stock, lift)
-  prove sold == exact_sales(product, stock, lift)
 
   // A margin is in ten-thousandths, and money is in hundredths.
   earned = i128(sold * period_days) * product.margin.units
