@@ -10,7 +10,6 @@ import subprocess
 from concurrent.futures import ThreadPoolExecutor
 
 LIMIT_PERCENT = 25
-LARGE_DEALS_LIMIT_PERCENT = 75
 ORDER_COUNT = 12
 
 
@@ -87,17 +86,18 @@ def spread(make_shop, seed):
     return None if widest is None else 100 * widest / min(total for total, _ in plans)
 
 
-def check(label, make_shop, shop_count, limit_percent):
+def check(label, make_shop, shop_count):
     spreads = [spread(make_shop, seed) for seed in range(shop_count)]
     spreads = sorted(each for each in spreads if each is not None)
     print(f"{label}: {len(spreads)} shops, median {spreads[len(spreads) // 2]:.1f}%, nine in ten"
           f" {spreads[len(spreads) * 9 // 10]:.1f}%, widest {spreads[-1]:.1f}%,"
           f" {sum(each > LIMIT_PERCENT for each in spreads)} over {LIMIT_PERCENT}%", flush=True)
-    assert spreads[-1] <= limit_percent
+    assert spreads[-1] <= LIMIT_PERCENT
 
 
-check("large deals", shop_with_large_deals, 300, LARGE_DEALS_LIMIT_PERCENT)
+if __name__ == "__main__":
+    check("large deals", shop_with_large_deals, 300)
 
-# A size is the number of shelves, products and deals.
-for size, shop_count in [((4, 20, 4), 100), ((8, 38, 6), 150), ((20, 100, 10), 6)]:
-    check(size, lambda rng: generated_shop(rng, *size), shop_count, LIMIT_PERCENT)
+    # A size is the number of shelves, products and deals.
+    for size, shop_count in [((4, 20, 4), 100), ((8, 38, 6), 150), ((20, 100, 10), 6)]:
+        check(size, lambda rng: generated_shop(rng, *size), shop_count)
