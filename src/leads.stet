@@ -43,27 +43,21 @@ pub fn Leads.next(edit self) -> Mix? {
   best = try @found.max_by(mix => mix.total)
   runners_up = List.filled_by(@payments.size, deal => @runner_up(best, deal))
 
-  var leads = List<Mix>()
-  for deal, runner_up in runners_up {
-    // A deal that has never been met has had its own search, and others won't make it easier.
-    if runner_up is none { continue }
-    for mix in @found {
-      if not mix.has_deal[deal] { leads.push(@reversed(mix, deal)) }
-    }
-
-    for mix in @missed {
-      if mix.has_deal[deal] { leads.push(@reversed(mix, deal)) }
-    }
-  }
-
   var choice: Mix? = none
   var most_gain = best.total.abs().mul_div(least_gain_percent, 100, :down)
     else panic("a fraction of an amount is in range")
-  for lead in leads {
-    gain = hoped_gain(lead, best, runners_up)
-    if gain > most_gain and @is_open(lead) {
-      choice = lead
-      most_gain = gain
+  for deal, runner_up in runners_up {
+    // A deal that has never been met has had its own search, and others won't make it easier.
+    if runner_up is none { continue }
+    neighbors =
+      @found.filter(mix => not mix.has_deal[deal]) + @missed.filter(mix => mix.has_deal[deal])
+    for mix in neighbors {
+      lead = @reversed(mix, deal)
+      gain = hoped_gain(lead, best, runners_up)
+      if gain > most_gain and @is_open(lead) {
+        choice = lead
+        most_gain = gain
+      }
     }
   }
 
