@@ -31,6 +31,8 @@ None.
   rounded up, and at least one. Lasting exactly until the restocking is enough. My own
   `minimum_packs` is a plain count, wherever the packs stand.
 - The note "staple, at least N" gives the minimum for the packs that the plan puts at eye level.
+- A search for deals that's still more than one facing from fitting after a fifth of its steps gives
+  up, whether it's for one offer or for several together.
 - A deal that only breaks even is declined, unless the best layout meets it anyway.
 - The same packs count toward every deal that they meet, and toward a staple's minimum too.
 - A share of a category that isn't on display is never met.
