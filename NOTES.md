@@ -20,6 +20,9 @@ None.
     accepted.
 12. I'm never told to decline a deal for ruling out accepted ones unless a search for them all
     together found nothing better.
+13. No plan, and no layout that a cost rests on, breaks one of my placing rules, whatever a deal pays
+    or a staple needs.
+14. My placing rules are blamed for a deal only if a way was found to meet it without them.
 
 ## Other rules
 - The best plan that the search finds will do, so long as README.md says how far a cost can be out.
@@ -36,8 +39,19 @@ None.
 - A deal that only breaks even is declined, unless the best layout meets it anyway.
 - The same packs count toward every deal that they meet, and toward a staple's minimum too.
 - A share of a category that isn't on display is never met.
-- Any product may go on any shelf where it fits, so a fridge has to be planned as its own shop.
-- A product that isn't a staple may be left out, and any product may be split over several shelves.
+- My placing rules are `storage`, `max_shelves` and the list `placing`. They all apply at once, come
+  before staples, deals and spare width, and never make a product be stocked.
+- A product may go on any shelf where it fits and my placing rules allow it, and may be split over as
+  many as they allow. One that isn't a staple may be left out.
+- When no plan meets a deal, the staples are blamed only if a layout was found that meets it and keeps
+  my placing rules. Otherwise those rules are blamed if one was found without them or the staples.
+- "No shelf allowed" is for a product that fits a shelf, but none that its `storage` and the `only_on`
+  rules allow. One that the other rules keep off is "left out".
+- A placing rule has to spell a shelf or goods exactly as the shop does, and each of the goods in a
+  `from` has to match a product. A rule, or an entry in its list, may be repeated.
+- A layout of my own is checked for its fit, then for my placing rules, and then for the staples. I'm
+  told the first breach.
+- A shop with placing rules may take twice as long as it does without them.
 - Packs stand upright and face front. A row is ordered by brand and then by category, with unbranded
   goods first.
 - A margin may be negative. Such a product gets only what its minimum or a deal needs, and like any
