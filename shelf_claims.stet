@@ -3,7 +3,9 @@ pub module
 
 import ./src/deal
 import ./src/layout
+import ./src/misplaced
 import ./src/needs
+import ./src/placing
 import ./src/plan as plans
 import ./src/planner
 import ./src/report as reports
@@ -34,6 +36,7 @@ pub type Margin = shop.Margin
 pub type Payment = deal.Payment
 pub type Percent = deal.Percent
 pub type Conditions = deal.Conditions
+pub type Storage = placing.Storage
 
 // What comes back.
 pub type Outcome = planner.Outcome
@@ -49,11 +52,15 @@ pub type Money = sales.Money
 // Why there may be no plan.
 pub type Mistake = shop.Mistake
 pub type Breach = layout.Breach
+pub type Misplaced = misplaced.Misplaced
+pub type RuleKind = misplaced.RuleKind
 pub type StapleFitsNowhere = needs.StapleFitsNowhere
+pub type StapleAllowedNowhere = needs.StapleAllowedNowhere
 pub type StaplesDoNotFit = planner.StaplesDoNotFit
 
 // Protects the staples, weighs each deal, and shares the rest of the width by earnings.
-pub fn plan(store: Shop) -> Outcome fails Mistake | StapleFitsNowhere | StaplesDoNotFit {
+pub fn plan(store: Shop) -> Outcome
+    fails Mistake | StapleFitsNowhere | StapleAllowedNowhere | StaplesDoNotFit {
   planner.plan(store)
 }
 

@@ -4,10 +4,12 @@ part proofs/draft
 
 import ./conditions { is_eye_level }
 import ./layout { Layout, Run, packs_of }
+import ./placing
 import ./sales { Money, Stock }
-import ./shop { Name, Product, Shop }
+import ./shop { Name, Product, Shelf, Shop }
 
-// One product's place on one shelf. `capacity` is the packs in a facing, or 0 if it doesn't fit.
+// One product's place on one shelf. `capacity` is the packs in a facing, or 0 if it doesn't fit or
+// may never stand there.
 pub data Slot { capacity: Int, facings: Int = 0 }
 
 // One product's totals over all the shelves.
@@ -27,7 +29,7 @@ pub type Draft {
   claim @slots.size == @shop.shelves.size and @holdings.size == @shop.products.size
   claim every shelf, slots in @slots {
     slots.size == @shop.products.size and every product, slot in slots {
-      slot.capacity == @shop.shelves[shelf].capacity(@shop.products[product])
+      slot.capacity == allowed_capacity(@shop, @shop.shelves[shelf], @shop.products[product])
         and (slot.facings == 0 or (slot.facings > 0 and slot.capacity > 0))
     }
   }
@@ -53,11 +55,15 @@ spec fn packs_in(slots: [List<Slot>], shelf: Int, product: Int) -> Int {
   if slots.get(shelf)?.get(product) is some(slot) { slot.facings * slot.capacity } else { 0 }
 }
 
+fn allowed_capacity(shop: Shop, shelf: Shelf, product: Product) -> Int {
+  if placing.allows(shop, shelf, product) { shelf.capacity(product) } else { 0 }
+}
+
 pub fn Draft.empty(shop: Shop) -> Draft {
   Draft {
     shop: Frozen.of(shop),
     slots: shop.shelves.map(shelf => shop.products.map(product => Slot {
-      capacity: shelf.capacity(product),
+      capacity: allowed_capacity(shop, shelf, product),
     })),
     free_mm: shop.shelves.map(shelf => Int(shelf.width_mm)),
     holdings: List.filled(shop.products.size, Holding {}),

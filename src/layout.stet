@@ -1,4 +1,5 @@
 // Where the packs stand, and the rules that any layout has to keep.
+import ./misplaced { Misplaced, keeps_placing }
 import ./sales { Stock }
 import ./shop { Count, Product, Shelf, Shop }
 
@@ -9,7 +10,11 @@ pub data Run { product: Size, facings: Count, high: Count, deep: Count }
 // One row for each of the shop's shelves. A row's runs stand left to right, with no gaps.
 pub data Layout { rows: List<List<Run>> }
 
-pub type Breach = wrong_shelf_count | does_not_fit(shelf: Int) | staple_is_short(product: Int)
+pub type Breach =
+  | wrong_shelf_count
+  | does_not_fit(shelf: Int)
+  | misplaced(Misplaced)
+  | staple_is_short(product: Int)
 
 pub fn Run.packs(self) -> Int { @facings * @high * @deep }
 
@@ -102,14 +107,17 @@ pub fn Layout.stock(self, shop: Shop, product: Int) -> Stock {
 
 // Fails with the first rule that the layout breaks.
 pub fn Layout.check_rules(self, shop: Shop) fails Breach {
-  claim succeeds == (all_fit(shop, self) and protects_staples(shop, self))
-  claim (fails :staple_is_short(_)) == (all_fit(shop, self) and not protects_staples(shop, self))
+  spec may_stand = all_fit(shop, self) and keeps_placing(shop, self)
+  claim succeeds == (may_stand and protects_staples(shop, self))
+  claim (fails :misplaced(_)) == (all_fit(shop, self) and not keeps_placing(shop, self))
+  claim (fails :staple_is_short(_)) == (may_stand and not protects_staples(shop, self))
 
   if @rows.size != shop.shelves.size { fail Breach.wrong_shelf_count }
   for at, shelf in shop.shelves {
     if not row_fits(shop, shelf, @rows[at]) { fail Breach.does_not_fit(at) }
   }
 
+  if misplaced.find(shop, self) is some(found) { fail Breach.misplaced(found) }
   for at, product in shop.products {
     stock = @stock(shop, at)
     if stock.packs() < product.minimum(stock, shop.eye_level_lift_percent) {

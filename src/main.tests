@@ -32,6 +32,13 @@ test "exits with 1 if the staples can't be protected" with scenarios {
   })
 }
 
+test "exits with 1 if the placing rules allow a staple nowhere" with scenarios {
+  with_tool(() => {
+    expect run_command("", input: kiosk.replace(`"staple"`, `"storage": "chilled", "staple"`))
+      == refusal(1, `your placing rules allow the staple "Rice" on no shelf that it fits`)
+  })
+}
+
 test "exits with 2 if the shop can't be read, and says where" with scenarios {
   with_tool(() => {
     expect run_command("x") == refusal(2, `"x": no such file or folder`)

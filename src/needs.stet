@@ -24,6 +24,15 @@ pub StapleFitsNowhere is Shown {
   fn text(self) -> Text { "the staple \"{@name}\" doesn't fit on any shelf" }
 }
 
+// A staple that fits on a shelf, but on none that the placing rules allow.
+pub data StapleAllowedNowhere { name: Text }
+
+pub StapleAllowedNowhere is Shown {
+  fn text(self) -> Text {
+    "your placing rules allow the staple \"{@name}\" on no shelf that it fits"
+  }
+}
+
 // These are the demands of the shop's own deals, and the search is free to take any of them.
 pub spec fn Needs.is_for(self, shop: Shop) -> Bool {
   @demands.size == shop.deals.size == @stances.size and every deal, offer in shop.deals {
@@ -63,8 +72,9 @@ pub fn Needs.of(draft: Draft) -> Needs {
   var staples = List<Staple>()
   for at, product in draft.shop.products {
     if not product.staple { continue }
+    if not draft.shop.has_shelf_for(product) { fail StapleFitsNowhere { name: product.name } }
     best_capacity = draft.slots.map(slots => slots[at].capacity).filter(packs => packs > 0).max()
-      else fail StapleFitsNowhere { name: product.name }
+      else fail StapleAllowedNowhere { name: product.name }
     staples.push(Staple { product: at, best_capacity })
   }
 

@@ -1,6 +1,7 @@
 // A layout that keeps the rules, with what it earns.
 import ./conditions { all_hold }
 import ./layout { Breach, Layout, all_fit, protects_staples }
+import ./misplaced { keeps_placing }
 import ./sales { Money }
 import ./shop { Mistake, Shop }
 
@@ -16,6 +17,7 @@ pub spec fn Plan.meets(self, deal: Int) -> Bool { @is_accepted.get(deal) == true
 
 pub spec fn Plan.is_sound(self, shop: Shop) -> Bool {
   all_fit(shop, @layout)
+    and keeps_placing(shop, @layout)
     and protects_staples(shop, @layout)
     and @is_accepted.size == shop.deals.size
     and (every at, offer in shop.deals { @is_accepted[at] == all_hold(shop, @layout, offer) })
@@ -39,7 +41,10 @@ pub spec fn Plan.counts_its_stock(self, shop: Shop) -> Bool {
 // shop's names have a mistake.
 pub fn Plan.of(shop: Shop, layout: Layout) -> Plan fails Breach | Mistake {
   claim succeeds
-    == (shop.check_names() succeeds and all_fit(shop, layout) and protects_staples(shop, layout))
+    == (shop.check_names() succeeds
+      and all_fit(shop, layout)
+      and keeps_placing(shop, layout)
+      and protects_staples(shop, layout))
   claim if succeeds { result.layout == layout and result.is_sound(shop) }
   claim if succeeds { result.counts_its_stock(shop) }
   claim if succeeds { shop.has_clear_names() }

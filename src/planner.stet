@@ -5,6 +5,7 @@ import ./conditions { all_hold }
 import ./deal { Deal }
 import ./draft { Draft }
 import ./layout { Layout, all_fit, protects_staples }
+import ./misplaced { keeps_placing }
 import ./needs { Needs }
 import ./plan { Plan }
 import ./sales { Money }
@@ -51,14 +52,18 @@ pub spec fn Outcome.is_best_found(self, shop: Shop) -> Bool {
 }
 
 // A cost is the exact one among the plans that were found, and a deal goes without one only if none
-// of them meets it. The staples are blamed only if a layout fits and meets it by leaving one short.
+// of them meets it. The staples are blamed only if a layout fits, keeps the placing rules, and
+// meets it by leaving one short.
 spec fn Outcome.supports(self, shop: Shop, deal: Int, offer: Deal, verdict: Verdict) -> Bool {
   is_unmet = every other in @compared { not all_hold(shop, other.layout, offer) }
   match verdict {
     :accepted(found) | :costs_too_much(found) =>
       found.is_weighed_among(@compared, deal) and found.adds_up(shop)
     :needs_staple_space => is_unmet and any layout in @short_of_staples {
-      all_fit(shop, layout) and all_hold(shop, layout, offer) and not protects_staples(shop, layout)
+      all_fit(shop, layout)
+        and keeps_placing(shop, layout)
+        and all_hold(shop, layout, offer)
+        and not protects_staples(shop, layout)
     }
     :does_not_fit => is_unmet
       and every layout in @short_of_staples { not all_hold(shop, layout, offer) }
@@ -197,7 +202,10 @@ fn decide(shop: Shop, findings: Findings) -> Outcome {
 }
 
 fn only_lacks_staples(shop: Shop, layout: Layout) -> Bool {
-  claim result == (all_fit(shop, layout) and not protects_staples(shop, layout))
+  claim result
+    == (all_fit(shop, layout)
+      and keeps_placing(shop, layout)
+      and not protects_staples(shop, layout))
 
   layout.check_rules(shop) catch breach { return breach is :staple_is_short(_) }
   false

@@ -3,6 +3,7 @@ import printf
 import unicode
 import ./deal { Condition, Deal, Goods }
 import ./layout { Run, packs_of }
+import ./placing
 import ./plan { Plan }
 import ./planner { Outcome, Verdict }
 import ./sales { Money, Stock, period_days }
@@ -189,18 +190,25 @@ spec fn edge_mm(shop: Shop, runs: [Run]) -> Int {
   runs.sum(run => run.facings * (shop.products.get(run.product)?.width_mm else 0))
 }
 
+table shelf_kind(eye_level: Bool, chilled: Bool) -> Str {
+  false | false => ""
+  true  | false => " (eye level)"
+  false | true  => " (chilled)"
+  true  | true  => " (eye level, chilled)"
+}
+
 fn shelf_section(shop: Shop, shelf: Shelf, row: [Run]) -> Text {
   claim result.starts_with(
     line(
-      "SHELF {shelf.name}{if shelf.eye_level { " (eye level)" } else { "" }}: "
+      "SHELF {shelf.name}{shelf_kind(shelf.eye_level, shelf.chilled)}: "
         + "{row.sum(run => run.width_mm(shop))} of {shelf.width_mm} mm used"
     )
   )
   claim row.is_empty() or result.ends_with(indented_table(run_cells(shop, row), run_alignments))
 
   used_mm = row.sum(run => run.width_mm(shop))
-  level = if shelf.eye_level { " (eye level)" } else { "" }
-  heading = line("SHELF {shelf.name}{level}: {used_mm} of {shelf.width_mm} mm used")
+  kind = shelf_kind(shelf.eye_level, shelf.chilled)
+  heading = line("SHELF {shelf.name}{kind}: {used_mm} of {shelf.width_mm} mm used")
   if row.is_empty() { return heading }
   heading + indented_table(run_cells(shop, row), run_alignments)
 }
@@ -268,10 +276,14 @@ fn note(shop: Shop, product: Product, stock: Stock) -> Text {
     "staple, at least {product.minimum(stock, shop.eye_level_lift_percent)}"
   } else if stock.packs() > 0 {
     ""
-  } else if shop.shelves.any(shelf => shelf.capacity(product) > 0) {
+  } else if not shop.has_shelf_for(product) {
+    "fits on no shelf"
+  } else if shop.shelves.any(
+    shelf => shelf.capacity(product) > 0 and placing.allows(shop, shelf, product)
+  ) {
     "left out"
   } else {
-    "fits on no shelf"
+    "no shelf allowed"
   }
 }
 

@@ -3,6 +3,7 @@
 import json { Json }
 import unicode
 import ./deal { Deal }
+import ./placing { Storage }
 import ./sales { Stock, exact_demand }
 
 pub type Name = Text where not it.is_blank(), "can't be blank"
@@ -24,6 +25,7 @@ pub data Shelf {
   height_mm: Millimeters,
   depth_mm: Millimeters,
   eye_level: Bool = false,
+  chilled: Bool = false,
 }
 
 pub data Product {
@@ -39,6 +41,7 @@ pub data Product {
   restock_days: Days,
   staple: Bool = false,
   minimum_packs: Packs? = none,
+  storage: Storage = :ambient,
 } where staple or minimum_packs is none, "only a staple can have minimum_packs"
 
 pub data Shop {
@@ -77,6 +80,11 @@ pub fn Shelf.packs_deep(self, product: Product) -> Int { @depth_mm / product.dep
 // The packs that one facing of the product holds here, or 0 if it doesn't fit.
 pub fn Shelf.capacity(self, product: Product) -> Int {
   if product.width_mm > @width_mm { 0 } else { @packs_high(product) * @packs_deep(product) }
+}
+
+// Whether any shelf is large enough for the product, whatever the placing rules say.
+pub fn Shop.has_shelf_for(self, product: Product) -> Bool {
+  @shelves.any(shelf => shelf.capacity(product) > 0)
 }
 
 // The fewest packs of this product that a plan may put out in all, if it has as many at eye level

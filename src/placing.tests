@@ -1,0 +1,104 @@
+// The owner's cases. A facing is 100 mm wide and holds one pack, and is restocked every 10 days.
+import ./deal { Goods, Share }
+import ./layout { Layout, Run }
+import ./misplaced { Misplaced }
+import ./needs { StapleAllowedNowhere, StapleFitsNowhere }
+import ./plan { Plan }
+import ./planner { Outcome }
+import ./report
+import ./sales { Money }
+import ./samples { branded, offer, run, shelf }
+import ./shop { Margin, Name, Rate }
+
+fn pack(name: Name, category: Name, margin: Margin, sold_per_day: Rate) -> Product {
+  Product {
+    ..samples.product(name, margin, sold_per_day),
+    category,
+    height_mm: 200,
+    restock_days: 10,
+  }
+}
+
+fn as_staple(take product: Product) -> Product { Product { ..product, staple: true } }
+
+fn printed(store: Shop) -> Text { report.text(store, planner.plan(store)) }
+
+fn valued(store: Shop, take rows: List<List<Run>>) -> Money {
+  Plan.of(store, Layout { rows }).total()
+}
+
+// Whether each deal is accepted, and its cost if it has one.
+fn answers(outcome: Outcome) -> List<(Bool, Money?)> {
+  outcome.verdicts.map(verdict => match verdict {
+    :accepted(found) => (true, found.cost())
+    :costs_too_much(found) => (false, found.cost())
+    else => (false, none)
+  })
+}
+
+fn fridge_shop(chilled: Bool) -> Shop {
+  Shop {
+    shelves: [Shelf { ..shelf("Fridge", 400), chilled }, shelf("Dry", 400)],
+    products: [
+      Product { ..as_staple(pack("Milk", "dairy", 0.20, 0.2)), storage: :chilled },
+      Product { ..branded("Fizz", pack("Cola", "drinks", 0.50, 0.3)), storage: :either },
+      pack("Water", "drinks", 0.80, 0.2),
+      pack("Rice", "grocery", 1, 0.3),
+    ],
+    deals: [
+      offer("Fizz", 2, [
+        :share(Share { goods: Goods { brand: "Fizz" }, category: "drinks", percent: 75 }),
+      ]),
+    ],
+  }
+}
+
+test "a fridge holds only what may be chilled, and counts toward a share" {
+  outcome = planner.plan(fridge_shop(true))
+  expect answers(outcome) == [(true, 0.90)] and outcome.plan.total() == 16.70
+  expect outcome.plan.layout.rows == [[run(0, 2), run(1, 2)], [run(3, 3), run(1, 1)]]
+  expect printed(fridge_shop(true)).contains("\nSHELF Fridge (chilled): 400 of 400 mm used\n")
+}
+
+test "a fridge may be at eye level" {
+  var store = fridge_shop(true)
+  store.shelves[0].eye_level = true
+  expect printed(store).contains("\nSHELF Fridge (eye level, chilled): 400 of 400 mm used\n")
+}
+
+test "without a fridge, a chilled staple leaves no plan, and any other product is left out" {
+  var store = fridge_shop(false)
+  expect planner.plan(store) fails StapleAllowedNowhere { name: "Milk" }
+
+  store.products[0].staple = false
+  outcome = planner.plan(store)
+  expect answers(outcome) == [(false, 2.40)] and outcome.plan.total() == 18.30
+  expect printed(store).contains("  Milk         0   0.00  no shelf allowed\n")
+}
+
+test "a pack that's too large for the fridge isn't allowed elsewhere, unless it fits nowhere" {
+  var store = fridge_shop(true)
+  store.shelves[0].height_mm = 199
+  expect planner.plan(store) fails StapleAllowedNowhere { name: "Milk" }
+
+  store.products[0].height_mm = 201
+  expect planner.plan(store) fails StapleFitsNowhere { name: "Milk" }
+
+  store.products[0].staple = false
+  expect printed(store).contains("  Milk         0   0.00  fits on no shelf\n")
+}
+
+test "the owner's own layout has to keep each product's storage" {
+  store = fridge_shop(true)
+  expect valued(store, [[run(0, 2), run(3, 1)], []]) fails :misplaced(Misplaced {
+    rule: :storage,
+    product: 3,
+  })
+
+  expect valued(store, [[run(0, 2)], [run(0, 1)]]) fails :misplaced(Misplaced {
+    rule: :storage,
+    product: 0,
+  })
+
+  expect valued(store, [[run(0, 2)], [run(3, 1)]]) == 4.20
+}
