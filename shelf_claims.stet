@@ -23,6 +23,9 @@ pub type EyeLevel = deal.EyeLevel
 pub type Block = deal.Block
 pub type Share = deal.Share
 pub type Goods = deal.Goods
+pub type Rule = placing.Rule
+pub type OnlyOn = placing.OnlyOn
+pub type RuleGoods = placing.RuleGoods
 
 // The values in those, with their limits.
 pub type Name = shop.Name
@@ -37,6 +40,7 @@ pub type Payment = deal.Payment
 pub type Percent = deal.Percent
 pub type Conditions = deal.Conditions
 pub type Storage = placing.Storage
+pub type ShelfNames = placing.ShelfNames
 
 // What comes back.
 pub type Outcome = planner.Outcome

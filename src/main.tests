@@ -55,6 +55,63 @@ test "exits with 2 if the shop can't be read, and says where" with scenarios {
   })
 }
 
+const floor_shop = """
+  \{"shelves": [
+     \{"name": "Eye", "width_mm": 400, "height_mm": 200, "depth_mm": 100, "eye_level": true},
+     \{"name": "Floor", "width_mm": 400, "height_mm": 200, "depth_mm": 100}],
+   "products": [
+     \{"name": "Rice", "category": "grocery", "width_mm": 100, "height_mm": 200, "depth_mm": 100,
+      "margin": 0.10, "sold_per_day": 0.2, "restock_days": 10, "staple": true},
+     \{"name": "Water", "category": "drinks", "width_mm": 100, "height_mm": 200, "depth_mm": 100,
+      "margin": 0.50, "sold_per_day": 0.4, "restock_days": 10},
+     \{"name": "Sweets", "category": "sweets", "width_mm": 100, "height_mm": 200, "depth_mm": 100,
+      "margin": 1.00, "sold_per_day": 0.6, "restock_days": 10}],
+   "deals": [\{"name": "Two", "distributor": "Acme", "payment": 4,
+     "conditions": [\{"type": "block", "facings": 2, "goods": \{"product": "Water"}}]}],
+   "placing": [
+     \{"type": "only_on", "goods": \{"product": "Water"}, "shelves": ["Floor"]},
+     \{"type": "only_on", "goods": \{"category": "grocery"}, "shelves": ["Floor"]}]}
+  """
+
+fn run_floor_shop(replacing: Str, by: Str) -> CommandResult {
+  run_command("", input: floor_shop.replace(replacing, by))
+}
+
+test "placing rules are read from the shop, and an empty list changes nothing" with scenarios {
+  with_tool(() => {
+    expect run_command("", input: floor_shop).stdout.contains("this plan earns 19.60:")
+    expect run_command("", input: kiosk.replace(`"deals"`, `"placing": [], "deals"`))
+      == CommandResult { stdout: kiosk_plan }
+  })
+}
+
+test "exits with 2 for a mistake in a placing rule, and says where" with scenarios {
+  with_tool(() => {
+    expect run_floor_shop(`["Floor"]}]`, `["Floor", "Cellar"]}]`)
+      == refusal(2, `"placing[1].shelves[1]": no shelf is named "Cellar"`)
+    expect run_floor_shop(`{"category": "grocery"}`, `{"category": "toys"}`)
+      == refusal(2, `"placing[1].goods": matches none of the products`)
+    expect run_floor_shop(`["Floor"]`, "[]")
+      == refusal(2, `line 14: "placing[0].shelves": needs 1 to 100,000 shelves`)
+    expect run_floor_shop(
+      `{"category": "grocery"}`,
+      each("\{}", `{"product": "Rice", "category": "grocery"}`),
+    )
+      == refusal(
+        2,
+        `line 15: "placing[1].goods": needs a product, a brand, a category, or a brand and a category`,
+      )
+    expect run_floor_shop("only_on", "never_on")
+      == refusal(2, `line 14: "placing[0].type": must be only_on`)
+    expect run_floor_shop(`"staple"`, `"storage": "frozen", "staple"`)
+      == refusal(2, `line 6: "products[0].storage": must be ambient, chilled or either`)
+    expect run_floor_shop(`{"product": "Water"}}`, `{"category": "drinks"}}`) == refusal(
+      2,
+      `line 12: "deals[0].conditions[0].goods": needs a product, a brand, or a brand and a category`,
+    )
+  })
+}
+
 test "a name can't control the terminal" with scenarios {
   with_tool(() => {
     output =

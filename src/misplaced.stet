@@ -1,9 +1,9 @@
 // Whether a layout keeps the owner's placing rules. The spec functions say what each rule means.
 import ./layout { Layout, Run, all_fit }
-import ./placing
+import ./placing { OnlyOn, Rule, RuleGoods }
 import ./shop { Shelf, Shop }
 
-pub type RuleKind = storage
+pub type RuleKind = storage | only_on
 
 // A product that stands where a rule of this kind doesn't let it. `product` is its position in the
 // shop's list.
@@ -23,14 +23,49 @@ spec fn keeps_storage(shop: Shop, rows: [List<Run>]) -> Bool {
   }
 }
 
-pub spec fn keeps_placing(shop: Shop, layout: Layout) -> Bool { keeps_storage(shop, layout.rows) }
+spec fn is_one_of(shop: Shop, goods: RuleGoods, at: Int) -> Bool {
+  shop.products.get(at) is some(product)
+    and (goods.product is none or goods.product == product.name)
+    and (goods.brand is none or goods.brand == product.brand)
+    and (goods.category is none or goods.category == product.category)
+}
+
+spec fn holds_any(shop: Shop, row: [Run], goods: RuleGoods) -> Bool {
+  any run in row { is_one_of(shop, goods, run.product) }
+}
+
+spec fn keeps_rule(shop: Shop, rows: [List<Run>], rule: Rule) -> Bool {
+  match rule {
+    :only_on(only) => every at, shelf in shop.shelves {
+      rows.get(at) is some(row)
+        and (only.shelves.has(shelf.name) or not holds_any(shop, row, only.goods))
+    }
+  }
+}
+
+pub spec fn keeps_placing(shop: Shop, layout: Layout) -> Bool {
+  keeps_storage(shop, layout.rows)
+    and every rule in shop.placing { keeps_rule(shop, layout.rows, rule) }
+}
 
 // The first breach of a placing rule, if there's one.
 pub fn find(shop: Shop, layout: Layout) -> Misplaced? {
   proved require all_fit(shop, layout)
   claim (result is none) == keeps_placing(shop, layout)
 
-  wrongly_stored(shop, layout.rows).map(product => Misplaced { rule: :storage, product })
+  rows = layout.rows
+  if wrongly_stored(shop, rows) is some(product) { return Misplaced { rule: :storage, product } }
+  for rule in shop.placing {
+    if breach_of(shop, rows, rule) is some(found) { return found }
+  }
+
+  none
+}
+
+fn breach_of(shop: Shop, rows: [List<Run>], rule: Rule) -> Misplaced? {
+  match rule {
+    :only_on(only) => Misplaced { rule: :only_on, product: try on_other_shelf(shop, rows, only) }
+  }
 }
 
 fn wrongly_stored(shop: Shop, rows: [List<Run>]) -> Int? {
@@ -38,6 +73,24 @@ fn wrongly_stored(shop: Shop, rows: [List<Run>]) -> Int? {
     for run in rows[at] {
       if not placing.suits(shop.products[run.product].storage, shelf.chilled) { return run.product }
     }
+  }
+
+  none
+}
+
+fn on_other_shelf(shop: Shop, rows: [List<Run>], only: OnlyOn) -> Int? {
+  for at, shelf in shop.shelves {
+    product = first_of(shop, rows[at], only.goods) else continue
+    if not only.shelves.has(shelf.name) { return product }
+  }
+
+  none
+}
+
+// The first product in the row that's one of the goods.
+fn first_of(shop: Shop, row: [Run], goods: RuleGoods) -> Int? {
+  for run in row {
+    if goods.includes(shop.products[run.product]) { return run.product }
   }
 
   none

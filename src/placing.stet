@@ -1,8 +1,29 @@
 // The owner's rules on where goods may stand.
-import ./shop { Product, Shelf, Shop }
+import json { Json }
+import ./shop { Mistake, Name, Product, Shelf, Shop, max_entries }
 
 // Whether a product stands only on shelves that aren't chilled, only on those that are, or on both.
 pub type Storage = ambient | chilled | either
+
+// The products that a rule is about. They're named as in a deal, or by a category alone.
+pub data RuleGoods { product: Name? = none, brand: Name? = none, category: Name? = none }
+  where (product is none) == (brand is not none or category is not none),
+    "needs a product, a brand, a category, or a brand and a category"
+
+pub type ShelfNames = List<Name> where 1 <= it.size <= max_entries, "needs 1 to 100,000 shelves"
+
+pub type Rule = only_on(OnlyOn)
+
+// The goods stand on no other shelf.
+pub data OnlyOn { goods: RuleGoods, shelves: ShelfNames }
+
+pub Rule is Json { tag = :member("type") }
+
+pub fn RuleGoods.includes(self, product: Product) -> Bool {
+  if @product is some(name) { return product.name == name }
+  (@brand is none or @brand == product.brand)
+    and (@category is none or @category == product.category)
+}
 
 pub table suits(storage: Storage, is_chilled: Bool) -> Bool {
   :ambient | true  => false
@@ -11,6 +32,31 @@ pub table suits(storage: Storage, is_chilled: Bool) -> Bool {
 }
 
 // Whether the rules let the product stand on this shelf, if nothing else stands anywhere.
-pub fn allows(_shop: Shop, shelf: Shelf, product: Product) -> Bool {
+pub fn allows(shop: Shop, shelf: Shelf, product: Product) -> Bool {
   suits(product.storage, shelf.chilled)
+    and not shop.placing.any(
+      rule => rule is :only_on(only)
+        and only.goods.includes(product)
+        and not only.shelves.has(shelf.name)
+    )
+}
+
+// A rule with a slip in a name would do nothing, or keep goods off a shelf that was meant for them.
+pub fn check_names(shop: Shop) fails Mistake {
+  for at, rule in shop.placing {
+    match rule {
+      :only_on(only) => {
+        if not is_sold(shop, only.goods) { fail Mistake.unknown_rule_goods("placing[{at}].goods") }
+        for position, name in only.shelves {
+          if not shop.shelves.any(shelf => shelf.name == name) {
+            fail Mistake.unknown_shelf("placing[{at}].shelves[{position}]", name)
+          }
+        }
+      }
+    }
+  }
+}
+
+fn is_sold(shop: Shop, goods: RuleGoods) -> Bool {
+  shop.products.any(product => goods.includes(product))
 }

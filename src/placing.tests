@@ -1,5 +1,5 @@
 // The owner's cases. A facing is 100 mm wide and holds one pack, and is restocked every 10 days.
-import ./deal { Goods, Share }
+import ./deal { Block, Condition, EyeLevel, Goods, Share }
 import ./layout { Layout, Run }
 import ./misplaced { Misplaced }
 import ./needs { StapleAllowedNowhere, StapleFitsNowhere }
@@ -7,8 +7,8 @@ import ./plan { Plan }
 import ./planner { Outcome }
 import ./report
 import ./sales { Money }
-import ./samples { branded, offer, run, shelf }
-import ./shop { Margin, Name, Rate }
+import ./samples { branded, eye_shelf, offer, run, shelf }
+import ./shop { Count, Margin, Rate }
 
 fn pack(name: Name, category: Name, margin: Margin, sold_per_day: Rate) -> Product {
   Product {
@@ -101,4 +101,75 @@ test "the owner's own layout has to keep each product's storage" {
   })
 
   expect valued(store, [[run(0, 2)], [run(3, 1)]]) == 4.20
+}
+
+fn block_of(product: Name, facings: Count) -> Condition {
+  :block(Block { goods: Goods { product }, facings })
+}
+
+fn only_on(take goods: RuleGoods, take shelves: ShelfNames) -> Rule {
+  :only_on(OnlyOn { goods, shelves })
+}
+
+fn floor_shop() -> Shop {
+  Shop {
+    shelves: [eye_shelf("Eye", 400), shelf("Floor", 400)],
+    products: [
+      as_staple(pack("Rice", "grocery", 0.10, 0.2)),
+      pack("Water", "drinks", 0.50, 0.4),
+      pack("Sweets", "sweets", 1, 0.6),
+    ],
+    deals: [
+      offer("Eye", 500, [:eye_level(EyeLevel { goods: Goods { product: "Water" }, facings: 2 })]),
+      offer("Three", 500, [block_of("Water", 3)]),
+      offer("Five", 500, [block_of("Water", 5)]),
+      offer("Two", 4, [block_of("Water", 2)]),
+    ],
+    placing: [
+      only_on(RuleGoods { product: "Water" }, ["Floor"]),
+      only_on(RuleGoods { category: "grocery" }, ["Floor"]),
+    ],
+  }
+}
+
+test "goods stay on the shelves that they're given, whatever a deal pays" {
+  outcome = planner.plan(floor_shop())
+  expect outcome.plan.layout.rows == [[run(2, 4)], [run(1, 2), run(0, 2)]]
+  expect answers(outcome) == [(false, none), (false, none), (false, none), (true, 3)]
+  expect outcome.plan.total() == 19.60
+}
+
+test "two rules leave a product only the shelves that are in both" {
+  var store = Shop { ..floor_shop(), deals: [] }
+  store.placing.push(only_on(RuleGoods { category: "drinks" }, ["Eye"]))
+  expect printed(store).contains("  Water        0   0.00  no shelf allowed\n")
+
+  store.placing.push(only_on(RuleGoods { product: "Rice" }, ["Eye"]))
+  expect planner.plan(store) fails StapleAllowedNowhere { name: "Rice" }
+}
+
+test "the owner's own layout has to keep goods on their shelves" {
+  expect valued(floor_shop(), [[run(1, 1)], [run(0, 2)]]) fails :misplaced(Misplaced {
+    rule: :only_on,
+    product: 1,
+  })
+
+  expect valued(floor_shop(), [[], [run(0, 2), run(1, 1)]]) == 2.10
+}
+
+test "a rule's goods are a product, a brand, a category, or a brand within a category" {
+  cola = branded("Fizz", pack("Cola", "drinks", 1, 1))
+  expect each(
+    RuleGoods { product: "Cola" },
+    RuleGoods { brand: "Fizz" },
+    RuleGoods { category: "drinks" },
+    RuleGoods { brand: "Fizz", category: "drinks" },
+  ).includes(cola)
+  expect not each(
+    RuleGoods { product: "Tea" },
+    RuleGoods { brand: "Leaf" },
+    RuleGoods { category: "soap" },
+    RuleGoods { brand: "Fizz", category: "soap" },
+    RuleGoods { brand: "Leaf", category: "drinks" },
+  ).includes(cola)
 }

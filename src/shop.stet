@@ -3,7 +3,7 @@
 import json { Json }
 import unicode
 import ./deal { Deal }
-import ./placing { Storage }
+import ./placing { Rule, Storage }
 import ./sales { Stock, exact_demand }
 
 pub type Name = Text where not it.is_blank(), "can't be blank"
@@ -17,7 +17,7 @@ pub type Rate = Decimal(3) where 0 <= it <= 10_000
 // A margin is negative for a product that's sold at a loss.
 pub type Margin = Decimal(4) where -1_000_000 <= it <= 1_000_000
 
-const max_entries = 100_000
+pub const max_entries = 100_000
 
 pub data Shelf {
   name: Name,
@@ -49,14 +49,21 @@ pub data Shop {
   products: List<Product>,
   deals: List<Deal> = [],
   eye_level_lift_percent: Lift = 0,  // How much faster a product sells from eye level.
+  placing: List<Rule> = [],
 }
-  where max(max(shelves.size, products.size), deals.size) <= max_entries,
+  where max(max(shelves.size, products.size), max(deals.size, placing.size)) <= max_entries,
     "a list has over 100,000 entries"
 
 pub Shop is Json
 
-// A slip in the shop's names, which would make the plan wrong or ambiguous.
-pub type Mistake = repeated_name(Text) | two_spellings(Text, Text) | unknown_goods(deal: Text)
+// A slip in the shop's names, which would make the plan wrong or ambiguous. A `path` says
+// where in the placing rules it is, as in `placing[0].goods`.
+pub type Mistake =
+  | repeated_name(Text)
+  | two_spellings(Text, Text)
+  | unknown_goods(deal: Text)
+  | unknown_rule_goods(path: Text)
+  | unknown_shelf(path: Text, name: Text)
 
 pub Mistake is Shown {
   fn text(self) -> Text {
@@ -64,6 +71,8 @@ pub Mistake is Shown {
       :repeated_name(name) => "the name \"{name}\" is used twice"
       :two_spellings(first, second) => "\"{first}\" is also spelled \"{second}\""
       :unknown_goods(name) => "a condition of the deal \"{name}\" matches none of the products"
+      :unknown_rule_goods(path) => "\"{path}\": matches none of the products"
+      :unknown_shelf(path, name) => "\"{path}\": no shelf is named \"{name}\""
     }
   }
 }
@@ -140,6 +149,8 @@ pub fn Shop.check_names(self) fails Mistake {
       }
     }
   }
+
+  placing.check_names(self)
 }
 
 fn check_distinct(names: [Name]) {
