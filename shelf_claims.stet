@@ -25,6 +25,7 @@ pub type Share = deal.Share
 pub type Goods = deal.Goods
 pub type Rule = placing.Rule
 pub type OnlyOn = placing.OnlyOn
+pub type Together = placing.Together
 pub type RuleGoods = placing.RuleGoods
 
 // The values in those, with their limits.

@@ -4,6 +4,7 @@ part proofs/draft
 
 import ./conditions { is_eye_level }
 import ./layout { Layout, Run, packs_of }
+import ./occupancy { Occupancy }
 import ./placing
 import ./sales { Money, Stock }
 import ./shop { Name, Product, Shelf, Shop }
@@ -24,6 +25,7 @@ pub type Draft {
   pub readonly holdings: List<Holding>,
   pub readonly earnings: Money = 0,
   pub readonly run_count: Int = 0,
+  pub readonly occupancy: Occupancy,
   journal: List<Change> = [],
 }
   claim @slots.size == @shop.shelves.size and @holdings.size == @shop.products.size
@@ -67,11 +69,15 @@ pub fn Draft.empty(shop: Shop) -> Draft {
     })),
     free_mm: shop.shelves.map(shelf => Int(shelf.width_mm)),
     holdings: List.filled(shop.products.size, Holding {}),
+    occupancy: Occupancy(shop),
   }
 }
 
+// Whether one more facing would fit, and keep the placing rules.
 pub fn Draft.has_room(self, shelf: Int, product: Int) -> Bool {
-  @shop.products[product].width_mm <= @free_mm[shelf] and @slots[shelf][product].capacity > 0
+  @shop.products[product].width_mm <= @free_mm[shelf]
+    and @slots[shelf][product].capacity > 0
+    and @occupancy.admits(shelf, product)
 }
 
 // How many more facings of the product this shelf could take.
@@ -206,9 +212,11 @@ fn Draft.apply(edit self, shelf: Int, product: Int, facings: Int) {
   @holdings[product] = holding
   @free_mm[shelf] -= facings * @shop.products[product].width_mm
 
-  if @slots[shelf][product].facings == 0 { @run_count += 1 }
-  @slots[shelf][product].facings += facings
-  if @slots[shelf][product].facings == 0 { @run_count -= 1 }
+  had = @slots[shelf][product].facings
+  @slots[shelf][product].facings = had + facings
+  new_runs = (had + facings).sign() - had.sign()
+  @run_count += new_runs
+  if new_runs != 0 { @occupancy.count_run(shelf, product, new_runs) }
   prove every other in 0..@holdings.size {
     packs_at(@shop, @slots, other, true) == @holdings[other].stock.at_eye_level
       and packs_at(@shop, @slots, other, false) == @holdings[other].stock.elsewhere

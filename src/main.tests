@@ -77,6 +77,10 @@ fn run_floor_shop(replacing: Str, by: Str) -> CommandResult {
   run_command("", input: floor_shop.replace(replacing, by))
 }
 
+fn run_with_rule(rule: Str) -> CommandResult {
+  run_floor_shop(`"placing": [`, `"placing": [` + rule + ",")
+}
+
 test "placing rules are read from the shop, and an empty list changes nothing" with scenarios {
   with_tool(() => {
     expect run_command("", input: floor_shop).stdout.contains("this plan earns 19.60:")
@@ -91,6 +95,8 @@ test "exits with 2 for a mistake in a placing rule, and says where" with scenari
       == refusal(2, `"placing[1].shelves[1]": no shelf is named "Cellar"`)
     expect run_floor_shop(`{"category": "grocery"}`, `{"category": "toys"}`)
       == refusal(2, `"placing[1].goods": matches none of the products`)
+    expect run_with_rule(`{"type": "together", "goods": {"brand": "Fizz"}, "max_shelves": 1}`)
+      == refusal(2, `"placing[0].goods": matches none of the products`)
     expect run_floor_shop(`["Floor"]`, "[]")
       == refusal(2, `line 14: "placing[0].shelves": needs 1 to 100,000 shelves`)
     expect run_floor_shop(
@@ -102,13 +108,26 @@ test "exits with 2 for a mistake in a placing rule, and says where" with scenari
         `line 15: "placing[1].goods": needs a product, a brand, a category, or a brand and a category`,
       )
     expect run_floor_shop("only_on", "never_on")
-      == refusal(2, `line 14: "placing[0].type": must be only_on`)
+      == refusal(2, `line 14: "placing[0].type": must be only_on or together`)
     expect run_floor_shop(`"staple"`, `"storage": "frozen", "staple"`)
       == refusal(2, `line 6: "products[0].storage": must be ambient, chilled or either`)
     expect run_floor_shop(`{"product": "Water"}}`, `{"category": "drinks"}}`) == refusal(
       2,
       `line 12: "deals[0].conditions[0].goods": needs a product, a brand, or a brand and a category`,
     )
+  })
+}
+
+test "a limit on shelves has to be 1 to 10,000, wherever it's given" with scenarios {
+  with_tool(() => {
+    limit = `"max_shelves": ` + each("0", "10001")
+    expect run_floor_shop(`"placing"`, limit + `, "placing"`)
+      == refusal(2, `line 13: "max_shelves": must be 1 to 10000`)
+    expect run_floor_shop(`"staple"`, limit + `, "staple"`)
+      == refusal(2, `line 6: "products[0].max_shelves": must be 1 to 10000`)
+    expect run_with_rule(
+      `{"type": "together", "goods": {"product": "Rice"}, ?}`.replace("?", limit)
+    ) == refusal(2, `line 13: "placing[0].max_shelves": must be 1 to 10000`)
   })
 }
 

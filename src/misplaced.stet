@@ -1,9 +1,9 @@
 // Whether a layout keeps the owner's placing rules. The spec functions say what each rule means.
 import ./layout { Layout, Run, all_fit }
-import ./placing { OnlyOn, Rule, RuleGoods }
-import ./shop { Shelf, Shop }
+import ./placing { OnlyOn, Rule, RuleGoods, Together }
+import ./shop { Product, Shelf, Shop }
 
-pub type RuleKind = storage | only_on
+pub type RuleKind = storage | max_shelves | only_on | together
 
 // A product that stands where a rule of this kind doesn't let it. `product` is its position in the
 // shop's list.
@@ -20,6 +20,18 @@ spec fn is_stored_rightly(shop: Shop, shelf: Shelf, run: Run) -> Bool {
 spec fn keeps_storage(shop: Shop, rows: [List<Run>]) -> Bool {
   every at, shelf in shop.shelves {
     rows.get(at) is some(row) and every run in row { is_stored_rightly(shop, shelf, run) }
+  }
+}
+
+spec fn stands_in(row: [Run], product: Int) -> Bool {
+  any run in row { run.product == product }
+}
+
+spec fn keeps_limit(shop: Shop, rows: [List<Run>], at: Int, product: Product) -> Bool {
+  shelf_count = rows.count(row => stands_in(row, at))
+  match product.max_shelves {
+    some(own) => shelf_count <= own
+    none => if shop.max_shelves is some(limit) { shelf_count <= limit } else { true }
   }
 }
 
@@ -40,11 +52,14 @@ spec fn keeps_rule(shop: Shop, rows: [List<Run>], rule: Rule) -> Bool {
       rows.get(at) is some(row)
         and (only.shelves.has(shelf.name) or not holds_any(shop, row, only.goods))
     }
+    :together(together) =>
+      rows.count(row => holds_any(shop, row, together.goods)) <= together.max_shelves
   }
 }
 
 pub spec fn keeps_placing(shop: Shop, layout: Layout) -> Bool {
   keeps_storage(shop, layout.rows)
+    and (every at, product in shop.products { keeps_limit(shop, layout.rows, at, product) })
     and every rule in shop.placing { keeps_rule(shop, layout.rows, rule) }
 }
 
@@ -55,6 +70,10 @@ pub fn find(shop: Shop, layout: Layout) -> Misplaced? {
 
   rows = layout.rows
   if wrongly_stored(shop, rows) is some(product) { return Misplaced { rule: :storage, product } }
+  if over_its_limit(shop, rows) is some(product) {
+    return Misplaced { rule: :max_shelves, product }
+  }
+
   for rule in shop.placing {
     if breach_of(shop, rows, rule) is some(found) { return found }
   }
@@ -65,6 +84,10 @@ pub fn find(shop: Shop, layout: Layout) -> Misplaced? {
 fn breach_of(shop: Shop, rows: [List<Run>], rule: Rule) -> Misplaced? {
   match rule {
     :only_on(only) => Misplaced { rule: :only_on, product: try on_other_shelf(shop, rows, only) }
+    :together(together) => Misplaced {
+      rule: :together,
+      product: try on_extra_shelf(shop, rows, together),
+    }
   }
 }
 
@@ -78,10 +101,31 @@ fn wrongly_stored(shop: Shop, rows: [List<Run>]) -> Int? {
   none
 }
 
+fn over_its_limit(shop: Shop, rows: [List<Run>]) -> Int? {
+  for at, product in shop.products {
+    limit = placing.shelf_limit(shop, product) else continue
+    if rows.count(row => row.any(run => run.product == at)) > limit { return at }
+  }
+
+  none
+}
+
 fn on_other_shelf(shop: Shop, rows: [List<Run>], only: OnlyOn) -> Int? {
   for at, shelf in shop.shelves {
     product = first_of(shop, rows[at], only.goods) else continue
     if not only.shelves.has(shelf.name) { return product }
+  }
+
+  none
+}
+
+// One of the goods on the first shelf that's one too many.
+fn on_extra_shelf(shop: Shop, rows: [List<Run>], together: Together) -> Int? {
+  var shelf_count = 0
+  for row in rows {
+    product = first_of(shop, row, together.goods) else continue
+    shelf_count += 1
+    if shelf_count > together.max_shelves { return product }
   }
 
   none

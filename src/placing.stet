@@ -1,6 +1,6 @@
 // The owner's rules on where goods may stand.
 import json { Json }
-import ./shop { Mistake, Name, Product, Shelf, Shop, max_entries }
+import ./shop { Count, Mistake, Name, Product, Shelf, Shop, max_entries }
 
 // Whether a product stands only on shelves that aren't chilled, only on those that are, or on both.
 pub type Storage = ambient | chilled | either
@@ -12,10 +12,13 @@ pub data RuleGoods { product: Name? = none, brand: Name? = none, category: Name?
 
 pub type ShelfNames = List<Name> where 1 <= it.size <= max_entries, "needs 1 to 100,000 shelves"
 
-pub type Rule = only_on(OnlyOn)
+pub type Rule = only_on(OnlyOn) | together(Together)
 
 // The goods stand on no other shelf.
 pub data OnlyOn { goods: RuleGoods, shelves: ShelfNames }
+
+// At most this many shelves hold any of the goods, which needn't be side by side.
+pub data Together { goods: RuleGoods, max_shelves: Count }
 
 pub Rule is Json { tag = :member("type") }
 
@@ -41,22 +44,31 @@ pub fn allows(shop: Shop, shelf: Shelf, product: Product) -> Bool {
     )
 }
 
+// The most shelves that the product may stand on, if there's a limit.
+pub fn shelf_limit(shop: Shop, product: Product) -> Count? {
+  product.max_shelves else shop.max_shelves
+}
+
 // A rule with a slip in a name would do nothing, or keep goods off a shelf that was meant for them.
 pub fn check_names(shop: Shop) fails Mistake {
   for at, rule in shop.placing {
+    path = "placing[{at}]"
     match rule {
       :only_on(only) => {
-        if not is_sold(shop, only.goods) { fail Mistake.unknown_rule_goods("placing[{at}].goods") }
+        check_goods(shop, only.goods, "{path}.goods")
         for position, name in only.shelves {
           if not shop.shelves.any(shelf => shelf.name == name) {
-            fail Mistake.unknown_shelf("placing[{at}].shelves[{position}]", name)
+            fail Mistake.unknown_shelf("{path}.shelves[{position}]", name)
           }
         }
       }
+      :together(together) => check_goods(shop, together.goods, "{path}.goods")
     }
   }
 }
 
-fn is_sold(shop: Shop, goods: RuleGoods) -> Bool {
-  shop.products.any(product => goods.includes(product))
+fn check_goods(shop: Shop, goods: RuleGoods, path: Str) {
+  if not shop.products.any(product => goods.includes(product)) {
+    fail Mistake.unknown_rule_goods(path)
+  }
 }

@@ -4,11 +4,11 @@ import ./layout { Layout, Run }
 import ./misplaced { Misplaced }
 import ./needs { StapleAllowedNowhere, StapleFitsNowhere }
 import ./plan { Plan }
-import ./planner { Outcome }
+import ./planner { Outcome, StaplesDoNotFit }
 import ./report
 import ./sales { Money }
 import ./samples { branded, eye_shelf, offer, run, shelf }
-import ./shop { Count, Margin, Rate }
+import ./shop { Margin, Rate }
 
 fn pack(name: Name, category: Name, margin: Margin, sold_per_day: Rate) -> Product {
   Product {
@@ -172,4 +172,81 @@ test "a rule's goods are a product, a brand, a category, or a brand within a cat
     RuleGoods { brand: "Fizz", category: "soap" },
     RuleGoods { brand: "Leaf", category: "drinks" },
   ).includes(cola)
+}
+
+fn flour_shop(flour_limit: Count?) -> Shop {
+  Shop {
+    shelves: [shelf("A", 300), shelf("B", 300), shelf("C", 300)],
+    products: [
+      Product { ..as_staple(pack("Flour", "grocery", 0.10, 0.4)), max_shelves: flour_limit },
+      pack("Sweets", "sweets", 1, 0.6),
+    ],
+    max_shelves: 1,
+  }
+}
+
+test "a staple can't stand on more shelves than the shop allows, unless it has its own limit" {
+  expect planner.plan(flour_shop(none)) fails StaplesDoNotFit { missing: [("Flour", 1)] }
+
+  planned = planner.plan(flour_shop(2)).plan
+  expect planned.total() == 10.20
+  expect planned.layout.rows.sorted_by(row => row[0].product)
+    == [[run(0, 3)], [run(0, 3)], [run(1, 3)]]
+}
+
+test "a product's own limit may be lower than the shop's, or the only one" {
+  store = Shop { ..flour_shop(1), max_shelves: each(3, none) }
+  expect planner.plan(store) fails StaplesDoNotFit { missing: [("Flour", 1)] }
+}
+
+test "the owner's own layout has to keep a product's limit, which counts shelves and not runs" {
+  store = flour_shop(2)
+  expect valued(store, [[run(0, 2)], [run(0, 1)], [run(0, 1)]]) fails :misplaced(Misplaced {
+    rule: :max_shelves,
+    product: 0,
+  })
+
+  expect valued(store, [[run(0, 2)], [run(0, 2)], []]) == 1.20
+  expect valued(store, [[run(0, 1), run(1, 1), run(0, 1)], [run(0, 2)], []]) == 4.20
+}
+
+fn together(take goods: RuleGoods, max_shelves: Count) -> Rule {
+  :together(Together { goods, max_shelves })
+}
+
+fn drinks_shop(max_shelves: Count) -> Shop {
+  Shop {
+    shelves: [shelf("A", 400), shelf("B", 400)],
+    products: [
+      pack("Cola", "drinks", 0.50, 0.3),
+      pack("Pop", "drinks", 0.40, 0.3),
+      pack("Tea", "grocery", 0.20, 0.8),
+    ],
+    deals: [offer("Cola", 10, [block_of("Cola", 3)]), offer("Pop", 12, [block_of("Pop", 3)])],
+    placing: [together(RuleGoods { category: "drinks" }, max_shelves)],
+  }
+}
+
+test "deals for goods that have to stand together can rule each other out" {
+  outcome = planner.plan(drinks_shop(1))
+  expect answers(outcome) == [(false, 11.40), (true, 10.60)] and outcome.plan.total() == 19.50
+  expect outcome.verdicts[0] is :costs_too_much(found) and found.rules_out == [1]
+
+  roomier = planner.plan(drinks_shop(2))
+  expect answers(roomier) == [(true, 0), (true, 0)] and roomier.plan.total() == 31.30
+}
+
+test "of two limits on the same goods, the lower one holds" {
+  var store = drinks_shop(2)
+  store.placing.insert(each(0, 1), together(RuleGoods { category: "drinks" }, 1))
+  expect planner.plan(store).plan.total() == 19.50
+}
+
+test "the owner's own layout has to keep goods together" {
+  expect valued(drinks_shop(1), [[run(0, 1)], [run(1, 1)]]) fails :misplaced(Misplaced {
+    rule: :together,
+    product: 1,
+  })
+
+  expect valued(drinks_shop(1), [[run(0, 1), run(1, 1)], []]) == 2.70
 }

@@ -42,6 +42,7 @@ pub data Product {
   staple: Bool = false,
   minimum_packs: Packs? = none,
   storage: Storage = :ambient,
+  max_shelves: Count? = none,  // Replaces the shop's limit, whether it's higher or lower.
 } where staple or minimum_packs is none, "only a staple can have minimum_packs"
 
 pub data Shop {
@@ -49,6 +50,7 @@ pub data Shop {
   products: List<Product>,
   deals: List<Deal> = [],
   eye_level_lift_percent: Lift = 0,  // How much faster a product sells from eye level.
+  max_shelves: Count? = none,        // The most shelves that any one product may stand on.
   placing: List<Rule> = [],
 }
   where max(max(shelves.size, products.size), max(deals.size, placing.size)) <= max_entries,

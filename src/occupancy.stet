@@ -1,0 +1,90 @@
+// Tracks the placing rules that depend on what else is on the shelves. This only steers the search.
+// Whether a layout keeps the rules is decided by the misplaced module.
+import ./placing { RuleGoods }
+import ./shop { Shop }
+
+// The products that some rules' goods have, and what all those rules ask of them.
+data Group { products: List<Int>, max_shelves: Int }
+
+// Rules about the same goods share a group, so however many rules there are, a product is in at
+// most four groups.
+type Groups {
+  all: List<Group> = [],
+  by_goods: Map<RuleGoods, Int> = Map(),
+  by_product: List<List<Int>>,
+}
+
+fn Groups.of(shop: Shop) -> Groups {
+  var groups = Groups { by_product: List.filled(shop.products.size, List<Int>()) }
+  for product in shop.products {
+    if placing.shelf_limit(shop, product) is some(limit) {
+      groups.limit(shop, RuleGoods { product: product.name }, limit)
+    }
+  }
+
+  for rule in shop.placing {
+    match rule {
+      :only_on(_) => {}
+      :together(together) => groups.limit(shop, together.goods, together.max_shelves)
+    }
+  }
+
+  groups
+}
+
+fn Groups.limit(edit self, shop: Shop, goods: RuleGoods, max_shelves: Int) {
+  group = @find_or_add(shop, goods)
+  @all[group].max_shelves = min(@all[group].max_shelves, max_shelves)
+}
+
+fn Groups.find_or_add(edit self, shop: Shop, goods: RuleGoods) -> Int {
+  if @by_goods.get(goods) is some(known) { return known }
+
+  group = @all.size
+  var products = List<Int>()
+  for at, product in shop.products {
+    if not goods.includes(product) { continue }
+    products.push(at)
+    @by_product[at].push(group)
+  }
+
+  @all.push(Group { products, max_shelves: shop.shelves.size })
+  @by_goods[goods] = group
+  group
+}
+
+pub type Occupancy {
+  groups: Frozen<Groups>,
+  runs: List<List<Int>>,    // By shelf, and then by group.
+  shelf_counts: List<Int>,  // By group, the shelves that have a run of it.
+}
+
+// Every shelf starts empty.
+pub fn Occupancy.new(shop: Shop) -> Occupancy {
+  groups = Groups.of(shop)
+  zeros = List.filled(groups.all.size, 0)
+  Occupancy {
+    groups: Frozen.of(groups),
+    runs: List.filled(shop.shelves.size, zeros),
+    shelf_counts: zeros,
+  }
+}
+
+// Whether the product may join what's on this shelf.
+pub fn Occupancy.admits(self, shelf: Int, product: Int) -> Bool {
+  @groups.by_product[product].all(group => not @is_at_limit(shelf, group))
+}
+
+// Whether this shelf would be one too many for the group.
+fn Occupancy.is_at_limit(self, shelf: Int, group: Int) -> Bool {
+  @runs[shelf][group] == 0 and @shelf_counts[group] >= @groups.all[group].max_shelves
+}
+
+// `change` is 1 if the product starts a run on this shelf, and -1 if its run there is gone.
+pub fn Occupancy.count_run(edit self, shelf: Int, product: Int, change: Int) {
+  for group in @groups.by_product[product] {
+    was_there = @runs[shelf][group] > 0
+    @runs[shelf][group] += change
+    if was_there != (@runs[shelf][group] > 0) { @shelf_counts[group] += change }
+  }
+}
