@@ -25,6 +25,7 @@ pub type Share = deal.Share
 pub type Goods = deal.Goods
 pub type Rule = placing.Rule
 pub type OnlyOn = placing.OnlyOn
+pub type Apart = placing.Apart
 pub type Together = placing.Together
 pub type RuleGoods = placing.RuleGoods
 
@@ -42,6 +43,7 @@ pub type Percent = deal.Percent
 pub type Conditions = deal.Conditions
 pub type Storage = placing.Storage
 pub type ShelfNames = placing.ShelfNames
+pub type GoodsList = placing.GoodsList
 
 // What comes back.
 pub type Outcome = planner.Outcome

@@ -108,13 +108,27 @@ test "exits with 2 for a mistake in a placing rule, and says where" with scenari
         `line 15: "placing[1].goods": needs a product, a brand, a category, or a brand and a category`,
       )
     expect run_floor_shop("only_on", "never_on")
-      == refusal(2, `line 14: "placing[0].type": must be only_on or together`)
+      == refusal(2, `line 14: "placing[0].type": must be only_on, apart or together`)
     expect run_floor_shop(`"staple"`, `"storage": "frozen", "staple"`)
       == refusal(2, `line 6: "products[0].storage": must be ambient, chilled or either`)
     expect run_floor_shop(`{"product": "Water"}}`, `{"category": "drinks"}}`) == refusal(
       2,
       `line 12: "deals[0].conditions[0].goods": needs a product, a brand, or a brand and a category`,
     )
+  })
+}
+
+test "goods can't be kept apart from nothing, or from themselves" with scenarios {
+  with_tool(() => {
+    rule = `{"type": "apart", "goods": {"category": "drinks"}, "from": [?]}`
+    expect run_with_rule(rule.replace("?", ""))
+      == refusal(2, `line 13: "placing[0].from": needs 1 to 100,000 goods`)
+    expect run_with_rule(rule.replace("?", `{"product": "Rice"}, {"category": "toys"}`))
+      == refusal(2, `"placing[0].from[1]": matches none of the products`)
+    expect run_with_rule(rule.replace("?", `{"product": "Rice"}`).replace("drinks", "toys"))
+      == refusal(2, `"placing[0].goods": matches none of the products`)
+    expect run_with_rule(rule.replace("?", `{"product": "Water"}`))
+      == refusal(2, `"placing[0].from[0]": "Water" is on both sides of the rule`)
   })
 }
 

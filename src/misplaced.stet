@@ -1,9 +1,9 @@
 // Whether a layout keeps the owner's placing rules. The spec functions say what each rule means.
 import ./layout { Layout, Run, all_fit }
-import ./placing { OnlyOn, Rule, RuleGoods, Together }
+import ./placing { Apart, OnlyOn, Rule, RuleGoods, Together }
 import ./shop { Product, Shelf, Shop }
 
-pub type RuleKind = storage | max_shelves | only_on | together
+pub type RuleKind = storage | max_shelves | only_on | apart | together
 
 // A product that stands where a rule of this kind doesn't let it. `product` is its position in the
 // shop's list.
@@ -52,6 +52,11 @@ spec fn keeps_rule(shop: Shop, rows: [List<Run>], rule: Rule) -> Bool {
       rows.get(at) is some(row)
         and (only.shelves.has(shelf.name) or not holds_any(shop, row, only.goods))
     }
+    :apart(apart) => every row in rows {
+      every others in apart.from {
+        not (holds_any(shop, row, apart.goods) and holds_any(shop, row, others))
+      }
+    }
     :together(together) =>
       rows.count(row => holds_any(shop, row, together.goods)) <= together.max_shelves
   }
@@ -84,6 +89,7 @@ pub fn find(shop: Shop, layout: Layout) -> Misplaced? {
 fn breach_of(shop: Shop, rows: [List<Run>], rule: Rule) -> Misplaced? {
   match rule {
     :only_on(only) => Misplaced { rule: :only_on, product: try on_other_shelf(shop, rows, only) }
+    :apart(apart) => Misplaced { rule: :apart, product: try beside_others(shop, rows, apart) }
     :together(together) => Misplaced {
       rule: :together,
       product: try on_extra_shelf(shop, rows, together),
@@ -114,6 +120,15 @@ fn on_other_shelf(shop: Shop, rows: [List<Run>], only: OnlyOn) -> Int? {
   for at, shelf in shop.shelves {
     product = first_of(shop, rows[at], only.goods) else continue
     if not only.shelves.has(shelf.name) { return product }
+  }
+
+  none
+}
+
+fn beside_others(shop: Shop, rows: [List<Run>], apart: Apart) -> Int? {
+  for row in rows {
+    product = first_of(shop, row, apart.goods) else continue
+    if apart.from.any(others => first_of(shop, row, others) is not none) { return product }
   }
 
   none

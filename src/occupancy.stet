@@ -4,7 +4,7 @@ import ./placing { RuleGoods }
 import ./shop { Shop }
 
 // The products that some rules' goods have, and what all those rules ask of them.
-data Group { products: List<Int>, max_shelves: Int }
+data Group { products: List<Int>, max_shelves: Int, apart_from: List<Int> = [] }
 
 // Rules about the same goods share a group, so however many rules there are, a product is in at
 // most four groups.
@@ -25,6 +25,7 @@ fn Groups.of(shop: Shop) -> Groups {
   for rule in shop.placing {
     match rule {
       :only_on(_) => {}
+      :apart(apart) => for others in apart.from { groups.separate(shop, apart.goods, others) }
       :together(together) => groups.limit(shop, together.goods, together.max_shelves)
     }
   }
@@ -35,6 +36,13 @@ fn Groups.of(shop: Shop) -> Groups {
 fn Groups.limit(edit self, shop: Shop, goods: RuleGoods, max_shelves: Int) {
   group = @find_or_add(shop, goods)
   @all[group].max_shelves = min(@all[group].max_shelves, max_shelves)
+}
+
+fn Groups.separate(edit self, shop: Shop, goods: RuleGoods, others: RuleGoods) {
+  first = @find_or_add(shop, goods)
+  second = @find_or_add(shop, others)
+  @all[first].apart_from.push_unique(second)
+  @all[second].apart_from.push_unique(first)
 }
 
 fn Groups.find_or_add(edit self, shop: Shop, goods: RuleGoods) -> Int {
@@ -55,8 +63,9 @@ fn Groups.find_or_add(edit self, shop: Shop, goods: RuleGoods) -> Int {
 
 pub type Occupancy {
   groups: Frozen<Groups>,
-  runs: List<List<Int>>,    // By shelf, and then by group.
-  shelf_counts: List<Int>,  // By group, the shelves that have a run of it.
+  runs: List<List<Int>>,     // By shelf, and then by group.
+  clashes: List<List<Int>>,  // Likewise, the groups there that it has to be apart from.
+  shelf_counts: List<Int>,   // By group, the shelves that have a run of it.
 }
 
 // Every shelf starts empty.
@@ -66,13 +75,16 @@ pub fn Occupancy.new(shop: Shop) -> Occupancy {
   Occupancy {
     groups: Frozen.of(groups),
     runs: List.filled(shop.shelves.size, zeros),
+    clashes: List.filled(shop.shelves.size, zeros),
     shelf_counts: zeros,
   }
 }
 
 // Whether the product may join what's on this shelf.
 pub fn Occupancy.admits(self, shelf: Int, product: Int) -> Bool {
-  @groups.by_product[product].all(group => not @is_at_limit(shelf, group))
+  @groups.by_product[product].all(
+    group => @clashes[shelf][group] == 0 and not @is_at_limit(shelf, group)
+  )
 }
 
 // Whether this shelf would be one too many for the group.
@@ -85,6 +97,8 @@ pub fn Occupancy.count_run(edit self, shelf: Int, product: Int, change: Int) {
   for group in @groups.by_product[product] {
     was_there = @runs[shelf][group] > 0
     @runs[shelf][group] += change
-    if was_there != (@runs[shelf][group] > 0) { @shelf_counts[group] += change }
+    if was_there == (@runs[shelf][group] > 0) { continue }
+    @shelf_counts[group] += change
+    for other in @groups.all[group].apart_from { @clashes[shelf][other] += change }
   }
 }

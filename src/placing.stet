@@ -11,11 +11,15 @@ pub data RuleGoods { product: Name? = none, brand: Name? = none, category: Name?
     "needs a product, a brand, a category, or a brand and a category"
 
 pub type ShelfNames = List<Name> where 1 <= it.size <= max_entries, "needs 1 to 100,000 shelves"
+pub type GoodsList = List<RuleGoods> where 1 <= it.size <= max_entries, "needs 1 to 100,000 goods"
 
-pub type Rule = only_on(OnlyOn) | together(Together)
+pub type Rule = only_on(OnlyOn) | apart(Apart) | together(Together)
 
 // The goods stand on no other shelf.
 pub data OnlyOn { goods: RuleGoods, shelves: ShelfNames }
+
+// No shelf holds both the goods and any of the others.
+pub data Apart { goods: RuleGoods, from: GoodsList }
 
 // At most this many shelves hold any of the goods, which needn't be side by side.
 pub data Together { goods: RuleGoods, max_shelves: Count }
@@ -62,6 +66,12 @@ pub fn check_names(shop: Shop) fails Mistake {
           }
         }
       }
+      :apart(apart) => {
+        check_goods(shop, apart.goods, "{path}.goods")
+        for position, others in apart.from {
+          check_other_side(shop, apart.goods, others, "{path}.from[{position}]")
+        }
+      }
       :together(together) => check_goods(shop, together.goods, "{path}.goods")
     }
   }
@@ -70,5 +80,14 @@ pub fn check_names(shop: Shop) fails Mistake {
 fn check_goods(shop: Shop, goods: RuleGoods, path: Str) {
   if not shop.products.any(product => goods.includes(product)) {
     fail Mistake.unknown_rule_goods(path)
+  }
+}
+
+fn check_other_side(shop: Shop, goods: RuleGoods, others: RuleGoods, path: Str) {
+  check_goods(shop, others, path)
+  for product in shop.products {
+    if goods.includes(product) and others.includes(product) {
+      fail Mistake.on_both_sides(path, product.name)
+    }
   }
 }

@@ -1,5 +1,5 @@
 // The owner's cases. A facing is 100 mm wide and holds one pack, and is restocked every 10 days.
-import ./deal { Block, Condition, EyeLevel, Goods, Share }
+import ./deal { Block, Condition, EyeLevel, Goods, Payment, Percent, Share }
 import ./layout { Layout, Run }
 import ./misplaced { Misplaced }
 import ./needs { StapleAllowedNowhere, StapleFitsNowhere }
@@ -7,8 +7,8 @@ import ./plan { Plan }
 import ./planner { Outcome, StaplesDoNotFit }
 import ./report
 import ./sales { Money }
-import ./samples { branded, eye_shelf, offer, run, shelf }
-import ./shop { Margin, Rate }
+import ./samples { branded, eye_level, eye_shelf, offer, run, shelf }
+import ./shop { Margin, Millimeters, Rate }
 
 fn pack(name: Name, category: Name, margin: Margin, sold_per_day: Rate) -> Product {
   Product {
@@ -36,6 +36,10 @@ fn answers(outcome: Outcome) -> List<(Bool, Money?)> {
   })
 }
 
+fn share_of_drinks(percent: Percent) -> Condition {
+  :share(Share { goods: Goods { brand: "Fizz" }, category: "drinks", percent })
+}
+
 fn fridge_shop(chilled: Bool) -> Shop {
   Shop {
     shelves: [Shelf { ..shelf("Fridge", 400), chilled }, shelf("Dry", 400)],
@@ -45,11 +49,7 @@ fn fridge_shop(chilled: Bool) -> Shop {
       pack("Water", "drinks", 0.80, 0.2),
       pack("Rice", "grocery", 1, 0.3),
     ],
-    deals: [
-      offer("Fizz", 2, [
-        :share(Share { goods: Goods { brand: "Fizz" }, category: "drinks", percent: 75 }),
-      ]),
-    ],
+    deals: [offer("Fizz", 2, [share_of_drinks(75)])],
   }
 }
 
@@ -249,4 +249,94 @@ test "the owner's own layout has to keep goods together" {
   })
 
   expect valued(drinks_shop(1), [[run(0, 1), run(1, 1)], []]) == 2.70
+}
+
+fn apart(category: Name, others: [Name]) -> Rule {
+  :apart(Apart {
+    goods: RuleGoods { category },
+    from: others.map(other => RuleGoods { category: other }),
+  })
+}
+
+fn bleach_shop(payment: Payment) -> Shop {
+  Shop {
+    shelves: [shelf("A", 400), shelf("B", 300)],
+    products: [
+      as_staple(pack("Bread", "bakery", 0.20, 0.2)),
+      pack("Biscuits", "snacks", 0.50, 0.5),
+      pack("Bleach", "household", 0, 0.1),
+    ],
+    deals: [offer("Bleach", payment, [block_of("Bleach", 1)])],
+    placing: [apart("household", ["bakery", "snacks"])],
+  }
+}
+
+test "a deal for goods that stand apart costs their whole shelf, whose spare width stays empty" {
+  declined = planner.plan(bleach_shop(4))
+  expect answers(declined) == [(false, 4.50)] and declined.plan.total() == 8.70
+
+  accepted = planner.plan(bleach_shop(5))
+  expect answers(accepted) == [(true, 4.50)] and accepted.plan.total() == 9.20
+  expect accepted.plan.layout.rows == [[run(0, 2), run(1, 2)], [run(2, 1)]]
+  expect printed(bleach_shop(5)).contains("\nSHELF B: 100 of 300 mm used\n")
+}
+
+test "there's no plan if staples that have to stand apart have only one shelf" {
+  var store = bleach_shop(5)
+  store.shelves.truncate(1)
+  store.products[2].staple = true
+  expect planner.plan(store) fails StaplesDoNotFit { missing: [("Bleach", 1)] }
+}
+
+test "the owner's own layout has to keep goods apart" {
+  store = bleach_shop(4)
+  expect valued(
+    store,
+    each([[run(0, 2), run(2, 1)], []], [[run(0, 2)], [run(1, 1), run(2, 1)]]),
+  ) fails :misplaced(Misplaced { rule: :apart, product: 2 })
+  expect valued(store, [[run(0, 2)], [run(2, 1)]]) == 5.20
+}
+
+fn deep_shelf(name: Name, width_mm: Millimeters) -> Shelf {
+  Shelf { ..shelf(name, width_mm), depth_mm: 400 }
+}
+
+fn weekly(width_mm: Millimeters, take product: Product) -> Product {
+  Product { ..product, width_mm, restock_days: 7 }
+}
+
+test "every kind of rule applies at once" {
+  outcome = planner.plan(Shop {
+    shelves: [
+      Shelf { ..deep_shelf("Fridge", 450), chilled: true },
+      Shelf { ..deep_shelf("Eye", 600), eye_level: true },
+      deep_shelf("Waist", 550),
+      deep_shelf("Floor", 700),
+    ],
+    products: [
+      Product { ..weekly(95, as_staple(pack("Milk", "dairy", 0.14, 1.5))), storage: :chilled },
+      Product {
+        ..weekly(68, pack("Cola", "drinks", 0.42, 4)),
+        brand: "Fizz",
+        storage: :either,
+        max_shelves: 2,
+      },
+      weekly(100, pack("Water", "drinks", 0.35, 3)),
+      weekly(130, as_staple(pack("Rice", "grocery", 0.25, 1.5))),
+      weekly(150, branded("Crunch", pack("Crisps", "snacks", 0.38, 3))),
+      weekly(190, branded("Bright", pack("Powder", "household", 0.90, 0.8))),
+    ],
+    deals: [
+      offer("Bright", 15, [eye_level("Bright", 2)]),
+      offer("Fizz", 10, [share_of_drinks(60)]),
+    ],
+    max_shelves: 1,
+    placing: [
+      only_on(RuleGoods { product: "Rice" }, ["Waist", "Floor"]),
+      apart("household", ["grocery", "snacks"]),
+      together(RuleGoods { category: "drinks" }, 2),
+    ],
+  })
+
+  expect answers(outcome) == [(true, 0.85), (true, 5.49)] and outcome.plan.total() == 139.57
 }

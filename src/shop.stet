@@ -66,6 +66,7 @@ pub type Mistake =
   | unknown_goods(deal: Text)
   | unknown_rule_goods(path: Text)
   | unknown_shelf(path: Text, name: Text)
+  | on_both_sides(path: Text, product: Text)
 
 pub Mistake is Shown {
   fn text(self) -> Text {
@@ -75,6 +76,7 @@ pub Mistake is Shown {
       :unknown_goods(name) => "a condition of the deal \"{name}\" matches none of the products"
       :unknown_rule_goods(path) => "\"{path}\": matches none of the products"
       :unknown_shelf(path, name) => "\"{path}\": no shelf is named \"{name}\""
+      :on_both_sides(path, name) => "\"{path}\": \"{name}\" is on both sides of the rule"
     }
   }
 }
