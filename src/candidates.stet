@@ -6,6 +6,7 @@ import ./draft { Draft }
 import ./layout { Layout }
 import ./leads { Leads, Mix }
 import ./needs { Needs }
+import ./placing
 import ./restore
 import ./sales { Money }
 import ./search
@@ -19,10 +20,12 @@ const max_rounds = 3
 const lead_steps_per_shelf = 500
 
 // Each of `layouts` has every staple's minimum. Each of `short_of_staples` meets a deal, for which
-// no way was found that keeps the staples too.
+// no way was found that keeps the staples too. All those keep the placing rules. Each of
+// `against_rules` meets a deal, for which no way was found that keeps them.
 pub type Findings {
   pub readonly layouts: List<Layout>,
   pub readonly short_of_staples: List<Layout> = [],
+  pub readonly against_rules: List<Layout> = [],
   best: Draft,              // Where each further search starts.
   is_hopeless: List<Bool>,  // For each of the shop's deals.
   leads: Leads,
@@ -37,6 +40,10 @@ spec fn Findings.meet(self, shop: Shop, deal: Int) -> Bool {
   any_meets(@layouts, shop, deal) or any_meets(@short_of_staples, shop, deal)
 }
 
+spec fn Findings.has_way(self, deal: Int) -> Bool {
+  @meet(@best.shop, deal) or any_meets(@against_rules, @best.shop, deal)
+}
+
 pub spec fn Findings.are_for(self, needs: Needs) -> Bool {
   needs.is_for(@best.shop) and @best.shop.has_distinct_products()
 }
@@ -45,7 +52,8 @@ pub spec fn Findings.are_for(self, needs: Needs) -> Bool {
 pub spec fn Findings.include(self, earlier: Findings) -> Bool {
   @best.shop == earlier.best.shop
     and (every layout in earlier.layouts { @layouts.has(layout) })
-    and every layout in earlier.short_of_staples { @short_of_staples.has(layout) }
+    and (every layout in earlier.short_of_staples { @short_of_staples.has(layout) })
+    and every layout in earlier.against_rules { @against_rules.has(layout) }
 }
 
 spec fn Findings.show_best(self, needs: Needs) -> Bool {
@@ -74,6 +82,11 @@ pub fn find(packed: Draft, needs: Needs, edit rng: Rng) -> Findings {
     result.meet(packed.shop, deal) or reverse_decision(_, _, deal, _) returned none
   }
 
+  // If it did, a layout meets the deal against the placing rules, unless that search gave up too.
+  claim every deal in 0..packed.shop.deals.size {
+    result.has_way(deal) or meet_without_rules(_, _, deal) returned none
+  }
+
   deal_count = packed.shop.deals.size
   plain = search.improve(packed, needs.ignoring_deals(), :thorough, edit rng)
   var found = Findings {
@@ -89,7 +102,42 @@ pub fn find(packed: Draft, needs: Needs, edit rng: Rng) -> Findings {
   _ = found.keep(search.improve(plain, needs, :thorough, edit rng), needs)
   found.reverse_each(needs, max_rounds, edit rng)
   found.follow_leads(needs, edit rng)
+  for deal in 0..deal_count { found.try_without_rules(needs, deal, edit rng) }
   found
+}
+
+// If nothing that's been found meets this deal, finds out whether the placing rules are in its way.
+fn Findings.try_without_rules(edit self, needs: Needs, deal: Int, edit rng: Rng) {
+  proved require @are_for(needs) and 0 <= deal < @best.shop.deals.size
+  claim @include(old self)
+  claim @has_way(deal) or meet_without_rules(_, _, deal) returned none
+  claim every reverse_decision(_, _, _, _) returned reversed {
+    if reversed is some(other) {
+      other.shop == @best.shop
+        and (@layouts.has(finish(other, needs)) or @short_of_staples.has(other.to_layout()))
+    }
+  }
+
+  offer = @best.shop.deals[deal]
+  if (@layouts + @short_of_staples).any(found => conditions.are_met(@best.shop, found, offer)) {
+    return
+  }
+
+  layout = meet_without_rules(@best.shop, needs, deal) else return
+  allowed = Draft.allowed_part(@best.shop, layout)
+  if not needs.met_deals(allowed).has(deal) {
+    @against_rules.push(layout)
+    return
+  }
+
+  // The rules aren't to blame, since that search happened on a way that the others had missed.
+  required = needs.with_stance(deal, :required)
+  other = add_staples(allowed, required, edit rng)
+  if required.shortfall_mm(other) > 0 {
+    @short_of_staples.push(other.to_layout())
+  } else if @keep(search.improve(other, required, :thorough, edit rng), needs) {
+    @reverse_each(needs, 1, edit rng)
+  }
 }
 
 // Looks for a way to meet all the wanted deals, just as for one deal with all their conditions.
@@ -212,6 +260,7 @@ fn Findings.keep(edit self, draft: Draft, needs: Needs) -> Bool {
   proved require @are_for(needs) and draft.shop == @best.shop
   claim @layouts == old @layouts + [finish(draft, needs)]
   claim @short_of_staples == old @short_of_staples and @is_hopeless == old @is_hopeless
+  claim @against_rules == old @against_rules
   claim @best == draft or @best == old @best
 
   @layouts.push(finish(draft, needs))
@@ -298,11 +347,42 @@ fn pack_deal_first(shop: Shop, required: Needs) -> Draft? {
   alone = Needs { ..required, staples: [] }
   without_staples = search.pack(Draft.empty(shop), alone, edit rng)
   if alone.shortfall_mm(without_staples) > 0 { return none }
+  add_staples(without_staples, required, edit rng)
+}
 
+// A draft that has the staples too, or else the one that was given.
+fn add_staples(take without_staples: Draft, required: Needs, edit rng: Rng) -> Draft {
   // The staples get the free width first, or the search could give up a tight fit to gain one.
   var packed = copy without_staples
   restore.staples(edit packed, required, edit rng)
   packed.keep_changes()
   packed = search.pack(packed, required, edit rng)
   if required.shortfall_mm(packed) == 0 { packed } else { without_staples }
+}
+
+// A layout that meets the deal without the staples, and that may break the placing rules. Like
+// `pack_deal_first`, this has its own random numbers.
+fn meet_without_rules(shop: Shop, needs: Needs, deal: Int) -> Layout? {
+  proved require needs.is_for(shop) and 0 <= deal < shop.deals.size
+  claim if result is some(layout) { all_hold(shop, layout, shop.deals[deal]) }
+
+  // If there are rules, it only gives up when a search of empty shelves without them, for this deal
+  // and nothing else, has fallen short.
+  claim if result is none and placing.without_rules(shop) != shop {
+    any search.pack(start, asked, _) returned packed {
+      start.shop == placing.without_rules(shop)
+        and (every holding in start.holdings { holding.facings == 0 })
+        and asks_only_for(asked, needs, deal)
+        and not all_hold(shop, packed.to_layout(), shop.deals[deal])
+    }
+  }
+
+  // For a shop with no rules, `pack_deal_first` has made this very search.
+  unruled = placing.without_rules(shop)
+  if unruled == shop { return none }
+
+  var rng = random.new(search.seed)
+  alone = Needs { ..needs.with_stance(deal, :required), staples: [] }
+  layout = search.pack(Draft.empty(unruled), alone, edit rng).to_layout()
+  if conditions.are_met(shop, layout, shop.deals[deal]) { layout } else { none }
 }

@@ -73,6 +73,21 @@ pub fn Draft.empty(shop: Shop) -> Draft {
   }
 }
 
+// As much of the layout as the shop's placing rules allow, which is all of it if it keeps them.
+pub fn Draft.allowed_part(shop: Shop, layout: Layout) -> Draft {
+  claim result.shop == shop
+
+  var draft = Draft.empty(shop)
+  for shelf, row in layout.rows {
+    for run in row {
+      draft.adjust(shelf, run.product, min(run.facings, draft.room_for(shelf, run.product)))
+    }
+  }
+
+  draft.keep_changes()
+  draft
+}
+
 // Whether one more facing would fit, and keep the placing rules.
 pub fn Draft.has_room(self, shelf: Int, product: Int) -> Bool {
   @shop.products[product].width_mm <= @free_mm[shelf]

@@ -322,6 +322,7 @@ fn check_cost(worths: [Worth], deal: Int, verdict: Verdict) {
     :accepted(found) | :costs_too_much(found) =>
       expect best_with == best_without - found.cost().units
     :needs_staple_space => expect best_with is none and not meeting.is_empty()
+    :against_placing_rules => expect false
     :does_not_fit => expect meeting.is_empty()
   }
 }

@@ -53,6 +53,21 @@ pub fn shelf_limit(shop: Shop, product: Product) -> Count? {
   product.max_shelves else shop.max_shelves
 }
 
+// The same shop, where any product may stand wherever it fits.
+pub fn without_rules(shop: Shop) -> Shop {
+  Shop {
+    ..shop,
+    shelves: shop.shelves.map(shelf => Shelf { ..shelf, chilled: false }),
+    products: shop.products.map(product => Product {
+      ..product,
+      storage: :ambient,
+      max_shelves: none,
+    }),
+    max_shelves: none,
+    placing: [],
+  }
+}
+
 // A rule with a slip in a name would do nothing, or keep goods off a shelf that was meant for them.
 pub fn check_names(shop: Shop) fails Mistake {
   for at, rule in shop.placing {

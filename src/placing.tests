@@ -139,6 +139,28 @@ test "goods stay on the shelves that they're given, whatever a deal pays" {
   expect outcome.plan.total() == 19.60
 }
 
+test "a deal that can't be met is blamed on the rules, the staples or the shelves" {
+  expect planner.plan(floor_shop()).verdicts[..3]
+    == [:against_placing_rules, :needs_staple_space, :does_not_fit]
+  expect printed(floor_shop())
+    .contains("  Pays 500.00, but no way was found to meet it and keep your placing rules.\n")
+}
+
+test "the fridge is a placing rule too, and so is a limit on shelves" {
+  var cold = Shop { ..fridge_shop(false), deals: [offer("Milk", 500, [block_of("Milk", 1)])] }
+  cold.products[0].staple = false
+  expect planner.plan(cold).verdicts == [:against_placing_rules]
+
+  wide = Shop {
+    shelves: [eye_shelf("A", 200), eye_shelf("B", 200)],
+    products: [branded("Fizz", pack("Cola", "drinks", 1, 1))],
+    deals: [offer("Three", 500, [eye_level("Fizz", 3)])],
+    max_shelves: 1,
+  }
+
+  expect planner.plan(wide).verdicts == [:against_placing_rules]
+}
+
 test "two rules leave a product only the shelves that are in both" {
   var store = Shop { ..floor_shop(), deals: [] }
   store.placing.push(only_on(RuleGoods { category: "drinks" }, ["Eye"]))

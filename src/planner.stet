@@ -27,7 +27,8 @@ pub type Verdict =
   | accepted(Tradeoff)
   | costs_too_much(Tradeoff)
   | needs_staple_space  // It could only be met by leaving a staple short.
-  | does_not_fit        // No layout was found that meets it, even without the staples.
+  | against_placing_rules  // It could only be met by breaking a placing rule.
+  | does_not_fit  // No layout was found that meets it, even without the staples or the rules.
 
 fn Verdict.blames_other_deals(self) -> Bool {
   self is :costs_too_much(found) and not found.rules_out.is_empty()
@@ -40,6 +41,7 @@ pub type Outcome {
   // What the search found, which the plan and the verdicts rest on.
   pub readonly compared: List<Plan>,
   pub readonly short_of_staples: List<Layout>,
+  pub readonly against_rules: List<Layout>,
 }
 
 // The plan is the best of those that were found, and they all keep the rules.
@@ -53,7 +55,8 @@ pub spec fn Outcome.is_best_found(self, shop: Shop) -> Bool {
 
 // A cost is the exact one among the plans that were found, and a deal goes without one only if none
 // of them meets it. The staples are blamed only if a layout fits, keeps the placing rules, and
-// meets it by leaving one short.
+// meets it by leaving one short. Failing that, the rules are blamed only if one fits and meets it
+// by breaking them.
 spec fn Outcome.supports(self, shop: Shop, deal: Int, offer: Deal, verdict: Verdict) -> Bool {
   is_unmet = every other in @compared { not all_hold(shop, other.layout, offer) }
   match verdict {
@@ -65,15 +68,27 @@ spec fn Outcome.supports(self, shop: Shop, deal: Int, offer: Deal, verdict: Verd
         and all_hold(shop, layout, offer)
         and not protects_staples(shop, layout)
     }
+    :against_placing_rules => is_unmet
+      and none_meets(@short_of_staples, shop, offer)
+      and any layout in @against_rules {
+        all_fit(shop, layout) and all_hold(shop, layout, offer) and not keeps_placing(shop, layout)
+      }
     :does_not_fit => is_unmet
-      and every layout in @short_of_staples { not all_hold(shop, layout, offer) }
+      and none_meets(@short_of_staples, shop, offer)
+      and none_meets(@against_rules, shop, offer)
   }
+}
+
+spec fn none_meets(layouts: [Layout], shop: Shop, offer: Deal) -> Bool {
+  every layout in layouts { not all_hold(shop, layout, offer) }
 }
 
 spec fn Outcome.rests_on(self, findings: Findings) -> Bool {
   (every layout in findings.layouts {
     any other in @compared { other.layout == layout }
-  }) and every layout in findings.short_of_staples { @short_of_staples.has(layout) }
+  })
+    and (every layout in findings.short_of_staples { @short_of_staples.has(layout) })
+    and every layout in findings.against_rules { @against_rules.has(layout) }
 }
 
 // A verdict agrees with the plan, and with its own figures.
@@ -85,7 +100,7 @@ spec fn is_fair(verdict: Verdict, is_accepted: Bool, payment: Money) -> Bool {
     :costs_too_much(found) => not is_accepted
       and found.payment == payment
       and found.lost_sales.units + found.lost_payments.units >= payment.units
-    :needs_staple_space | :does_not_fit => not is_accepted
+    :needs_staple_space | :against_placing_rules | :does_not_fit => not is_accepted
   }
 }
 
@@ -186,6 +201,12 @@ fn decide(shop: Shop, findings: Findings) -> Outcome {
     }
   }
 
+  for layout in findings.against_rules {
+    if not fits_but_is_misplaced(shop, layout) {
+      panic("the placing rules are only blamed for a layout that breaks one")
+    }
+  }
+
   chosen = plans[tradeoff.best_of(plans)]
   verdicts = List.filled_by(
     shop.deals.size,
@@ -195,10 +216,16 @@ fn decide(shop: Shop, findings: Findings) -> Outcome {
       } else {
         :costs_too_much(found)
       }
-      none => obstacle(shop, shop.deals[deal], findings.short_of_staples)
+      none => obstacle(shop, shop.deals[deal], findings)
     },
   )
-  Outcome { plan: chosen, verdicts, compared: plans, short_of_staples: findings.short_of_staples }
+  Outcome {
+    plan: chosen,
+    verdicts,
+    compared: plans,
+    short_of_staples: findings.short_of_staples,
+    against_rules: findings.against_rules,
+  }
 }
 
 fn only_lacks_staples(shop: Shop, layout: Layout) -> Bool {
@@ -211,14 +238,28 @@ fn only_lacks_staples(shop: Shop, layout: Layout) -> Bool {
   false
 }
 
-// Why no plan meets this deal.
-fn obstacle(shop: Shop, offer: Deal, short_of_staples: [Layout]) -> Verdict {
-  claim result is :needs_staple_space | :does_not_fit
-  claim (result is :needs_staple_space)
-    == any layout in short_of_staples { all_hold(shop, layout, offer) }
+fn fits_but_is_misplaced(shop: Shop, layout: Layout) -> Bool {
+  claim result == (all_fit(shop, layout) and not keeps_placing(shop, layout))
 
-  fits_alone = short_of_staples.any(layout => conditions.are_met(shop, layout, offer))
-  if fits_alone { :needs_staple_space } else { :does_not_fit }
+  layout.check_rules(shop) catch breach { return breach is :misplaced(_) }
+  false
+}
+
+// Why no plan meets this deal.
+fn obstacle(shop: Shop, offer: Deal, findings: Findings) -> Verdict {
+  claim result is :needs_staple_space | :against_placing_rules | :does_not_fit
+  claim (result is :needs_staple_space) != none_meets(findings.short_of_staples, shop, offer)
+  claim (result is :does_not_fit)
+    == (none_meets(findings.short_of_staples, shop, offer)
+      and none_meets(findings.against_rules, shop, offer))
+
+  if findings.short_of_staples.any(layout => conditions.are_met(shop, layout, offer)) {
+    :needs_staple_space
+  } else if findings.against_rules.any(layout => conditions.are_met(shop, layout, offer)) {
+    :against_placing_rules
+  } else {
+    :does_not_fit
+  }
 }
 
 fn check_staples(draft: Draft, needs: Needs) {

@@ -71,7 +71,8 @@ fn deal_section(shop: Shop, offer: Deal, verdict: Verdict) -> Text {
   claim match verdict {
     :accepted(found) | :costs_too_much(found) =>
       result.ends_with(line(reason(offer, verdict)) + cost_details(shop, found))
-    :needs_staple_space | :does_not_fit => result.ends_with(line(reason(offer, verdict)))
+    :needs_staple_space | :against_placing_rules | :does_not_fit =>
+      result.ends_with(line(reason(offer, verdict)))
   }
 
   decision = if verdict is :accepted(_) { "ACCEPT" } else { "DECLINE" }
@@ -90,7 +91,7 @@ fn reason(offer: Deal, verdict: Verdict) -> Text {
     :accepted(found) => result.starts_with("  Pays {payment} and costs {money(found.cost())}, ")
     :costs_too_much(found) =>
       result.starts_with("  Pays {payment} but costs {money(found.cost())}, ")
-    :needs_staple_space | :does_not_fit =>
+    :needs_staple_space | :against_placing_rules | :does_not_fit =>
       result.starts_with("  Pays {payment}, but no way was found")
   }
 
@@ -101,6 +102,7 @@ fn reason(offer: Deal, verdict: Verdict) -> Text {
     :costs_too_much(found) =>
       "{pays} but costs {money(found.cost())}, so you would {loss_words(found)}."
     :needs_staple_space => "{pays}, but no way was found to meet it and keep the staples' minimum."
+    :against_placing_rules => "{pays}, but no way was found to meet it and keep your placing rules."
     :does_not_fit =>
       "{pays}, but no way was found to meet it on these shelves, even without staples."
   }
