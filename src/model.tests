@@ -2,8 +2,11 @@
 // written from the README's words, and calls nothing of the library's.
 import random { Rng }
 import ./deal { Block, Condition, Deal, EyeLevel, Goods, Share }
-import ./layout { Layout }
-import ./needs { StapleFitsNowhere }
+import ./layout { Layout, Run }
+import ./misplaced { Misplaced, RuleKind }
+import ./needs { StapleAllowedNowhere, StapleFitsNowhere }
+import ./placing { Apart, OnlyOn, Rule, RuleGoods, Together }
+import ./plan { Plan }
 import ./planner { Outcome, StaplesDoNotFit, Verdict }
 import ./printed { Printed, PrintedProduct, PrintedRun }
 import ./report
@@ -133,6 +136,58 @@ fn random_condition(product: Product, edit rng: Rng) -> Condition {
     0 => :eye_level(EyeLevel { goods, facings: rng.between(1, 2) })
     1 => :block(Block { goods, facings: rng.between(1, 3), eye_level: rng.chance(0.3) })
     else => :share(Share { goods, category: product.category, percent: rng.between(20, 100) })
+  }
+}
+
+// Any of the placing rules may be there, or all of them.
+fn ruled_shop(seed: u64) -> Shop {
+  var store = varied_shop(seed), rng = random.new(~seed)
+  has_fridge = rng.chance(0.4)
+  for edit shelf in store.shelves { shelf.chilled = has_fridge and rng.chance(0.4) }
+  for edit product in store.products {
+    if has_fridge and rng.chance(0.6) {
+      product.storage = if rng.chance(0.3) { :chilled } else { :either }
+    }
+
+    if rng.chance(0.2) { product.max_shelves = rng.between(1, 3) }
+  }
+
+  if rng.chance(0.4) { store.max_shelves = rng.between(1, 2) }
+  for _ in 0..rng.below(5) {
+    if random_rule(store, edit rng) is some(rule) { store.placing.push(rule) }
+  }
+
+  store
+}
+
+fn random_rule(store: Shop, edit rng: Rng) -> Rule? {
+  goods = random_rule_goods(store, edit rng)
+  match rng.below(3) {
+    0 => {
+      shelves = rng.sample(store.shelves, rng.between(1, store.shelves.size))
+      :only_on(OnlyOn { goods, shelves: shelves.map(shelf => shelf.name) })
+    }
+    1 => :together(Together { goods, max_shelves: rng.between(1, 2) })
+    else => {
+      from = List
+        .filled_by(3, _ => random_rule_goods(store, edit rng))
+        .filter(
+          others => not store.products.any(
+            product => is_in(goods, product) and is_in(others, product)
+          )
+        )
+      if from.is_empty() { none } else { :apart(Apart { goods, from }) }
+    }
+  }
+}
+
+fn random_rule_goods(store: Shop, edit rng: Rng) -> RuleGoods {
+  product = store.products[rng.below(store.products.size)]
+  match rng.below(4) {
+    0 => RuleGoods { category: product.category }
+    kind if kind == 1 or product.brand is none => RuleGoods { product: product.name }
+    2 => RuleGoods { brand: product.brand }
+    else => RuleGoods { brand: product.brand, category: product.category }
   }
 }
 
@@ -266,13 +321,67 @@ fn meets(store: Shop, grid: Grid, offer: Deal) -> Bool {
   })
 }
 
-// What one layout earns in cents over 30 days. `sales` is none if a staple is short, and `payments`
-// has none for each deal that isn't met.
-type Worth { sales: Int?, payments: List<Int?> }
+fn is_in(goods: RuleGoods, product: Product) -> Bool {
+  (goods.product is none or goods.product == product.name)
+    and (goods.brand is none or goods.brand == product.brand)
+    and (goods.category is none or goods.category == product.category)
+}
+
+fn has_any(store: Shop, row: [Int], goods: RuleGoods) -> Bool {
+  total_over(store, row, product => if is_in(goods, product) { 1 } else { 0 }) > 0
+}
+
+// The kinds of placing rule that the product breaks by standing on this shelf.
+fn broken_at(store: Shop, grid: Grid, shelf: Int, at: Int) -> List<RuleKind> {
+  product = store.products[at]
+  var kinds = List<RuleKind>()
+  if product.storage == (if store.shelves[shelf].chilled { :ambient } else { :chilled }) {
+    kinds.push(:storage)
+  }
+
+  limit = product.max_shelves else store.max_shelves else grid.size
+  if grid.count(row => row[at] > 0) > limit { kinds.push(:max_shelves) }
+  for rule in store.placing {
+    match rule {
+      :only_on(only) => if is_in(only.goods, product)
+          and not only.shelves.has(store.shelves[shelf].name) {
+        kinds.push(:only_on)
+      }
+      :apart(apart) => if is_in(apart.goods, product)
+          and apart.from.any(others => has_any(store, grid[shelf], others)) {
+        kinds.push(:apart)
+      }
+      :together(kept) => if is_in(kept.goods, product)
+          and grid.count(row => has_any(store, row, kept.goods)) > kept.max_shelves {
+        kinds.push(:together)
+      }
+    }
+  }
+
+  kinds
+}
+
+fn breaches(store: Shop, grid: Grid) -> List<Misplaced> {
+  var found = List<Misplaced>()
+  for shelf, row in grid {
+    for product, facings in row {
+      if facings == 0 { continue }
+      for rule in broken_at(store, grid, shelf, product) { found.push(Misplaced { rule, product }) }
+    }
+  }
+
+  found
+}
+
+// What one layout earns in cents over 30 days. `sales` is none if a staple is short or a placing
+// rule is broken, and `payments` has none for each deal that isn't met.
+type Worth { keeps_placing: Bool, sales: Int?, payments: List<Int?> }
 
 fn Worth.of(store: Shop, grid: Grid) -> Worth {
+  keeps_placing = breaches(store, grid).is_empty()
   Worth {
-    sales: sales_of(store, grid),
+    keeps_placing,
+    sales: if keeps_placing { sales_of(store, grid) } else { none },
     payments: store.deals.map(offer => if meets(store, grid, offer) {
       offer.payment.units * 30 / offer.every_days
     } else {
@@ -298,7 +407,7 @@ fn check(store: Shop) {
   worths = every_grid(store).map(grid => Worth.of(store, grid))
   best = worths.filter_map(worth => worth.total()).max()
   outcome = planner.plan(store) catch e {
-    expect best is none and e is StaplesDoNotFit(_) | StapleFitsNowhere(_)
+    expect best is none and e is StaplesDoNotFit(_) | StapleFitsNowhere(_) | StapleAllowedNowhere(_)
     return
   }
 
@@ -311,6 +420,24 @@ fn check(store: Shop) {
   }
 
   check_printed(store, outcome)
+  check_spare_width(store, outcome)
+}
+
+// A facing that a product with earnings could still have would break a placing rule or spoil a
+// deal.
+fn check_spare_width(store: Shop, outcome: Outcome) {
+  grid = grid_of(store, outcome.plan.layout)
+  for at, shelf in store.shelves {
+    free_mm = shelf.width_mm - total_over(store, grid[at], product => product.width_mm)
+    for position, product in store.products {
+      if product.width_mm > free_mm or packs_per_facing(shelf, product) == 0 { continue }
+      if earned_by(store, grid, position) <= 0 { continue }
+      var wider = copy grid
+      wider[at][position] += 1
+      expect not breaches(store, wider).is_empty()
+        or store.deals.any(offer => meets(store, grid, offer) and not meets(store, wider, offer))
+    }
+  }
 }
 
 fn check_cost(worths: [Worth], deal: Int, verdict: Verdict) {
@@ -321,8 +448,9 @@ fn check_cost(worths: [Worth], deal: Int, verdict: Verdict) {
   match verdict {
     :accepted(found) | :costs_too_much(found) =>
       expect best_with == best_without - found.cost().units
-    :needs_staple_space => expect best_with is none and not meeting.is_empty()
-    :against_placing_rules => expect false
+    :needs_staple_space => expect best_with is none and meeting.any(worth => worth.keeps_placing)
+    :against_placing_rules =>
+      expect not meeting.is_empty() and not meeting.any(worth => worth.keeps_placing)
     :does_not_fit => expect meeting.is_empty()
   }
 }
@@ -389,6 +517,42 @@ test "uneven figures give the true total and costs, to the hundredth" (seed: u64
 test "so do other shelves, unbranded goods, the owner's minimums and other intervals" (seed: u64) {
   set_time_limit(120s)
   check(varied_shop(seed))
+}
+
+test "so do shops with placing rules, whose deals are blamed on the right thing" (seed: u64) {
+  set_time_limit(120s)
+  check(ruled_shop(seed))
+}
+
+fn layout_of(store: Shop, grid: Grid) -> Layout {
+  Layout {
+    rows: grid.map(
+      row => List
+        .filled_by(row.size, at => Size(at))
+        .filter(product => row[product] > 0)
+        .map(product => Run { product, facings: row[product], high: 1, deep: 1 })
+    ),
+  }
+}
+
+test "the owner's layout is refused just if it breaks a placing rule, which is named" (seed: u64) {
+  var store = ruled_shop(seed), rng = random.new(seed)
+  for edit product in store.products {
+    product = Product { ..product, staple: false, minimum_packs: none }
+  }
+
+  grid = store.shelves.map(shelf => {
+    rows = every_row(shelf, store.products, shelf.width_mm)
+    rows[rng.below(rows.size)]
+  })
+
+  broken = breaches(store, grid)
+  _ = Plan.of(store, layout_of(store, grid)) catch :misplaced(found) {
+    expect broken.has(found)
+    return
+  }
+
+  expect broken.is_empty()
 }
 
 // These shops were found when every staple's minimum came from its usual rate, so each is also
