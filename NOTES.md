@@ -35,7 +35,8 @@ None.
   `minimum_packs` is a plain count, wherever the packs stand.
 - The note "staple, at least N" gives the minimum for the packs that the plan puts at eye level.
 - A search for deals that's still more than one facing from fitting after a fifth of its steps gives
-  up, whether it's for one offer or for several together.
+  up, whether it's for one offer or for several together. With placing rules, it gives up then however
+  near it is.
 - A deal that only breaks even is declined, unless the best layout meets it anyway.
 - The same packs count toward every deal that they meet, and toward a staple's minimum too.
 - A share of a category that isn't on display is never met.
@@ -51,7 +52,8 @@ None.
   `from` has to match a product. A rule, or an entry in its list, may be repeated.
 - A layout of my own is checked for its fit, then for my placing rules, and then for the staples. I'm
   told the first breach.
-- A shop with placing rules may take twice as long as it does without them.
+- A shop with placing rules may take twice as long as it does without them. Rules that could
+  never keep a product off a shelf, such as a `max_shelves` of 8 on 8 shelves, don't change the plan.
 - Packs stand upright and face front. A row is ordered by brand and then by category, with unbranded
   goods first.
 - A margin may be negative. Such a product gets only what its minimum or a deal needs, and like any

@@ -2,6 +2,7 @@
 // and can take changes back.
 part proofs/draft
 
+import random { Rng }
 import ./conditions { is_eye_level }
 import ./layout { Layout, Run, packs_of }
 import ./occupancy { Occupancy }
@@ -25,7 +26,8 @@ pub type Draft {
   pub readonly holdings: List<Holding>,
   pub readonly earnings: Money = 0,
   pub readonly run_count: Int = 0,
-  pub readonly occupancy: Occupancy,
+  pub readonly has_rules: Bool,  // Whether a placing rule could ever keep a product off a shelf.
+  occupancy: Occupancy,
   journal: List<Change> = [],
 }
   claim @slots.size == @shop.shelves.size and @holdings.size == @shop.products.size
@@ -62,6 +64,7 @@ fn allowed_capacity(shop: Shop, shelf: Shelf, product: Product) -> Int {
 }
 
 pub fn Draft.empty(shop: Shop) -> Draft {
+  occupancy = Occupancy(shop)
   Draft {
     shop: Frozen.of(shop),
     slots: shop.shelves.map(shelf => shop.products.map(product => Slot {
@@ -69,7 +72,11 @@ pub fn Draft.empty(shop: Shop) -> Draft {
     })),
     free_mm: shop.shelves.map(shelf => Int(shelf.width_mm)),
     holdings: List.filled(shop.products.size, Holding {}),
-    occupancy: Occupancy(shop),
+    has_rules: occupancy.has_rules()
+      or shop.shelves.any(
+        shelf => shop.products.any(product => not placing.allows(shop, shelf, product))
+      ),
+    occupancy,
   }
 }
 
@@ -88,11 +95,13 @@ pub fn Draft.allowed_part(shop: Shop, layout: Layout) -> Draft {
   draft
 }
 
-// Whether one more facing would fit, and keep the placing rules.
+// Whether the product could join this shelf, and keep the placing rules, if there were free width.
+pub fn Draft.admits(self, shelf: Int, product: Int) -> Bool {
+  @slots[shelf][product].capacity > 0 and (not @has_rules or @occupancy.admits(shelf, product))
+}
+
 pub fn Draft.has_room(self, shelf: Int, product: Int) -> Bool {
-  @shop.products[product].width_mm <= @free_mm[shelf]
-    and @slots[shelf][product].capacity > 0
-    and @occupancy.admits(shelf, product)
+  @shop.products[product].width_mm <= @free_mm[shelf] and @admits(shelf, product)
 }
 
 // How many more facings of the product this shelf could take.
@@ -214,6 +223,16 @@ pub fn Draft.remove_product(edit self, product: Int) {
   for shelf in 0..@slots.size {
     facings = @slots[shelf][product].facings
     if facings > 0 { @adjust(shelf, product, -facings) }
+  }
+}
+
+// Takes away whatever the placing rules say can't stay if this product is to join the shelf.
+pub fn Draft.make_way(edit self, shelf: Int, product: Int, edit rng: Rng) {
+  while @occupancy.obstacle(shelf, product, edit rng) is some(found) {
+    for other in found.products {
+      facings = @slots[found.shelf][other].facings
+      if facings > 0 { @adjust(found.shelf, other, -facings) }
+    }
   }
 }
 

@@ -81,10 +81,12 @@ fn run_with_rule(rule: Str) -> CommandResult {
   run_floor_shop(`"placing": [`, `"placing": [` + rule + ",")
 }
 
-test "placing rules are read from the shop, and an empty list changes nothing" with scenarios {
+test "placing rules are read from the shop, and change nothing if they forbid nothing"
+    with scenarios {
   with_tool(() => {
     expect run_command("", input: floor_shop).stdout.contains("this plan earns 19.60:")
-    expect run_command("", input: kiosk.replace(`"deals"`, `"placing": [], "deals"`))
+    idle = each(`"placing": []`, `"max_shelves": 2`)
+    expect run_command("", input: kiosk.replace(`"deals"`, idle + `, "deals"`))
       == CommandResult { stdout: kiosk_plan }
   })
 }

@@ -1,5 +1,6 @@
 // Tracks the placing rules that depend on what else is on the shelves. This only steers the search.
 // Whether a layout keeps the rules is decided by the misplaced module.
+import random { Rng }
 import ./placing { RuleGoods }
 import ./shop { Shop }
 
@@ -34,6 +35,7 @@ fn Groups.of(shop: Shop) -> Groups {
 }
 
 fn Groups.limit(edit self, shop: Shop, goods: RuleGoods, max_shelves: Int) {
+  if max_shelves >= shop.shelves.size { return }
   group = @find_or_add(shop, goods)
   @all[group].max_shelves = min(@all[group].max_shelves, max_shelves)
 }
@@ -85,6 +87,29 @@ pub fn Occupancy.admits(self, shelf: Int, product: Int) -> Bool {
   @groups.by_product[product].all(
     group => @clashes[shelf][group] == 0 and not @is_at_limit(shelf, group)
   )
+}
+
+// Whether what stands on the shelves can ever keep a product off one.
+pub fn Occupancy.has_rules(self) -> Bool { not @groups.all.is_empty() }
+
+// Products that would all have to leave a shelf. Some of them may not be on it.
+pub data Obstacle { shelf: Int, products: List<Int> }
+
+// Something that keeps the product off this shelf: goods there that it has to be apart from, or its
+// own kind on one of the shelves that they already take up.
+pub fn Occupancy.obstacle(self, shelf: Int, product: Int, edit rng: Rng) -> Obstacle? {
+  for group in @groups.by_product[product] {
+    if @groups.all[group].apart_from.first_where(other => @runs[shelf][other] > 0) is some(other) {
+      return Obstacle { shelf, products: @groups.all[other].products }
+    }
+
+    if @is_at_limit(shelf, group) {
+      taken = List.filled_by(@runs.size, at => at).filter(at => @runs[at][group] > 0)
+      return Obstacle { shelf: taken[rng.below(taken.size)], products: @groups.all[group].products }
+    }
+  }
+
+  none
 }
 
 // Whether this shelf would be one too many for the group.

@@ -55,8 +55,11 @@ fn pick_shelf(draft: Draft, product: Int, missing: Int, edit rng: Rng) -> Int? {
 }
 
 fn meet(edit draft: Draft, demand: Demand, needs: Needs, pursued: [Int], edit rng: Rng) {
-  shelves = pick_shelves(draft, demand, edit rng)
+  var shelves = pick_shelves(draft, demand, edit rng)
   helpers = pick_helpers(demand, edit rng)
+  if draft.has_rules {
+    shelves = open_shelves(edit draft, shelves, helpers, edit rng)
+  }
 
   // A share can be raised by adding the goods or by removing their rivals. Each step mixes the two
   // in its own proportion.
@@ -79,6 +82,22 @@ fn meet(edit draft: Draft, demand: Demand, needs: Needs, pursued: [Int], edit rn
     ) else return
     draft.adjust(place.shelf, place.product, -1)
   }
+}
+
+// Those of the shelves where the placing rules now let one of the products stand. Often, and always
+// if there are none, it first makes way on one more.
+fn open_shelves(edit draft: Draft, shelves: [Int], products: [Int], edit rng: Rng) -> List<Int> {
+  if rng.chance(0.5) or not shelves.any(shelf => admits_any(draft, shelf, products)) {
+    shelf = rng.choice(shelves) else return []
+    product = rng.choice(products.filter(each => draft.slots[shelf][each].capacity > 0))
+    if product is some(chosen) { draft.make_way(shelf, chosen, edit rng) }
+  }
+
+  shelves.filter(shelf => admits_any(draft, shelf, products))
+}
+
+fn admits_any(draft: Draft, shelf: Int, products: [Int]) -> Bool {
+  products.any(product => draft.admits(shelf, product))
 }
 
 // Sometimes just one product is used, since only the narrowest may fit, however little it earns.

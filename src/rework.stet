@@ -10,16 +10,23 @@ const max_shelves_cleared = 3
 // A facing that could be added. `worth` is its earnings per millimeter, times the random `bias`.
 type Candidate { shelf: Int, product: Int, bias: F64, worth: F64 }
 
-// `met` is the deals that the draft meets before the step.
-pub fn step(edit draft: Draft, needs: Needs, met: [Int], edit rng: Rng) {
+// Packs that are on their way to another shelf.
+type Move { product: Int, to: Int, packs: Int }
+
+// `met` is the deals that the draft meets before the step, and `shortfall_mm` is what it then
+// lacks.
+pub fn step(edit draft: Draft, needs: Needs, met: [Int], shortfall_mm: Int, edit rng: Rng) {
   pursued = pick_deals(needs, met, edit rng)
-  var opened = clear_some(edit draft, edit rng)
+  var opened = open_up(edit draft, edit rng)
   if rng.chance(0.4) { force_in(edit draft, opened[0], edit rng) }
   if rng.chance(0.02) and rng.choice(pursued) is some(deal) {
     uproot(edit draft, needs, deal, edit rng)
   }
 
   restore.all(edit draft, needs, pursued, edit rng)
+
+  // With placing rules, many steps leave a staple nowhere to go. Those are taken back anyway.
+  if draft.has_rules and needs.shortfall_mm(draft) > shortfall_mm { return }
   for shelf in draft.changed_shelves() { opened.push_unique(shelf) }
   fill(edit draft, opened, needs, pursued, 0.5 * rng.float(), edit rng)
 }
@@ -44,8 +51,17 @@ fn uproot(edit draft: Draft, needs: Needs, deal: Int, edit rng: Rng) {
   for product in demands[rng.below(demands.size)].helpers { draft.remove_product(product) }
 }
 
+// Loosens a few shelves for a step to work on, and returns them.
+pub fn open_up(edit draft: Draft, edit rng: Rng) -> List<Int> {
+  if draft.has_rules and draft.slots.size > 1 and rng.chance(0.1) {
+    swap_shelves(edit draft, edit rng)
+  } else {
+    clear_some(edit draft, edit rng)
+  }
+}
+
 // Clears part of a few shelves, and returns them.
-pub fn clear_some(edit draft: Draft, edit rng: Rng) -> List<Int> {
+fn clear_some(edit draft: Draft, edit rng: Rng) -> List<Int> {
   var shelves = List<Int>()
   for _ in 0..rng.between(1, max_shelves_cleared) {
     shelves.push_unique(rng.below(draft.shop.shelves.size))
@@ -78,12 +94,61 @@ fn force_in(edit draft: Draft, target: Int, edit rng: Rng) {
     draft.remove_product(product)
   }
 
+  push_in(edit draft, target, product, facings, edit rng)
+}
+
+// Adds these facings, or as many as the shelf can hold, in place of whatever is in their way.
+fn push_in(edit draft: Draft, target: Int, product: Int, facings: Int, edit rng: Rng) {
+  draft.make_way(target, product, edit rng)
   while draft.room_for(target, product) < facings {
     other = rng.choice(draft.products_on(target)) else break
     draft.adjust(target, other, -rng.between(1, draft.slots[target][other].facings))
   }
 
   draft.adjust(target, product, min(facings, draft.room_for(target, product)))
+}
+
+// Placing rules can shut a staple out of every shelf that has room, so this gives one that's short
+// its whole minimum on any shelf where it may stand.
+pub fn force_staple_in(edit draft: Draft, needs: Needs, edit rng: Rng) {
+  staple = rng.choice(needs.staples.filter(each => each.missing_packs(draft) > 0)) else return
+  target = rng.below(draft.slots.size)
+  capacity = draft.slots[target][staple.product].capacity
+  if capacity == 0 { return }
+
+  if rng.chance(0.5) { draft.remove_product(staple.product) }
+  draft.make_way(target, staple.product, edit rng)
+  push_in(
+    edit draft,
+    target,
+    staple.product,
+    staple.missing_packs(draft).ceil_div(capacity),
+    edit rng,
+  )
+}
+
+// Goods that have to stand together or apart can only change shelves all at once.
+fn swap_shelves(edit draft: Draft, edit rng: Rng) -> List<Int> {
+  first = rng.below(draft.slots.size)
+  second = (first + rng.between(1, draft.slots.size - 1)) % draft.slots.size
+  var moves = List<Move>()
+  for (from, to) in [(first, second), (second, first)] {
+    for product in draft.products_on(from) {
+      slot = draft.slots[from][product]
+      moves.push(Move { product, to, packs: slot.facings * slot.capacity })
+      draft.adjust(from, product, -slot.facings)
+    }
+  }
+
+  rng.shuffle(edit moves)
+  for move in moves {
+    room = draft.room_for(move.to, move.product)
+    if room == 0 { continue }
+    facings = move.packs.ceil_div(draft.slots[move.to][move.product].capacity)
+    draft.adjust(move.to, move.product, min(facings, room))
+  }
+
+  [first, second]
 }
 
 pub fn fill_all(edit draft: Draft, needs: Needs, edit rng: Rng) {

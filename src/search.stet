@@ -17,6 +17,11 @@ const packing_steps_per_shelf = 10_000
 // near miss gets the rest of the steps, or each clash would take longer than the whole plan.
 const patience_per_shelf = 2_000
 
+// Placing rules make more deals clash, and each clash gets searches of its own. So that a shop
+// takes at most about twice as long with them, it gets this much of the steps that improve a
+// layout.
+const ruled_effort_percent = 70
+
 // How hard to search. At first a step may lose `tolerance_percent` of what the average run earns,
 // since a better layout is often two or three steps away. That falls to nothing by the last step.
 // A gentle search tolerates little, so it mostly leaves alone what it can't improve.
@@ -36,8 +41,11 @@ fn step_count(shop: Shop, per_shelf: Int) -> Int {
   per_shelf * max(shop.shelves.size, 6)
 }
 
-fn is_near_miss(shop: Shop, needs: Needs, shortfall_mm: Int) -> Bool {
-  shop.products.any(product => product.width_mm >= shortfall_mm)
+// Placing rules often leave a deal just one facing short for good, so with them that's no sign of
+// hope.
+fn is_near_miss(draft: Draft, needs: Needs, shortfall_mm: Int) -> Bool {
+  not draft.has_rules
+    and draft.shop.products.any(product => product.width_mm >= shortfall_mm)
     and not needs.has_overlapping_shares()
 }
 
@@ -54,15 +62,20 @@ pub fn pack(
   var closest = draft, least_shortfall = shortfall
   required = needs.required_deals()
   patience = step_count(draft.shop, patience_per_shelf)
+
+  // The higher this is, the less often a step that leaves more missing is kept. Placing rules make
+  // more dead ends, which it takes such steps to leave.
+  caution = if draft.has_rules { 5 } else { 8 }
   for step in 0..step_count(draft.shop, steps_per_shelf) {
     if shortfall == 0 { break }
     if step == patience
         and not required.is_empty()
-        and not is_near_miss(draft.shop, needs, least_shortfall) {
+        and not is_near_miss(draft, needs, least_shortfall) {
       break
     }
 
-    _ = rework.clear_some(edit draft, edit rng)
+    if draft.has_rules and rng.chance(0.5) { rework.force_staple_in(edit draft, needs, edit rng) }
+    _ = rework.open_up(edit draft, edit rng)
     restore.all(edit draft, needs, required, edit rng)
 
     // Meeting one of a deal's shares can undo another, and both may only hold after a few turns.
@@ -72,7 +85,7 @@ pub fn pack(
 
     // A tight fit may only be reached by leaving out a wider pack for a while.
     after = needs.shortfall_mm(draft)
-    if after > shortfall and not rng.chance((F64(shortfall) / F64(after)).powi(8)) {
+    if after > shortfall and not rng.chance((F64(shortfall) / F64(after)).powi(caution)) {
       draft.undo_changes()
       continue
     }
@@ -123,14 +136,15 @@ pub fn improve(take start: Draft, needs: Needs, effort: Effort, edit rng: Rng) -
   draft.keep_changes()
 
   var score = Score.of(draft, needs), best = draft, best_score = score
-  steps = step_count(draft.shop, effort.steps_per_shelf)
+  percent = if draft.has_rules { ruled_effort_percent } else { 100 }
+  steps = step_count(draft.shop, effort.steps_per_shelf * percent / 100)
   first_tolerance = effort.first_tolerance(draft.earnings, draft.run_count)
   for step in 0..steps {
     invariant if needs.are_provided(old start) {
       needs.are_provided(best) and best_score.shortfall_mm == 0
     }
 
-    rework.step(edit draft, needs, score.met_deals, edit rng)
+    rework.step(edit draft, needs, score.met_deals, score.shortfall_mm, edit rng)
     after = Score.of(draft, needs)
     tolerance = first_tolerance.mul_div(rng.below(steps - step), steps, :down)
       else panic("a fraction of an amount is in range")

@@ -1,0 +1,58 @@
+// Staples and deals that fit are found room for, even if the placing rules leave few ways to do it.
+import random
+import ./placing { Apart, Rule, RuleGoods, Together }
+import ./planner
+import ./samples { block, branded, offer, product, shelf }
+import ./shop { Name, Product, Shop }
+
+// Fills eight shelves with little to spare. Each run is a product of its own, and is either a
+// staple's minimum or just what a deal asks for. Each of four categories has two shelves to itself,
+// and the rules hold it to that.
+fn zoned_shop(seed: u64, deal_count: Int) -> Shop {
+  var rng = random.new(seed), store = Shop { shelves: [], products: [], max_shelves: 1 }
+  for level in 0..8 {
+    var used_mm = 0
+    for at in 0..rng.between(2, 4) {
+      name: Name = "{level} {at}"
+      facings = rng.between(1, 4)
+      pack = Product {
+        ..product(name, 1, 9),
+        category: "Zone {level % 4}",
+        width_mm: rng.between(50, 150),
+      }
+
+      used_mm += facings * pack.width_mm
+      if at == 0 and level < deal_count {
+        store.products.push(branded(name, pack))
+        store.deals.push(offer(name, 100_000, [block(name, facings)]))
+      } else {
+        store.products.push(Product { ..pack, staple: true, minimum_packs: facings })
+      }
+    }
+
+    store.shelves.push(shelf("Shelf {level}", used_mm + rng.below(30)))
+  }
+
+  rng.shuffle(edit store.shelves)
+  store.placing = [0, 1, 2, 3].flat_map(zone => zone_rules(zone))
+  store
+}
+
+fn zone_rules(zone: Int) -> List<Rule> {
+  goods = RuleGoods { category: "Zone {zone}" }
+  [
+    :together(Together { goods, max_shelves: 2 }),
+    :apart(Apart { goods, from: [RuleGoods { category: "Zone {(zone + 1) % 4}" }] }),
+  ]
+}
+
+test "staples that fill their zones all get their minimum" {
+  set_time_limit(120s)
+  expect planner.plan(zoned_shop(u64(each(0..12)), 0)).plan.sales > 0
+}
+
+test "deals that fit in the zones beside the staples are all accepted" {
+  set_time_limit(120s)
+  outcome = planner.plan(zoned_shop(u64(each(0..6)), 3))
+  expect outcome.verdicts.all(verdict => verdict is :accepted(_))
+}
