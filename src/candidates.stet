@@ -102,8 +102,30 @@ pub fn find(packed: Draft, needs: Needs, edit rng: Rng) -> Findings {
   _ = found.keep(search.improve(plain, needs, :thorough, edit rng), needs)
   found.reverse_each(needs, max_rounds, edit rng)
   found.follow_leads(needs, edit rng)
-  for deal in 0..deal_count { found.try_without_rules(needs, deal, edit rng) }
+  found.try_each_without_rules(needs, edit rng)
   found
+}
+
+fn Findings.try_each_without_rules(edit self, needs: Needs, edit rng: Rng) {
+  proved require @are_for(needs)
+  claim @include(old self)
+  claim every deal in 0..@best.shop.deals.size {
+    @has_way(deal) or meet_without_rules(_, _, deal) returned none
+  }
+
+  claim every reverse_decision(_, _, _, _) returned reversed {
+    if reversed is some(other) {
+      other.shop == @best.shop
+        and (@layouts.has(finish(other, needs)) or @short_of_staples.has(other.to_layout()))
+    }
+  }
+
+  for deal in 0..@best.shop.deals.size {
+    invariant @include(old self)
+    invariant every at in 0..deal { @has_way(at) or meet_without_rules(_, _, at) returned none }
+
+    @try_without_rules(needs, deal, edit rng)
+  }
 }
 
 // If nothing that's been found meets this deal, finds out whether the placing rules are in its way.
@@ -134,7 +156,9 @@ fn Findings.try_without_rules(edit self, needs: Needs, deal: Int, edit rng: Rng)
   required = needs.with_stance(deal, :required)
   other = add_staples(allowed, required, edit rng)
   if required.shortfall_mm(other) > 0 {
-    @short_of_staples.push(other.to_layout())
+    short = other.to_layout()
+    proof deals_agree(needs, other, short, deal)
+    @short_of_staples.push(short)
   } else if @keep(search.improve(other, required, :thorough, edit rng), needs) {
     @reverse_each(needs, 1, edit rng)
   }
@@ -352,6 +376,9 @@ fn pack_deal_first(shop: Shop, required: Needs) -> Draft? {
 
 // A draft that has the staples too, or else the one that was given.
 fn add_staples(take without_staples: Draft, required: Needs, edit rng: Rng) -> Draft {
+  claim result.shop == old without_staples.shop
+  claim required.are_provided(result) or result == old without_staples
+
   // The staples get the free width first, or the search could give up a tight fit to gain one.
   var packed = copy without_staples
   restore.staples(edit packed, required, edit rng)

@@ -110,6 +110,7 @@ pub fn Layout.check_rules(self, shop: Shop) fails Breach {
   spec may_stand = all_fit(shop, self) and keeps_placing(shop, self)
   claim succeeds == (may_stand and protects_staples(shop, self))
   claim (fails :misplaced(_)) == (all_fit(shop, self) and not keeps_placing(shop, self))
+  claim if fails :misplaced(found) { found.is_true_of(shop, @rows) }
   claim (fails :staple_is_short(_)) == (may_stand and not protects_staples(shop, self))
 
   if @rows.size != shop.shelves.size { fail Breach.wrong_shelf_count }

@@ -9,8 +9,8 @@ pub type RuleKind = storage | max_shelves | only_on | apart | together
 // shop's list.
 pub data Misplaced { rule: RuleKind, product: Int }
 
-spec fn is_stored_rightly(shop: Shop, shelf: Shelf, run: Run) -> Bool {
-  shop.products.get(run.product) is some(product) and match product.storage {
+spec fn is_stored_rightly(shop: Shop, shelf: Shelf, at: Int) -> Bool {
+  shop.products.get(at) is some(product) and match product.storage {
     :ambient => not shelf.chilled
     :chilled => shelf.chilled
     :either => true
@@ -19,7 +19,7 @@ spec fn is_stored_rightly(shop: Shop, shelf: Shelf, run: Run) -> Bool {
 
 spec fn keeps_storage(shop: Shop, rows: [List<Run>]) -> Bool {
   every at, shelf in shop.shelves {
-    rows.get(at) is some(row) and every run in row { is_stored_rightly(shop, shelf, run) }
+    rows.get(at) is some(row) and every run in row { is_stored_rightly(shop, shelf, run.product) }
   }
 }
 
@@ -68,10 +68,45 @@ pub spec fn keeps_placing(shop: Shop, layout: Layout) -> Bool {
     and every rule in shop.placing { keeps_rule(shop, layout.rows, rule) }
 }
 
+// The rule is of this kind, and is broken where this one of its goods stands.
+spec fn Misplaced.breaks(self, shop: Shop, rows: [List<Run>], rule: Rule) -> Bool {
+  match rule {
+    :only_on(only) => @rule is :only_on
+      and is_one_of(shop, only.goods, @product)
+      and any at, shelf in shop.shelves {
+        rows.get(at) is some(row) and stands_in(row, @product) and not only.shelves.has(shelf.name)
+      }
+    :apart(apart) => @rule is :apart
+      and is_one_of(shop, apart.goods, @product)
+      and any row in rows {
+        stands_in(row, @product) and any others in apart.from { holds_any(shop, row, others) }
+      }
+    :together(together) => @rule is :together
+      and is_one_of(shop, together.goods, @product)
+      and not keeps_rule(shop, rows, rule)
+      and any row in rows { stands_in(row, @product) }
+  }
+}
+
+// The product does break a rule of this kind.
+pub spec fn Misplaced.is_true_of(self, shop: Shop, rows: [List<Run>]) -> Bool {
+  match @rule {
+    :storage => any at, shelf in shop.shelves {
+      rows.get(at) is some(row)
+        and stands_in(row, @product)
+        and not is_stored_rightly(shop, shelf, @product)
+    }
+    :max_shelves => shop.products.get(@product) is some(product)
+      and not keeps_limit(shop, rows, @product, product)
+    :only_on | :apart | :together => any rule in shop.placing { @breaks(shop, rows, rule) }
+  }
+}
+
 // The first breach of a placing rule, if there's one.
 pub fn find(shop: Shop, layout: Layout) -> Misplaced? {
   proved require all_fit(shop, layout)
   claim (result is none) == keeps_placing(shop, layout)
+  claim if result is some(found) { found.is_true_of(shop, layout.rows) }
 
   rows = layout.rows
   if wrongly_stored(shop, rows) is some(product) { return Misplaced { rule: :storage, product } }
@@ -87,6 +122,10 @@ pub fn find(shop: Shop, layout: Layout) -> Misplaced? {
 }
 
 fn breach_of(shop: Shop, rows: [List<Run>], rule: Rule) -> Misplaced? {
+  proved require rows.size == shop.shelves.size
+  claim (result is none) == keeps_rule(shop, rows, rule)
+  claim if result is some(found) { found.breaks(shop, rows, rule) }
+
   match rule {
     :only_on(only) => Misplaced { rule: :only_on, product: try on_other_shelf(shop, rows, only) }
     :apart(apart) => Misplaced { rule: :apart, product: try beside_others(shop, rows, apart) }
@@ -148,6 +187,9 @@ fn on_extra_shelf(shop: Shop, rows: [List<Run>], together: Together) -> Int? {
 
 // The first product in the row that's one of the goods.
 fn first_of(shop: Shop, row: [Run], goods: RuleGoods) -> Int? {
+  claim (result is not none) == holds_any(shop, row, goods)
+  claim if result is some(product) { is_one_of(shop, goods, product) and stands_in(row, product) }
+
   for run in row {
     if goods.includes(shop.products[run.product]) { return run.product }
   }

@@ -55,6 +55,11 @@ pub fn shelf_limit(shop: Shop, product: Product) -> Count? {
 
 // The same shop, where any product may stand wherever it fits.
 pub fn without_rules(shop: Shop) -> Shop {
+  claim result.placing.is_empty() and every product in result.products {
+    shelf_limit(result, product) is none
+      and every shelf in result.shelves { allows(result, shelf, product) }
+  }
+
   Shop {
     ..shop,
     shelves: shop.shelves.map(shelf => Shelf { ..shelf, chilled: false }),
