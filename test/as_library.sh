@@ -8,7 +8,7 @@ cd app
 stet add "$project" corner/shelf_claims
 cat > src/main.stet <<'END'
 import io
-import corner/shelf_claims { Layout, Plan, Shop }
+import corner/shelf_claims { Apart, Layout, OnlyOn, Plan, RuleGoods, Shop, Together }
 
 fn main() {
   store = Shop.from_json(io.read_stdin())
@@ -21,6 +21,22 @@ fn main() {
 
   Console.print("{Plan.of(store, Layout { rows: outcome.plan.layout.rows }).total()}")
   Console.print(shelf_claims.report(store, outcome).trim_end())
+
+  var ruled = Shop { ..store, max_shelves: 1 }
+  ruled.shelves[0].chilled = true
+  ruled.products[2].storage = :chilled
+  ruled.products[3].storage = :either
+  ruled.products[3].max_shelves = 2
+  ruled.placing = [
+    :only_on(OnlyOn { goods: RuleGoods { product: "Rice" }, shelves: ["Bottom"] }),
+    :apart(Apart { goods: RuleGoods { brand: "Fizz" }, from: [RuleGoods { product: "Water" }] }),
+    :together(Together { goods: RuleGoods { category: "grocery" }, max_shelves: 1 }),
+  ]
+
+  Console.print("{shelf_claims.plan(ruled).plan.layout.rows[0].map(run => run.product)}")
+  _ = Plan.of(ruled, outcome.plan.layout) catch :misplaced(found) {
+    return Console.print("{ruled.products[found.product].name} breaks {found.rule.name}")
+  }
 }
 END
 
@@ -29,4 +45,6 @@ stet run src/main.stet < "$project/examples/kiosk.json" > out
   echo 'Crisp corner pays 12.00 but costs 22.35'
   echo '116.92'
   cat "$project/examples/kiosk.txt"
+  echo '[2]'
+  echo 'Tea breaks storage'
 } | diff - out

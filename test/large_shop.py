@@ -1,6 +1,6 @@
 #!/usr/bin/env python3
-# Runs the built program, $PROGRAM, on a shop of a real size and on one with the largest figures, and
-# checks the printed plans against the rules.
+# Runs the built program, $PROGRAM, on a shop of a real size, on the same with the most placing rules,
+# and on one with the largest figures, and checks the printed plans against the rules.
 import json
 import os
 import random
@@ -8,7 +8,7 @@ import re
 import subprocess
 from decimal import Decimal
 
-from rules import earnings, is_met, is_short, stock
+from rules import earnings, is_in_place, is_met, is_short, keeps_rule, stock
 
 
 def real_shop():
@@ -37,6 +37,26 @@ def real_shop():
         deals.append(dict(name=f"D{i}", distributor="Acme", payment=[90, 2][i % 2],
                           conditions=[kinds[i % 3], kinds[(i + 1) % 3]]))
     return dict(shelves=shelves, products=products, deals=deals, eye_level_lift_percent=20)
+
+
+# The last two shelves are a fridge. The few rules are repeated, to make the longest list.
+def ruled_shop():
+    shop = dict(real_shop(), max_shelves=1)
+    for shelf in shop["shelves"][-2:]:
+        shelf["chilled"] = True
+    for product in shop["products"]:
+        product["storage"] = dict(C0="either", C6="chilled").get(product["category"], "ambient")
+        if product["staple"]:
+            product["max_shelves"] = 2
+    food = [dict(category=f"C{i}") for i in range(5)]
+    shop["placing"] = 20_000 * [
+        dict(type="only_on", goods=dict(brand="B3"), shelves=["S1", "S2", "S4"]),
+        dict(type="only_on", goods=dict(category="C3"), shelves=["S2", "S3", "S4", "S5"]),
+        dict(type="apart", goods=dict(category="C7"), **{"from": food}),
+        dict(type="together", goods=dict(category="C1"), max_shelves=2),
+        dict(type="together", goods=dict(brand="B2", category="C2"), max_shelves=1),
+    ]
+    return shop
 
 
 def extreme_shop():
@@ -81,6 +101,9 @@ def check(shop):
     shelves = list(read_shelves(shop, report))
     for product in shop["products"]:
         assert not is_short(shop, product, *stock(product, shelves)), product
+        assert is_in_place(shop, product, shelves), product
+    for rule in shop.get("placing", []):
+        assert keeps_rule(rule, shelves), rule
 
     printed = [money(line.split()[2]) for line in report.split("\nPRODUCTS\n")[1].splitlines()[1:]]
     for product, earned in zip(shop["products"], printed, strict=True):
@@ -95,4 +118,5 @@ def check(shop):
 
 
 assert set(check(real_shop())) == {True, False}
+assert set(check(ruled_shop())) == {True, False}
 assert check(extreme_shop()) == [True]

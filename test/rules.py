@@ -52,3 +52,30 @@ def earnings_of_packs(shop, product, high, low):
     fast_days = min(days, high / fast_rate)
     sold = fast_rate * fast_days + min(low, rate * (days - fast_days))
     return Decimal(math.trunc(sold * 30 / days * Fraction(str(product["margin"])) * 100)) / 100
+
+
+def is_one_of(goods, product):
+    return all(product[{"product": "name"}.get(key, key)] == value for key, value in goods.items())
+
+
+# The shelves that hold any of the goods, by name.
+def shelves_with(goods, shelves):
+    return {shelf["name"] for shelf, facings in shelves if any(is_one_of(goods, p) for p, _ in facings)}
+
+
+def keeps_rule(rule, shelves):
+    taken = shelves_with(rule["goods"], shelves)
+    if rule["type"] == "only_on":
+        return taken <= set(rule["shelves"])
+    if rule["type"] == "apart":
+        return not any(taken & shelves_with(others, shelves) for others in rule["from"])
+    return len(taken) <= rule["max_shelves"]
+
+
+# Whether the product keeps its storage and its limit on shelves.
+def is_in_place(shop, product, shelves):
+    taken = shelves_with(dict(product=product["name"]), shelves)
+    fridges = {shelf["name"] for shelf, _ in shelves if shelf.get("chilled")}
+    wrong = dict(ambient=taken & fridges, chilled=taken - fridges, either=set())
+    limit = product.get("max_shelves", shop.get("max_shelves", len(shelves)))
+    return not wrong[product.get("storage", "ambient")] and len(taken) <= limit
