@@ -7,7 +7,7 @@ import ./placing
 import ./plan { Plan }
 import ./planner { Outcome, Verdict }
 import ./sales { Money, Stock, period_days }
-import ./shop { Product, Shelf, Shop }
+import ./shop { Lift, Product, Shelf, Shop }
 import ./tradeoff { Loss, Tradeoff }
 
 // A deal's smaller losses are added up in one line.
@@ -51,15 +51,15 @@ fn summary(shop: Shop, plan: Plan) -> Text {
     )
   )
 
-  var out = line(
+  totals = line(
     "Every {period_days} days this plan earns {money(plan.total())}: "
       + "{money(plan.sales)} from sales and {money(plan.payments)} from deals."
   )
-  if shop.eye_level_lift_percent > 0 {
-    out += line("Goods at eye level are taken to sell {shop.eye_level_lift_percent}% faster.")
-  }
+  totals + lift_line(shop.eye_level_lift_percent)
+}
 
-  out
+fn lift_line(lift: Lift) -> Text {
+  if lift == 0 { "" } else { line("Goods at eye level are taken to sell {lift}% faster.") }
 }
 
 fn deal_section(shop: Shop, offer: Deal, verdict: Verdict) -> Text {
