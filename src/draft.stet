@@ -250,7 +250,7 @@ fn Draft.apply(edit self, shelf: Int, product: Int, facings: Int) {
   @slots[shelf][product].facings = had + facings
   new_runs = (had + facings).sign() - had.sign()
   @run_count += new_runs
-  if new_runs != 0 { @occupancy.count_run(shelf, product, new_runs) }
+  if @has_rules and new_runs != 0 { @occupancy.count_run(shelf, product, new_runs) }
   prove every other in 0..@holdings.size {
     packs_at(@shop, @slots, other, true) == @holdings[other].stock.at_eye_level
       and packs_at(@shop, @slots, other, false) == @holdings[other].stock.elsewhere
