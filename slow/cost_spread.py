@@ -1,7 +1,7 @@
 #!/usr/bin/env python3
 # Measures how far a deal's cost moves when only the order of the products changes, and checks that
 # against the limits that README.md gives. It runs the built program, $PROGRAM, for about
-# 20 minutes on four cores.
+# 30 minutes on four cores.
 import json
 import os
 import random
@@ -59,6 +59,31 @@ def shop_with_large_deals(rng):
     return shop
 
 
+# Eight shelves, with every kind of placing rule. C0 goes in the fridge or may do, C4 is household
+# goods, and a few heavy goods stay on low shelves.
+def shop_with_placing_rules(rng):
+    shop = generated_shop(rng, 8, 38, 6)
+    shop["shelves"][7]["chilled"] = True
+    shop["max_shelves"] = rng.randint(1, 2)
+    for product in shop["products"]:
+        if product["category"] == "C0":
+            product["storage"] = rng.choice(["chilled", "either", "either"])
+        if product["staple"]:  # Or its minimum would seldom fit on so few shelves.
+            product["restock_days"] = 3
+        if rng.random() < 0.15:
+            product["max_shelves"] = rng.randint(1, 3)
+    heavy = [dict(category="C3"), dict(brand=f"B{rng.randrange(12)}")]
+    low = [shelf["name"] for shelf in shop["shelves"] if not shelf["eye_level"]]
+    food = [dict(category=f"C{i}") for i in rng.sample(range(4), rng.randint(2, 4))]
+    shop["placing"] = [
+        *(dict(type="only_on", goods=goods, shelves=rng.sample(low, 4)) for goods in heavy),
+        dict(type="apart", goods=dict(category="C4"), **{"from": food}),
+        *(dict(type="together", goods=dict(category=f"C{i}"), max_shelves=rng.randint(1, 3))
+          for i in rng.sample(range(5), rng.randint(2, 4))),
+    ]
+    return shop
+
+
 # The plan's total, and the cost of each deal that has one. None if the staples don't fit.
 def figures(shop):
     run = subprocess.run([os.environ["PROGRAM"]], input=json.dumps(shop), text=True,
@@ -97,6 +122,7 @@ def check(label, make_shop, shop_count):
 
 if __name__ == "__main__":
     check("large deals", shop_with_large_deals, 300)
+    check("placing rules", shop_with_placing_rules, 150)
 
     # A size is the number of shelves, products and deals.
     for size, shop_count in [((4, 20, 4), 100), ((8, 38, 6), 150), ((20, 100, 10), 6)]:
