@@ -45,6 +45,9 @@ pub fn Plan.of(shop: Shop, layout: Layout) -> Plan fails Breach | Mistake {
       and all_fit(shop, layout)
       and keeps_placing(shop, layout)
       and protects_staples(shop, layout))
+  claim (fails :misplaced(_))
+    == (shop.check_names() succeeds and all_fit(shop, layout) and not keeps_placing(shop, layout))
+  claim if fails :misplaced(found) { found.is_true_of(shop, layout.rows) }
   claim if succeeds { result.layout == layout and result.is_sound(shop) }
   claim if succeeds { result.counts_its_stock(shop) }
   claim if succeeds { shop.has_clear_names() }
