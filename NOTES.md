@@ -1,14 +1,18 @@
 # Notes
 
 ## Open questions about the spec
-None.
+- **What should happen when my signed deals can't all be honored?** The ticket has the plan honor one
+  "whatever goods it pushes out", but rules 1, 2, 11 and 13 come first, and two signed deals may clash.
+  For now I get no plan, as when the staples don't fit, and I'm told which deal is stuck, and why. The
+  other choice is a plan that drops that deal and says so. But that would pick a contract for me to
+  break, and price new offers with its space, against rule 16.
 
 ## Rules that must always hold
 1. My packs fit: they never exceed a shelf's width, height or depth, in whole millimeters.
 2. My staples get their minimum before any paid display. If they can't, I'm told, and get no plan.
 3. A deal's payment is counted only when the plan meets every one of its conditions.
 4. I'm never told to take a deal that costs more than it pays, or to decline one that pays more than
-   it costs.
+   it costs. A deal that I've signed is honored even at a loss, and I'm told its cost.
 5. The plan never counts on selling a pack that isn't on the shelf, or that nobody wants.
 6. Every deal gets an answer with a reason, and the same shop always gets the same plan.
 7. Each product's earnings are what I get by exact arithmetic from the printed packs, rounded once,
@@ -23,6 +27,8 @@ None.
 13. No plan, and no layout that a cost rests on, breaks one of my placing rules, whatever a deal pays
     or a staple needs.
 14. My placing rules are blamed for a deal only if a way was found to meet it without them.
+15. A signed deal is never dropped because another layout or another offer would earn more.
+16. The cost of a new offer never counts on space that I've promised in a signed deal.
 
 ## Other rules
 - The best plan that the search finds will do, so long as README.md says how far a cost can be out.
@@ -37,15 +43,23 @@ None.
 - A search for deals that's still more than one facing from fitting after a fifth of its steps gives
   up, whether it's for one offer or for several together. With placing rules, it gives up then however
   near it is.
-- A deal that only breaks even is declined, unless the best layout meets it anyway.
+- An offer that only breaks even is declined, unless the best layout meets it anyway.
+- A signed deal may push out any goods but a staple's minimum, and never breaks a placing rule.
+- A signed deal's cost is worked out as if it alone weren't signed, so it can include offers that it
+  rules out, but never another signed deal.
+- An offer is declined for my signed deals only if a plan was found that meets it by dropping one.
+- When my signed deals can't all be honored, I'm told of the first that no plan meets. If each can be
+  met, I'm told of the first that's dropped by the plan that meets most of them.
+- A layout of my own needn't honor my signed deals. It's paid for those that it meets.
 - The same packs count toward every deal that they meet, and toward a staple's minimum too.
 - A share of a category that isn't on display is never met.
 - My placing rules are `storage`, `max_shelves` and the list `placing`. They all apply at once, come
   before staples, deals and spare width, and never make a product be stocked.
 - A product may go on any shelf where it fits and my placing rules allow it, and may be split over as
   many as they allow. One that isn't a staple may be left out.
-- When no plan meets a deal, the staples are blamed only if a layout was found that meets it and keeps
-  my placing rules. Otherwise those rules are blamed if one was found without them or the staples.
+- When no plan meets a deal, even by dropping signed ones, the staples are blamed only if a layout was
+  found that meets it and keeps my placing rules. Otherwise those rules are blamed if one was found
+  without them or the staples.
 - "No shelf allowed" is for a product that fits a shelf, but none that its `storage` and the `only_on`
   rules allow. One that the other rules keep off is "left out".
 - A placing rule has to spell a shelf or goods exactly as the shop does, and each of the goods in a
