@@ -64,10 +64,13 @@ pub type RuleKind = misplaced.RuleKind
 pub type StapleFitsNowhere = needs.StapleFitsNowhere
 pub type StapleAllowedNowhere = needs.StapleAllowedNowhere
 pub type StaplesDoNotFit = planner.StaplesDoNotFit
+pub type SignedDealNotMet = planner.SignedDealNotMet
+pub type Obstacle = planner.Obstacle
 
-// Protects the staples, weighs each deal, and shares the rest of the width by earnings.
+// Protects the staples, honors the signed deals, weighs each deal, and shares the rest of the width
+// by earnings.
 pub fn plan(store: Shop) -> Outcome
-    fails Mistake | StapleFitsNowhere | StapleAllowedNowhere | StaplesDoNotFit {
+    fails Mistake | StapleFitsNowhere | StapleAllowedNowhere | StaplesDoNotFit | SignedDealNotMet {
   planner.plan(store)
 }
 

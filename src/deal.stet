@@ -31,6 +31,7 @@ pub data Deal {
   payment: Payment,
   every_days: Days = period_days,
   conditions: Conditions,
+  signed: Bool = false,  // The owner is bound by it, so every plan has to meet it.
 }
 
 // The payment over the period that earnings are counted for.

@@ -147,6 +147,30 @@ test "a limit on shelves has to be 1 to 10,000, wherever it's given" with scenar
   })
 }
 
+fn kiosk_with_signed(payment: Str, value: Str) -> Text {
+  kiosk.replace(`"payment": ` + payment, `"signed": ` + value + `, "payment": ` + payment)
+}
+
+test "a deal isn't signed unless it says so, with true or false" with scenarios {
+  with_tool(() => {
+    expect run_command("", input: kiosk_with_signed("", "false"))
+      == CommandResult { stdout: kiosk_plan }
+    expect run_command("", input: kiosk_with_signed("12", each(`"yes"`, `"true"`, "1")))
+      == refusal(2, `line 24: "deals[1].signed": must be true or false`)
+    expect run_command("", input: kiosk_with_signed("12", "null"))
+      == refusal(2, `line 24: "deals[1].signed": is null`)
+  })
+}
+
+test "exits with 1 if a signed deal would leave a staple short" with scenarios {
+  with_tool(() => {
+    expect run_command("", input: kiosk_with_signed("200", "true")) == refusal(
+      1,
+      `found no way to meet the signed deal "Party wall" and keep the staples' minimum`,
+    )
+  })
+}
+
 test "a name can't control the terminal" with scenarios {
   with_tool(() => {
     output =

@@ -448,6 +448,7 @@ fn check_cost(worths: [Worth], deal: Int, verdict: Verdict) {
   match verdict {
     :accepted(found) | :costs_too_much(found) =>
       expect best_with == best_without - found.cost().units
+    :signed(_) | :against_signed_deals => panic("none of these shops has a signed deal")
     :needs_staple_space => expect best_with is none and meeting.any(worth => worth.keeps_placing)
     :against_placing_rules =>
       expect not meeting.is_empty() and not meeting.any(worth => worth.keeps_placing)

@@ -37,6 +37,13 @@ pub spec fn Plan.counts_its_stock(self, shop: Shop) -> Bool {
     }
 }
 
+// The layout meets every signed deal, unless it's the one that's `released`.
+pub spec fn keeps_contracts(shop: Shop, layout: Layout, released: Int?) -> Bool {
+  every at, offer in shop.deals {
+    not offer.signed or at == released or all_hold(shop, layout, offer)
+  }
+}
+
 // Values a layout, whether it's the planner's or the owner's. Fails if it breaks a rule, or if the
 // shop's names have a mistake.
 pub fn Plan.of(shop: Shop, layout: Layout) -> Plan fails Breach | Mistake {
@@ -68,6 +75,23 @@ pub fn Plan.of(shop: Shop, layout: Layout) -> Plan fails Breach | Mistake {
 }
 
 pub fn Plan.total(self) -> Money { @sales + @payments }
+
+// The signed deals that this plan doesn't meet.
+pub fn Plan.dropped_deals(self, shop: Shop) -> List<Int> {
+  proved require @is_accepted.size == shop.deals.size
+  claim every deal: Int {
+    result.has(deal) == (shop.deals.get(deal)?.signed == true and not @meets(deal))
+  }
+
+  shop.signed_deals().filter(deal => not @is_accepted[deal])
+}
+
+pub fn Plan.honors_signed(self, shop: Shop, released: Int? = none) -> Bool {
+  proved require @is_sound(shop)
+  claim result == keeps_contracts(shop, @layout, released)
+
+  @dropped_deals(shop).all(deal => deal == released)
+}
 
 // For each of the shop's deals, whether it's accepted or is this one.
 pub fn Plan.accepted_with(self, deal: Int) -> List<Bool> {

@@ -7,7 +7,7 @@ import ./draft { Draft }
 import ./layout { Layout, all_fit, protects_staples }
 import ./misplaced { keeps_placing }
 import ./needs { Needs }
-import ./plan { Plan }
+import ./plan { Plan, keeps_contracts }
 import ./sales { Money }
 import ./search
 import ./shop { Shop }
@@ -23,9 +23,28 @@ pub StaplesDoNotFit is Shown {
   }
 }
 
+// What stands in the way of a signed deal.
+pub table Obstacle   | words: Str {
+  other_signed_deals | "and keep your other signed deals"
+  staples            | "and keep the staples' minimum"
+  placing_rules      | "and keep your placing rules"
+  shelves            | "on these shelves, even without staples"
+}
+
+// No plan was found that meets every signed deal. This is one that's stuck.
+pub data SignedDealNotMet { name: Text, obstacle: Obstacle }
+
+pub SignedDealNotMet is Shown {
+  fn text(self) -> Text {
+    "found no way to meet the signed deal \"{@name}\" {@obstacle.words}"
+  }
+}
+
 pub type Verdict =
   | accepted(Tradeoff)
   | costs_too_much(Tradeoff)
+  | signed(Tradeoff)  // It's met whatever it costs, and is weighed as if it alone weren't signed.
+  | against_signed_deals  // It could only be met by dropping a signed deal.
   | needs_staple_space  // It could only be met by leaving a staple short.
   | against_placing_rules  // It could only be met by breaking a placing rule.
   | does_not_fit  // No layout was found that meets it, even without the staples or the rules.
@@ -40,6 +59,7 @@ pub type Outcome {
 
   // What the search found, which the plan and the verdicts rest on.
   pub readonly compared: List<Plan>,
+  pub readonly dropping_signed: List<Plan>,
   pub readonly short_of_staples: List<Layout>,
   pub readonly against_rules: List<Layout>,
 }
@@ -49,19 +69,39 @@ pub spec fn Outcome.is_best_found(self, shop: Shop) -> Bool {
   @compared.has(@plan) and every other in @compared {
     other.is_sound(shop)
       and other.counts_its_stock(shop)
+      and keeps_contracts(shop, other.layout, none)
       and other.sales.units + other.payments.units <= @plan.sales.units + @plan.payments.units
   }
 }
 
-// A cost is the exact one among the plans that were found, and a deal goes without one only if none
-// of them meets it. The staples are blamed only if a layout fits, keeps the placing rules, and
+// A plan is only set aside for dropping a signed deal, and keeps all the other rules.
+spec fn Outcome.sets_aside_fairly(self, shop: Shop) -> Bool {
+  every other in @dropping_signed {
+    other.is_sound(shop)
+      and other.counts_its_stock(shop)
+      and not keeps_contracts(shop, other.layout, none)
+  }
+}
+
+// An offer's cost is the exact one among the plans that were found and honor every signed deal, and
+// it goes without one only if none of them meets it. A signed deal's cost also counts the plans
+// that drop just that deal. The signed deals are blamed only if a plan meets the offer by dropping
+// one. Failing that, the staples are blamed only if a layout fits, keeps the placing rules, and
 // meets it by leaving one short. Failing that, the rules are blamed only if one fits and meets it
 // by breaking them.
 spec fn Outcome.supports(self, shop: Shop, deal: Int, offer: Deal, verdict: Verdict) -> Bool {
-  is_unmet = every other in @compared { not all_hold(shop, other.layout, offer) }
+  is_shut_out = every other in @compared { not all_hold(shop, other.layout, offer) }
+  is_unmet = is_shut_out
+    and every other in @dropping_signed { not all_hold(shop, other.layout, offer) }
   match verdict {
     :accepted(found) | :costs_too_much(found) =>
       found.is_weighed_among(@compared, deal) and found.adds_up(shop)
+    :signed(found) => found.adds_up(shop)
+      and found.is_weighed_among(
+        @compared + @dropping_signed.filter(other => keeps_contracts(shop, other.layout, deal)),
+        deal,
+      )
+    :against_signed_deals => is_shut_out and not is_unmet
     :needs_staple_space => is_unmet and any layout in @short_of_staples {
       all_fit(shop, layout)
         and keeps_placing(shop, layout)
@@ -85,39 +125,58 @@ spec fn none_meets(layouts: [Layout], shop: Shop, offer: Deal) -> Bool {
 
 spec fn Outcome.rests_on(self, findings: Findings) -> Bool {
   (every layout in findings.layouts {
-    any other in @compared { other.layout == layout }
+    (any other in @compared { other.layout == layout })
+      or any other in @dropping_signed { other.layout == layout }
   })
     and (every layout in findings.short_of_staples { @short_of_staples.has(layout) })
     and every layout in findings.against_rules { @against_rules.has(layout) }
 }
 
 // A verdict agrees with the plan, and with its own figures.
-spec fn is_fair(verdict: Verdict, is_accepted: Bool, payment: Money) -> Bool {
-  match verdict {
+spec fn is_fair(verdict: Verdict, is_accepted: Bool, is_signed: Bool, payment: Money) -> Bool {
+  (verdict is :signed(_)) == is_signed and match verdict {
     :accepted(found) => is_accepted
       and found.payment == payment
       and 0 <= found.lost_sales.units + found.lost_payments.units <= payment.units
     :costs_too_much(found) => not is_accepted
       and found.payment == payment
       and found.lost_sales.units + found.lost_payments.units >= payment.units
-    :needs_staple_space | :against_placing_rules | :does_not_fit => not is_accepted
+    :signed(found) => is_accepted
+      and found.payment == payment
+      and 0 <= found.lost_sales.units + found.lost_payments.units
+    :against_signed_deals | :needs_staple_space | :against_placing_rules | :does_not_fit =>
+      not is_accepted
   }
 }
 
-// Fails if the shop's names have a mistake, or if the staples can't have their minimum.
+// Fails if the shop's names have a mistake, if the staples can't have their minimum, or if the
+// signed deals can't all be met.
 pub fn plan(shop: Shop) -> Outcome {
   claim if succeeds {
     result.plan.is_sound(shop) and result.plan.counts_its_stock(shop)
   }
 
+  // The owner is never led to break a contract, whatever else would earn more.
+  claim if succeeds {
+    every offer in shop.deals {
+      not offer.signed or all_hold(shop, result.plan.layout, offer)
+    }
+  }
+
   claim if succeeds {
     result.verdicts.size == shop.deals.size and every at, offer in shop.deals {
-      is_fair(result.verdicts[at], result.plan.is_accepted[at], offer.period_payment())
+      is_fair(
+        result.verdicts[at],
+        result.plan.is_accepted[at],
+        offer.signed,
+        offer.period_payment(),
+      )
     }
   }
 
   claim if succeeds {
     result.is_best_found(shop)
+      and result.sets_aside_fairly(shop)
       and every at, offer in shop.deals { result.supports(shop, at, offer, result.verdicts[at]) }
   }
 
@@ -180,16 +239,32 @@ fn Outcome.untried_clash(self, tried: [List<Bool>]) -> List<Bool>? {
   none
 }
 
-// Picks the best of the layouts that have been found, and weighs each deal among them.
+// Picks the best of the layouts that have been found and honor the signed deals, and weighs each
+// deal. Fails if there's no such layout.
 fn decide(shop: Shop, findings: Findings) -> Outcome {
-  claim result.plan.is_sound(shop) and result.plan.counts_its_stock(shop)
-  claim result.verdicts.size == shop.deals.size and every at, offer in shop.deals {
-    is_fair(result.verdicts[at], result.plan.is_accepted[at], offer.period_payment())
+  claim fails == every layout in findings.layouts { not keeps_contracts(shop, layout, none) }
+  claim if succeeds {
+    result.plan.is_sound(shop) and result.plan.counts_its_stock(shop)
   }
 
-  claim result.is_best_found(shop)
-    and every at, offer in shop.deals { result.supports(shop, at, offer, result.verdicts[at]) }
-  claim result.rests_on(findings)
+  claim if succeeds {
+    result.verdicts.size == shop.deals.size and every at, offer in shop.deals {
+      is_fair(
+        result.verdicts[at],
+        result.plan.is_accepted[at],
+        offer.signed,
+        offer.period_payment(),
+      )
+    }
+  }
+
+  claim if succeeds {
+    result.is_best_found(shop)
+      and result.sets_aside_fairly(shop)
+      and every at, offer in shop.deals { result.supports(shop, at, offer, result.verdicts[at]) }
+  }
+
+  claim if succeeds { result.rests_on(findings) }
 
   plans = findings.layouts.map(layout => Plan.of(shop, layout) catch _ {
     panic("the search only makes layouts that keep the rules")
@@ -207,22 +282,30 @@ fn decide(shop: Shop, findings: Findings) -> Outcome {
     }
   }
 
-  chosen = plans[tradeoff.best_of(plans)]
-  verdicts = List.filled_by(
-    shop.deals.size,
-    deal => match tradeoff.weigh(shop, deal, plans, chosen) {
-      some(found) => if chosen.is_accepted[deal] {
-        Verdict.accepted(found)
-      } else {
-        :costs_too_much(found)
-      }
+  compared = plans.filter(plan => plan.honors_signed(shop))
+  dropping_signed = plans.filter(plan => not plan.honors_signed(shop))
+  if compared.is_empty() { fail stuck_deal(shop, plans, findings) }
+
+  chosen = compared[tradeoff.best_of(compared)]
+  verdicts = List.filled_by(shop.deals.size, deal => {
+    if shop.deals[deal].signed {
+      honoring_others = plans.filter(plan => plan.honors_signed(shop, released: deal))
+      return Verdict.signed(tradeoff.weigh_signed(shop, deal, honoring_others, chosen))
+    }
+
+    match tradeoff.weigh(shop, deal, compared, chosen) {
+      some(found) if chosen.is_accepted[deal] => :accepted(found)
+      some(found) => :costs_too_much(found)
+      none if dropping_signed.any(plan => plan.is_accepted[deal]) => :against_signed_deals
       none => obstacle(shop, shop.deals[deal], findings)
-    },
-  )
+    }
+  })
+
   Outcome {
     plan: chosen,
     verdicts,
-    compared: plans,
+    compared,
+    dropping_signed,
     short_of_staples: findings.short_of_staples,
     against_rules: findings.against_rules,
   }
@@ -260,6 +343,27 @@ fn obstacle(shop: Shop, offer: Deal, findings: Findings) -> Verdict {
   } else {
     :does_not_fit
   }
+}
+
+// The first signed deal that none of the plans meets, or else one that the closest of them drops.
+fn stuck_deal(shop: Shop, plans: [Plan], findings: Findings) -> SignedDealNotMet {
+  proved require every plan in plans { plan.is_sound(shop) }
+
+  for deal, offer in shop.deals {
+    if not offer.signed or plans.any(plan => plan.is_accepted[deal]) { continue }
+    return SignedDealNotMet {
+      name: offer.name,
+      obstacle: match obstacle(shop, offer, findings) {
+        :needs_staple_space => :staples
+        :against_placing_rules => :placing_rules
+        else => :shelves
+      },
+    }
+  }
+
+  dropped = plans.map(plan => plan.dropped_deals(shop)).min_by(deals => deals.size)
+    else panic("there's a plan")
+  SignedDealNotMet { name: shop.deals[dropped[0]].name, obstacle: :other_signed_deals }
 }
 
 fn check_staples(draft: Draft, needs: Needs) {

@@ -62,25 +62,35 @@ fn lift_line(lift: Lift) -> Text {
   if lift == 0 { "" } else { line("Goods at eye level are taken to sell {lift}% faster.") }
 }
 
+table decision(verdict: Verdict) -> Str {
+  :accepted(_) => "ACCEPT"
+  :signed(_)   => "SIGNED"
+  else         => "DECLINE"
+}
+
 fn deal_section(shop: Shop, offer: Deal, verdict: Verdict) -> Text {
-  claim result.starts_with(
-    line(
-      "{if verdict is :accepted(_) { "ACCEPT" } else { "DECLINE" }} {offer.name} ({offer.distributor})"
-    )
-  )
+  spec heading = match verdict {
+    :accepted(_) => "ACCEPT"
+    :signed(_) => "SIGNED"
+    else => "DECLINE"
+  }
+
+  claim result.starts_with(line("{heading} {offer.name} ({offer.distributor})"))
   claim match verdict {
-    :accepted(found) | :costs_too_much(found) =>
+    :accepted(found) | :costs_too_much(found) | :signed(found) =>
       result.ends_with(line(reason(offer, verdict)) + cost_details(shop, found))
-    :needs_staple_space | :against_placing_rules | :does_not_fit =>
+    :against_signed_deals | :needs_staple_space | :against_placing_rules | :does_not_fit =>
       result.ends_with(line(reason(offer, verdict)))
   }
 
-  decision = if verdict is :accepted(_) { "ACCEPT" } else { "DECLINE" }
-  var out = line("{decision} {offer.name} ({offer.distributor})")
+  var out = line("{decision(verdict)} {offer.name} ({offer.distributor})")
   for condition in offer.conditions { out += line("  Asks for {condition_words(condition)}.") }
 
   out += line(reason(offer, verdict))
-  if verdict is :accepted(found) | :costs_too_much(found) { out += cost_details(shop, found) }
+  if verdict is :accepted(found) | :costs_too_much(found) | :signed(found) {
+    out += cost_details(shop, found)
+  }
+
   out
 }
 
@@ -91,16 +101,24 @@ fn reason(offer: Deal, verdict: Verdict) -> Text {
     :accepted(found) => result.starts_with("  Pays {payment} and costs {money(found.cost())}, ")
     :costs_too_much(found) =>
       result.starts_with("  Pays {payment} but costs {money(found.cost())}, ")
-    :needs_staple_space | :against_placing_rules | :does_not_fit =>
+    :signed(found) => if found.cost() <= found.payment {
+      result.starts_with("  Pays {payment} and costs {money(found.cost())}, ")
+    } else {
+      result.starts_with("  Pays {payment} but costs {money(found.cost())}, ")
+    }
+    :against_signed_deals | :needs_staple_space | :against_placing_rules | :does_not_fit =>
       result.starts_with("  Pays {payment}, but no way was found")
   }
 
   pays = "  Pays {money(offer.period_payment())}"
   match verdict {
-    :accepted(found) =>
+    :signed(found) if found.cost() > found.payment =>
+      "{pays} but costs {money(found.cost())}, so you lose {money(found.cost() - found.payment)}."
+    :accepted(found) | :signed(found) =>
       "{pays} and costs {money(found.cost())}, so you gain {money(found.payment - found.cost())}."
     :costs_too_much(found) =>
       "{pays} but costs {money(found.cost())}, so you would {loss_words(found)}."
+    :against_signed_deals => "{pays}, but no way was found to meet it and keep your signed deals."
     :needs_staple_space => "{pays}, but no way was found to meet it and keep the staples' minimum."
     :against_placing_rules => "{pays}, but no way was found to meet it and keep your placing rules."
     :does_not_fit =>

@@ -100,6 +100,18 @@ pub fn Shop.has_shelf_for(self, product: Product) -> Bool {
   @shelves.any(shelf => shelf.capacity(product) > 0)
 }
 
+// The positions of the deals that the owner has signed.
+pub fn Shop.signed_deals(self) -> List<Int> {
+  claim every deal: Int { result.has(deal) == (@deals.get(deal)?.signed == true) }
+
+  var signed = List<Int>()
+  for deal, offer in @deals {
+    if offer.signed { signed.push(deal) }
+  }
+
+  signed
+}
+
 // The fewest packs of this product that a plan may put out in all, if it has as many at eye level
 // as `stock` does.
 pub fn Product.minimum(self, stock: Stock, lift: Lift) -> Int {

@@ -141,6 +141,19 @@ pub fn weigh(shop: Shop, deal: Int, plans: [Plan], chosen: Plan) -> Tradeoff? {
   compare(shop, deal, chosen, if without_payment[rival] > kept { plans[rival] } else { chosen })
 }
 
+// Weighs a signed deal as if it were an offer. `chosen` is the best of the plans that meet it.
+pub fn weigh_signed(shop: Shop, deal: Int, plans: [Plan], chosen: Plan) -> Tradeoff {
+  proved require 0 <= deal < shop.deals.size and plans.has(chosen) and chosen.meets(deal)
+  proved require every plan in plans { plan.is_sound(shop) and plan.counts_its_stock(shop) }
+  proved require every plan in plans { not plan.meets(deal) or plan.total() <= chosen.total() }
+  claim result.is_weighed_among(plans, deal) and result.adds_up(shop)
+  claim result.payment == shop.deals[deal].period_payment() and result.cost() >= 0
+
+  best = plans[best_of(plans)]
+  if not best.is_accepted[deal] { return compare(shop, deal, chosen, best) }
+  weigh(shop, deal, plans, chosen) else panic("the chosen plan meets the deal")
+}
+
 fn compare(shop: Shop, deal: Int, taking: Plan, refusing: Plan) -> Tradeoff {
   proved require 0 <= deal < shop.deals.size
   proved require taking.is_sound(shop) and taking.counts_its_stock(shop)

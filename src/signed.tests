@@ -1,0 +1,118 @@
+// Deals that the owner has already signed.
+import ./deal { Deal, Payment }
+import ./layout { Layout }
+import ./plan { Plan }
+import ./planner { SignedDealNotMet }
+import ./report
+import ./samples { block, branded, offer, product, run, share, shelf, staple }
+import ./shop { Margin, Millimeters, Name, Product, Rate, Shop }
+
+// It's a brand of its own. A facing is one pack, and is restocked every 10 days.
+fn goods(name: Name, category: Name, margin: Margin, sold_per_day: Rate) -> Product {
+  Product { ..branded(name, product(name, margin, sold_per_day)), category, restock_days: 10 }
+}
+
+fn signed(take deal: Deal) -> Deal { Deal { ..deal, signed: true } }
+
+fn corner(payment: Payment) -> Deal {
+  Deal { name: "Corner", distributor: "Snack Co", payment, conditions: [block("Crisps", 2)] }
+}
+
+fn tea_shop(width_mm: Millimeters, take deals: List<Deal>) -> Shop {
+  Shop {
+    shelves: [shelf("Low", width_mm)],
+    products: [goods("Tea", "grocery", 1, 0.4), goods("Crisps", "snacks", 0.20, 0.2)],
+    deals,
+  }
+}
+
+fn printed(store: Shop) -> Text { report.text(store, planner.plan(store)) }
+
+test "a signed deal is honored at a loss, and its cost is given" {
+  unsigned = planner.plan(tea_shop(400, [corner(3)]))
+  expect unsigned.verdicts[0] is :costs_too_much(_) and unsigned.plan.total() == 12
+
+  store = tea_shop(400, [signed(corner(3))])
+  expect planner.plan(store).plan.layout.rows == [[run(1, 2), run(0, 2)]]
+  expect printed(store).starts_with("""
+    Every 30 days this plan earns 10.20: 7.20 from sales and 3.00 from deals.
+
+    SIGNED Corner (Snack Co)
+      Asks for 2 facings of Crisps side by side.
+      Pays 3.00 but costs 4.80, so you lose 1.80.
+         6.00  Tea is cut from 4 packs to 2
+        -1.20  won back by the goods that move in
+
+    SHELF
+    """)
+}
+
+fn check_corner(payment: Payment, total: Str, reason: Str) {
+  lines = printed(tea_shop(400, [signed(corner(payment))])).lines().map(line => Text(line))
+  expect lines[0].starts_with("Every 30 days this plan earns {total}:")
+  expect lines[2] == "SIGNED Corner (Snack Co)" and lines[4] == "  {reason}"
+}
+
+test "a signed deal that at least breaks even is a gain" {
+  check_corner(6, "13.20", "Pays 6.00 and costs 4.80, so you gain 1.20.")
+  check_corner(4.80, "12.00", "Pays 4.80 and costs 4.80, so you gain 0.00.")
+  check_corner(0, "7.20", "Pays 0.00 but costs 4.80, so you lose 4.80.")
+}
+
+test "an offer that clashes with a signed deal is declined, however much it pays" {
+  store = Shop {
+    shelves: [shelf("Low", 500)],
+    products: [
+      goods("Cola", "food", 0.50, 0.2),
+      goods("Pop", "food", 0.40, 0.2),
+      goods("Tea", "grocery", 1, 0.2),
+    ],
+    deals: [
+      signed(offer("Old", 2, [share("Cola", 60)])),
+      offer("New", 50, [share("Pop", 60)]),
+      offer("Wall", 50, [block("Pop", 6)]),
+    ],
+  }
+
+  outcome = planner.plan(store)
+  expect outcome.plan.total() == 12.20
+  expect outcome.verdicts is [:signed(_), :against_signed_deals, :does_not_fit]
+  text = report.text(store, outcome)
+  expect text.contains("  Pays 2.00 but costs 49.70, so you lose 47.70.\n")
+  expect text.contains("  50.00  the deal New is ruled out\n")
+  expect text.contains("""
+    DECLINE New (Acme)
+      Asks for 60% of the width of food to go to Pop.
+      Pays 50.00, but no way was found to meet it and keep your signed deals.
+    """)
+}
+
+test "there's no plan if a signed deal needs more shelf, a staple's space or a rule broken" {
+  var store = tea_shop(199, [signed(corner(3))])
+  expect planner.plan(store) fails SignedDealNotMet { name: "Corner", obstacle: :shelves }
+
+  store.shelves[0].width_mm = 400
+  store.products.push(staple("Rice", 3))
+  expect planner.plan(store) fails SignedDealNotMet { name: "Corner", obstacle: :staples }
+
+  store.products[1].storage = :chilled
+  expect planner.plan(store) fails SignedDealNotMet { name: "Corner", obstacle: :placing_rules }
+}
+
+test "there's no plan if signed deals clash, and one that's in the clash is named" {
+  store = tea_shop(400, [
+    signed(offer("Any tea", 1, [block("Tea", 1)])),
+    signed(corner(3)),
+    signed(offer("Tea wall", 9, [block("Tea", 3)])),
+  ])
+  expect planner.plan(store) fails SignedDealNotMet {
+    name: "Corner" | "Tea wall",
+    obstacle: :other_signed_deals,
+  }
+}
+
+test "the owner's own layout may drop a signed deal, and is then not paid for it" {
+  store = tea_shop(400, [signed(corner(3))])
+  expect Plan.of(store, Layout { rows: [[run(0, 4)]] }).total() == 12
+  expect Plan.of(store, Layout { rows: [[run(0, 2), run(1, 2)]] }).total() == 10.20
+}
