@@ -1,5 +1,6 @@
 // Finds the layouts that the planner chooses among: the best that it can, for each deal the best
-// that treats that deal the other way, and those that meet several deals together.
+// that treats that deal the other way, and those that meet several deals together. It does that
+// first as if no deal were signed, and then again among the layouts that meet the signed ones.
 import random { Rng }
 import ./conditions { all_hold }
 import ./draft { Draft }
@@ -27,6 +28,7 @@ pub type Findings {
   pub readonly short_of_staples: List<Layout> = [],
   pub readonly against_rules: List<Layout> = [],
   best: Draft,              // Where each further search starts.
+  held: List<Int> = [],     // The deals that `best` has to meet, whatever they pay.
   is_hopeless: List<Bool>,  // For each of the shop's deals.
   leads: Leads,
 }
@@ -164,6 +166,36 @@ fn Findings.try_without_rules(edit self, needs: Needs, deal: Int, edit rng: Rng)
   }
 }
 
+// Searches again, among the layouts that meet every signed deal, if one can be found.
+pub fn Findings.honor_signed(edit self, needs: Needs, edit rng: Rng) {
+  proved require @are_for(needs)
+  claim @include(old self) and @are_for(needs)
+
+  signed = @best.shop.signed_deals()
+  if @leads.best_with(signed) is none {
+    required = needs.holding(signed)
+    other = meet_required(@best, required, edit rng) else return
+    if required.shortfall_mm(other) > 0 { return }
+    _ = @keep(other, needs)
+  }
+
+  @hold(signed)
+  _ = @keep(search.improve(@best, needs.holding(signed), :thorough, edit rng), needs)
+  @reverse_each(needs, max_rounds, edit rng)
+  @follow_leads(needs, edit rng)
+}
+
+// From now on, searches start from the best layout that meets these deals, and keep them met.
+fn Findings.hold(edit self, deals: [Int]) {
+  claim @include(old self)
+
+  start = @leads.best_with(deals) else panic("a layout has been found that meets them")
+  @best = Draft.allowed_part(copy @best.shop, @layouts[start])
+  @held = copy deals
+  @is_hopeless = List.filled_by(@is_hopeless.size, deal => not @leads.has_met(deal))
+  @leads.hold(deals)
+}
+
 // Looks for a way to meet all the wanted deals, just as for one deal with all their conditions.
 pub fn Findings.try_together(edit self, needs: Needs, is_wanted: [Bool], edit rng: Rng) {
   proved require @are_for(needs)
@@ -262,7 +294,7 @@ fn Findings.reverse_each(edit self, needs: Needs, rounds: Int, edit rng: Rng) {
     tries_since_better += 1
     deal = turn % deal_count
     if @is_hopeless[deal] { continue }
-    other = reverse_decision(@best, needs, deal, edit rng) else {
+    other = reverse_decision(@best, needs.holding(@held), deal, edit rng) else {
       @is_hopeless[deal] = true
       continue
     }
@@ -284,7 +316,7 @@ fn Findings.keep(edit self, draft: Draft, needs: Needs) -> Bool {
   proved require @are_for(needs) and draft.shop == @best.shop
   claim @layouts == old @layouts + [finish(draft, needs)]
   claim @short_of_staples == old @short_of_staples and @is_hopeless == old @is_hopeless
-  claim @against_rules == old @against_rules
+  claim @against_rules == old @against_rules and @held == old @held
   claim @best == draft or @best == old @best
 
   @layouts.push(finish(draft, needs))
@@ -294,7 +326,7 @@ fn Findings.keep(edit self, draft: Draft, needs: Needs) -> Bool {
     total: total(draft, needs),
   })
 
-  is_better = total(draft, needs) > total(@best, needs)
+  is_better = @held.all(deal => met.has(deal)) and total(draft, needs) > total(@best, needs)
   if is_better { @best = draft }
   is_better
 }
@@ -304,13 +336,16 @@ fn total(draft: Draft, needs: Needs) -> Money { draft.earnings_with(needs.met_de
 spec fn asks_only_for(asked: Needs, needs: Needs, deal: Int) -> Bool {
   asked.staples.is_empty()
     and asked.demands == needs.demands
-    and every at, stance in asked.stances { (stance is :required) == (at == deal) }
+    and every at, stance in asked.stances {
+      (stance is :required) == (at == deal or needs.stances.get(at) == :required)
+    }
 }
 
 // A layout that does without the deal if `best` meets it, and otherwise one that meets it, if any
-// can be found. As a last resort, that may leave a staple short.
+// can be found. It meets the other deals that `needs` requires. As a last resort, it may leave a
+// staple short.
 fn reverse_decision(best: Draft, needs: Needs, deal: Int, edit rng: Rng) -> Draft? {
-  proved require needs.is_for(best.shop)
+  proved require needs.demands.size == needs.stances.size and not needs.stances.has(:ignored)
   claim if result is some(other) { other.shop == best.shop }
 
   // A deal that's met is searched for without its payment, or it would seem to cost nothing.
@@ -324,7 +359,7 @@ fn reverse_decision(best: Draft, needs: Needs, deal: Int, edit rng: Rng) -> Draf
   claim if result is some(other) { needs.meets(best, deal) or needs.meets(other, deal) }
 
   // It only gives up when every search has fallen short, even one of empty shelves that asked for
-  // this deal and nothing else.
+  // this deal and the required ones, and nothing else.
   claim if result is none {
     (any search.pack(start, asked, _) returned _ {
       start.shop == best.shop

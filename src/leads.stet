@@ -21,11 +21,14 @@ fn Mix.includes(self, other: Mix) -> Bool {
   true
 }
 
+fn Mix.has_all(self, deals: [Int]) -> Bool { deals.all(deal => @has_deal[deal]) }
+
 pub type Leads {
   payments: List<Money>,  // For each of the shop's deals.
   found: List<Mix> = [],
   missed: List<Mix> = [],
   tries_left: Int = max_tries,
+  held: List<Int> = [],  // The deals that every lead has to have.
 }
 
 pub fn Leads.new(take payments: List<Money>) -> Leads { Leads { payments } }
@@ -36,21 +39,38 @@ pub fn Leads.add_found(edit self, take mix: Mix) { @found.push(mix) }
 // No layout was found for this lead.
 pub fn Leads.add_missed(edit self, take lead: Mix) { @missed.push(lead) }
 
+// Starts again, among the sets that have these deals. What was found and missed is still known.
+pub fn Leads.hold(edit self, deals: [Int]) {
+  @held = copy deals
+  @tries_left = max_tries
+}
+
+// Which of the layouts that were added earns most, of those that meet these deals.
+pub fn Leads.best_with(self, deals: [Int]) -> Int? {
+  at = try @found.find_max_by(mix => (mix.has_all(deals), mix.total))
+  if @found[at].has_all(deals) { at } else { none }
+}
+
+// Whether a layout that was added meets this deal.
+pub fn Leads.has_met(self, deal: Int) -> Bool { @found.any(mix => mix.has_deal[deal]) }
+
 // The untried set that could matter most. It has one deal more than a set that was found, or one
 // fewer than a set that was missed, and is hoped to lose no sales.
 pub fn Leads.next(edit self) -> Mix? {
   if @tries_left == 0 { return none }
-  best = try @found.max_by(mix => mix.total)
-  runners_up = List.filled_by(@payments.size, deal => @runner_up(best, deal))
+  found = @found.filter(mix => mix.has_all(@held))
+  missed = @missed.filter(mix => mix.has_all(@held))
+  best = try found.max_by(mix => mix.total)
+  runners_up = List.filled_by(@payments.size, deal => @runner_up(found, best, deal))
 
   var choice: Mix? = none
   var most_gain = best.total.abs().mul_div(least_gain_percent, 100, :down)
     else panic("a fraction of an amount is in range")
   for deal, runner_up in runners_up {
     // A deal that has never been met has had its own search, and others won't make it easier.
-    if runner_up is none { continue }
+    if runner_up is none or @held.has(deal) { continue }
     neighbors =
-      @found.filter(mix => not mix.has_deal[deal]) + @missed.filter(mix => mix.has_deal[deal])
+      found.filter(mix => not mix.has_deal[deal]) + missed.filter(mix => mix.has_deal[deal])
     for mix in neighbors {
       lead = @reversed(mix, deal)
       gain = hoped_gain(lead, best, runners_up)
@@ -67,13 +87,11 @@ pub fn Leads.next(edit self) -> Mix? {
 
 // The most that's been earned with the opposite decision on this deal from the best one, which is
 // what the deal's cost is read from. None if the deal has never been met.
-fn Leads.runner_up(self, best: Mix, deal: Int) -> Money? {
+fn Leads.runner_up(self, found: [Mix], best: Mix, deal: Int) -> Money? {
   if best.has_deal[deal] {
-    @found
-      .map(mix => if mix.has_deal[deal] { mix.total - @payments[deal] } else { mix.total })
-      .max()
+    found.map(mix => if mix.has_deal[deal] { mix.total - @payments[deal] } else { mix.total }).max()
   } else {
-    @found.filter(mix => mix.has_deal[deal]).map(mix => mix.total).max()
+    found.filter(mix => mix.has_deal[deal]).map(mix => mix.total).max()
   }
 }
 

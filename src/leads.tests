@@ -34,3 +34,21 @@ test "a set isn't tried if it could change little, or has a deal that was never 
   leads.add_found(mix([false, true, false], 1_004))
   expect leads.next() is none
 }
+
+test "while a deal is held, only sets that have it are tried" {
+  var leads = three_deals(), tried = List<List<Bool>>()
+  leads.add_found(mix([false, true, true], 600))
+  leads.add_found(mix([true, false, true], 700))
+  leads.hold([2])
+  while leads.next() is some(lead) {
+    tried.push(lead.has_deal)
+    leads.add_missed(lead)
+  }
+
+  expect tried == [[true, true, true]]
+}
+
+test "the best layout that meets some deals needn't be the best of all" {
+  expect three_deals().best_with([]) == 0 and three_deals().best_with([2]) == 2
+  expect three_deals().best_with([1, 2]) is none
+}

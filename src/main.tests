@@ -151,6 +151,22 @@ fn kiosk_with_signed(payment: Str, value: Str) -> Text {
   kiosk.replace(`"payment": ` + payment, `"signed": ` + value + `, "payment": ` + payment)
 }
 
+test "a signed deal is honored, and an offer is priced without its space" with scenarios {
+  with_tool(() => {
+    output = run_command("", input: kiosk_with_signed("12", "true")).stdout
+    expect output.starts_with("Every 30 days this plan earns 106.57:")
+    expect output.lines().filter(line => line.contains(" (") or line.starts_with("  Pays "))[..6]
+      == [
+        "ACCEPT Summer cola (Fizz Ltd)",
+        "  Pays 15.00 and costs 10.00, so you gain 5.00.",
+        "SIGNED Crisp corner (Snack Co)",
+        "  Pays 12.00 but costs 22.35, so you lose 10.35.",
+        "DECLINE Party wall (Snack Co)",
+        "  Pays 200.00, but no way was found to meet it and keep the staples' minimum.",
+      ]
+  })
+}
+
 test "a deal isn't signed unless it says so, with true or false" with scenarios {
   with_tool(() => {
     expect run_command("", input: kiosk_with_signed("", "false"))

@@ -110,6 +110,23 @@ pub fn Needs.requiring(self, is_wanted: [Bool]) -> Needs {
   }
 }
 
+// These deals are required too.
+pub fn Needs.holding(self, deals: [Int]) -> Needs {
+  claim result.staples == @staples and result.demands == @demands
+  claim result.stances.size == @stances.size and every deal, stance in @stances {
+    result.stances[deal] == if deals.has(deal) { Stance.required } else { stance }
+  }
+
+  Needs {
+    ..self,
+    stances: List.filled_by(@stances.size, deal => if deals.has(deal) {
+      Stance.required
+    } else {
+      @stances[deal]
+    }),
+  }
+}
+
 pub fn Needs.ignoring_deals(self) -> Needs {
   Needs { ..self, stances: List.filled(@stances.size, Stance.ignored) }
 }

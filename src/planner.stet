@@ -196,7 +196,8 @@ pub fn plan(shop: Shop) -> Outcome {
   claim if succeeds {
     candidates.find called
       and (every candidates.find(_, _, _) returned findings { result.rests_on(findings) })
-      and every Findings.try_together(findings, _, _, _) returned _ { result.rests_on(findings) }
+      and (every Findings.try_together(findings, _, _, _) returned _ { result.rests_on(findings) })
+      and every Findings.honor_signed(findings, _, _) returned _ { result.rests_on(findings) }
   }
 
   shop.check_names()
@@ -206,19 +207,30 @@ pub fn plan(shop: Shop) -> Outcome {
   packed = search.pack(empty, needs, edit rng)
   check_staples(packed, needs)
 
+  // The shop is first planned as if nothing were signed. That shows which offers could be met but
+  // for the signed deals, and why the others can't.
+  var findings = candidates.find(packed, needs, edit rng), tried = List<List<Bool>>()
+  var judged = shop.with_nothing_signed()
+
   // A search for several deals may change the plan, and so which deals have to be tried together.
   // No set of them is tried twice, so this ends.
-  var findings = candidates.find(packed, needs, edit rng), tried = List<List<Bool>>()
   loop {
     invariant every Findings.try_together(earlier, _, _, _) returned _ { findings.include(earlier) }
+    invariant every Findings.honor_signed(earlier, _, _) returned _ { findings.include(earlier) }
     invariant every deals in tried {
       any search.improve(_, asked, _, _) returned _ { asked.asks_for(needs, deals) }
     }
 
-    outcome = decide(shop, findings)
-    is_wanted = outcome.untried_clash(tried) else return outcome
-    findings.try_together(needs, is_wanted, edit rng)
-    tried.push(is_wanted)
+    outcome = decide(judged, findings)
+    if outcome.untried_clash(tried) is some(is_wanted) {
+      findings.try_together(needs, is_wanted, edit rng)
+      tried.push(is_wanted)
+    } else if judged == shop {
+      return outcome
+    } else {
+      findings.honor_signed(needs, edit rng)
+      judged = shop
+    }
   }
 }
 

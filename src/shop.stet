@@ -112,6 +112,11 @@ pub fn Shop.signed_deals(self) -> List<Int> {
   signed
 }
 
+// The same shop, with every deal as an open offer.
+pub fn Shop.with_nothing_signed(self) -> Shop {
+  Shop { ..self, deals: @deals.map(offer => Deal { ..offer, signed: false }) }
+}
+
 // The fewest packs of this product that a plan may put out in all, if it has as many at eye level
 // as `stock` does.
 pub fn Product.minimum(self, stock: Stock, lift: Lift) -> Int {

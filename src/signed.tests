@@ -59,6 +59,38 @@ test "a signed deal that at least breaks even is a gain" {
   check_corner(0, "7.20", "Pays 0.00 but costs 4.80, so you lose 4.80.")
 }
 
+fn soap_shop(is_corner_signed: Bool, is_suds_signed: Bool) -> Shop {
+  var store = tea_shop(600, [
+    Deal { ..corner(1), signed: is_corner_signed },
+    Deal { ..offer("Suds", 4, [block("Soap", 2)]), signed: is_suds_signed },
+  ])
+  store.products += [goods("Gum", "sweets", 0.50, 0.2), goods("Soap", "household", 0.10, 0.2)]
+  store
+}
+
+test "an offer's cost doesn't count on a signed deal's space" {
+  before = planner.plan(soap_shop(false, false))
+  expect before.plan.total() == 16.60
+  expect before.verdicts[1] is :accepted(suds) and suds.cost() == 2.40
+
+  after = planner.plan(soap_shop(true, false))
+  expect after.plan.total() == 14.20
+  expect after.verdicts[1] is :costs_too_much(suds) and suds.cost() == 5.40
+  expect after.verdicts[0] is :signed(found)
+    and found.cost() == 3.40
+    and found.lost_payments == 4
+    and found.rules_out == [1]
+}
+
+test "each signed deal is weighed with the others still signed" {
+  outcome = planner.plan(soap_shop(true, true))
+  expect outcome.plan.layout.rows == [[run(1, 2), run(3, 2), run(0, 2)]]
+  expect outcome.plan.total() == 12.80
+  expect outcome.verdicts is [:signed(first), :signed(second)]
+    and first.cost() == 4.80
+    and second.cost() == 5.40
+}
+
 test "an offer that clashes with a signed deal is declined, however much it pays" {
   store = Shop {
     shelves: [shelf("Low", 500)],
