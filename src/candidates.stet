@@ -29,7 +29,7 @@ pub type Findings {
   pub readonly against_rules: List<Layout> = [],
   best: Draft,              // Where each further search starts.
   held: List<Int> = [],     // The deals that `best` has to meet, whatever they pay.
-  is_hopeless: List<Bool>,  // For each of the shop's deals.
+  is_hopeless: List<Bool>,  // For each deal, whether it's no use trying it the other way.
   leads: Leads,
 }
   claim @is_hopeless.size == @best.shop.deals.size
@@ -182,6 +182,31 @@ pub fn Findings.honor_signed(edit self, needs: Needs, edit rng: Rng) {
   @hold(signed)
   _ = @keep(search.improve(@best, needs.holding(signed), :thorough, edit rng), needs)
   @reverse_each(needs, max_rounds, edit rng)
+  @follow_leads(needs, edit rng)
+
+  // A lone signed deal has already been weighed with nothing else held.
+  if signed.size == 1 { return }
+  best = @leads.best_with(signed)
+  for deal in signed {
+    invariant @include(old self)
+
+    @release(needs, deal, edit rng)
+  }
+
+  @hold(signed)
+  if @leads.best_with(signed) != best { @reverse_each(needs, 1, edit rng) }
+}
+
+// For a signed deal's cost, searches as if it alone weren't signed, since its space might then go
+// to offers that it now rules out.
+fn Findings.release(edit self, needs: Needs, deal: Int, edit rng: Rng) {
+  proved require @are_for(needs)
+  claim @include(old self)
+
+  others = @best.shop.signed_deals().filter(other => other != deal)
+  @hold(others)
+  for other in others { @is_hopeless[other] = true }
+  @reverse_each(needs, 1, edit rng)
   @follow_leads(needs, edit rng)
 }
 

@@ -7,7 +7,7 @@ import ./misplaced { Misplaced, RuleKind }
 import ./needs { StapleAllowedNowhere, StapleFitsNowhere }
 import ./placing { Apart, OnlyOn, Rule, RuleGoods, Together }
 import ./plan { Plan }
-import ./planner { Outcome, StaplesDoNotFit, Verdict }
+import ./planner { Outcome, SignedDealNotMet, StaplesDoNotFit, Verdict }
 import ./printed { Printed, PrintedProduct, PrintedRun }
 import ./report
 import ./shop { Product, Shelf, Shop }
@@ -155,6 +155,25 @@ fn ruled_shop(seed: u64) -> Shop {
   if rng.chance(0.4) { store.max_shelves = rng.between(1, 2) }
   for _ in 0..rng.below(5) {
     if random_rule(store, edit rng) is some(rule) { store.placing.push(rule) }
+  }
+
+  store
+}
+
+// Up to five deals, of which about half are signed. Most could be met alone, or few of these shops
+// would have a plan.
+fn signed_shop(seed: u64) -> Shop {
+  var rng = random.new(seed ^ 1)
+  var store = if rng.chance(0.3) { ruled_shop(seed) } else { varied_shop(seed) }
+  grids = every_grid(store)
+  store.deals = List.filled_by(rng.between(1, 5), at => varied_deal(at, store.products, edit rng))
+  can_be_met = store.deals.map(
+    offer => grids.any(
+      grid => meets(store, grid, offer) and Worth.of(store, grid).sales is not none
+    )
+  )
+  for at, edit offer in store.deals {
+    offer.signed = rng.chance(if can_be_met[at] { 0.6 } else { 0.05 })
   }
 
   store
@@ -394,6 +413,15 @@ fn Worth.total(self) -> Int? { (try @sales) + @payments.sum(payment => payment e
 
 fn Worth.total_apart_from(self, deal: Int) -> Int? { (try @total()) - (@payments[deal] else 0) }
 
+// Whether it meets every signed deal, apart from the one that's released.
+fn Worth.honors(self, store: Shop, released: Int? = none) -> Bool {
+  for deal, offer in store.deals {
+    if offer.signed and deal != released and @payments[deal] is none { return false }
+  }
+
+  true
+}
+
 fn grid_of(store: Shop, layout: Layout) -> Grid {
   layout.rows.map(
     row => List.filled_by(
@@ -405,18 +433,25 @@ fn grid_of(store: Shop, layout: Layout) -> Grid {
 
 fn check(store: Shop) {
   worths = every_grid(store).map(grid => Worth.of(store, grid))
-  best = worths.filter_map(worth => worth.total()).max()
+  best = worths.filter(worth => worth.honors(store)).filter_map(worth => worth.total()).max()
   outcome = planner.plan(store) catch e {
-    expect best is none and e is StaplesDoNotFit(_) | StapleFitsNowhere(_) | StapleAllowedNowhere(_)
+    expect best is none
+    if worths.any(worth => worth.sales is not none) {
+      expect e is SignedDealNotMet(stuck) and is_truly_stuck(store, worths, stuck)
+    } else {
+      expect e is StaplesDoNotFit(_) | StapleFitsNowhere(_) | StapleAllowedNowhere(_)
+    }
+
     return
   }
 
   expect outcome.plan.total().units == best
   planned = Worth.of(store, grid_of(store, outcome.plan.layout))
-  expect planned.total() == best
+  expect planned.total() == best and planned.honors(store)
   for deal, verdict in outcome.verdicts {
-    expect (verdict is :accepted(_)) == (planned.payments[deal] is not none)
-    check_cost(worths, deal, verdict)
+    expect (verdict is :accepted(_) | :signed(_)) == (planned.payments[deal] is not none)
+    expect (verdict is :signed(_)) == store.deals[deal].signed
+    check_cost(store, worths, deal, verdict)
   }
 
   check_printed(store, outcome)
@@ -440,16 +475,39 @@ fn check_spare_width(store: Shop, outcome: Outcome) {
   }
 }
 
-fn check_cost(worths: [Worth], deal: Int, verdict: Verdict) {
+fn is_truly_stuck(store: Shop, worths: [Worth], stuck: SignedDealNotMet) -> Bool {
+  deal =
+    store.deals.find_where(offer => offer.signed and offer.name == stuck.name) else return false
   meeting = worths.filter(worth => worth.payments[deal] is not none)
-  best_with = meeting.filter_map(worth => worth.total_apart_from(deal)).max()
-  best_without =
-    worths.filter_map(worth => worth.total_apart_from(deal)).max() else panic("it has a plan")
+  stuck.obstacle
+    == if meeting.any(worth => worth.sales is not none) {
+      :other_signed_deals
+    } else if meeting.any(worth => worth.keeps_placing) {
+      :staples
+    } else if meeting.is_empty() {
+      :shelves
+    } else {
+      :placing_rules
+    }
+}
+
+fn check_cost(store: Shop, worths: [Worth], deal: Int, verdict: Verdict) {
+  meeting = worths.filter(worth => worth.payments[deal] is not none)
+  has_plan = meeting.any(worth => worth.sales is not none)
+  best_with = meeting
+    .filter(worth => worth.honors(store))
+    .filter_map(worth => worth.total_apart_from(deal))
+    .max()
+  best_without = worths
+      .filter(worth => worth.honors(store, released: deal))
+      .filter_map(worth => worth.total_apart_from(deal))
+      .max()
+    else panic("it has a plan")
   match verdict {
-    :accepted(found) | :costs_too_much(found) =>
+    :accepted(found) | :costs_too_much(found) | :signed(found) =>
       expect best_with == best_without - found.cost().units
-    :signed(_) | :against_signed_deals => panic("none of these shops has a signed deal")
-    :needs_staple_space => expect best_with is none and meeting.any(worth => worth.keeps_placing)
+    :against_signed_deals => expect best_with is none and has_plan
+    :needs_staple_space => expect not has_plan and meeting.any(worth => worth.keeps_placing)
     :against_placing_rules =>
       expect not meeting.is_empty() and not meeting.any(worth => worth.keeps_placing)
     :does_not_fit => expect meeting.is_empty()
@@ -481,9 +539,10 @@ fn check_printed(store: Shop, outcome: Outcome) {
   expect printed.deals.size == store.deals.size
   for at, offer in store.deals {
     shown = printed.deals[at]
-    expect shown.is_accepted == meets(store, grid, offer)
+    expect (shown.heading != "DECLINE") == meets(store, grid, offer)
+    expect (shown.heading == "SIGNED") == offer.signed
     expect shown.payment == offer.payment.units * 30 / offer.every_days
-    if outcome.verdicts[at] is :accepted(found) | :costs_too_much(found) {
+    if outcome.verdicts[at] is :accepted(found) | :costs_too_much(found) | :signed(found) {
       cost = found.cost().units
       expect shown.cost == cost and shown.parts.sum() == cost and shown.gain == shown.payment - cost
     } else {
@@ -523,6 +582,11 @@ test "so do other shelves, unbranded goods, the owner's minimums and other inter
 test "so do shops with placing rules, whose deals are blamed on the right thing" (seed: u64) {
   set_time_limit(120s)
   check(ruled_shop(seed))
+}
+
+test "so do shops with signed deals, which only go without a plan if they have none" (seed: u64) {
+  set_time_limit(120s)
+  check(signed_shop(seed))
 }
 
 fn layout_of(store: Shop, grid: Grid) -> Layout {

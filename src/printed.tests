@@ -11,7 +11,7 @@ pub data Printed {
 }
 
 // `gain` is negative for a loss. It and `cost` are none if no way was found to meet the deal.
-pub data PrintedDeal { is_accepted: Bool, payment: Int, cost: Int?, gain: Int?, parts: List<Int> }
+pub data PrintedDeal { heading: Text, payment: Int, cost: Int?, gain: Int?, parts: List<Int> }
 
 pub data PrintedRun { from_mm: Int, to_mm: Int, name: Text, facings: Int, high: Int, deep: Int }
 
@@ -25,7 +25,7 @@ pub fn Printed.read(report: Str) -> Printed {
     sales: amount_after(sections[0], ": ") else panic("there are sales"),
     payments: amount_after(sections[0], "sales and ") else panic("there are payments"),
     deals: sections
-      .filter(section => section.starts_with("ACCEPT ") or section.starts_with("DECLINE "))
+      .filter(section => section.cut(' ').0 is "ACCEPT" | "DECLINE" | "SIGNED")
       .map(section => read_deal(section)),
     shelves: sections
       .filter(section => section.starts_with("SHELF "))
@@ -39,13 +39,13 @@ pub fn Printed.read(report: Str) -> Printed {
 fn read_deal(section: Str) -> PrintedDeal {
   reason = section.lines().first_where(line => line.starts_with("  Pays ")) else panic("it has one")
   PrintedDeal {
-    is_accepted: section.starts_with("ACCEPT "),
+    heading: section.cut(' ').0,
     payment: amount_after(reason, "Pays ") else panic("there's a payment"),
     cost: amount_after(reason, "costs "),
     gain: if reason.ends_with("gain nothing.") {
       0
     } else {
-      amount_after(reason, "you gain ") else amount_after(reason, "would lose ").map(loss => -loss)
+      amount_after(reason, "you gain ") else amount_after(reason, "lose ").map(loss => -loss)
     },
     parts: section.lines()
       .filter(line => line.starts_with("    "))
