@@ -192,6 +192,17 @@ pub fn plan(shop: Shop) -> Outcome {
     }
   }
 
+  // Likewise, an offer is only declined for the signed deals after a search for it and all of them.
+  claim if succeeds {
+    any Needs.of(_) returned needs {
+      every deal, verdict in result.verdicts {
+        verdict is not :against_signed_deals or any search.improve(_, asked, _, _) returned _ {
+          asked.asks_for(needs, shop.signed_with(deal))
+        }
+      }
+    }
+  }
+
   // Nothing that the search found is left out.
   claim if succeeds {
     candidates.find called
@@ -222,7 +233,7 @@ pub fn plan(shop: Shop) -> Outcome {
     }
 
     outcome = decide(judged, findings)
-    if outcome.untried_clash(tried) is some(is_wanted) {
+    if outcome.untried_clash(judged, tried) is some(is_wanted) {
       findings.try_together(needs, is_wanted, edit rng)
       tried.push(is_wanted)
     } else if judged == shop {
@@ -234,21 +245,35 @@ pub fn plan(shop: Shop) -> Outcome {
   }
 }
 
-// A deal that's declined for ruling out others and all the accepted deals, if they haven't yet been
-// tried together.
-fn Outcome.untried_clash(self, tried: [List<Bool>]) -> List<Bool>? {
+// Some deals that a verdict takes to clash, if they haven't yet been tried together.
+fn Outcome.untried_clash(self, shop: Shop, tried: [List<Bool>]) -> List<Bool>? {
   claim if result is none {
     every deal, verdict in @verdicts {
-      not verdict.blames_other_deals() or tried.has(@plan.accepted_with(deal))
+      (not verdict.blames_other_deals() or tried.has(@plan.accepted_with(deal)))
+        and (verdict is not :against_signed_deals or tried.has(shop.signed_with(deal)))
     }
   }
 
   for deal, verdict in @verdicts {
-    is_wanted = @plan.accepted_with(deal)
-    if verdict.blames_other_deals() and not tried.has(is_wanted) { return is_wanted }
+    is_wanted = match verdict {
+      :costs_too_much(_) if verdict.blames_other_deals() => @plan.accepted_with(deal)
+      :against_signed_deals => shop.signed_with(deal)
+      :signed(found) if not found.rules_out.is_empty() => @with_ruled_out(found)
+      else => continue
+    }
+
+    if not tried.has(is_wanted) { return is_wanted }
   }
 
   none
+}
+
+// The signed deal that has this tradeoff, and all the deals that would be met without it.
+fn Outcome.with_ruled_out(self, found: Tradeoff) -> List<Bool> {
+  var is_wanted = copy @plan.is_accepted
+  for deal in found.brings_in { is_wanted[deal] = false }
+  for deal in found.rules_out { is_wanted[deal] = true }
+  is_wanted
 }
 
 // Picks the best of the layouts that have been found and honor the signed deals, and weighs each

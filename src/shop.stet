@@ -112,6 +112,14 @@ pub fn Shop.signed_deals(self) -> List<Int> {
   signed
 }
 
+// For each of the shop's deals, whether it's signed or is this one.
+pub fn Shop.signed_with(self, deal: Int) -> List<Bool> {
+  claim result.size == @deals.size
+  claim every at, is_included in result { is_included == (at == deal or @deals[at].signed) }
+
+  List.filled_by(@deals.size, at => at == deal or @deals[at].signed)
+}
+
 // The same shop, with every deal as an open offer.
 pub fn Shop.with_nothing_signed(self) -> Shop {
   Shop { ..self, deals: @deals.map(offer => Deal { ..offer, signed: false }) }

@@ -1,6 +1,6 @@
 // Deals that fit together are accepted together, even if that takes a very different layout.
 import random
-import ./deal { Condition, Goods, Percent, Share }
+import ./deal { Condition, Deal, Goods, Percent, Share }
 import ./planner
 import ./samples { block, branded, eye_level, offer }
 import ./shop { Margin, Millimeters, Name, Product, Rate, Shelf, Shop }
@@ -118,4 +118,23 @@ test "deals that one layout meets are all accepted" {
   set_time_limit(120s)
   outcome = planner.plan(shop_where_all_fit(u64(each(0..20))))
   expect outcome.verdicts.all(verdict => verdict is :accepted(_))
+}
+
+test "offers that fit beside the signed deals are all accepted" {
+  set_time_limit(120s)
+  var store = shop_where_all_fit(u64(each(0..4)))
+  for at, edit deal in store.deals {
+    if at % 2 == 0 { deal = Deal { ..deal, payment: 0, signed: true } }
+  }
+
+  expect planner.plan(store).verdicts.all(verdict => verdict is :accepted(_) | :signed(_))
+}
+
+test "signed deals that only just fit are honored though they pay nothing, but not if they clash" {
+  var store = tight_shop(894)
+  for edit deal in store.deals { deal = Deal { ..deal, payment: 0, signed: true } }
+  expect planner.plan(store).plan.total() == 79.28
+
+  store.shelves[1].width_mm = 893
+  expect planner.plan(store) fails planner.SignedDealNotMet { obstacle: :other_signed_deals, .. }
 }
