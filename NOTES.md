@@ -48,8 +48,8 @@
 - A signed deal's cost is worked out as if it alone weren't signed, so it can include offers that it
   rules out, but never another signed deal.
 - An offer is declined for my signed deals only if a plan was found that meets it by dropping one.
-- When my signed deals can't all be honored, I'm told of the first that no plan meets. If each can be
-  met, I'm told of the first that's dropped by the plan that meets most of them.
+- When my signed deals can't all be honored, I'm told of the first that no plan meets together with
+  those before it. Ones that only just fit may be refused, so long as I'm told that no way was found.
 - A layout of my own needn't honor my signed deals. It's paid for those that it meets.
 - The same packs count toward every deal that they meet, and toward a staple's minimum too.
 - A share of a category that isn't on display is never met.

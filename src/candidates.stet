@@ -20,6 +20,10 @@ const max_rounds = 3
 // Most leads come to nothing, and most that fit do so within a few hundred steps.
 const lead_steps_per_shelf = 500
 
+// A search can miss a tight fit, and missing one for the signed deals leaves the owner with no
+// plan.
+const tries_per_signed_deal = 8
+
 // Each of `layouts` has every staple's minimum. Each of `short_of_staples` meets a deal, for which
 // no way was found that keeps the staples too. All those keep the placing rules. Each of
 // `against_rules` meets a deal, for which no way was found that keeps them.
@@ -171,12 +175,12 @@ pub fn Findings.honor_signed(edit self, needs: Needs, edit rng: Rng) {
   proved require @are_for(needs)
   claim @include(old self) and @are_for(needs)
 
+  // They're added one at a time, so that the one that's stuck can be named.
   signed = @best.shop.signed_deals()
-  if @leads.best_with(signed) is none {
-    required = needs.holding(signed)
-    other = meet_required(@best, required, edit rng) else return
-    if required.shortfall_mm(other) > 0 { return }
-    _ = @keep(other, needs)
+  for at, deal in signed {
+    invariant @include(old self)
+
+    if not @meet_beside(needs, signed[..at], deal, edit rng) { return }
   }
 
   @hold(signed)
@@ -195,6 +199,32 @@ pub fn Findings.honor_signed(edit self, needs: Needs, edit rng: Rng) {
 
   @hold(signed)
   if @leads.best_with(signed) != best { @reverse_each(needs, 1, edit rng) }
+}
+
+// Makes sure of a layout that meets this deal and the earlier ones, which one meets already.
+// Returns false if none can be found.
+fn Findings.meet_beside(edit self, needs: Needs, earlier: [Int], deal: Int, edit rng: Rng) -> Bool {
+  proved require @are_for(needs)
+  claim @include(old self)
+
+  wanted = earlier + [deal]
+  if @leads.best_with(wanted) is not none { return true }
+
+  @hold(earlier)
+  required = needs.holding(wanted)
+  for _ in 0..tries_per_signed_deal {
+    invariant @include(old self)
+
+    other = meet_required(@best, required, edit rng) else continue
+    if required.shortfall_mm(other) == 0 {
+      _ = @keep(other, needs)
+      return true
+    }
+
+    @short_of_staples.push(other.to_layout())
+  }
+
+  false
 }
 
 // For a signed deal's cost, searches as if it alone weren't signed, since its space might then go

@@ -479,6 +479,10 @@ fn is_truly_stuck(store: Shop, worths: [Worth], stuck: SignedDealNotMet) -> Bool
   deal =
     store.deals.find_where(offer => offer.signed and offer.name == stuck.name) else return false
   meeting = worths.filter(worth => worth.payments[deal] is not none)
+  first_ones = Shop { ..store, deals: copy store.deals[..deal + 1] }
+  fits = worths.filter(worth => worth.sales is not none)
+  expect not fits.any(worth => worth.honors(first_ones))
+  expect fits.any(worth => worth.honors(first_ones, released: deal))
   stuck.obstacle
     == if meeting.any(worth => worth.sales is not none) {
       :other_signed_deals

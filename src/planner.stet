@@ -382,25 +382,21 @@ fn obstacle(shop: Shop, offer: Deal, findings: Findings) -> Verdict {
   }
 }
 
-// The first signed deal that none of the plans meets, or else one that the closest of them drops.
+// The first signed deal that no plan meets together with those before it. Every plan drops one.
 fn stuck_deal(shop: Shop, plans: [Plan], findings: Findings) -> SignedDealNotMet {
   proved require every plan in plans { plan.is_sound(shop) }
 
-  for deal, offer in shop.deals {
-    if not offer.signed or plans.any(plan => plan.is_accepted[deal]) { continue }
-    return SignedDealNotMet {
-      name: offer.name,
-      obstacle: match obstacle(shop, offer, findings) {
-        :needs_staple_space => :staples
-        :against_placing_rules => :placing_rules
-        else => :shelves
-      },
-    }
+  deal = plans.map(plan => plan.dropped_deals(shop)[0]).max() else panic("there's a plan")
+  offer = shop.deals[deal]
+  SignedDealNotMet {
+    name: offer.name,
+    obstacle: match obstacle(shop, offer, findings) {
+      _ if plans.any(plan => plan.is_accepted[deal]) => :other_signed_deals
+      :needs_staple_space => :staples
+      :against_placing_rules => :placing_rules
+      else => :shelves
+    },
   }
-
-  dropped = plans.map(plan => plan.dropped_deals(shop)).min_by(deals => deals.size)
-    else panic("there's a plan")
-  SignedDealNotMet { name: shop.deals[dropped[0]].name, obstacle: :other_signed_deals }
 }
 
 fn check_staples(draft: Draft, needs: Needs) {

@@ -131,14 +131,15 @@ test "there's no plan if a signed deal needs more shelf, a staple's space or a r
   expect planner.plan(store) fails SignedDealNotMet { name: "Corner", obstacle: :placing_rules }
 }
 
-test "there's no plan if signed deals clash, and one that's in the clash is named" {
+test "there's no plan if signed deals clash, and the later one of the clash is named" {
   store = tea_shop(400, [
     signed(offer("Any tea", 1, [block("Tea", 1)])),
-    signed(corner(3)),
+    signed(corner(each(0, 900))),
     signed(offer("Tea wall", 9, [block("Tea", 3)])),
+    signed(offer("Any crisps", 1, [block("Crisps", 1)])),
   ])
   expect planner.plan(store) fails SignedDealNotMet {
-    name: "Corner" | "Tea wall",
+    name: "Tea wall",
     obstacle: :other_signed_deals,
   }
 }

@@ -1,5 +1,6 @@
 // Staples and deals that fit are found room for, even if the placing rules leave few ways to do it.
 import random
+import ./deal { Deal }
 import ./placing { Apart, Rule, RuleGoods, Together }
 import ./planner
 import ./samples { block, branded, offer, product, shelf }
@@ -55,4 +56,11 @@ test "deals that fit in the zones beside the staples are all accepted" {
   set_time_limit(120s)
   outcome = planner.plan(zoned_shop(u64(each(0..6)), 3))
   expect outcome.verdicts.all(verdict => verdict is :accepted(_))
+}
+
+test "signed deals that fit in the zones are found room for, though they pay nothing" {
+  set_time_limit(120s)
+  var store = zoned_shop(u64(each(0..2)), 4)
+  for edit deal in store.deals { deal = Deal { ..deal, payment: 0, signed: true } }
+  expect planner.plan(store).verdicts.all(verdict => verdict is :signed(_))
 }
