@@ -83,6 +83,9 @@ pub fn find(packed: Draft, needs: Needs, edit rng: Rng) -> Findings {
     }
   }
 
+  // No such search is held to another deal, even a signed one.
+  claim before reverse_decision(_, asked, _, _) { asked == needs }
+
   // Some layout meets each deal, unless the search for one gave up.
   claim every deal in 0..packed.shop.deals.size {
     result.meet(packed.shop, deal) or reverse_decision(_, _, deal, _) returned none
@@ -175,6 +178,11 @@ pub fn Findings.honor_signed(edit self, needs: Needs, edit rng: Rng) {
   proved require @are_for(needs)
   claim @include(old self) and @are_for(needs)
 
+  // There's always a search, and it keeps the staples.
+  claim any search.improve(_, asked, _, _) returned _ {
+    asked.demands == needs.demands and asked.staples == needs.staples
+  }
+
   // They're added one at a time, so that the one that's stuck can be named.
   signed = @best.shop.signed_deals()
   for at, deal in signed {
@@ -206,14 +214,17 @@ pub fn Findings.honor_signed(edit self, needs: Needs, edit rng: Rng) {
 fn Findings.meet_beside(edit self, needs: Needs, earlier: [Int], deal: Int, edit rng: Rng) -> Bool {
   proved require @are_for(needs)
   claim @include(old self)
+  claim result
+    or any search.improve(_, asked, _, _) returned _ { asked == needs.holding(earlier + [deal]) }
 
   wanted = earlier + [deal]
   if @leads.best_with(wanted) is not none { return true }
 
   @hold(earlier)
   required = needs.holding(wanted)
-  for _ in 0..tries_per_signed_deal {
+  for tries in 0..tries_per_signed_deal {
     invariant @include(old self)
+    invariant tries == 0 or any search.improve(_, asked, _, _) returned _ { asked == required }
 
     other = meet_required(@best, required, edit rng) else continue
     if required.shortfall_mm(other) == 0 {

@@ -303,10 +303,7 @@ fn decide(shop: Shop, findings: Findings) -> Outcome {
 
   claim if succeeds { result.rests_on(findings) }
 
-  plans = findings.layouts.map(layout => Plan.of(shop, layout) catch _ {
-    panic("the search only makes layouts that keep the rules")
-  })
-
+  plans = value_each(shop, findings.layouts)
   for layout in findings.short_of_staples {
     if not only_lacks_staples(shop, layout) {
       panic("a layout is only set aside for a short staple")
@@ -319,15 +316,13 @@ fn decide(shop: Shop, findings: Findings) -> Outcome {
     }
   }
 
-  compared = plans.filter(plan => plan.honors_signed(shop))
-  dropping_signed = plans.filter(plan => not plan.honors_signed(shop))
+  (compared, dropping_signed) = split_by_signed(shop, plans)
   if compared.is_empty() { fail stuck_deal(shop, plans, findings) }
 
   chosen = compared[tradeoff.best_of(compared)]
   verdicts = List.filled_by(shop.deals.size, deal => {
     if shop.deals[deal].signed {
-      honoring_others = plans.filter(plan => plan.honors_signed(shop, released: deal))
-      return Verdict.signed(tradeoff.weigh_signed(shop, deal, honoring_others, chosen))
+      return Verdict.signed(cost_of_signed(shop, deal, compared, dropping_signed, chosen))
     }
 
     match tradeoff.weigh(shop, deal, compared, chosen) {
@@ -346,6 +341,59 @@ fn decide(shop: Shop, findings: Findings) -> Outcome {
     short_of_staples: findings.short_of_staples,
     against_rules: findings.against_rules,
   }
+}
+
+fn value_each(shop: Shop, layouts: [Layout]) -> List<Plan> {
+  claim are_valued(shop, result)
+  claim result.size == layouts.size and every at, plan in result { plan.layout == layouts[at] }
+
+  layouts.map(layout => Plan.of(shop, layout) catch _ {
+    panic("the search only makes layouts that keep the rules")
+  })
+}
+
+// The plans that honor every signed deal, and the rest.
+fn split_by_signed(shop: Shop, plans: [Plan]) -> (List<Plan>, List<Plan>) {
+  proved require are_valued(shop, plans)
+  claim are_valued(shop, result.0) and are_valued(shop, result.1)
+  claim every plan in result.0 { plans.has(plan) and keeps_contracts(shop, plan.layout, none) }
+  claim every plan in result.1 { not keeps_contracts(shop, plan.layout, none) }
+  claim every plan in plans { result.0.has(plan) or result.1.has(plan) }
+
+  var honoring = List<Plan>(), dropping = List<Plan>()
+  for plan in plans {
+    if plan.honors_signed(shop) { honoring.push(plan) } else { dropping.push(plan) }
+  }
+
+  (honoring, dropping)
+}
+
+spec fn are_valued(shop: Shop, plans: [Plan]) -> Bool {
+  every plan in plans { plan.is_sound(shop) and plan.counts_its_stock(shop) }
+}
+
+fn cost_of_signed(
+  shop: Shop,
+  deal: Int,
+  compared: [Plan],
+  dropping_signed: [Plan],
+  chosen: Plan,
+) -> Tradeoff {
+  proved require shop.deals.get(deal)?.signed == true
+  proved require are_valued(shop, compared) and are_valued(shop, dropping_signed)
+  proved require compared.has(chosen) and keeps_contracts(shop, chosen.layout, none)
+  proved require every plan in compared { plan.total() <= chosen.total() }
+  proved require every plan in dropping_signed { not keeps_contracts(shop, plan.layout, none) }
+  claim result.payment == shop.deals[deal].period_payment() and result.cost() >= 0
+  claim result.adds_up(shop)
+    and result.is_weighed_among(
+      compared + dropping_signed.filter(other => keeps_contracts(shop, other.layout, deal)),
+      deal,
+    )
+
+  dropping_it = dropping_signed.filter(plan => plan.honors_signed(shop, released: deal))
+  prove dropping_it == dropping_signed.filter(other => keeps_contracts(shop, other.layout, deal))
+  tradeoff.weigh_signed(shop, deal, compared + dropping_it, chosen)
 }
 
 fn only_lacks_staples(shop: Shop, layout: Layout) -> Bool {
@@ -385,6 +433,22 @@ fn obstacle(shop: Shop, offer: Deal, findings: Findings) -> Verdict {
 // The first signed deal that no plan meets together with those before it. Every plan drops one.
 fn stuck_deal(shop: Shop, plans: [Plan], findings: Findings) -> SignedDealNotMet {
   proved require every plan in plans { plan.is_sound(shop) }
+
+  // It's a signed deal, and what's blamed is what would be for an offer.
+  claim any deal, offer in shop.deals {
+    offer.signed
+      and offer.name == result.name
+      and result.obstacle
+        == if any plan in plans { plan.meets(deal) } {
+          Obstacle.other_signed_deals
+        } else if not none_meets(findings.short_of_staples, shop, offer) {
+          Obstacle.staples
+        } else if not none_meets(findings.against_rules, shop, offer) {
+          Obstacle.placing_rules
+        } else {
+          Obstacle.shelves
+        }
+  }
 
   deal = plans.map(plan => plan.dropped_deals(shop)[0]).max() else panic("there's a plan")
   offer = shop.deals[deal]
