@@ -199,11 +199,7 @@ pub fn Findings.honor_signed(edit self, needs: Needs, edit rng: Rng) {
   // A lone signed deal has already been weighed with nothing else held.
   if signed.size == 1 { return }
   best = @leads.best_with(signed)
-  for deal in signed {
-    invariant @include(old self)
-
-    @release(needs, deal, edit rng)
-  }
+  for deal in signed { @release(needs, deal, edit rng) }
 
   @hold(signed)
   if @leads.best_with(signed) != best { @reverse_each(needs, 1, edit rng) }
@@ -223,7 +219,6 @@ fn Findings.meet_beside(edit self, needs: Needs, earlier: [Int], deal: Int, edit
   @hold(earlier)
   required = needs.holding(wanted)
   for tries in 0..tries_per_signed_deal {
-    invariant @include(old self)
     invariant tries == 0 or any search.improve(_, asked, _, _) returned _ { asked == required }
 
     other = meet_required(@best, required, edit rng) else continue
