@@ -1,7 +1,7 @@
 #!/usr/bin/env python3
 # Measures how far a deal's cost moves when only the order of the products changes, and checks that
 # against the limits that README.md gives. It runs the built program, $PROGRAM, for about
-# 30 minutes on four cores.
+# 45 minutes on four cores.
 import json
 import os
 import random
@@ -84,7 +84,14 @@ def shop_with_placing_rules(rng):
     return shop
 
 
-# The plan's total, and the cost of each deal that has one. None if the staples don't fit.
+# A third of the deals are signed, or one more, and at least one.
+def with_signed_deals(shop, rng):
+    for deal in rng.sample(shop["deals"], max(1, len(shop["deals"]) // 3 + rng.randint(0, 1))):
+        deal["signed"] = True
+    return shop
+
+
+# The plan's total, and the cost of each deal that has one. None if there's no plan.
 def figures(shop):
     run = subprocess.run([os.environ["PROGRAM"]], input=json.dumps(shop), text=True,
                          capture_output=True)
@@ -92,7 +99,7 @@ def figures(shop):
         return None
     run.check_returncode()
     report = run.stdout.replace(",", "")
-    costs = re.findall(r"^(?:ACCEPT|DECLINE) (\w+).*\n(?:  Asks.*\n)+.* costs (\S+)", report, re.M)
+    costs = re.findall(r"^(?:ACCEPT|DECLINE|SIGNED) (\w+).*\n(?:  Asks.*\n)+.* costs (\S+)", report, re.M)
     return float(re.search(r"earns (\S+):", report)[1]), {name: float(cost) for name, cost in costs}
 
 
@@ -121,6 +128,8 @@ def check(label, make_shop, shop_count):
 
 
 if __name__ == "__main__":
+    check("signed large deals", lambda rng: with_signed_deals(shop_with_large_deals(rng), rng), 150)
+    check("signed deals", lambda rng: with_signed_deals(generated_shop(rng, 8, 38, 6), rng), 50)
     check("large deals", shop_with_large_deals, 300)
     check("placing rules", shop_with_placing_rules, 150)
 

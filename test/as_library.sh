@@ -8,7 +8,7 @@ cd app
 stet add "$project" corner/shelf_claims
 cat > src/main.stet <<'END'
 import io
-import corner/shelf_claims { Apart, Layout, OnlyOn, Plan, RuleGoods, Shop, Together }
+import corner/shelf_claims { Apart, Layout, OnlyOn, Plan, RuleGoods, Shop, SignedDealNotMet, Together }
 
 fn main() {
   store = Shop.from_json(io.read_stdin())
@@ -21,6 +21,17 @@ fn main() {
 
   Console.print("{Plan.of(store, Layout { rows: outcome.plan.layout.rows }).total()}")
   Console.print(shelf_claims.report(store, outcome).trim_end())
+
+  var bound = copy store
+  bound.deals[1].signed = true
+  if shelf_claims.plan(bound).verdicts is [:accepted(offered), :signed(running), _] {
+    Console.print("the offer costs {offered.cost()}, and the signed deal {running.cost()}")
+  }
+
+  bound.deals[2].signed = true
+  _ = shelf_claims.plan(bound) catch SignedDealNotMet(stuck) {
+    Console.print("{stuck.name} is stuck on {stuck.obstacle.name}")
+  }
 
   var ruled = Shop { ..store, max_shelves: 1 }
   ruled.shelves[0].chilled = true
@@ -45,6 +56,8 @@ stet run src/main.stet < "$project/examples/kiosk.json" > out
   echo 'Crisp corner pays 12.00 but costs 22.35'
   echo '116.92'
   cat "$project/examples/kiosk.txt"
+  echo 'the offer costs 10.00, and the signed deal 22.35'
+  echo 'Party wall is stuck on staples'
   echo '[2]'
   echo 'Tea breaks storage'
 } | diff - out

@@ -1,6 +1,7 @@
 #!/usr/bin/env python3
-# Runs the built program, $PROGRAM, on a shop of a real size, on the same with the most placing rules,
-# and on one with the largest figures, and checks the printed plans against the rules.
+# Runs the built program, $PROGRAM, on a shop of a real size, on the same with the most placing rules
+# or with signed deals, and on one with the largest figures, and checks the printed plans against the
+# rules.
 import json
 import os
 import random
@@ -71,6 +72,13 @@ def extreme_shop():
     return dict(shelves=shelves, products=products, deals=deals, eye_level_lift_percent=100)
 
 
+# These deals are signed, and pay nothing.
+def signed(shop, *deals):
+    for at in deals:
+        shop["deals"][at].update(signed=True, payment=0)
+    return shop
+
+
 # Each shelf with its facings from left to right, as (product, packs) pairs.
 def read_shelves(shop, report):
     products = {product["name"]: product for product in shop["products"]}
@@ -94,7 +102,7 @@ def money(text):
     return Decimal(text.replace(",", ""))
 
 
-# Returns whether each deal was accepted.
+# Returns whether each deal was met.
 def check(shop):
     report = subprocess.run([os.environ["PROGRAM"]], input=json.dumps(shop), text=True,
                             stdout=subprocess.PIPE, check=True).stdout
@@ -111,7 +119,9 @@ def check(shop):
     assert money(re.search(r"(\S+) from sales", report)[1]) == sum(printed)
 
     met = [all(is_met(each, shelves) for each in deal["conditions"]) for deal in shop["deals"]]
-    assert met == [word == "ACCEPT" for word in re.findall("^(ACCEPT|DECLINE) ", report, re.M)]
+    headings = re.findall("^(ACCEPT|DECLINE|SIGNED) ", report, re.M)
+    assert met == [word != "DECLINE" for word in headings]
+    assert [deal.get("signed", False) for deal in shop["deals"]] == [word == "SIGNED" for word in headings]
     counted = money(re.search(r"(\S+) from deals", report)[1])
     assert counted == sum(deal["payment"] for deal, is_paid in zip(shop["deals"], met) if is_paid)
     return met
@@ -119,4 +129,6 @@ def check(shop):
 
 assert set(check(real_shop())) == {True, False}
 assert set(check(ruled_shop())) == {True, False}
+assert set(check(signed(real_shop(), 1, 3))) == {True, False}
 assert check(extreme_shop()) == [True]
+assert check(signed(extreme_shop(), 0)) == [True]
