@@ -22,7 +22,7 @@ const lead_steps_per_shelf = 500
 
 // A search can miss a tight fit, and missing one for the signed deals leaves the owner with no
 // plan.
-const tries_per_signed_deal = 8
+const tries_per_signed_deal = 4
 
 // Each of `layouts` has every staple's minimum. Each of `short_of_staples` meets a deal, for which
 // no way was found that keeps the staples too. All those keep the placing rules. Each of
