@@ -24,9 +24,9 @@ const lead_steps_per_shelf = 500
 // plan.
 const tries_per_signed_deal = 4
 
-// Each of `layouts` has every staple's minimum. Each of `short_of_staples` meets a deal, for which
-// no way was found that keeps the staples too. All those keep the placing rules. Each of
-// `against_rules` meets a deal, for which no way was found that keeps them.
+// Each of `layouts` has every staple's minimum. Each of `short_of_staples` meets a deal and any
+// held ones, for which no way was found that keeps the staples too. All those keep the placing
+// rules. Each of `against_rules` meets a deal, for which no way was found that keeps them.
 pub type Findings {
   pub readonly layouts: List<Layout>,
   pub readonly short_of_staples: List<Layout> = [],
@@ -34,7 +34,7 @@ pub type Findings {
   best: Draft,              // Where each further search starts.
   held: List<Int> = [],     // The deals that `best` has to meet, whatever they pay.
   is_hopeless: List<Bool>,  // For each deal, whether it's no use trying it the other way.
-  leads: Leads,
+  leads: Leads,             // It's told of each of `layouts`, in order.
 }
   claim @is_hopeless.size == @best.shop.deals.size
 
