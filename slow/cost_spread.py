@@ -1,7 +1,7 @@
 #!/usr/bin/env python3
 # Measures how far a deal's cost moves when only the order of the products changes, and checks that
 # against the limits that README.md gives. It runs the built program, $PROGRAM, for about
-# 75 minutes on four cores.
+# 80 minutes on four cores.
 import json
 import os
 import random
