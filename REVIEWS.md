@@ -69,3 +69,87 @@ staples, conditions and totals, and that the lines under a deal add up.
 - Rules that forbid nothing, on 18 shops, and broken layouts of my own, from another project.
 - Time. Six shelves with 30 deals took 8 s, and 56 s with ten of them signed. Two 10 m shelves of 1 mm
   packs, with the largest figures, took 140 s and added up. I didn't try lists near 100,000 entries.
+
+## 2027-01-09, a second look: larger shops with placing rules, and goods sold at a loss
+
+The program is the same as in the review above.
+
+### Bug 1: no plan for staples that need 60% of each shelf, if each category has to be on one shelf
+
+There are 18 shelves of three heights, and 18 categories of six staples. Each staple needs one facing.
+One pack in each category is as tall as "its" shelf allows, less 20 mm. This prints the shop:
+
+    import json
+    heights = [200, 300, 400] * 6
+    print(json.dumps(dict(
+        shelves=[dict(name=f"S{i}", width_mm=1000, height_mm=h, depth_mm=400)
+                 for i, h in enumerate(heights)],
+        products=[dict(name=f"P{i}-{j}", category=f"C{i}", width_mm=100,
+                       height_mm=h - 20 if j == 0 else 150, depth_mm=100, margin=0.5,
+                       sold_per_day=0.4, restock_days=10, staple=True)
+                  for i, h in enumerate(heights) for j in range(6)],
+        placing=[dict(type="together", goods=dict(category=f"C{i}"), max_shelves=1)
+                 for i in range(len(heights))])))
+
+**The right answer.** A plan that earns 648.00. Put C0 on S0, C1 on S1 and so on, which leaves 400 mm
+free on every shelf. `Plan.of` values that at 648.00. The command prints 648.00 too, if each category is
+also given an `only_on` for its shelf. README.md and NOTES.md only allow a refusal for staples that "only
+just fit".
+
+**What it did.** Exit code 1, and no plan: "found no room for every staple's minimum. The closest layout
+lacks 4 packs of "P14-0"".
+
+It gets worse with more shelves, and trying the products in another order then doesn't help:
+- That shop was refused in 5 of 12 other orders. With 24 or 30 shelves (`* 8` or `* 10`), it was refused
+  in all 8 orders that I tried.
+- Shops of mixed shelves and packs, built around a layout with one category on each shelf, and at least
+  15% of every shelf free: 2 of 20 were refused at 16 shelves, and 18 of 20 at 20 shelves.
+- It's the same if the categories are kept `apart` from each other instead: 16 of 20 at 20 shelves, and
+  11 of 12 at 30 shelves with at least 30% of every shelf free.
+- I saw no refusal at 12 shelves or fewer, or without placing rules.
+
+### Bug 2: goods sold at a loss get more packs than their minimum or deal needs
+
+    {"shelves": [{"name": "S", "width_mm": 1000, "height_mm": 300, "depth_mm": 400}],
+     "products": [
+       {"name": "Sugar", "category": "grocery", "width_mm": 100, "height_mm": 100, "depth_mm": 50,
+        "max_stack": 3, "margin": -0.5, "sold_per_day": 4, "restock_days": 7,
+        "staple": true, "minimum_packs": 4},
+       {"name": "Tea", "category": "grocery", "width_mm": 100, "height_mm": 200, "depth_mm": 100,
+        "margin": 0.5, "sold_per_day": 2, "restock_days": 7}]}
+
+**The right answer.** 4 packs of Sugar, 1 high and 4 deep, and the plan earns 21.43, as `Plan.of` says.
+NOTES.md has it that a product with a negative margin "gets only what its minimum or a deal needs".
+
+**What it did.** 24 packs of Sugar, 3 high and 8 deep, beside the note "staple, at least 4". They all
+sell at a loss, and the plan earns -21.42.
+
+It can turn a verdict too. Take `staple` and `minimum_packs` off Sugar, and offer 40 for a block of 2
+facings of it. That's declined, "Pays 40.00 but costs 60.00", and the plan earns 30.00. With the two
+facings 1 high and 1 deep, `Plan.of` counts the payment and gives 65.72, so the cost is 4.28. If the
+owner wants every facing filled, as a distributor might, it's NOTES.md that should say so.
+
+### Bug 3, a small one: a rule that keeps nothing off a shelf changes the plan
+
+Take `generated_shop(random.Random(11), 4, 20, 4)` from slow/cost_spread.py, and make P1 350 mm high, so
+that it fits only on S0. Then add `{"type": "only_on", "goods": {"product": "P1"}, "shelves": ["S0"]}`.
+
+**The right answer.** The same report, since NOTES.md says that rules that could never keep a product
+off a shelf don't change the plan.
+
+**What it did.** D0 and D1 go from DECLINE to ACCEPT, and the total from 516.65 to 516.31. Such a rule
+changed the report of 29 of 34 shops, and a verdict in two. No total moved by as much as 1%.
+
+### What else I tried, and found no bug in
+
+- 150 shops with nothing signed, 50 of them with placing rules, against a build from before the ticket.
+  The output was the same to the byte, in the same time.
+- 336 shops of 4 to 12 shelves, built around a layout with 10% or 20% free, with and without deals,
+  `apart`, `together` and `max_shelves`. None was refused, and no deal was said to have no way.
+- 54 shops with both large deals and placing rules, some signed, against planning each set of their
+  deals by itself. No plan was 8% short, and no cost was out by 15% of the total.
+- One share of 90% to 100% against a staple, a block at and just past a shelf's width, and deals that
+  ask for far more than the shop has.
+- Time. Six shelves with 2,000 products took 5 s, or 32 s with four deals, and 60 shelves with 1,500 took
+  45 s. Twelve shelves with 24 deals took 25 s, and 103 s with half of them signed. I stopped six shelves
+  with 100,000 products after 250 s, but no corner shop has so many.
