@@ -1,11 +1,7 @@
 # Notes
 
 ## Open questions about the spec
-- **What should happen when my signed deals can't all be honored?** The ticket has the plan honor one
-  "whatever goods it pushes out", but rules 1, 2, 11 and 13 come first, and two signed deals may clash.
-  For now I get no plan, as when the staples don't fit, and I'm told which deal is stuck, and why. The
-  other choice is a plan that drops that deal and says so. But that would pick a contract for me to
-  break, and price new offers with its space, against rule 16.
+None.
 
 ## Rules that must always hold
 1. My packs fit: they never exceed a shelf's width, height or depth, in whole millimeters.
@@ -48,8 +44,11 @@
 - A signed deal's cost is worked out as if it alone weren't signed, so it can include offers that it
   rules out, but never another signed deal.
 - An offer is declined for my signed deals only if a plan was found that meets it by dropping one.
-- When my signed deals can't all be honored, I'm told of the first that no plan meets together with
-  those before it. Ones that only just fit may be refused, so long as I'm told that no way was found.
+- When my signed deals can't all be honored, I get no plan. I'm told of the first that no plan meets
+  together with those before it, and why. Ones that only just fit the shelves may be refused, so long
+  as I'm told that no way was found.
+- Shares of a category that come to 100% or less are met together where the shelves have room, signed
+  or not, in any order of the products. Ones that only just fit the shelves may be missed.
 - A layout of my own needn't honor my signed deals. It's paid for those that it meets.
 - The same packs count toward every deal that they meet, and toward a staple's minimum too.
 - A share of a category that isn't on display is never met.

@@ -4,6 +4,7 @@ import ./demand { Demand }
 import ./draft { Draft }
 import ./needs { Needs, Staple }
 import ./sales { Money }
+import ./shares { Contest }
 
 type Place { shelf: Int, product: Int }
 
@@ -15,6 +16,10 @@ pub fn all(edit draft: Draft, needs: Needs, pursued: [Int], edit rng: Rng) {
     for demand in needs.demands[deal] {
       if demand.shortfall_mm(draft) > 0 { meet(edit draft, demand, needs, pursued, edit rng) }
     }
+  }
+
+  for contest in shares.unsettled(draft, needs, pursued) {
+    settle(edit draft, contest, needs, pursued, edit rng)
   }
 
   staples(edit draft, needs, edit rng)
@@ -81,6 +86,49 @@ fn meet(edit draft: Draft, demand: Demand, needs: Needs, pursued: [Int], edit rn
       edit rng,
     ) else return
     draft.adjust(place.shelf, place.product, -1)
+  }
+}
+
+// Meets several shares of one category at once, in place of other categories' goods if need be.
+fn settle(edit draft: Draft, contest: Contest, needs: Needs, pursued: [Int], edit rng: Rng) {
+  shelves = List.filled_by(draft.slots.size, shelf => shelf)
+
+  // Goods without a share may have to go, and the rest may already be past the widths that fit.
+  starts_over = rng.chance(0.2)
+  portion = 2.0 * rng.float()
+  for product in contest.products {
+    if starts_over or (not contest.has_stake_in(product) and rng.chance(portion)) {
+      draft.remove_product(product)
+    }
+  }
+
+  // Once the shares hold, there may be no adding one facing without spoiling them.
+  staples(edit draft, needs, edit rng)
+  if rng.chance(0.2) {
+    for product in contest.products.filter(each => contest.has_stake_in(each)) {
+      while best_addition(draft, shelves, [product], edit rng) is some(place)
+          and draft.gain(place.shelf, product) > 0 {
+        draft.adjust(place.shelf, product, 1)
+      }
+    }
+  }
+
+  missing = contest.missing_facings(draft, edit rng) else return
+  for product in missing.sorted_by(each => -draft.shop.products[each].width_mm) {
+    while not shelves.any(shelf => draft.has_room(shelf, product)) {
+      place = cheapest(
+        draft,
+        shelves.filter(shelf => draft.admits(shelf, product)),
+        other => not contest.products.has(other),
+        needs,
+        pursued,
+        edit rng,
+      ) else return
+      draft.adjust(place.shelf, place.product, -1)
+    }
+
+    place = best_addition(draft, shelves, [product], edit rng) else panic("a shelf has room")
+    draft.adjust(place.shelf, product, 1)
   }
 }
 

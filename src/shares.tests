@@ -1,8 +1,9 @@
 // Shares of one category are met together, even if they leave none of it to spare.
+import random
 import ./deal { Deal, Goods, Percent, Share }
 import ./planner { SignedDealNotMet }
 import ./sales { Money }
-import ./samples { offer, product }
+import ./samples { branded, offer, product, share, shelf }
 import ./shop { Millimeters, Name, Product, Shelf, Shop }
 
 data Drink { name: Name, width_mm: Millimeters, percent: Percent, signed: Bool = true }
@@ -77,4 +78,28 @@ test "signed shares that come to over 100% leave no plan" {
     name: "Pop",
     obstacle: :other_signed_deals,
   }
+}
+
+// The shares are those of a layout with the drawn facings, so that's one answer.
+test "the missing facings meet every share, in no more width than another answer" (seed: u64) {
+  var rng = random.new(seed)
+  packs = List.filled_by(rng.between(3, 7), at => Product {
+    ..branded("Brand {at % 3}", product("Pack {at}", 1, 1)),
+    width_mm: rng.between(1, 130),
+  })
+
+  var taken_mm = [0, 0, 0]
+  for at, pack in packs { taken_mm[at % 3] += rng.between(1, 6) * pack.width_mm }
+  var store = Shop { shelves: [shelf("Low", 10_000)], products: packs }
+  for brand, width_mm in taken_mm {
+    percent = Percent.of(100 * width_mm / taken_mm.sum()) else return
+    store.deals.push(offer("Deal {brand}", 1, [share("Brand {brand}", percent)]))
+  }
+
+  var draft = Draft.empty(store)
+  needs = Needs.of(draft)
+  [contest] = unsettled(draft, needs, [0, 1, 2]) else panic("there's one category")
+  missing = contest.missing_facings(draft, edit rng) else panic("there's an answer")
+  for pack in missing { draft.adjust(0, pack, 1) }
+  expect needs.met_deals(draft) == [0, 1, 2] and 10_000 - draft.free_mm[0] <= taken_mm.sum()
 }
