@@ -3,8 +3,9 @@ import random
 import ./deal { Deal }
 import ./placing { Apart, Rule, RuleGoods, Together }
 import ./planner
+import ./sales { Money }
 import ./samples { block, branded, offer, product, shelf }
-import ./shop { Name, Product, Shop }
+import ./shop { Name, Product, Shelf, Shop }
 
 // Fills eight shelves with little to spare. Each run is a product of its own, and is either a
 // staple's minimum or just what a deal asks for. Each of four categories has two shelves to itself,
@@ -63,4 +64,37 @@ test "signed deals that fit in the zones are found room for, though they pay not
   var store = zoned_shop(u64(each(0..2)), 4)
   for edit deal in store.deals { deal = Deal { ..deal, payment: 0, signed: true } }
   expect planner.plan(store).verdicts.all(verdict => verdict is :signed(_))
+}
+
+// Each category needs 60% of a shelf, and has one pack that's nearly as tall as its own shelf.
+fn aisle_shop(shelf_count: Int, is_kept_apart: Bool) -> Shop {
+  var store = Shop { shelves: [], products: [] }
+  categories = List.filled_by(shelf_count, at => RuleGoods { category: "Aisle {at}" })
+  for at, goods in categories {
+    height_mm = [200, 300, 400][at % 3]
+    store.shelves.push(Shelf { ..shelf("Shelf {at}", 1_000), height_mm, depth_mm: 400 })
+    store.products += List.filled_by(6, pack => Product {
+      ..product("Pack {at} {pack}", 0.50, 0.4),
+      category: "Aisle {at}",
+      height_mm: if pack == 0 { height_mm - 20 } else { 150 },
+      restock_days: 10,
+      staple: true,
+    })
+
+    store.placing.push(
+      if is_kept_apart {
+        :apart(Apart { goods, from: categories.filter(other => other != goods) })
+      } else {
+        :together(Together { goods, max_shelves: 1 })
+      }
+    )
+  }
+
+  store
+}
+
+test "staples that need 60% of each shelf get a plan, with each category on a shelf of its own" {
+  set_time_limit(120s)
+  (shelf_count, total) = each((18, 648), (24, 864), (30, 1_080))
+  expect planner.plan(aisle_shop(shelf_count, each(false, true))).plan.total() == Money(total)
 }
