@@ -30,7 +30,9 @@ None.
 - The best plan that the search finds will do, so long as README.md says how far a cost can be out.
   The cost in rule 4 is the one that the search finds. On the shops of slow/cost_spread.py, a cost
   should move by at most 25% of the total, and README.md says how many go past that, and how far.
-- Staples that only just fit may be refused, so long as I'm told that no room was found.
+- Staples that only just fit may be refused, so long as I'm told that no room was found. Those with
+  room to spare get a plan, in any order of the products, even if each category has to be on one shelf
+  or apart from the others. README.md says where refusals begin.
 - A facing that earns under a hundredth a month may be left out.
 - A staple's minimum is all that customers want between restockings, given where its packs stand,
   rounded up, and at least one. Lasting exactly until the restocking is enough. My own

@@ -226,6 +226,9 @@ pub fn Draft.remove_product(edit self, product: Int) {
   }
 }
 
+// Products with the same answer are those that a placing rule keeps together, or apart from others.
+pub fn Draft.group_of(self, product: Int) -> Int? { @occupancy.tightest_group(product) }
+
 // Takes away whatever the placing rules say can't stay if this product is to join the shelf.
 pub fn Draft.make_way(edit self, shelf: Int, product: Int, edit rng: Rng) {
   while @occupancy.obstacle(shelf, product, edit rng) is some(found) {

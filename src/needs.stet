@@ -91,7 +91,7 @@ pub fn Staple.missing_packs(self, draft: Draft) -> Int {
 
 // Packs at eye level raise a staple's minimum, so it can take more than this many there to reach
 // it.
-fn missing_from(stock: Stock, shop: Shop, product: Int) -> Int {
+pub fn missing_from(stock: Stock, shop: Shop, product: Int) -> Int {
   max(0, shop.products[product].minimum(stock, shop.eye_level_lift_percent) - stock.packs())
 }
 

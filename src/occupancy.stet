@@ -92,6 +92,14 @@ pub fn Occupancy.admits(self, shelf: Int, product: Int) -> Bool {
 // Whether what stands on the shelves can ever keep a product off one.
 pub fn Occupancy.has_rules(self) -> Bool { not @groups.all.is_empty() }
 
+// Of the product's groups, the one that's held to the fewest shelves. One that it shares with other
+// products comes first.
+pub fn Occupancy.tightest_group(self, product: Int) -> Int? {
+  @groups.by_product[product].min_by(
+    group => (@groups.all[group].products.size == 1, @groups.all[group].max_shelves)
+  )
+}
+
 // Products that would all have to leave a shelf. Some of them may not be on it.
 pub data Obstacle { shelf: Int, products: List<Int> }
 

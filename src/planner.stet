@@ -215,7 +215,7 @@ pub fn plan(shop: Shop) -> Outcome {
   var rng = random.new(search.seed)
   empty = Draft.empty(shop)
   needs = Needs.of(empty)
-  packed = search.pack(empty, needs, edit rng)
+  packed = search.pack_staples(empty, needs, edit rng)
   check_staples(packed, needs)
 
   // The shop is first planned as if nothing were signed. That shows which offers could be met but

@@ -7,6 +7,7 @@ import ./restore
 import ./rework
 import ./sales { Money }
 import ./shop { Shop }
+import ./zones
 
 // The seed is fixed, so that the same shop always gets the same plan.
 pub const seed = 1
@@ -55,6 +56,7 @@ pub fn pack(
   needs: Needs,
   edit rng: Rng,
   steps_per_shelf: Int = packing_steps_per_shelf,
+  is_careful: Bool = false,
 ) -> Draft {
   claim result.shop == old start.shop
 
@@ -64,8 +66,9 @@ pub fn pack(
   patience = step_count(draft.shop, patience_per_shelf)
 
   // The higher this is, the less often a step that leaves more missing is kept. Placing rules make
-  // more dead ends, which it takes such steps to leave.
-  caution = if draft.has_rules { 5 } else { 8 }
+  // more dead ends, which it takes such steps to leave. But on many shelves, they can undo a layout
+  // faster than the other steps mend it.
+  caution = if is_careful { 20 } else if draft.has_rules { 5 } else { 8 }
   for step in 0..step_count(draft.shop, steps_per_shelf) {
     if shortfall == 0 { break }
     if step == patience
@@ -99,6 +102,17 @@ pub fn pack(
   }
 
   closest
+}
+
+// Places the staples on empty shelves. A miss leaves the owner with no plan, so with placing rules
+// there's a second try, which starts with each group of staples on a shelf that suits it.
+pub fn pack_staples(empty: Draft, needs: Needs, edit rng: Rng) -> Draft {
+  claim result.shop == empty.shop
+
+  first = pack(empty, needs, edit rng)
+  if needs.shortfall_mm(first) == 0 or not empty.has_rules { return first }
+  second = pack(zones.house_staples(empty, needs), needs, edit rng, is_careful: true)
+  if needs.shortfall_mm(second) < needs.shortfall_mm(first) { second } else { first }
 }
 
 // What the search compares drafts by. Of two that earn the same, it prefers the tidier one, which

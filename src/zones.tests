@@ -5,7 +5,7 @@ import ./placing { Apart, Rule, RuleGoods, Together }
 import ./planner
 import ./sales { Money }
 import ./samples { block, branded, offer, product, shelf }
-import ./shop { Name, Product, Shelf, Shop }
+import ./shop { Millimeters, Name, Product, Shelf, Shop }
 
 // Fills eight shelves with little to spare. Each run is a product of its own, and is either a
 // staple's minimum or just what a deal asks for. Each of four categories has two shelves to itself,
@@ -67,11 +67,11 @@ test "signed deals that fit in the zones are found room for, though they pay not
 }
 
 // Each category needs 60% of a shelf, and has one pack that's nearly as tall as its own shelf.
-fn aisle_shop(shelf_count: Int, is_kept_apart: Bool) -> Shop {
+fn aisle_shop(heights_mm: [Millimeters], is_kept_apart: Bool) -> Shop {
   var store = Shop { shelves: [], products: [] }
-  categories = List.filled_by(shelf_count, at => RuleGoods { category: "Aisle {at}" })
+  categories = List.filled_by(heights_mm.size, at => RuleGoods { category: "Aisle {at}" })
   for at, goods in categories {
-    height_mm = [200, 300, 400][at % 3]
+    height_mm = heights_mm[at]
     store.shelves.push(Shelf { ..shelf("Shelf {at}", 1_000), height_mm, depth_mm: 400 })
     store.products += List.filled_by(6, pack => Product {
       ..product("Pack {at} {pack}", 0.50, 0.4),
@@ -96,5 +96,12 @@ fn aisle_shop(shelf_count: Int, is_kept_apart: Bool) -> Shop {
 test "staples that need 60% of each shelf get a plan, with each category on a shelf of its own" {
   set_time_limit(120s)
   (shelf_count, total) = each((18, 648), (24, 864), (30, 1_080))
-  expect planner.plan(aisle_shop(shelf_count, each(false, true))).plan.total() == Money(total)
+  heights_mm = List.filled_by(shelf_count, at => Millimeters(200 + at % 3 * 100))
+  expect planner.plan(aisle_shop(heights_mm, each(false, true))).plan.total() == Money(total)
+}
+
+test "so do they if no two shelves are of one height, which leaves just one layout" {
+  set_time_limit(120s)
+  heights_mm = List.filled_by(12, at => Millimeters(200 + at * 25))
+  expect planner.plan(aisle_shop(heights_mm, each(false, true))).plan.total() == 432
 }
