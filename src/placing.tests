@@ -1,7 +1,7 @@
 // The owner's cases. A facing is 100 mm wide and holds one pack, and is restocked every 10 days.
 import ./deal { Block, Condition, EyeLevel, Goods, Payment, Percent, Share }
 import ./layout { Layout, Run }
-import ./misplaced { Misplaced }
+import ./misplaced { Misplaced, RuleKind }
 import ./needs { StapleAllowedNowhere, StapleFitsNowhere }
 import ./plan { Plan }
 import ./planner { Outcome, StaplesDoNotFit }
@@ -361,4 +361,32 @@ test "every kind of rule applies at once" {
   })
 
   expect answers(outcome) == [(true, 0.85), (true, 5.49)] and outcome.plan.total() == 139.57
+}
+
+// Oil is too tall for Middle.
+fn oil_shop() -> Shop {
+  Shop {
+    shelves: [
+      Shelf { ..deep_shelf("Middle", 600), height_mm: 300 },
+      Shelf { ..deep_shelf("Floor", 900), height_mm: 400 },
+    ],
+    products: [
+      Product { ..weekly(70, pack("Oil", "grocery", 0.10, 2)), height_mm: 350 },
+      weekly(60, pack("Tea", "grocery", 0.90, 2)),
+      weekly(130, pack("Rice", "grocery", 0.30, 2)),
+    ],
+  }
+}
+
+test "a rule that keeps a product to the only shelf that it fits leaves the report as it is" {
+  expect planner.plan(oil_shop()).plan.total() == 78
+
+  var store = oil_shop()
+  match each(RuleKind.only_on, :together, :max_shelves) {
+    :only_on => store.placing.push(only_on(RuleGoods { product: "Oil" }, ["Floor"]))
+    :together => store.placing.push(together(RuleGoods { product: "Oil" }, 1))
+    else => store.products[0].max_shelves = 1
+  }
+
+  expect printed(store) == printed(oil_shop())
 }
