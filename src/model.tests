@@ -648,3 +648,49 @@ test "another deal's payment doesn't hide a cheaper way to meet a share" {
 test "two shares that leave little of a category to spare are met together" {
   check_found(6475306491805931607)
 }
+
+fn with_random_rule(take store: Shop, edit rng: Rng) -> Shop {
+  var changed = store
+  at = rng.below(changed.products.size)
+  match rng.below(6) {
+    0 if changed.products[at].max_shelves is none and changed.max_shelves is none =>
+      changed.products[at].max_shelves = rng.between(1, 3)
+    1 if changed.products[at].storage is :either => changed.products[at].storage = if rng.chance(
+      0.5
+    ) {
+      :chilled
+    } else {
+      :ambient
+    }
+    else => if random_rule(changed, edit rng) is some(rule) {
+      changed.placing.insert(rng.between(0, changed.placing.size), rule)
+    }
+  }
+
+  changed
+}
+
+fn answer_for(store: Shop) -> Text {
+  report.text(store, planner.plan(store) catch e { return "{e}" })
+}
+
+// Some packs are made taller or wider, so that their sizes rule out more. A rule is added if no
+// layout that fits would break it.
+test "rules that forbid only what sizes rule out leave the report as it is" (seed: u64) {
+  set_time_limit(120s)
+  var rng = random.new(seed ^ 2)
+  var store = if rng.chance(0.5) { ruled_shop(seed) } else { varied_shop(seed) }
+  for edit product in store.products {
+    if rng.chance(0.4) { product.height_mm = rng.between(180, 250) }
+    if rng.chance(0.3) { product.width_mm = rng.between(150, 250) }
+  }
+
+  grids = every_grid(store)
+  var stricter = copy store
+  for _ in 0..10 {
+    changed = with_random_rule(stricter, edit rng)
+    if grids.all(grid => breaches(changed, grid) == breaches(store, grid)) { stricter = changed }
+  }
+
+  expect answer_for(stricter) == answer_for(store)
+}
