@@ -25,6 +25,8 @@ None.
 14. My placing rules are blamed for a deal only if a way was found to meet it without them.
 15. A signed deal is never dropped because another layout or another offer would earn more.
 16. The cost of a new offer never counts on space that I've promised in a signed deal.
+17. A placing rule that could never keep a product off a shelf doesn't change the report. That includes
+    one that forbids only what the packs' sizes already rule out.
 
 ## Other rules
 - The best plan that the search finds will do, so long as README.md says how far a cost can be out.
@@ -67,8 +69,7 @@ None.
   `from` has to match a product. A rule, or an entry in its list, may be repeated.
 - A layout of my own is checked for its fit, then for my placing rules, and then for the staples. I'm
   told the first breach.
-- A shop with placing rules may take twice as long as it does without them. Rules that could
-  never keep a product off a shelf, such as a `max_shelves` of 8 on 8 shelves, don't change the plan.
+- A shop with placing rules may take twice as long as it does without them.
 - Packs stand upright and face front. A row is ordered by brand and then by category, with unbranded
   goods first.
 - A margin may be negative. Such a product gets only what its minimum or a deal needs, and like any

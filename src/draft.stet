@@ -64,17 +64,21 @@ fn allowed_capacity(shop: Shop, shelf: Shelf, product: Product) -> Int {
 }
 
 pub fn Draft.empty(shop: Shop) -> Draft {
-  occupancy = Occupancy(shop)
+  slots = shop.shelves.map(shelf => shop.products.map(product => Slot {
+    capacity: allowed_capacity(shop, shelf, product),
+  }))
+
+  occupancy = Occupancy(shop, slots)
   Draft {
     shop: Frozen.of(shop),
-    slots: shop.shelves.map(shelf => shop.products.map(product => Slot {
-      capacity: allowed_capacity(shop, shelf, product),
-    })),
+    slots,
     free_mm: shop.shelves.map(shelf => Int(shelf.width_mm)),
     holdings: List.filled(shop.products.size, Holding {}),
     has_rules: occupancy.has_rules()
       or shop.shelves.any(
-        shelf => shop.products.any(product => not placing.allows(shop, shelf, product))
+        shelf => shop.products.any(
+          product => shelf.capacity(product) > 0 and not placing.allows(shop, shelf, product)
+        )
       ),
     occupancy,
   }

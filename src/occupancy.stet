@@ -1,11 +1,48 @@
 // Tracks the placing rules that depend on what else is on the shelves. This only steers the search.
 // Whether a layout keeps the rules is decided by the misplaced module.
 import random { Rng }
+import ./draft { Slot }
 import ./placing { RuleGoods }
 import ./shop { Shop }
 
 // The products that some rules' goods have, and what all those rules ask of them.
 data Group { products: List<Int>, max_shelves: Int, apart_from: List<Int> = [] }
+
+// Where goods could stand, if nothing else stood anywhere. Many rules may name the same goods.
+type Reach { shop: read Shop, slots: [List<Slot>], known: Map<RuleGoods, List<Int?>> = Map() }
+
+// For each shelf, the width of the narrowest of the goods that may stand there.
+fn Reach.narrowest_mm(edit self, goods: RuleGoods) -> List<Int?> {
+  if @known.get(goods) is some(widths) { return widths }
+
+  products =
+    List.filled_by(@shop.products.size, at => at).filter(at => goods.includes(@shop.products[at]))
+  widths = @slots.map(
+    slots => products
+      .filter(at => slots[at].capacity > 0)
+      .map(at => Int(@shop.products[at].width_mm))
+      .min()
+  )
+  @known[goods] = widths
+  widths
+}
+
+fn Reach.shelf_count(edit self, goods: RuleGoods) -> Int {
+  @narrowest_mm(goods).count(width_mm => width_mm is not none)
+}
+
+// Whether any shelf could hold one of the goods beside one of the others.
+fn Reach.could_meet(edit self, goods: RuleGoods, others: RuleGoods) -> Bool {
+  ours = @narrowest_mm(goods)
+  theirs = @narrowest_mm(others)
+  for at, shelf in @shop.shelves {
+    if ours[at] is some(left) and theirs[at] is some(right) and left + right <= shelf.width_mm {
+      return true
+    }
+  }
+
+  false
+}
 
 // Rules about the same goods share a group, so however many rules there are, a product is in at
 // most four groups.
@@ -15,34 +52,38 @@ type Groups {
   by_product: List<List<Int>>,
 }
 
-fn Groups.of(shop: Shop) -> Groups {
+// A rule that could never keep a product off a shelf is left out, since even that would change the
+// search's random steps. `slots` says where each product may stand.
+fn Groups.of(shop: Shop, slots: [List<Slot>]) -> Groups {
   var groups = Groups { by_product: List.filled(shop.products.size, List<Int>()) }
+  var reach = Reach { shop, slots }
   for product in shop.products {
     if placing.shelf_limit(shop, product) is some(limit) {
-      groups.limit(shop, RuleGoods { product: product.name }, limit)
+      groups.limit(edit reach, RuleGoods { product: product.name }, limit)
     }
   }
 
   for rule in shop.placing {
     match rule {
       :only_on(_) => {}
-      :apart(apart) => for others in apart.from { groups.separate(shop, apart.goods, others) }
-      :together(together) => groups.limit(shop, together.goods, together.max_shelves)
+      :apart(apart) => for others in apart.from { groups.separate(edit reach, apart.goods, others) }
+      :together(together) => groups.limit(edit reach, together.goods, together.max_shelves)
     }
   }
 
   groups
 }
 
-fn Groups.limit(edit self, shop: Shop, goods: RuleGoods, max_shelves: Int) {
-  if max_shelves >= shop.shelves.size { return }
-  group = @find_or_add(shop, goods)
+fn Groups.limit(edit self, edit reach: Reach, goods: RuleGoods, max_shelves: Int) {
+  if max_shelves >= reach.shelf_count(goods) { return }
+  group = @find_or_add(reach.shop, goods)
   @all[group].max_shelves = min(@all[group].max_shelves, max_shelves)
 }
 
-fn Groups.separate(edit self, shop: Shop, goods: RuleGoods, others: RuleGoods) {
-  first = @find_or_add(shop, goods)
-  second = @find_or_add(shop, others)
+fn Groups.separate(edit self, edit reach: Reach, goods: RuleGoods, others: RuleGoods) {
+  if not reach.could_meet(goods, others) { return }
+  first = @find_or_add(reach.shop, goods)
+  second = @find_or_add(reach.shop, others)
   @all[first].apart_from.push_unique(second)
   @all[second].apart_from.push_unique(first)
 }
@@ -71,8 +112,8 @@ pub type Occupancy {
 }
 
 // Every shelf starts empty.
-pub fn Occupancy.new(shop: Shop) -> Occupancy {
-  groups = Groups.of(shop)
+pub fn Occupancy.new(shop: Shop, slots: [List<Slot>]) -> Occupancy {
+  groups = Groups.of(shop, slots)
   zeros = List.filled(groups.all.size, 0)
   Occupancy {
     groups: Frozen.of(groups),
