@@ -55,6 +55,51 @@ test "exits with 2 if the shop can't be read, and says where" with scenarios {
   })
 }
 
+// Fizz Cola has the first of these categories, Water the second, and the share the third.
+fn kiosk_with_drinks(cola: Str, water: Str, share: Str) -> Text {
+  kiosk
+    .replace(`"drinks", "brand"`, "\"{cola}\", \"brand\"")
+    .replace(`"drinks", "width_mm"`, "\"{water}\", \"width_mm\"")
+    .replace(`"drinks", "percent"`, "\"{share}\", \"percent\"")
+}
+
+test "exits with 2 if an invisible character splits a category, and shows it" with scenarios {
+  with_tool(() => {
+    (water, shown) = each(
+      ("drinks\u{200b}", "drinks<U+200B>"),
+      ("\u{feff}drinks", "<U+FEFF>drinks"),
+      ("dri\u{ad}nks", "dri<U+00AD>nks"),
+      ("drinks\u{200e}", "drinks<U+200E>"),
+      ("drinks\u{2060}", "drinks<U+2060>"),
+    )
+    expect run_command("", input: kiosk_with_drinks("drinks", water, "drinks"))
+      == refusal(2, "\"drinks\" is also spelled \"{shown}\"")
+  })
+}
+
+test "so it does for other spaces between the words, and for a brand" with scenarios {
+  with_tool(() => {
+    soft = "soft drinks"
+    expect run_command("", input: kiosk_with_drinks(soft, "soft\u{a0}drinks", soft))
+      == refusal(2, `"soft drinks" is also spelled "soft<U+00A0>drinks"`)
+    expect run_command("", input: kiosk_with_drinks(soft, "soft  drinks", soft))
+      == refusal(2, `"soft drinks" is also spelled "soft  drinks"`)
+    expect run_command("", input: kiosk.replace(`"Water",`, `"Water", "brand": "Fizz\u200b",`))
+      == refusal(2, `"Fizz" is also spelled "Fizz<U+200B>"`)
+  })
+}
+
+test "a slip that shows isn't guessed at, and one spelling may have any characters" with scenarios {
+  with_tool(() => {
+    expect run_command("", input: kiosk_with_drinks("drinks", "drink", "drinks")).stdout
+      .contains("ACCEPT Summer cola")
+
+    pasted = "drinks\u{200b}"
+    expect run_command("", input: kiosk_with_drinks(pasted, pasted, pasted))
+      == CommandResult { stdout: kiosk_plan.replace("drinks", pasted) }
+  })
+}
+
 const floor_shop = """
   \{"shelves": [
      \{"name": "Eye", "width_mm": 400, "height_mm": 200, "depth_mm": 100, "eye_level": true},
