@@ -27,6 +27,7 @@ None.
 16. The cost of a new offer never counts on space that I've promised in a signed deal.
 17. A placing rule that could never keep a product off a shelf doesn't change the report. That includes
     one that forbids only what the packs' sizes already rule out.
+18. An invisible character never hides a rival from a share.
 
 ## Other rules
 - The best plan that the search finds will do, so long as README.md says how far a cost can be out.
@@ -77,8 +78,11 @@ None.
 - A spare facing goes to the product that's owed most. It widens one of that product's runs if there's
   room, and otherwise starts one on the emptiest shelf.
 - A deal's reason lists its five largest losses, and adds up the rest.
-- A shop is refused if it has an unknown field, a name that's used twice, a brand or category that's
-  spelled in two ways (ignoring case and outer spaces), or a condition that matches no product.
+- A shop is refused if it has an unknown field, a name that's used twice (ignoring case and outer
+  spaces), a brand or category that's spelled in two ways, or a condition that matches no product.
+- Words that are run together make another brand or category, even with a zero-width space between them.
+- If a deal or a rule matches no product because of an invisible character or an unusual space in a
+  brand or category, I'm shown the two spellings.
 - So that nothing overflows, sizes, facings and stacks go up to 10,000, sales to 10,000 a day (three
   decimals), margins to 1,000,000 either way (four decimals), payments to 1,000,000,000 (two
   decimals), a minimum to 100,000,000 packs, intervals to 3,660 days, the eye-level lift to 100%, and

@@ -48,6 +48,14 @@ pub fn Goods.includes(self, product: Product) -> Bool {
   product.brand == @brand and (@category is none or @category == product.category)
 }
 
+pub fn Condition.goods(self) -> Goods {
+  match self {
+    :eye_level(wanted) => wanted.goods
+    :block(wanted) => wanted.goods
+    :share(wanted) => wanted.goods
+  }
+}
+
 // Whether this product's packs count toward the condition.
 pub fn Condition.is_helped_by(self, product: Product) -> Bool {
   match self {

@@ -89,6 +89,18 @@ test "so it does for other spaces between the words, and for a brand" with scena
   })
 }
 
+test "an invisible character is shown if it keeps a deal or a rule from its goods" with scenarios {
+  with_tool(() => {
+    pasted = "drinks\u{200b}"
+    expect run_command("", input: kiosk_with_drinks(pasted, pasted, "drinks"))
+      == refusal(2, `"drinks<U+200B>" is also spelled "drinks"`)
+    expect run_command("", input: kiosk.replace(`{"brand": "Crunch"}`, `{"brand": "Crunch\u200b"}`))
+      == refusal(2, `"Crunch" is also spelled "Crunch<U+200B>"`)
+    expect run_floor_shop(`{"category": "grocery"}`, `{"category": "grocery\u200b"}`)
+      == refusal(2, `"grocery" is also spelled "grocery<U+200B>"`)
+  })
+}
+
 test "a slip that shows isn't guessed at, and one spelling may have any characters" with scenarios {
   with_tool(() => {
     expect run_command("", input: kiosk_with_drinks("drinks", "drink", "drinks")).stdout

@@ -99,6 +99,7 @@ pub fn check_names(shop: Shop) fails Mistake {
 
 fn check_goods(shop: Shop, goods: RuleGoods, path: Str) {
   if not shop.products.any(product => goods.includes(product)) {
+    shop.check_unseen_slips(goods.brand, goods.category)
     fail Mistake.unknown_rule_goods(path)
   }
 }

@@ -5,6 +5,7 @@ import unicode
 import ./deal { Deal }
 import ./placing { Rule, Storage }
 import ./sales { Stock, exact_demand }
+import ./spelling
 
 pub type Name = Text where not it.is_blank(), "can't be blank"
 pub type Millimeters = Int where 1 <= it <= 10_000
@@ -72,7 +73,8 @@ pub Mistake is Shown {
   fn text(self) -> Text {
     match self {
       :repeated_name(name) => "the name \"{name}\" is used twice"
-      :two_spellings(first, second) => "\"{first}\" is also spelled \"{second}\""
+      :two_spellings(first, second) =>
+        "\"{spelling.with_codes(first)}\" is also spelled \"{spelling.with_codes(second)}\""
       :unknown_goods(name) => "a condition of the deal \"{name}\" matches none of the products"
       :unknown_rule_goods(path) => "\"{path}\": matches none of the products"
       :unknown_shelf(path, name) => "\"{path}\": no shelf is named \"{name}\""
@@ -151,7 +153,7 @@ pub spec fn Shop.has_distinct_products(self) -> Bool {
 spec fn has_one_spelling(labels: [Name]) -> Bool {
   every first in labels {
     every second in labels {
-      unicode.name_key(first) != unicode.name_key(second) or first == second
+      spelling.key(first) != spelling.key(second) or first == second
     }
   }
 }
@@ -174,12 +176,30 @@ pub fn Shop.check_names(self) fails Mistake {
   for offer in @deals {
     for condition in offer.conditions {
       if not @products.any(product => condition.is_helped_by(product)) {
+        @check_unseen_slips(condition.goods().brand, condition.goods().category)
+        if condition is :share(wanted) { @check_unseen_slips(none, wanted.category) }
         fail Mistake.unknown_goods(offer.name)
       }
     }
   }
 
   placing.check_names(self)
+}
+
+// A deal or a rule that misspells a brand or a category matches no product, and is refused for
+// that. But if the slip can't be seen, the owner has to be shown it.
+pub fn Shop.check_unseen_slips(self, brand: Name?, category: Name?) fails Mistake {
+  for product in @products {
+    for (known, named) in [(product.brand, brand), (some(product.category), category)] {
+      if known is some(first)
+          and named is some(second)
+          and first != second
+          and spelling.has_unseen(first + second)
+          and spelling.key(first) == spelling.key(second) {
+        fail Mistake.two_spellings(first, second)
+      }
+    }
+  }
 }
 
 fn check_distinct(names: [Name]) {
@@ -202,10 +222,10 @@ fn check_spelling(labels: [Name]) {
   var spellings = Map<Text, Text>()
   for at, label in labels {
     invariant every earlier in 0..at {
-      spellings.get(unicode.name_key(labels[earlier])) == labels[earlier]
+      spellings.get(spelling.key(labels[earlier])) == labels[earlier]
     }
 
-    first = spellings.get_or_insert(unicode.name_key(label), label)
+    first = spellings.get_or_insert(spelling.key(label), label)
     if first != label { fail Mistake.two_spellings(first, label) }
   }
 }
