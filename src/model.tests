@@ -160,6 +160,26 @@ fn ruled_shop(seed: u64) -> Shop {
   store
 }
 
+// One or two of the products are staples that are sold at a loss, with the owner's own minimum.
+// Their facings hold more packs than the others', and may be needed for deals.
+fn loss_shop(seed: u64) -> Shop {
+  var rng = random.new(seed ^ 3)
+  var store = if rng.chance(0.3) { ruled_shop(seed) } else { varied_shop(seed) }
+  for _ in 0..2 {
+    edit product = store.products[rng.below(store.products.size)]
+    product = Product {
+      ..product,
+      height_mm: rng.between(50, 120),
+      depth_mm: rng.between(50, 100),
+      margin: shop.Margin.units(-rng.between(1, 10_000)),
+      staple: true,
+      minimum_packs: rng.between(1, 14),
+    }
+  }
+
+  store
+}
+
 // Up to five deals, of which about half are signed. Most could be met alone, or few of these shops
 // would have a plan.
 fn signed_shop(seed: u64) -> Shop {
@@ -237,12 +257,89 @@ fn every_grid(store: Shop) -> List<Grid> {
   grids
 }
 
+// The owner's own minimum, if the product is a staple that's sold at a loss.
+fn minimum_at_a_loss(product: Product) -> Int? {
+  if product.staple and product.margin < 0 { try product.minimum_packs } else { none }
+}
+
+// The product's packs if every facing were full.
+fn room_for(store: Shop, grid: Grid, product: Int) -> Int {
+  var packs = 0
+  for at, shelf in store.shelves {
+    packs += grid[at][product] * packs_per_facing(shelf, store.products[product])
+  }
+
+  packs
+}
+
+// How high and how deep a product's run is on each shelf, and the packs in them all.
+type Stocking { packs: Int = 0, highs: List<Int> = [], deeps: List<Int> = [] }
+
+// Facings are full, except that a staple that's sold at a loss gets the fewest packs that reach the
+// owner's minimum, in the lowest runs.
+fn stocking_of(store: Shop, grid: Grid, at: Int) -> Stocking {
+  product = store.products[at]
+  minimum = minimum_at_a_loss(product)
+  is_cut = minimum is some(packs) and room_for(store, grid, at) >= packs
+  var ways: List<Stocking> = [Stocking {}]
+  for level, shelf in store.shelves {
+    facings = grid[level][at]
+    most_high = min(shelf.height_mm / product.height_mm, product.max_stack)
+    most_deep = shelf.depth_mm / product.depth_mm
+    var shapes: List<(Int, Int)> = [(most_high, most_deep)]
+    if is_cut and facings > 0 {
+      shapes = List.filled_by(most_high * most_deep, n => (1 + n / most_deep, 1 + n % most_deep))
+    }
+
+    ways = ways.flat_map(way => shapes.map(((high, deep)) => Stocking {
+      packs: way.packs + facings * high * deep,
+      highs: way.highs + [high],
+      deeps: way.deeps + [deep],
+    }))
+  }
+
+  ways
+      .filter(way => not is_cut or way.packs >= (minimum else 0))
+      .min_by(way => (way.packs, way.highs, way.deeps))
+    else panic("full facings are one way")
+}
+
+// Whether a staple that's sold at a loss has a facing that neither its minimum nor a deal needs.
+fn has_needless_facing(store: Shop, grid: Grid) -> Bool {
+  for at, product in store.products {
+    minimum = minimum_at_a_loss(product) else continue
+    for shelf, row in grid {
+      if row[at] == 0 { continue }
+      var fewer = copy grid
+      fewer[shelf][at] -= 1
+      if room_for(store, fewer, at) >= minimum and not spoils_a_deal(store, grid, fewer) {
+        return true
+      }
+    }
+  }
+
+  false
+}
+
+fn spoils_a_deal(store: Shop, before: Grid, after: Grid) -> Bool {
+  store.deals.any(offer => meets(store, before, offer) and not meets(store, after, offer))
+}
+
 // A product's packs on the shelves that are at eye level, or on those that aren't.
 fn packs_on(store: Shop, grid: Grid, product: Int, eye_level: Bool) -> Int {
+  stocking = if minimum_at_a_loss(store.products[product]) is none {
+    none
+  } else {
+    some(stocking_of(store, grid, product))
+  }
+
   var packs = 0
   for at, shelf in store.shelves {
     if shelf.eye_level != eye_level { continue }
-    packs += grid[at][product] * packs_per_facing(shelf, store.products[product])
+    packs += grid[at][product] * match stocking {
+      some(runs) => runs.highs[at] * runs.deeps[at]
+      none => packs_per_facing(shelf, store.products[product])
+    }
   }
 
   packs
@@ -275,12 +372,13 @@ fn minimum_of(store: Shop, grid: Grid, at: Int) -> Int {
   max(1, wanted.ceil_div(100_000 * speed))
 }
 
-// The margin in cents over 30 days, or none if a staple is short.
+// The margin in cents over 30 days, or none if a staple is short or has a needless facing.
 fn sales_of(store: Shop, grid: Grid) -> Int? {
+  if has_needless_facing(store, grid) { return none }
+
   var total = 0
   for at, product in store.products {
-    packs = packs_on(store, grid, at, eye_level: true) + packs_on(store, grid, at, eye_level: false)
-    if product.staple and packs < minimum_of(store, grid, at) { return none }
+    if product.staple and room_for(store, grid, at) < minimum_of(store, grid, at) { return none }
     total += earned_by(store, grid, at)
   }
 
@@ -392,8 +490,9 @@ fn breaches(store: Shop, grid: Grid) -> List<Misplaced> {
   found
 }
 
-// What one layout earns in cents over 30 days. `sales` is none if a staple is short or a placing
-// rule is broken, and `payments` has none for each deal that isn't met.
+// What one layout earns in cents over 30 days. `sales` is none if a staple is short or has a
+// needless facing, or a placing rule is broken, and `payments` has none for each deal that isn't
+// met.
 type Worth { keeps_placing: Bool, sales: Int?, payments: List<Int?> }
 
 fn Worth.of(store: Shop, grid: Grid) -> Worth {
@@ -469,8 +568,7 @@ fn check_spare_width(store: Shop, outcome: Outcome) {
       if earned_by(store, grid, position) <= 0 { continue }
       var wider = copy grid
       wider[at][position] += 1
-      expect not breaches(store, wider).is_empty()
-        or store.deals.any(offer => meets(store, grid, offer) and not meets(store, wider, offer))
+      expect not breaches(store, wider).is_empty() or spoils_a_deal(store, grid, wider)
     }
   }
 }
@@ -522,13 +620,13 @@ fn check_cost(store: Shop, worths: [Worth], deal: Int, verdict: Verdict) {
 fn check_printed(store: Shop, outcome: Outcome) {
   printed = Printed.read(report.text(store, outcome))
   expect printed.shelves.size == store.shelves.size
-  for at, shelf in store.shelves { check_printed_row(store, shelf, printed.shelves[at]) }
-
   grid = printed.shelves.map(
     row => store.products.map(
       product => row.filter(run => run.name == product.name).sum(run => run.facings)
     )
   )
+  for at, row in printed.shelves { check_printed_row(store, grid, at, row) }
+
   worth = Worth.of(store, grid)
   expect grid == grid_of(store, outcome.plan.layout)
   expect printed.total == worth.total() and printed.sales == worth.sales
@@ -555,16 +653,19 @@ fn check_printed(store: Shop, outcome: Outcome) {
   }
 }
 
-fn check_printed_row(store: Shop, shelf: Shelf, row: [PrintedRun]) {
+fn check_printed_row(store: Shop, grid: Grid, level: Int, row: [PrintedRun]) {
+  shelf = store.shelves[level]
   var edge_mm = 0
   for run in row {
-    product = store.products.first_where(each => each.name == run.name) else panic("it's sold here")
+    at = store.products.find_where(each => each.name == run.name) else panic("it's sold here")
+    product = store.products[at]
     expect run.from_mm == edge_mm
     edge_mm += run.facings * product.width_mm
     expect run.to_mm == edge_mm and edge_mm <= shelf.width_mm
     expect run.high * product.height_mm <= shelf.height_mm and run.high <= product.max_stack
     expect run.deep * product.depth_mm <= shelf.depth_mm
-    expect run.high * run.deep == packs_per_facing(shelf, product)
+    stocking = stocking_of(store, grid, at)
+    expect run.high == stocking.highs[level] and run.deep == stocking.deeps[level]
   }
 }
 
@@ -591,6 +692,11 @@ test "so do shops with placing rules, whose deals are blamed on the right thing"
 test "so do shops with signed deals, which only go without a plan if they have none" (seed: u64) {
   set_time_limit(120s)
   check(signed_shop(seed))
+}
+
+test "so do shops with staples sold at a loss, which get no needless facing or pack" (seed: u64) {
+  set_time_limit(120s)
+  check(loss_shop(seed))
 }
 
 fn layout_of(store: Shop, grid: Grid) -> Layout {
