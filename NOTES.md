@@ -28,6 +28,7 @@ None.
 17. A placing rule that could never keep a product off a shelf doesn't change the report. That includes
     one that forbids only what the packs' sizes already rule out.
 18. An invisible character never hides a rival from a share.
+19. A staple that I sell at a loss has my own minimum, and no more packs than its runs need to reach it.
 
 ## Other rules
 - The best plan that the search finds will do, so long as README.md says how far a cost can be out.
@@ -73,8 +74,13 @@ None.
 - A shop with placing rules may take twice as long as it does without them.
 - Packs stand upright and face front. A row is ordered by brand and then by category, with unbranded
   goods first.
-- A margin may be negative. Such a product gets only what its minimum or a deal needs, and like any
-  product that earns nothing, no spare width.
+- A margin may be negative. Like any product that earns nothing, such a one gets no spare width.
+- A staple with a negative margin and my own `minimum_packs` gets only the facings that its minimum or
+  a deal needs, even if another would let it come closer to its minimum. Every other product keeps full
+  facings, even one that's sold at a loss and only there for a deal, since a distributor pays for a full
+  display. A layout of my own may have runs of any height and depth.
+- If such a staple's runs on several shelves can hold equally few packs in several ways, the one on the
+  first shelf is made as low as it can be, then the next, and so on, and then likewise as shallow.
 - A spare facing goes to the product that's owed most. It widens one of that product's runs if there's
   room, and otherwise starts one on the emptiest shelf.
 - A deal's reason lists its five largest losses, and adds up the rest.

@@ -9,13 +9,18 @@ import ./occupancy { Occupancy }
 import ./placing
 import ./sales { Money, Stock }
 import ./shop { Name, Product, Shelf, Shop }
+import ./trim { Stack, Trimmer }
 
-// One product's place on one shelf. `capacity` is the packs in a facing, or 0 if it doesn't fit or
-// may never stand there.
+// One product's place on one shelf. `capacity` is the packs in a full facing, or 0 if it doesn't
+// fit or may never stand there.
 pub data Slot { capacity: Int, facings: Int = 0 }
 
-// One product's totals over all the shelves.
+// One product's totals over all the shelves. `stock` is what its facings hold when they're full,
+// and `earnings` are those of the packs that are put out.
 pub data Holding { facings: Int = 0, stock: Stock = Stock {}, earnings: Money = 0 }
+
+// A trimmed staple's run on each shelf, and the packs in them all.
+type Trimmed { stacks: List<Stack>, stock: Stock }
 
 type Change { shelf: Int, product: Int, facings: Int }
 
@@ -27,6 +32,9 @@ pub type Draft {
   pub readonly earnings: Money = 0,
   pub readonly run_count: Int = 0,
   pub readonly has_rules: Bool,  // Whether a placing rule could ever keep a product off a shelf.
+  pub readonly loss_staples: List<Int>,  // The products that are to be trimmed.
+  trimmed: List<Trimmed?>,  // By product. It's none if its facings are full.
+  trimmer: Trimmer = Trimmer(),
   occupancy: Occupancy,
   journal: List<Change> = [],
 }
@@ -43,8 +51,16 @@ pub type Draft {
     holding.facings == @slots.sum(slots => slots.get(product)?.facings else 0)
       and holding.stock.at_eye_level == packs_at(@shop, @slots, product, true)
       and holding.stock.elsewhere == packs_at(@shop, @slots, product, false)
-      and holding.earnings
-        == sales.earnings(@shop.products[product], holding.stock, @shop.eye_level_lift_percent)
+  }
+  claim @trimmed.size == @holdings.size and every product, trimmed in @trimmed {
+    if trimmed is some(runs) { runs.is_for(@shop, @slots, product) }
+  }
+  claim every product, holding in @holdings {
+    holding.earnings == sales.earnings(
+      @shop.products[product],
+      @trimmed[product]?.stock else holding.stock,
+      @shop.eye_level_lift_percent,
+    )
   }
   claim @earnings.units == @holdings.sum(holding => holding.earnings.units)
   claim every method { @shop == old @shop }
@@ -57,6 +73,47 @@ spec fn packs_at(shop: Shop, slots: [List<Slot>], product: Int, eye_level: Bool)
 
 spec fn packs_in(slots: [List<Slot>], shelf: Int, product: Int) -> Int {
   if slots.get(shelf)?.get(product) is some(slot) { slot.facings * slot.capacity } else { 0 }
+}
+
+spec fn Trimmed.is_for(self, shop: Shop, slots: [List<Slot>], product: Int) -> Bool {
+  shop.products.get(product) is some(goods)
+    and goods.is_trimmed()
+    and @stacks.size == slots.size
+    and (every shelf, stack in @stacks { slots[shelf].get(product)?.facings == stack.facings })
+    and @stock.at_eye_level == stacked_at(shop, @stacks, true)
+    and @stock.elsewhere == stacked_at(shop, @stacks, false)
+}
+
+spec fn stacked_at(shop: Shop, stacks: [Stack], eye_level: Bool) -> Int {
+  range_list(0, stacks.size)
+    .sum(at => if is_eye_level(shop, at) == eye_level { stacked_on(stacks, at) } else { 0 })
+}
+
+spec fn stacked_on(stacks: [Stack], shelf: Int) -> Int {
+  if stacks.get(shelf) is some(stack) { stack.facings * (stack.high * stack.deep) } else { 0 }
+}
+
+// The packs of a product that the draft's layout has.
+pub spec fn Draft.puts_out(self, product: Int, stock: Stock) -> Bool {
+  @holdings.get(product) is some(holding)
+    and @trimmed.get(product) is some(trimmed)
+    and stock == (trimmed?.stock else holding.stock)
+}
+
+fn stock_of(shop: Shop, stacks: [Stack]) -> Stock {
+  claim result.at_eye_level == stacked_at(shop, stacks, true)
+  claim result.elsewhere == stacked_at(shop, stacks, false)
+
+  var stock = Stock {}
+  for at, stack in stacks {
+    if shop.shelves[at].eye_level {
+      stock.at_eye_level += stack.packs()
+    } else {
+      stock.elsewhere += stack.packs()
+    }
+  }
+
+  stock
 }
 
 fn allowed_capacity(shop: Shop, shelf: Shelf, product: Product) -> Int {
@@ -80,6 +137,10 @@ pub fn Draft.empty(shop: Shop) -> Draft {
           product => shelf.capacity(product) > 0 and not placing.allows(shop, shelf, product)
         )
       ),
+    loss_staples: List
+      .filled_by(shop.products.size, at => at)
+      .filter(at => shop.products[at].is_trimmed()),
+    trimmed: List.filled_by(shop.products.size, _ => none),
     occupancy,
   }
 }
@@ -95,6 +156,7 @@ pub fn Draft.allowed_part(shop: Shop, layout: Layout) -> Draft {
     }
   }
 
+  draft.trim_staples()
   draft.keep_changes()
   draft
 }
@@ -148,23 +210,23 @@ pub fn Draft.stock_after(self, shelf: Int, product: Int, facings: Int) -> Stock 
   stock
 }
 
-fn Draft.holding_after(self, shelf: Int, product: Int, facings: Int) -> Holding {
-  stock = @stock_after(shelf, product, facings)
-  Holding {
-    facings: @holdings[product].facings + facings,
-    stock,
-    earnings: sales.earnings(@shop.products[product], stock, @shop.eye_level_lift_percent),
-  }
+// A trimmed staple puts out about its minimum however many facings it has, so they count as
+// nothing.
+fn Draft.change_in_earnings(self, shelf: Int, product: Int, facings: Int) -> Money {
+  goods = @shop.products[product]
+  if goods.is_trimmed() { return 0 }
+  sales.earnings(goods, @stock_after(shelf, product, facings), @shop.eye_level_lift_percent)
+    - @holdings[product].earnings
 }
 
 // What one more facing would add to the earnings.
 pub fn Draft.gain(self, shelf: Int, product: Int) -> Money {
-  @holding_after(shelf, product, 1).earnings - @holdings[product].earnings
+  @change_in_earnings(shelf, product, 1)
 }
 
 // What one facing fewer would take from the earnings.
 pub fn Draft.loss(self, shelf: Int, product: Int) -> Money {
-  @holdings[product].earnings - @holding_after(shelf, product, -1).earnings
+  -@change_in_earnings(shelf, product, -1)
 }
 
 // The earnings, with the payments of these deals.
@@ -248,10 +310,13 @@ fn Draft.apply(edit self, shelf: Int, product: Int, facings: Int) {
   require facings == 0 or @slots[shelf][product].capacity > 0
 
   spec before = @slots
-  holding = @holding_after(shelf, product, facings)
-  @earnings += holding.earnings - @holdings[product].earnings
-  @holdings[product] = holding
-  @free_mm[shelf] -= facings * @shop.products[product].width_mm
+  goods = @shop.products[product]
+  stock = @stock_after(shelf, product, facings)
+  earnings = sales.earnings(goods, stock, @shop.eye_level_lift_percent)
+  @earnings += earnings - @holdings[product].earnings
+  @holdings[product] = Holding { facings: @holdings[product].facings + facings, stock, earnings }
+  @free_mm[shelf] -= facings * goods.width_mm
+  @trimmed[product] = none
 
   had = @slots[shelf][product].facings
   @slots[shelf][product].facings = had + facings
@@ -263,6 +328,39 @@ fn Draft.apply(edit self, shelf: Int, product: Int, facings: Int) {
       and packs_at(@shop, @slots, other, false) == @holdings[other].stock.elsewhere
   } by {
     one_shelf_changes(@shop, before, @slots, shelf, other)
+  }
+}
+
+// Cuts each staple that's sold at a loss down to its minimum. That lasts until its facings change,
+// since it would take too long to do after each one.
+pub fn Draft.trim_staples(edit self) {
+  claim @slots == old @slots
+  claim every product, holding in @holdings { holding.stock == (old @holdings)[product].stock }
+
+  for product in copy @loss_staples {
+    if @trimmed[product] is none { @trim(product) }
+  }
+}
+
+fn Draft.trim(edit self, product: Int) {
+  require @shop.products[product].is_trimmed()
+
+  goods = @shop.products[product]
+  minimum = goods.minimum_packs else panic("it has the owner's minimum")
+  full = List.filled_by(@slots.size, shelf => @full_stack(shelf, product))
+  stacks = @trimmer.trim(full, minimum)
+  stock = stock_of(@shop, stacks)
+  earnings = sales.earnings(goods, stock, @shop.eye_level_lift_percent)
+  @earnings += earnings - @holdings[product].earnings
+  @holdings[product].earnings = earnings
+  @trimmed[product] = Trimmed { stacks, stock }
+}
+
+fn Draft.full_stack(self, shelf: Int, product: Int) -> Stack {
+  Stack {
+    facings: @slots[shelf][product].facings,
+    high: @shop.shelves[shelf].packs_high(@shop.products[product]),
+    deep: @shop.shelves[shelf].packs_deep(@shop.products[product]),
   }
 }
 
@@ -283,9 +381,7 @@ pub fn Draft.undo_changes(edit self) {
 // The row has one run for each product that has facings in these slots, and no other.
 pub spec fn lays_out(row: [Run], slots: [Slot]) -> Bool {
   (every run in row {
-    slots.get(run.product) is some(slot)
-      and run.facings == slot.facings
-      and run.high * run.deep == slot.capacity
+    slots.get(run.product) is some(slot) and run.facings == slot.facings
   })
     and every product, slot in slots {
       row.count(run => run.product == product) == if slot.facings > 0 { 1 } else { 0 }
@@ -313,8 +409,22 @@ pub spec fn may_stand_between(left: Product, between: Product, right: Product) -
 }
 
 pub spec fn Draft.is_laid_out_as(self, layout: Layout) -> Bool {
-  layout.rows.size == @slots.size
-    and every shelf, row in layout.rows { lays_out(row, @slots[shelf]) and is_grouped(@shop, row) }
+  layout.rows.size == @slots.size and every shelf, row in layout.rows {
+    lays_out(row, @slots[shelf]) and @fills(shelf, row) and is_grouped(@shop, row)
+  }
+}
+
+// Each run has the packs that the draft counts on.
+spec fn Draft.fills(self, shelf: Int, row: [Run]) -> Bool {
+  every run in row { run.high * run.deep == @packs_per_facing(shelf, run.product) }
+}
+
+spec fn Draft.packs_per_facing(self, shelf: Int, product: Int) -> Int {
+  if @trimmed.get(product) is some(some(runs)) and runs.stacks.get(shelf) is some(stack) {
+    stack.high * stack.deep
+  } else {
+    @slots.get(shelf)?.get(product)?.capacity else 0
+  }
 }
 
 pub fn Draft.to_layout(self) -> Layout {
@@ -324,16 +434,24 @@ pub fn Draft.to_layout(self) -> Layout {
 }
 
 fn Draft.row(self, shelf: Int) -> List<Run> {
-  claim lays_out(result, @slots[shelf])
+  claim lays_out(result, @slots[shelf]) and @fills(shelf, result)
   claim is_grouped(@shop, result)
 
   products = in_display_order(@shop, @products_on(shelf))
-  products.map(product => Run {
-    product,
-    facings: @slots[shelf][product].facings,
-    high: @shop.shelves[shelf].packs_high(@shop.products[product]),
-    deep: @shop.shelves[shelf].packs_deep(@shop.products[product]),
-  })
+  runs = products.map(product => @run(shelf, product))
+  prove every at: Int {
+    runs.count(run => run.product == at) == products.count(each => each == at)
+  }
+
+  runs
+}
+
+fn Draft.run(self, shelf: Int, product: Int) -> Run {
+  claim result.product == product and result.facings == @slots[shelf][product].facings
+  claim result.high * result.deep == @packs_per_facing(shelf, product)
+
+  stack = @trimmed[product]?.stacks[shelf] else @full_stack(shelf, product)
+  Run { product, facings: stack.facings, high: stack.high, deep: stack.deep }
 }
 
 // Sorting by brand and then by category puts side by side whatever goods a block can ask for.

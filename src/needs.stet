@@ -185,6 +185,21 @@ pub fn Needs.may_need(self, draft: Draft, shelf: Int, product: Int, deals: [Int]
     or deals.any(deal => @demands[deal].any(demand => demand.helpers.has(product)))
 }
 
+// Removes a facing, unless that would spoil a deal that's met, or leave more of what's needed
+// missing.
+pub fn Needs.try_remove(self, edit draft: Draft, shelf: Int, product: Int) -> Bool {
+  claim draft.shop == old draft.shop
+  claim if @are_provided(old draft) { @are_provided(draft) }
+
+  met = @met_deals(draft)
+  shortfall_mm = @shortfall_mm(draft)
+  draft.adjust(shelf, product, -1)
+  is_needed = @shortfall_mm(draft) > shortfall_mm
+    or met.any(deal => @demands[deal].any(demand => demand.shortfall_mm(draft) > 0))
+  if is_needed { draft.adjust(shelf, product, 1) }
+  not is_needed
+}
+
 // Adds a facing, unless that would leave one of these deals short of its share.
 pub fn Needs.try_add(self, edit draft: Draft, shelf: Int, product: Int, deals: [Int]) -> Bool {
   claim draft.differs_from(old draft, shelf, product, if result { 1 } else { 0 })

@@ -7,6 +7,7 @@ import ./restore
 import ./rework
 import ./sales { Money }
 import ./shop { Shop }
+import ./surplus
 import ./zones
 
 // The seed is fixed, so that the same shop always gets the same plan.
@@ -147,6 +148,8 @@ pub fn improve(take start: Draft, needs: Needs, effort: Effort, edit rng: Rng) -
 
   var draft = start
   rework.fill_all(edit draft, needs, edit rng)
+  _ = surplus.remove_needless(edit draft, needs, edit rng)
+  draft.trim_staples()
   draft.keep_changes()
 
   var score = Score.of(draft, needs), best = draft, best_score = score
@@ -159,6 +162,7 @@ pub fn improve(take start: Draft, needs: Needs, effort: Effort, edit rng: Rng) -
     }
 
     rework.step(edit draft, needs, score.met_deals, score.shortfall_mm, edit rng)
+    draft.trim_staples()
     after = Score.of(draft, needs)
     tolerance = first_tolerance.mul_div(rng.below(steps - step), steps, :down)
       else panic("a fraction of an amount is in range")
@@ -176,6 +180,8 @@ pub fn improve(take start: Draft, needs: Needs, effort: Effort, edit rng: Rng) -
   }
 
   rework.fill_all(edit best, needs, edit rng)
+  surplus.give_way_to_spare(edit best, needs, edit rng)
+  best.trim_staples()
   best.keep_changes()
   best
 }

@@ -144,6 +144,10 @@ pub fn Product.minimum(self, stock: Stock, lift: Lift) -> Int {
   @minimum_packs else max(1, sales.packs_wanted(self, stock, lift))
 }
 
+// Whether it's a staple that's sold at a loss, and has the owner's own minimum. Every other product
+// has full facings.
+pub fn Product.is_trimmed(self) -> Bool { @minimum_packs is not none and @margin < 0 }
+
 pub spec fn Shop.has_distinct_products(self) -> Bool {
   every later in 0..@products.size {
     every at in 0..later { @products[at].name != @products[later].name }

@@ -54,6 +54,8 @@ spec fn only_adds(before: Draft, after: Draft) -> Bool {
   after.shop == before.shop
     and (every product, holding in before.holdings {
       after.holdings[product].earnings >= holding.earnings
+        and after.holdings[product].stock.at_eye_level >= holding.stock.at_eye_level
+        and after.holdings[product].stock.elsewhere >= holding.stock.elsewhere
         and (holding.earnings > 0 or after.holdings[product] == holding)
     })
     and every shelf, slots in before.slots {
@@ -71,9 +73,10 @@ spec fn keeps_deals(needs: Needs, before: Draft, after: Draft) -> Bool {
   }
 }
 
-fn share_out(take start: Draft, needs: Needs) -> Draft {
+pub fn share_out(take start: Draft, needs: Needs) -> Draft {
   claim only_adds(old start, result)
   claim keeps_deals(needs, old start, result)
+  claim if needs.are_provided(old start) { needs.are_provided(result) }
 
   spec before = start
   var draft = start

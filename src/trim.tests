@@ -1,8 +1,9 @@
 // A staple that's sold at a loss, with the owner's own minimum, has no more packs than it needs.
+import random
 import ./deal { Block, Deal, Goods }
 import ./planner
 import ./report
-import ./samples { offer, product }
+import ./samples { block, offer, product }
 import ./shop { Packs, Product, Shelf, Shop }
 
 // A full facing of Sugar is 3 high and 8 deep.
@@ -65,4 +66,45 @@ test "other goods that are sold at a loss keep full facings" {
 
   store.products[0].staple = true
   expect sugar_runs(store) == [(2, 3, 8)]
+}
+
+fn every_trimming(full: [Stack]) -> List<List<Stack>> {
+  last = full.last() else return [[]]
+  every_trimming(full[..full.size - 1]).flat_map(
+    others => List.filled_by(
+      last.high * last.deep,
+      at => others + [Stack { ..last, high: 1 + at / last.deep, deep: 1 + at % last.deep }],
+    )
+  )
+}
+
+test "no other heights and depths hold fewer packs, or as many in lower runs" (seed: u64) {
+  var rng = random.new(seed)
+  full = List.filled_by(rng.between(1, 3), _ => Stack {
+    facings: rng.between(1, 4),
+    high: rng.between(1, 4),
+    deep: rng.between(1, 6),
+  })
+
+  minimum = rng.between(1, full.sum(stack => stack.packs()))
+  expect to_minimum(full, minimum)
+    == every_trimming(full)
+      .filter(way => way.sum(stack => stack.packs()) >= minimum)
+      .min_by(
+        way => (
+          way.sum(stack => stack.packs()),
+          way.map(stack => stack.high),
+          way.map(stack => stack.deep),
+        )
+      )
+}
+
+test "it gets no second facing, though that would come closer to its minimum" {
+  expect sugar_runs(sugar_shop(19, [])) == [(1, 3, 7)]
+}
+
+test "it gives up a deal's facings that spare width lets other goods take" {
+  var store = sugar_shop(19, [offer("Brand", 40, [block("Sweet", 6)])])
+  for edit goods in store.products { goods.brand = "Sweet" }
+  expect sugar_runs(store) == [(1, 3, 7)] and planner.plan(store).plan.payments == 40
 }

@@ -72,6 +72,13 @@ def extreme_shop():
     return dict(shelves=shelves, products=products, deals=deals, eye_level_lift_percent=100)
 
 
+# P0 is sold at the largest loss, and its minimum is a prime near the largest.
+def extreme_loss_shop():
+    shop = extreme_shop()
+    shop["products"][0].update(margin=-1_000_000, minimum_packs=99_999_989)
+    return signed(shop, 0)
+
+
 # These deals are signed, and pay nothing.
 def signed(shop, *deals):
     for at in deals:
@@ -98,6 +105,15 @@ def read_shelves(shop, report):
         yield shelf, facings
 
 
+# The fewest packs that reach the owner's minimum in the product's facings, which are on one shelf.
+def fewest_packs(product, shelves):
+    [(shelf, count)] = [(shelf, count) for shelf, facings in shelves
+                        if (count := sum(other is product for other, _ in facings))]
+    layers = range(count, count * (shelf["height_mm"] // product["height_mm"]) + 1, count)
+    return min(layer * deep for layer in layers[:product["max_stack"]]
+               if (deep := -(-product["minimum_packs"] // layer)) <= shelf["depth_mm"] // product["depth_mm"])
+
+
 def money(text):
     return Decimal(text.replace(",", ""))
 
@@ -110,6 +126,8 @@ def check(shop):
     for product in shop["products"]:
         assert not is_short(shop, product, *stock(product, shelves)), product
         assert is_in_place(shop, product, shelves), product
+        if product["margin"] < 0 and "minimum_packs" in product:
+            assert sum(stock(product, shelves)) == fewest_packs(product, shelves), product
     for rule in shop.get("placing", []):
         assert keeps_rule(rule, shelves), rule
 
@@ -132,3 +150,4 @@ assert set(check(ruled_shop())) == {True, False}
 assert set(check(signed(real_shop(), 1, 3))) == {True, False}
 assert check(extreme_shop()) == [True]
 assert check(signed(extreme_shop(), 0)) == [True]
+assert check(extreme_loss_shop()) == [True]

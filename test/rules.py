@@ -34,8 +34,10 @@ def stock(product, shelves):
     ]
 
 
-# Whether it's a staple that runs out before it's restocked. No staple here has the owner's minimum.
+# Whether it's a staple that lacks the owner's minimum, or else runs out before it's restocked.
 def is_short(shop, product, high, low):
+    if "minimum_packs" in product:
+        return high + low < product["minimum_packs"]
     rate = Fraction(str(product["sold_per_day"]))
     fast_rate = rate * (100 + shop["eye_level_lift_percent"]) / 100
     return product["staple"] and high / fast_rate + low / rate < product["restock_days"]

@@ -61,10 +61,14 @@ proof fn layouts_compare(needs: Needs, start: Draft, shared: Draft, after: Layou
   }
 
   if start.to_layout() returns before {
-    // Each layout has its own draft's stock.
-    prove every at, holding in start.holdings {
-      (if before.stock(shop, at) returns had { had == holding.stock })
-        and if after.stock(shop, at) returns has { has == shared.holdings[at].stock }
+    // Each layout has its own draft's earnings.
+    prove every at, product in shop.products {
+      (if before.stock(shop, at) returns had {
+        sales.earnings(product, had, shop.eye_level_lift_percent) == start.holdings[at].earnings
+      })
+        and if after.stock(shop, at) returns has {
+          sales.earnings(product, has, shop.eye_level_lift_percent) == shared.holdings[at].earnings
+        }
     } by {
       stock_is_true(start, before, at)
       stock_is_true(shared, after, at)
