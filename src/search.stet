@@ -15,6 +15,9 @@ pub const seed = 1
 
 const packing_steps_per_shelf = 10_000
 
+// There's no use in a long search for the staples if a way to place them is known.
+const brief_steps_per_shelf = 500
+
 // Deals that fit are nearly always met by then, or lack no more than one facing. So only such a
 // near miss gets the rest of the steps, or each clash would take longer than the whole plan.
 const patience_per_shelf = 2_000
@@ -110,9 +113,18 @@ pub fn pack(
 pub fn pack_staples(empty: Draft, needs: Needs, edit rng: Rng) -> Draft {
   claim result.shop == empty.shop
 
-  first = pack(empty, needs, edit rng)
-  if needs.shortfall_mm(first) == 0 or not empty.has_rules { return first }
-  second = pack(zones.house_staples(empty, needs), needs, edit rng, is_careful: true)
+  if not empty.has_rules { return pack(empty, needs, edit rng) }
+
+  housed = zones.house_staples(empty, needs)
+  is_solved = needs.shortfall_mm(housed) == 0
+  first = pack(
+    empty,
+    needs,
+    edit rng,
+    if is_solved { brief_steps_per_shelf } else { packing_steps_per_shelf },
+  )
+  if needs.shortfall_mm(first) == 0 { return first }
+  second = pack(housed, needs, edit rng, is_careful: true)
   if needs.shortfall_mm(second) < needs.shortfall_mm(first) { second } else { first }
 }
 
