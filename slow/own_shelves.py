@@ -53,6 +53,6 @@ def refused(shop_count, rule, shelf_count, free_percent, span=1):
 
 if __name__ == "__main__":
     # A size is the number of shelves, the percentage of each that's free, and a category's shelves.
-    for size in [(20, 15, 1), (30, 15, 1), (60, 15, 1), (30, 0, 1), (30, 15, 2), (30, 5, 2)]:
+    for size in [(20, 15, 1), (30, 15, 1), (60, 15, 1), (30, 0, 1), (30, 15, 2), (30, 10, 2), (30, 5, 2)]:
         for rule in ("together", "apart"):
             print(f"{size}, {rule}: {len(refused(20, rule, *size))} of 20 refused", flush=True)

@@ -5,13 +5,24 @@ import graph
 import ./draft { Draft }
 import ./needs { Needs, Staple, missing_from }
 
-// Gives each group an empty shelf of its own, and puts there what fits of its minimums. The shelves
+// Gives each group a shelf of its own, and puts there what fits of its minimums. The shelves
 // are chosen to leave out the least width, so if every group can have one that holds it, it does.
 pub fn house_staples(take empty: Draft, needs: Needs) -> Draft {
   claim result.shop == old empty.shop
 
   var draft = empty
   shelf_count = draft.slots.size
+
+  // A staple that can stand on just one shelf may be in no group, but no group can have its space.
+  for staple in needs.staples {
+    shelves = List
+      .filled_by(shelf_count, at => at)
+      .filter(at => draft.slots[at][staple.product].capacity > 0)
+    if draft.group_of(staple.product) is none and shelves is [only] {
+      stock_up(edit draft, only, staple)
+    }
+  }
+
   groups = needs.staples
     .filter(staple => draft.group_of(staple.product) is not none)
     .group_by(staple => draft.group_of(staple.product))
@@ -21,23 +32,25 @@ pub fn house_staples(take empty: Draft, needs: Needs) -> Draft {
 
   for at, chosen in graph.min_cost_assignment(groups.size, shelf_count, costs) {
     shelf = Int(chosen else continue)
-    for staple in groups[at] {
-      while staple.missing_packs(draft) > 0 and draft.has_room(shelf, staple.product) {
-        draft.adjust(shelf, staple.product, 1)
-      }
-    }
+    for staple in groups[at] { stock_up(edit draft, shelf, staple) }
   }
 
   draft.keep_changes()
   draft
 }
 
+fn stock_up(edit draft: Draft, shelf: Int, staple: Staple) {
+  while staple.missing_packs(draft) > 0 and draft.has_room(shelf, staple.product) {
+    draft.adjust(shelf, staple.product, 1)
+  }
+}
+
 // The width of a pack of each staple whose minimum this shelf has no room for.
-fn left_out_mm(empty: Draft, shelf: Int, staples: [Staple]) -> u32 {
-  var free_mm = empty.free_mm[shelf], left_mm = 0
+fn left_out_mm(draft: Draft, shelf: Int, staples: [Staple]) -> u32 {
+  var free_mm = draft.free_mm[shelf], left_mm = 0
   for staple in staples {
-    width_mm = empty.shop.products[staple.product].width_mm
-    if facings_needed(empty, shelf, staple.product, free_mm / width_mm) is some(facings) {
+    width_mm = draft.shop.products[staple.product].width_mm
+    if facings_needed(draft, shelf, staple.product, free_mm / width_mm) is some(facings) {
       free_mm -= facings * width_mm
     } else {
       left_mm += width_mm
@@ -48,9 +61,9 @@ fn left_out_mm(empty: Draft, shelf: Int, staples: [Staple]) -> u32 {
 }
 
 // The facings that give a staple its minimum on this shelf alone, unless that's over `most`.
-fn facings_needed(empty: Draft, shelf: Int, product: Int, most: Int) -> Int? {
+fn facings_needed(draft: Draft, shelf: Int, product: Int, most: Int) -> Int? {
   for facings in 1..=most {
-    if missing_from(empty.stock_after(shelf, product, facings), empty.shop, product) == 0 {
+    if missing_from(draft.stock_after(shelf, product, facings), draft.shop, product) == 0 {
       return facings
     }
   }

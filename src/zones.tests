@@ -105,3 +105,15 @@ test "so do they if no two shelves are of one height, which leaves just one layo
   heights_mm = List.filled_by(12, at => Millimeters(200 + at * 25))
   expect planner.plan(aisle_shop(heights_mm, each(false, true))).plan.total() == 432
 }
+
+test "a category that fits only the tallest shelf isn't shut out of it by another" {
+  set_time_limit(120s)
+  var store = aisle_shop(List.filled_by(20, at => Millimeters(200 + at * 25)), each(false, true))
+  for edit pack in store.products {
+    if pack.category == "Aisle 19" { pack.height_mm = 675 }
+  }
+
+  var rng = random.new(1)
+  rng.shuffle(edit store.shelves)
+  expect planner.plan(store).plan.total() == 720
+}
