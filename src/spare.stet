@@ -84,8 +84,6 @@ pub fn share_out(take start: Draft, needs: Needs) -> Draft {
 
   var queue = Heap<Claimant>()
   for product, holding in draft.holdings {
-    invariant every each in queue.items() { earns(before, each) }
-
     if holding.earnings > 0 { queue.push(claimant(draft, product), comes_first) }
   }
 

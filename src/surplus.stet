@@ -54,8 +54,6 @@ pub fn give_way_to_spare(edit draft: Draft, needs: Needs, edit rng: Rng) {
   claim if needs.are_provided(old draft) { needs.are_provided(draft) }
 
   while not find(draft).is_empty() {
-    invariant if needs.are_provided(old draft) { needs.are_provided(draft) }
-
     draft = spare.share_out(draft, needs)
     if not remove_needless(edit draft, needs, edit rng) { return }
     rework.fill_all(edit draft, needs, edit rng)

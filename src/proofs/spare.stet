@@ -70,7 +70,7 @@ proof fn layouts_compare(needs: Needs, start: Draft, shared: Draft, after: Layou
           sales.earnings(product, has, shop.eye_level_lift_percent) == shared.holdings[at].earnings
         }
     } by {
-      stock_is_true(start, before, at)
+      stock_is_true(start, before, at)  // Once for each layout.
       stock_is_true(shared, after, at)
     }
 
@@ -79,7 +79,7 @@ proof fn layouts_compare(needs: Needs, start: Draft, shared: Draft, after: Layou
       if all_hold(shop, before, offer) { all_hold(shop, after, offer) }
     } by {
       deals_agree(needs, start, before, deal)
-      deals_agree(needs, shared, after, deal)
+      deals_agree(needs, shared, after, deal)  // Likewise for the second layout.
     }
   }
 }
