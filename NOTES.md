@@ -71,7 +71,8 @@ None.
   `from` has to match a product. A rule, or an entry in its list, may be repeated.
 - A layout of my own is checked for its fit, then for my placing rules, and then for the staples. I'm
   told the first breach.
-- A shop with placing rules may take twice as long as it does without them.
+- A shop with placing rules may take twice as long as it does without them, or longer if its staples
+  are hard to find room for, since they then get a second search.
 - Packs stand upright and face front. A row is ordered by brand and then by category, with unbranded
   goods first.
 - A margin may be negative. Like any product that earns nothing, such a one gets no spare width.

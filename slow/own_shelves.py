@@ -1,6 +1,6 @@
 #!/usr/bin/env python3
 # Measures how often staples are refused, though they fit, if each category has to have shelves of its
-# own. It runs the built program, $PROGRAM, for about 15 minutes on four cores.
+# own. It runs the built program, $PROGRAM, for about 5 minutes on four cores.
 import os
 import random
 from concurrent.futures import ThreadPoolExecutor
