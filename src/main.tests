@@ -1,6 +1,10 @@
 // These tests run the real main on a simulated machine.
 import tasks
 import server/scenarios { CommandResult, run_command, start_command }
+import ./deal { Deal }
+import ./placing { Apart, RuleGoods }
+import ./samples { block_of, offer, product, shelf, signed }
+import ./shop { Product, Shelf }
 
 const kiosk: Str = embed "../examples/kiosk.json"
 const kiosk_plan: Str = embed "../examples/kiosk.txt"
@@ -241,6 +245,111 @@ test "exits with 1 if a signed deal would leave a staple short" with scenarios {
       1,
       `found no way to meet the signed deal "Party wall" and keep the staples' minimum`,
     )
+  })
+}
+
+// The shelf holds three packs, and each pack of Tea earns 30.00.
+fn tea_and_cola(take deals: List<Deal>) -> Shop {
+  Shop {
+    shelves: [shelf("Low", 300)],
+    products: [
+      Product { ..product("Tea", 1, 9), category: "grocery", height_mm: 200 },
+      Product { ..product("Cola", 0, 9), category: "drinks", height_mm: 200 },
+    ],
+    deals,
+  }
+}
+
+fn pair() -> Deal { offer("Pair", 100, [block_of("Cola", 2)]) }
+
+fn run_shop(store: Shop) -> CommandResult { run_command("", input: json.encode(store)) }
+
+test "a deal's cost is lowered by a smaller deal that the same packs meet" with scenarios {
+  with_tool(() => {
+    expect run_shop(tea_and_cola([pair(), offer("One", 5, [block_of("Cola", 1)])])).stdout
+      .starts_with("""
+        Every 30 days this plan earns 135.00: 30.00 from sales and 105.00 from deals.
+
+        ACCEPT Pair (Acme)
+          Asks for 2 facings of Cola side by side.
+          Pays 100.00 and costs 55.00, so you gain 45.00.
+            60.00  Tea is cut from 3 packs to 1
+            -5.00  the deal One is met as well
+
+        ACCEPT One (Acme)
+          Asks for 1 facing of Cola side by side.
+          Pays 5.00 and costs 0.00, so you gain 5.00.
+
+        SHELF
+        """)
+  })
+}
+
+test "exits with 1 if the shelves, a rule or another signed deal is in a signed deal's way"
+    with scenarios {
+  with_tool(() => {
+    no_way = "found no way to meet the signed deal"
+
+    var narrow = tea_and_cola([signed(pair())])
+    narrow.shelves[0].width_mm = 199
+    expect run_shop(narrow) == refusal(1, no_way + ` "Pair" on these shelves, even without staples`)
+
+    var chilled = tea_and_cola([signed(pair())])
+    chilled.products[1].storage = :chilled
+    expect run_shop(chilled) == refusal(1, no_way + ` "Pair" and keep your placing rules`)
+
+    clashing = tea_and_cola([signed(pair()), signed(offer("Wall", 1, [block_of("Tea", 2)]))])
+    expect run_shop(clashing) == refusal(1, no_way + ` "Wall" and keep your other signed deals`)
+  })
+}
+
+test "exits with 1 if several staples are short, and names each" with scenarios {
+  with_tool(() => {
+    var store = tea_and_cola([])
+    store.shelves.push(Shelf { ..shelf("Fridge", 100), chilled: true })
+    store.products = [
+      Product { ..store.products[0], staple: true, minimum_packs: 4 },
+      Product { ..store.products[1], staple: true, minimum_packs: 3, storage: :chilled },
+    ]
+    expect run_shop(store) == refusal(
+      1,
+      "found no room for every staple's minimum. "
+        + `The closest layout lacks 1 pack of "Tea", 2 packs of "Cola"`,
+    )
+  })
+}
+
+test "a product that only an apart rule keeps off the shelves is noted as left out" with scenarios {
+  with_tool(() => {
+    var store = tea_and_cola([])
+    store.shelves[0].width_mm = 350
+    store.products[1] = Product { ..store.products[1], width_mm: 50, margin: 0.10 }
+    expect run_shop(store).stdout.starts_with("Every 30 days this plan earns 93.00:")
+
+    store.placing = [
+      :apart(Apart {
+        goods: RuleGoods { category: "drinks" },
+        from: [RuleGoods { category: "grocery" }],
+      }),
+    ]
+    output = run_shop(store).stdout
+    expect output.starts_with("Every 30 days this plan earns 90.00:")
+    expect output.contains("\nSHELF Low: 300 of 350 mm used\n")
+    expect output.ends_with("\n  Cola         0   0.00  left out\n")
+  })
+}
+
+test "exits with 2 for one decimal too many, which is never rounded" with scenarios {
+  with_tool(() => {
+    (field, allowed, too_fine, path, digits) = each(
+      ("sold_per_day", "9.000", "0.1429", "products[0]", 3),
+      ("margin", "1.0000", "0.12345", "products[0]", 4),
+      ("payment", "100.00", "5.001", "deals[0]", 2),
+    )
+    input =
+      json.encode(tea_and_cola([pair()])).replace("\"{field}\":{allowed}", "\"{field}\":{too_fine}")
+    expect run_command("", input: input)
+      == refusal(2, "line 1: \"{path}.{field}\": must have at most {digits} digits after the point")
   })
 }
 

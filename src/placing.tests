@@ -7,7 +7,7 @@ import ./plan { Plan }
 import ./planner { Outcome, StaplesDoNotFit }
 import ./report
 import ./sales { Money }
-import ./samples { branded, eye_level, eye_shelf, offer, run, shelf }
+import ./samples { block_of, branded, eye_level, eye_shelf, offer, run, shelf }
 import ./shop { Margin, Millimeters, Rate }
 
 fn pack(name: Name, category: Name, margin: Margin, sold_per_day: Rate) -> Product {
@@ -101,10 +101,6 @@ test "the owner's own layout has to keep each product's storage" {
   })
 
   expect valued(store, [[run(0, 2)], [run(3, 1)]]) == 4.20
-}
-
-fn block_of(product: Name, facings: Count) -> Condition {
-  :block(Block { goods: Goods { product }, facings })
 }
 
 fn only_on(take goods: RuleGoods, take shelves: ShelfNames) -> Rule {

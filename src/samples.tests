@@ -37,12 +37,18 @@ pub fn offer(name: Name, payment: Payment, conditions: [Condition]) -> Deal {
   Deal { name, distributor: "Acme", payment, conditions: copy conditions }
 }
 
+pub fn signed(take offered: Deal) -> Deal { Deal { ..offered, signed: true } }
+
 pub fn eye_level(brand: Name, facings: Count) -> Condition {
   :eye_level(deal.EyeLevel { goods: Goods { brand }, facings })
 }
 
 pub fn block(brand: Name, facings: Count, at_eye_level: Bool = false) -> Condition {
   :block(deal.Block { goods: Goods { brand }, facings, eye_level: at_eye_level })
+}
+
+pub fn block_of(product: Name, facings: Count) -> Condition {
+  :block(deal.Block { goods: Goods { product }, facings })
 }
 
 pub fn share(brand: Name, percent: Percent) -> Condition {

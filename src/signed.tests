@@ -4,15 +4,13 @@ import ./layout { Layout }
 import ./plan { Plan }
 import ./planner { SignedDealNotMet }
 import ./report
-import ./samples { block, branded, offer, product, run, share, shelf, staple }
+import ./samples { block, branded, offer, product, run, share, shelf, signed, staple }
 import ./shop { Margin, Millimeters, Name, Product, Rate, Shop }
 
 // It's a brand of its own. A facing is one pack, and is restocked every 10 days.
 fn goods(name: Name, category: Name, margin: Margin, sold_per_day: Rate) -> Product {
   Product { ..branded(name, product(name, margin, sold_per_day)), category, restock_days: 10 }
 }
-
-fn signed(take deal: Deal) -> Deal { Deal { ..deal, signed: true } }
 
 fn corner(payment: Payment) -> Deal {
   Deal { name: "Corner", distributor: "Snack Co", payment, conditions: [block("Crisps", 2)] }

@@ -1,10 +1,12 @@
 // A staple that's sold at a loss, with the owner's own minimum, has no more packs than it needs.
 import random
-import ./deal { Block, Deal, Goods }
+import ./deal { Deal }
+import ./layout { Layout, Run }
+import ./plan { Plan }
 import ./planner
 import ./report
-import ./samples { block, offer, product }
-import ./shop { Packs, Product, Shelf, Shop }
+import ./samples { block, block_of, offer, product, signed }
+import ./shop { Count, Packs, Product, Shelf, Shop }
 
 // A full facing of Sugar is 3 high and 8 deep.
 fn sugar_shop(minimum_packs: Packs?, take deals: List<Deal>) -> Shop {
@@ -25,9 +27,7 @@ fn sugar_shop(minimum_packs: Packs?, take deals: List<Deal>) -> Shop {
   }
 }
 
-fn sweet() -> Deal {
-  offer("Sweet", 40, [:block(Block { goods: Goods { product: "Sugar" }, facings: 2 })])
-}
+fn sweet() -> Deal { offer("Sweet", 40, [block_of("Sugar", 2)]) }
 
 // The facings, height and depth of each run of Sugar.
 fn sugar_runs(store: Shop) -> List<(Int, Int, Int)> {
@@ -66,6 +66,36 @@ test "other goods that are sold at a loss keep full facings" {
 
   store.products[0].staple = true
   expect sugar_runs(store) == [(2, 3, 8)]
+}
+
+test "a signed deal for more facings than a staple's minimum costs the packs that fill them" {
+  store = sugar_shop(4, [signed(offer("Sweet", 3, [block_of("Sugar", 6)]))])
+  outcome = planner.plan(store)
+  expect sugar_runs(store) == [(6, 1, 1)] and outcome.plan.total() == 20.15
+  expect report.text(store, outcome).contains("""
+      Pays 3.00 but costs 4.28, so you lose 1.28.
+        4.28  Sugar sells more at a loss
+
+    SHELF
+    """)
+}
+
+test "a staple with no margin isn't sold at a loss, and keeps a full facing" {
+  var store = sugar_shop(4, [])
+  store.products[0].margin = 0
+  expect sugar_runs(store) == [(1, 3, 8)] and planner.plan(store).plan.total() == 30
+}
+
+// One facing of Sugar, and four of Tea.
+fn own_layout(sugar_high: Count, sugar_deep: Count) -> Layout {
+  sugar = Run { product: 0, facings: 1, high: sugar_high, deep: sugar_deep }
+  Layout { rows: [[sugar, Run { product: 1, facings: 4, high: 1, deep: 4 }]] }
+}
+
+test "the owner's own layout is valued untrimmed, and refused if it's below the minimum" {
+  store = sugar_shop(4, [])
+  expect Plan.of(store, own_layout(3, 8)).total() == -21.42
+  expect Plan.of(store, own_layout(1, 3)) fails :staple_is_short(0)
 }
 
 fn every_trimming(full: [Stack]) -> List<List<Stack>> {
