@@ -15,9 +15,9 @@ import ./trim { Stack, Trimmer }
 // fit or may never stand there.
 pub data Slot { capacity: Int, facings: Int = 0 }
 
-// One product's totals over all the shelves. `stock` is what its facings hold when they're full,
-// and `earnings` are those of the packs that are put out.
-pub data Holding { facings: Int = 0, stock: Stock = Stock {}, earnings: Money = 0 }
+// One product's totals over all the shelves. `full_stock` is what its facings hold when they're
+// full, and `earnings` are those of the packs that are put out.
+pub data Holding { facings: Int = 0, full_stock: Stock = Stock {}, earnings: Money = 0 }
 
 // A trimmed staple's run on each shelf, and the packs in them all.
 type Trimmed { stacks: List<Stack>, stock: Stock }
@@ -32,7 +32,7 @@ pub type Draft {
   pub readonly earnings: Money = 0,
   pub readonly run_count: Int = 0,
   pub readonly has_rules: Bool,  // Whether a placing rule could ever keep a product off a shelf.
-  pub readonly loss_staples: List<Int>,  // The products that are to be trimmed.
+  pub readonly trimmed_staples: List<Int>,
   trimmed: List<Trimmed?>,  // By product. It's none if its facings are full.
   trimmer: Trimmer = Trimmer(),
   occupancy: Occupancy,
@@ -49,8 +49,8 @@ pub type Draft {
   // The totals are never out of date.
   claim every product, holding in @holdings {
     holding.facings == @slots.sum(slots => slots.get(product)?.facings else 0)
-      and holding.stock.at_eye_level == packs_at(@shop, @slots, product, true)
-      and holding.stock.elsewhere == packs_at(@shop, @slots, product, false)
+      and holding.full_stock.at_eye_level == packs_at(@shop, @slots, product, true)
+      and holding.full_stock.elsewhere == packs_at(@shop, @slots, product, false)
   }
   claim @trimmed.size == @holdings.size and every product, trimmed in @trimmed {
     if trimmed is some(runs) { runs.is_for(@shop, @slots, product) }
@@ -58,7 +58,7 @@ pub type Draft {
   claim every product, holding in @holdings {
     holding.earnings == sales.earnings(
       @shop.products[product],
-      @trimmed[product]?.stock else holding.stock,
+      @trimmed[product]?.stock else holding.full_stock,
       @shop.eye_level_lift_percent,
     )
   }
@@ -97,7 +97,7 @@ spec fn stacked_on(stacks: [Stack], shelf: Int) -> Int {
 pub spec fn Draft.puts_out(self, product: Int, stock: Stock) -> Bool {
   @holdings.get(product) is some(holding)
     and @trimmed.get(product) is some(trimmed)
-    and stock == (trimmed?.stock else holding.stock)
+    and stock == (trimmed?.stock else holding.full_stock)
 }
 
 fn stock_of(shop: Shop, stacks: [Stack]) -> Stock {
@@ -137,7 +137,7 @@ pub fn Draft.empty(shop: Shop) -> Draft {
           product => shelf.capacity(product) > 0 and not placing.allows(shop, shelf, product)
         )
       ),
-    loss_staples: List
+    trimmed_staples: List
       .filled_by(shop.products.size, at => at)
       .filter(at => shop.products[at].is_trimmed()),
     trimmed: List.filled_by(shop.products.size, _ => none),
@@ -197,10 +197,10 @@ pub fn Draft.products_on(self, shelf: Int) -> List<Int> {
   products
 }
 
-// The product's packs if it had this many more facings on the shelf.
-pub fn Draft.stock_after(self, shelf: Int, product: Int, facings: Int) -> Stock {
+// The packs in the product's full facings, if it had this many more on the shelf.
+pub fn Draft.full_stock_after(self, shelf: Int, product: Int, facings: Int) -> Stock {
   packs = facings * @slots[shelf][product].capacity
-  var stock = @holdings[product].stock
+  var stock = @holdings[product].full_stock
   if @shop.shelves[shelf].eye_level {
     stock.at_eye_level += packs
   } else {
@@ -215,7 +215,7 @@ pub fn Draft.stock_after(self, shelf: Int, product: Int, facings: Int) -> Stock 
 fn Draft.change_in_earnings(self, shelf: Int, product: Int, facings: Int) -> Money {
   goods = @shop.products[product]
   if goods.is_trimmed() { return 0 }
-  sales.earnings(goods, @stock_after(shelf, product, facings), @shop.eye_level_lift_percent)
+  sales.earnings(goods, @full_stock_after(shelf, product, facings), @shop.eye_level_lift_percent)
     - @holdings[product].earnings
 }
 
@@ -261,15 +261,15 @@ pub spec fn Draft.differs_from(
       other == product or holding == before.holdings[other]
     })
     and @holdings[product].facings == before.holdings[product].facings + facings
-    and @holdings[product].stock.at_eye_level
-      == before.holdings[product].stock.at_eye_level
+    and @holdings[product].full_stock.at_eye_level
+      == before.holdings[product].full_stock.at_eye_level
         + (if @shop.shelves[shelf].eye_level {
           facings * @slots[shelf][product].capacity
         } else {
           0
         })
-    and @holdings[product].stock.elsewhere
-      == before.holdings[product].stock.elsewhere
+    and @holdings[product].full_stock.elsewhere
+      == before.holdings[product].full_stock.elsewhere
         + (if @shop.shelves[shelf].eye_level {
           0
         } else {
@@ -311,10 +311,15 @@ fn Draft.apply(edit self, shelf: Int, product: Int, facings: Int) {
 
   spec before = @slots
   goods = @shop.products[product]
-  stock = @stock_after(shelf, product, facings)
+  stock = @full_stock_after(shelf, product, facings)
   earnings = sales.earnings(goods, stock, @shop.eye_level_lift_percent)
   @earnings += earnings - @holdings[product].earnings
-  @holdings[product] = Holding { facings: @holdings[product].facings + facings, stock, earnings }
+  @holdings[product] = Holding {
+    facings: @holdings[product].facings + facings,
+    full_stock: stock,
+    earnings,
+  }
+
   @free_mm[shelf] -= facings * goods.width_mm
   @trimmed[product] = none
 
@@ -324,8 +329,8 @@ fn Draft.apply(edit self, shelf: Int, product: Int, facings: Int) {
   @run_count += new_runs
   if @has_rules and new_runs != 0 { @occupancy.count_run(shelf, product, new_runs) }
   prove every other in 0..@holdings.size {
-    packs_at(@shop, @slots, other, true) == @holdings[other].stock.at_eye_level
-      and packs_at(@shop, @slots, other, false) == @holdings[other].stock.elsewhere
+    packs_at(@shop, @slots, other, true) == @holdings[other].full_stock.at_eye_level
+      and packs_at(@shop, @slots, other, false) == @holdings[other].full_stock.elsewhere
   } by {
     one_shelf_changes(@shop, before, @slots, shelf, other)
   }
@@ -335,9 +340,11 @@ fn Draft.apply(edit self, shelf: Int, product: Int, facings: Int) {
 // since it would take too long to do after each one.
 pub fn Draft.trim_staples(edit self) {
   claim @slots == old @slots
-  claim every product, holding in @holdings { holding.stock == (old @holdings)[product].stock }
+  claim every product, holding in @holdings {
+    holding.full_stock == (old @holdings)[product].full_stock
+  }
 
-  for product in copy @loss_staples {
+  for product in copy @trimmed_staples {
     if @trimmed[product] is none { @trim(product) }
   }
 }

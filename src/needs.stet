@@ -56,8 +56,10 @@ pub spec fn Needs.meets(self, draft: Draft, deal: Int) -> Bool {
 
 spec fn Staple.is_provided(self, draft: Draft) -> Bool {
   draft.holdings.get(@product) is some(holding)
-    and holding.stock.at_eye_level + holding.stock.elsewhere
-      >= draft.shop.products[@product].minimum(holding.stock, draft.shop.eye_level_lift_percent)
+    and holding.full_stock.at_eye_level + holding.full_stock.elsewhere
+      >= draft.shop.products[@product].minimum(
+        holding.full_stock, draft.shop.eye_level_lift_percent,
+      )
 }
 
 // The draft has every staple's minimum, and meets every required deal.
@@ -86,7 +88,7 @@ pub fn Needs.of(draft: Draft) -> Needs {
 pub fn Staple.missing_packs(self, draft: Draft) -> Int {
   claim result >= 0 and (result == 0) == @is_provided(draft)
 
-  missing_from(draft.holdings[@product].stock, draft.shop, @product)
+  missing_from(draft.holdings[@product].full_stock, draft.shop, @product)
 }
 
 // Packs at eye level raise a staple's minimum, so it can take more than this many there to reach
@@ -181,7 +183,7 @@ pub fn Needs.met_deals(self, draft: Draft) -> List<Int> {
 
 // Whether a staple's minimum, or one of these deals, may depend on this facing.
 pub fn Needs.may_need(self, draft: Draft, shelf: Int, product: Int, deals: [Int]) -> Bool {
-  missing_from(draft.stock_after(shelf, product, -1), draft.shop, product) > 0
+  missing_from(draft.full_stock_after(shelf, product, -1), draft.shop, product) > 0
     or deals.any(deal => @demands[deal].any(demand => demand.helpers.has(product)))
 }
 

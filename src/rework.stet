@@ -4,7 +4,7 @@ import random { Rng }
 import ./draft { Draft }
 import ./needs { Needs }
 import ./restore
-import ./surplus
+import ./trim_facings
 
 const max_shelves_cleared = 3
 
@@ -25,13 +25,13 @@ pub fn step(edit draft: Draft, needs: Needs, met: [Int], shortfall_mm: Int, edit
   }
 
   restore.all(edit draft, needs, pursued, edit rng)
-  _ = surplus.remove_needless(edit draft, needs, edit rng)
+  _ = trim_facings.remove_needless(edit draft, needs, edit rng)
 
   // With placing rules, many steps leave a staple nowhere to go. Those are taken back anyway.
   if draft.has_rules and needs.shortfall_mm(draft) > shortfall_mm { return }
   for shelf in draft.changed_shelves() { opened.push_unique(shelf) }
   fill(edit draft, opened, needs, pursued, 0.5 * rng.float(), edit rng)
-  _ = surplus.remove_needless(edit draft, needs, edit rng)
+  _ = trim_facings.remove_needless(edit draft, needs, edit rng)
 }
 
 // A step usually keeps the deals that are met. Now and then it lets one go, or goes after another.
@@ -206,8 +206,8 @@ fn fill(
 spec fn only_gains(needs: Needs, deals: [Int], before: Draft, after: Draft) -> Bool {
   after.shop == before.shop
     and (every at, holding in before.holdings {
-      after.holdings[at].stock.at_eye_level >= holding.stock.at_eye_level
-        and after.holdings[at].stock.elsewhere >= holding.stock.elsewhere
+      after.holdings[at].full_stock.at_eye_level >= holding.full_stock.at_eye_level
+        and after.holdings[at].full_stock.elsewhere >= holding.full_stock.elsewhere
     })
     and every deal in deals { not needs.meets(before, deal) or needs.meets(after, deal) }
 }

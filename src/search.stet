@@ -7,7 +7,7 @@ import ./restore
 import ./rework
 import ./sales { Money }
 import ./shop { Shop }
-import ./surplus
+import ./trim_facings
 import ./zones
 
 // The seed is fixed, so that the same shop always gets the same plan.
@@ -160,7 +160,7 @@ pub fn improve(take start: Draft, needs: Needs, effort: Effort, edit rng: Rng) -
 
   var draft = start
   rework.fill_all(edit draft, needs, edit rng)
-  _ = surplus.remove_needless(edit draft, needs, edit rng)
+  _ = trim_facings.remove_needless(edit draft, needs, edit rng)
   draft.trim_staples()
   draft.keep_changes()
 
@@ -192,7 +192,7 @@ pub fn improve(take start: Draft, needs: Needs, effort: Effort, edit rng: Rng) -
   }
 
   rework.fill_all(edit best, needs, edit rng)
-  surplus.give_way_to_spare(edit best, needs, edit rng)
+  trim_facings.give_way_to_spare(edit best, needs, edit rng)
   best.trim_staples()
   best.keep_changes()
   best

@@ -54,8 +54,8 @@ spec fn only_adds(before: Draft, after: Draft) -> Bool {
   after.shop == before.shop
     and (every product, holding in before.holdings {
       after.holdings[product].earnings >= holding.earnings
-        and after.holdings[product].stock.at_eye_level >= holding.stock.at_eye_level
-        and after.holdings[product].stock.elsewhere >= holding.stock.elsewhere
+        and after.holdings[product].full_stock.at_eye_level >= holding.full_stock.at_eye_level
+        and after.holdings[product].full_stock.elsewhere >= holding.full_stock.elsewhere
         and (holding.earnings > 0 or after.holdings[product] == holding)
     })
     and every shelf, slots in before.slots {

@@ -63,7 +63,7 @@ fn left_out_mm(draft: Draft, shelf: Int, staples: [Staple]) -> u32 {
 // The facings that give a staple its minimum on this shelf alone, unless that's over `most`.
 fn facings_needed(draft: Draft, shelf: Int, product: Int, most: Int) -> Int? {
   for facings in 1..=most {
-    if missing_from(draft.stock_after(shelf, product, facings), draft.shop, product) == 0 {
+    if missing_from(draft.full_stock_after(shelf, product, facings), draft.shop, product) == 0 {
       return facings
     }
   }

@@ -18,11 +18,11 @@ proof fn adding_keeps_earnings(
 
   goods = start.shop.products[product]
   lift = start.shop.eye_level_lift_percent
-  sales.only_a_margin_earns(goods, start.holdings[product].stock, lift)
+  sales.only_a_margin_earns(goods, start.holdings[product].full_stock, lift)
   sales.more_never_earns_less(
     goods,
-    before.holdings[product].stock,
-    after.holdings[product].stock,
+    before.holdings[product].full_stock,
+    after.holdings[product].full_stock,
     lift,
   )
 }

@@ -11,10 +11,10 @@ type Place { shelf: Int, product: Int }
 // Where a trimmed staple has a facing that its minimum could do without.
 fn find(draft: Draft) -> List<Place> {
   var places = List<Place>()
-  for product in draft.loss_staples {
+  for product in draft.trimmed_staples {
     for shelf, slots in draft.slots {
       if slots[product].facings > 0
-          and missing_from(draft.stock_after(shelf, product, -1), draft.shop, product) == 0 {
+          and missing_from(draft.full_stock_after(shelf, product, -1), draft.shop, product) == 0 {
         places.push(Place { shelf, product })
       }
     }
