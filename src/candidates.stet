@@ -9,10 +9,12 @@ import ./leads { Leads, Mix }
 import ./needs { Needs }
 import ./placing
 import ./restore
+import ./rows
 import ./sales { Money }
 import ./search
 import ./shop { Shop }
 import ./spare { deals_agree, finish }
+import ./trim { Trimmer }
 
 // On a large shop, almost any further search finds a few cents, so the rounds need an end.
 const max_rounds = 3
@@ -79,7 +81,7 @@ pub fn find(packed: Draft, needs: Needs, edit rng: Rng) -> Findings {
     if reversed is some(other) {
       other.shop == packed.shop
         and (result.layouts.has(finish(other, needs))
-          or result.short_of_staples.has(other.to_layout()))
+          or result.short_of_staples.has(rows.full(other)))
     }
   }
 
@@ -125,7 +127,7 @@ fn Findings.try_each_without_rules(edit self, needs: Needs, edit rng: Rng) {
   claim every reverse_decision(_, _, _, _) returned reversed {
     if reversed is some(other) {
       other.shop == @best.shop
-        and (@layouts.has(finish(other, needs)) or @short_of_staples.has(other.to_layout()))
+        and (@layouts.has(finish(other, needs)) or @short_of_staples.has(rows.full(other)))
     }
   }
 
@@ -145,7 +147,7 @@ fn Findings.try_without_rules(edit self, needs: Needs, deal: Int, edit rng: Rng)
   claim every reverse_decision(_, _, _, _) returned reversed {
     if reversed is some(other) {
       other.shop == @best.shop
-        and (@layouts.has(finish(other, needs)) or @short_of_staples.has(other.to_layout()))
+        and (@layouts.has(finish(other, needs)) or @short_of_staples.has(rows.full(other)))
     }
   }
 
@@ -165,7 +167,7 @@ fn Findings.try_without_rules(edit self, needs: Needs, deal: Int, edit rng: Rng)
   required = needs.with_stance(deal, :required)
   other = add_staples(allowed, required, edit rng)
   if required.shortfall_mm(other) > 0 {
-    short = other.to_layout()
+    short = rows.trimmed(other)
     proof deals_agree(needs, other, short, deal)
     @short_of_staples.push(short)
   } else if @keep(search.improve(other, required, :thorough, edit rng), needs) {
@@ -227,7 +229,7 @@ fn Findings.meet_beside(edit self, needs: Needs, earlier: [Int], deal: Int, edit
       return true
     }
 
-    @short_of_staples.push(other.to_layout())
+    @short_of_staples.push(rows.full(other))
   }
 
   false
@@ -287,7 +289,7 @@ fn Findings.follow_leads(edit self, needs: Needs, edit rng: Rng) {
   claim every reverse_decision(_, _, _, _) returned reversed {
     if reversed is some(other) {
       other.shop == @best.shop
-        and (@layouts.has(finish(other, needs)) or @short_of_staples.has(other.to_layout()))
+        and (@layouts.has(finish(other, needs)) or @short_of_staples.has(rows.full(other)))
     }
   }
 
@@ -320,7 +322,7 @@ fn Findings.reverse_each(edit self, needs: Needs, rounds: Int, edit rng: Rng) {
   claim every reverse_decision(_, _, _, _) returned reversed {
     if reversed is some(other) {
       other.shop == @best.shop
-        and (@layouts.has(finish(other, needs)) or @short_of_staples.has(other.to_layout()))
+        and (@layouts.has(finish(other, needs)) or @short_of_staples.has(rows.full(other)))
     }
   }
 
@@ -362,7 +364,7 @@ fn Findings.reverse_each(edit self, needs: Needs, rounds: Int, edit rng: Rng) {
 
     if needs.shortfall_mm(other) > 0 {
       @is_hopeless[deal] = true
-      layout = other.to_layout()
+      layout = rows.full(other)
       proof deals_agree(needs, other, layout, deal)
       @short_of_staples.push(layout)
       continue
@@ -382,17 +384,21 @@ fn Findings.keep(edit self, draft: Draft, needs: Needs) -> Bool {
 
   @layouts.push(finish(draft, needs))
   met = needs.met_deals(draft)
+  earned = total(draft, needs)
   @leads.add_found(Mix {
     has_deal: List.filled_by(needs.stances.size, deal => met.has(deal)),
-    total: total(draft, needs),
+    total: earned,
   })
 
-  is_better = @held.all(deal => met.has(deal)) and total(draft, needs) > total(@best, needs)
+  is_better = @held.all(deal => met.has(deal)) and earned > total(@best, needs)
   if is_better { @best = draft }
   is_better
 }
 
-fn total(draft: Draft, needs: Needs) -> Money { draft.earnings_with(needs.met_deals(draft)) }
+fn total(draft: Draft, needs: Needs) -> Money {
+  var trimmer = Trimmer(draft.shop)
+  trimmer.earnings(draft) + draft.payments(needs.met_deals(draft))
+}
 
 spec fn asks_only_for(asked: Needs, needs: Needs, deal: Int) -> Bool {
   asked.staples.is_empty()
@@ -496,7 +502,7 @@ fn meet_without_rules(shop: Shop, needs: Needs, deal: Int) -> Layout? {
       start.shop == placing.without_rules(shop)
         and (every holding in start.holdings { holding.facings == 0 })
         and asks_only_for(asked, needs, deal)
-        and not all_hold(shop, packed.to_layout(), shop.deals[deal])
+        and not all_hold(shop, rows.full(packed), shop.deals[deal])
     }
   }
 
@@ -506,6 +512,6 @@ fn meet_without_rules(shop: Shop, needs: Needs, deal: Int) -> Layout? {
 
   var rng = random.new(search.seed)
   alone = Needs { ..needs.with_stance(deal, :required), staples: [] }
-  layout = search.pack(Draft.empty(unruled), alone, edit rng).to_layout()
+  layout = rows.full(search.pack(Draft.empty(unruled), alone, edit rng))
   if conditions.are_met(shop, layout, shop.deals[deal]) { layout } else { none }
 }

@@ -6,8 +6,9 @@ import ./conditions {
   facings_at_eye_level, has_block, holds, is_eye_level, shows, trailing_block, width_in_category,
 }
 import ./deal { Block, Condition, Goods, Share }
-import ./draft { Draft, Slot, is_grouped, lays_out }
+import ./draft { Draft, Slot }
 import ./layout { Layout, Run }
+import ./rows { is_grouped, is_laid_out_as, lays_out }
 import ./shop { Product, Shop }
 
 pub data Demand {
@@ -57,7 +58,7 @@ pub proof fn agrees_with_layout(
   draft: Draft,
   layout: Layout,
 ) {
-  require demand.is_for(draft.shop, condition), draft.is_laid_out_as(layout)
+  require demand.is_for(draft.shop, condition), is_laid_out_as(draft, layout)
   require draft.shop.has_distinct_products()
   claim demand.is_met(draft) == holds(draft.shop, layout, condition)
 

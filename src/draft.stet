@@ -1,26 +1,22 @@
 // A layout that's being worked on. It keeps the totals that a search asks for after each change,
-// and can take changes back.
+// and can take changes back. It counts every facing as full. The trim module knows what's really
+// put out, and the rows module makes the finished layout.
 part proofs/draft
 
 import random { Rng }
 import ./conditions { is_eye_level }
-import ./layout { Layout, Run, packs_of }
+import ./layout { Layout }
 import ./occupancy { Occupancy }
 import ./placing
 import ./sales { Money, Stock }
-import ./shop { Name, Product, Shelf, Shop }
-import ./trim { Stack, Trimmer }
+import ./shop { Product, Shelf, Shop }
 
 // One product's place on one shelf. `capacity` is the packs in a full facing, or 0 if it doesn't
 // fit or may never stand there.
 pub data Slot { capacity: Int, facings: Int = 0 }
 
-// One product's totals over all the shelves. `full_stock` is what its facings hold when they're
-// full, and `earnings` are those of the packs that are put out.
-pub data Holding { facings: Int = 0, full_stock: Stock = Stock {}, earnings: Money = 0 }
-
-// A trimmed staple's run on each shelf, and the packs in them all.
-type Trimmed { stacks: List<Stack>, stock: Stock }
+// One product's totals over all the shelves.
+pub data Holding { facings: Int = 0, full_stock: Stock = Stock {}, full_earnings: Money = 0 }
 
 type Change { shelf: Int, product: Int, facings: Int }
 
@@ -29,12 +25,10 @@ pub type Draft {
   pub readonly slots: List<List<Slot>>,  // By shelf, and then by product.
   pub readonly free_mm: List<Int>,
   pub readonly holdings: List<Holding>,
-  pub readonly earnings: Money = 0,
+  pub readonly full_earnings: Money = 0,
   pub readonly run_count: Int = 0,
   pub readonly has_rules: Bool,  // Whether a placing rule could ever keep a product off a shelf.
   pub readonly trimmed_staples: List<Int>,
-  trimmed: List<Trimmed?>,  // By product. It's none if its facings are full.
-  trimmer: Trimmer = Trimmer(),
   occupancy: Occupancy,
   journal: List<Change> = [],
 }
@@ -52,17 +46,13 @@ pub type Draft {
       and holding.full_stock.at_eye_level == packs_at(@shop, @slots, product, true)
       and holding.full_stock.elsewhere == packs_at(@shop, @slots, product, false)
   }
-  claim @trimmed.size == @holdings.size and every product, trimmed in @trimmed {
-    if trimmed is some(runs) { runs.is_for(@shop, @slots, product) }
-  }
   claim every product, holding in @holdings {
-    holding.earnings == sales.earnings(
-      @shop.products[product],
-      @trimmed[product]?.stock else holding.full_stock,
-      @shop.eye_level_lift_percent,
-    )
+    holding.full_earnings
+      == sales.earnings(@shop.products[product], holding.full_stock, @shop.eye_level_lift_percent)
   }
-  claim @earnings.units == @holdings.sum(holding => holding.earnings.units)
+  claim @full_earnings.units == @holdings.sum(holding => holding.full_earnings.units)
+  claim @trimmed_staples == range_list(0, @holdings.size)
+    .filter(at => @shop.products.get(at) is some(product) and product.is_trimmed())
   claim every method { @shop == old @shop }
 
 // A product's packs on the shelves that are at eye level, or on those that aren't.
@@ -71,49 +61,8 @@ spec fn packs_at(shop: Shop, slots: [List<Slot>], product: Int, eye_level: Bool)
     .sum(at => if is_eye_level(shop, at) == eye_level { packs_in(slots, at, product) } else { 0 })
 }
 
-spec fn packs_in(slots: [List<Slot>], shelf: Int, product: Int) -> Int {
+pub spec fn packs_in(slots: [List<Slot>], shelf: Int, product: Int) -> Int {
   if slots.get(shelf)?.get(product) is some(slot) { slot.facings * slot.capacity } else { 0 }
-}
-
-spec fn Trimmed.is_for(self, shop: Shop, slots: [List<Slot>], product: Int) -> Bool {
-  shop.products.get(product) is some(goods)
-    and goods.is_trimmed()
-    and @stacks.size == slots.size
-    and (every shelf, stack in @stacks { slots[shelf].get(product)?.facings == stack.facings })
-    and @stock.at_eye_level == stacked_at(shop, @stacks, true)
-    and @stock.elsewhere == stacked_at(shop, @stacks, false)
-}
-
-spec fn stacked_at(shop: Shop, stacks: [Stack], eye_level: Bool) -> Int {
-  range_list(0, stacks.size)
-    .sum(at => if is_eye_level(shop, at) == eye_level { stacked_on(stacks, at) } else { 0 })
-}
-
-spec fn stacked_on(stacks: [Stack], shelf: Int) -> Int {
-  if stacks.get(shelf) is some(stack) { stack.facings * (stack.high * stack.deep) } else { 0 }
-}
-
-// The packs of a product that the draft's layout has.
-pub spec fn Draft.puts_out(self, product: Int, stock: Stock) -> Bool {
-  @holdings.get(product) is some(holding)
-    and @trimmed.get(product) is some(trimmed)
-    and stock == (trimmed?.stock else holding.full_stock)
-}
-
-fn stock_of(shop: Shop, stacks: [Stack]) -> Stock {
-  claim result.at_eye_level == stacked_at(shop, stacks, true)
-  claim result.elsewhere == stacked_at(shop, stacks, false)
-
-  var stock = Stock {}
-  for at, stack in stacks {
-    if shop.shelves[at].eye_level {
-      stock.at_eye_level += stack.packs()
-    } else {
-      stock.elsewhere += stack.packs()
-    }
-  }
-
-  stock
 }
 
 fn allowed_capacity(shop: Shop, shelf: Shelf, product: Product) -> Int {
@@ -140,7 +89,6 @@ pub fn Draft.empty(shop: Shop) -> Draft {
     trimmed_staples: List
       .filled_by(shop.products.size, at => at)
       .filter(at => shop.products[at].is_trimmed()),
-    trimmed: List.filled_by(shop.products.size, _ => none),
     occupancy,
   }
 }
@@ -156,7 +104,6 @@ pub fn Draft.allowed_part(shop: Shop, layout: Layout) -> Draft {
     }
   }
 
-  draft.trim_staples()
   draft.keep_changes()
   draft
 }
@@ -216,7 +163,7 @@ fn Draft.change_in_earnings(self, shelf: Int, product: Int, facings: Int) -> Mon
   goods = @shop.products[product]
   if goods.is_trimmed() { return 0 }
   sales.earnings(goods, @full_stock_after(shelf, product, facings), @shop.eye_level_lift_percent)
-    - @holdings[product].earnings
+    - @holdings[product].full_earnings
 }
 
 // What one more facing would add to the earnings.
@@ -229,9 +176,30 @@ pub fn Draft.loss(self, shelf: Int, product: Int) -> Money {
   -@change_in_earnings(shelf, product, -1)
 }
 
-// The earnings, with the payments of these deals.
-pub fn Draft.earnings_with(self, deals: [Int]) -> Money {
-  @earnings + deals.sum(deal => @shop.deals[deal].period_payment())
+// What these deals pay.
+pub fn Draft.payments(self, deals: [Int]) -> Money {
+  deals.sum(deal => @shop.deals[deal].period_payment())
+}
+
+// The product's facings on each shelf.
+pub fn Draft.facings_by_shelf(self, product: Int) -> List<Int> {
+  proved require 0 <= product < @holdings.size
+  claim never panics
+
+  @slots.map(slots => slots[product].facings)
+}
+
+// Whether the product has just these facings on each shelf. It's quicker than listing them.
+pub fn Draft.has_facings(self, product: Int, facings: [Int]) -> Bool {
+  proved require 0 <= product < @holdings.size
+  claim result == (facings == @facings_by_shelf(product))
+
+  if facings.size != @slots.size { return false }
+  for shelf, slots in @slots {
+    if slots[product].facings != facings[shelf] { return false }
+  }
+
+  true
 }
 
 // The width that a product takes up over all the shelves.
@@ -311,17 +279,16 @@ fn Draft.apply(edit self, shelf: Int, product: Int, facings: Int) {
 
   spec before = @slots
   goods = @shop.products[product]
-  stock = @full_stock_after(shelf, product, facings)
-  earnings = sales.earnings(goods, stock, @shop.eye_level_lift_percent)
-  @earnings += earnings - @holdings[product].earnings
+  full_stock = @full_stock_after(shelf, product, facings)
+  full_earnings = sales.earnings(goods, full_stock, @shop.eye_level_lift_percent)
+  @full_earnings += full_earnings - @holdings[product].full_earnings
   @holdings[product] = Holding {
     facings: @holdings[product].facings + facings,
-    full_stock: stock,
-    earnings,
+    full_stock,
+    full_earnings,
   }
 
   @free_mm[shelf] -= facings * goods.width_mm
-  @trimmed[product] = none
 
   had = @slots[shelf][product].facings
   @slots[shelf][product].facings = had + facings
@@ -333,41 +300,6 @@ fn Draft.apply(edit self, shelf: Int, product: Int, facings: Int) {
       and packs_at(@shop, @slots, other, false) == @holdings[other].full_stock.elsewhere
   } by {
     one_shelf_changes(@shop, before, @slots, shelf, other)
-  }
-}
-
-// Cuts each staple that's sold at a loss down to its minimum. That lasts until its facings change,
-// since it would take too long to do after each one.
-pub fn Draft.trim_staples(edit self) {
-  claim @slots == old @slots
-  claim every product, holding in @holdings {
-    holding.full_stock == (old @holdings)[product].full_stock
-  }
-
-  for product in copy @trimmed_staples {
-    if @trimmed[product] is none { @trim(product) }
-  }
-}
-
-fn Draft.trim(edit self, product: Int) {
-  require @shop.products[product].is_trimmed()
-
-  goods = @shop.products[product]
-  minimum = goods.minimum_packs else panic("it has the owner's minimum")
-  full = List.filled_by(@slots.size, shelf => @full_stack(shelf, product))
-  stacks = @trimmer.trim(full, minimum)
-  stock = stock_of(@shop, stacks)
-  earnings = sales.earnings(goods, stock, @shop.eye_level_lift_percent)
-  @earnings += earnings - @holdings[product].earnings
-  @holdings[product].earnings = earnings
-  @trimmed[product] = Trimmed { stacks, stock }
-}
-
-fn Draft.full_stack(self, shelf: Int, product: Int) -> Stack {
-  Stack {
-    facings: @slots[shelf][product].facings,
-    high: @shop.shelves[shelf].packs_high(@shop.products[product]),
-    deep: @shop.shelves[shelf].packs_deep(@shop.products[product]),
   }
 }
 
@@ -383,109 +315,4 @@ pub fn Draft.keep_changes(edit self) { @journal.clear() }
 // Takes back every change since they were last kept.
 pub fn Draft.undo_changes(edit self) {
   while @journal.pop() is some(change) { @apply(change.shelf, change.product, -change.facings) }
-}
-
-// The row has one run for each product that has facings in these slots, and no other.
-pub spec fn lays_out(row: [Run], slots: [Slot]) -> Bool {
-  (every run in row {
-    slots.get(run.product) is some(slot) and run.facings == slot.facings
-  })
-    and every product, slot in slots {
-      row.count(run => run.product == product) == if slot.facings > 0 { 1 } else { 0 }
-    }
-}
-
-// Nothing else comes between two runs of one brand, or of one brand and category.
-pub spec fn is_grouped(shop: Shop, row: [Run]) -> Bool {
-  every last in 0..row.size {
-    every middle in 0..last {
-      every first in 0..middle {
-        shop.products.get(row[first].product) is some(left)
-          and shop.products.get(row[middle].product) is some(between)
-          and shop.products.get(row[last].product) is some(right)
-          and may_stand_between(left, between, right)
-      }
-    }
-  }
-}
-
-pub spec fn may_stand_between(left: Product, between: Product, right: Product) -> Bool {
-  left.brand != right.brand
-    or (between.brand == left.brand
-      and (left.category != right.category or between.category == left.category))
-}
-
-pub spec fn Draft.is_laid_out_as(self, layout: Layout) -> Bool {
-  layout.rows.size == @slots.size and every shelf, row in layout.rows {
-    lays_out(row, @slots[shelf]) and @fills(shelf, row) and is_grouped(@shop, row)
-  }
-}
-
-// Each run has the packs that the draft counts on.
-spec fn Draft.fills(self, shelf: Int, row: [Run]) -> Bool {
-  every run in row { run.high * run.deep == @packs_per_facing(shelf, run.product) }
-}
-
-spec fn Draft.packs_per_facing(self, shelf: Int, product: Int) -> Int {
-  if @trimmed.get(product) is some(some(runs)) and runs.stacks.get(shelf) is some(stack) {
-    stack.high * stack.deep
-  } else {
-    @slots.get(shelf)?.get(product)?.capacity else 0
-  }
-}
-
-pub fn Draft.to_layout(self) -> Layout {
-  claim @is_laid_out_as(result)
-
-  Layout { rows: List.filled_by(@shop.shelves.size, shelf => @row(shelf)) }
-}
-
-fn Draft.row(self, shelf: Int) -> List<Run> {
-  claim lays_out(result, @slots[shelf]) and @fills(shelf, result)
-  claim is_grouped(@shop, result)
-
-  products = in_display_order(@shop, @products_on(shelf))
-  runs = products.map(product => @run(shelf, product))
-  prove every at: Int {
-    runs.count(run => run.product == at) == products.count(each => each == at)
-  }
-
-  runs
-}
-
-fn Draft.run(self, shelf: Int, product: Int) -> Run {
-  claim result.product == product and result.facings == @slots[shelf][product].facings
-  claim result.high * result.deep == @packs_per_facing(shelf, product)
-
-  stack = @trimmed[product]?.stacks[shelf] else @full_stack(shelf, product)
-  Run { product, facings: stack.facings, high: stack.high, deep: stack.deep }
-}
-
-// Sorting by brand and then by category puts side by side whatever goods a block can ask for.
-fn in_display_order(shop: Shop, products: [Int]) -> List<Int> {
-  proved require every at in products { 0 <= at < shop.products.size }
-  claim every at in result { products.has(at) }
-  claim every at: Int {
-    result.count(each => each == at) == products.count(each => each == at)
-  }
-
-  claim every last in 0..result.size {
-    every middle in 0..last {
-      every first in 0..middle {
-        may_stand_between(
-          shop.products[result[first]],
-          shop.products[result[middle]],
-          shop.products[result[last]],
-        )
-      }
-    }
-  }
-
-  products.sorted_by(at => sort_key(shop.products[at]))
-}
-
-fn sort_key(product: Product) -> (Text, Text) { (label(product.brand), Text(product.category)) }
-
-fn label(name: Name?) -> Text {
-  if name is some(text) { text } else { "" }
 }

@@ -1,3 +1,5 @@
+import ./layout { Run }
+import ./rows
 import ./samples { eye_shelf, product, shelf }
 import ./shop { Product, Shelf }
 
@@ -20,8 +22,8 @@ test "a facing holds as many packs as fit above and behind it" {
   expect draft.gain(1, 0) == 6 * 30
 
   draft.adjust(1, 0, 2)
-  expect draft.to_layout().rows == [[], [Run { product: 0, facings: 2, high: 3, deep: 2 }]]
-  expect draft.earnings == 9 * 30 and draft.gain(1, 0) == 0
+  expect rows.trimmed(draft).rows == [[], [Run { product: 0, facings: 2, high: 3, deep: 2 }]]
+  expect draft.full_earnings == 9 * 30 and draft.gain(1, 0) == 0
 }
 
 type ShelfAt = Int where 0 <= it < 2
@@ -30,25 +32,25 @@ type Step = add(ShelfAt, ProductAt) | remove(ShelfAt, ProductAt) | keep | undo
 
 test "a draft's totals are those of its layout" (steps: List<Step>) {
   shop = small_shop()
-  var draft = Draft.empty(shop), kept = draft.to_layout()
+  var draft = Draft.empty(shop), kept = rows.trimmed(draft)
   for step in steps {
     match step {
       :add(at, goods) => if draft.has_room(at, goods) { draft.adjust(at, goods, 1) }
       :remove(at, goods) => if draft.slots[at][goods].facings > 0 { draft.adjust(at, goods, -1) }
       :keep => {
         draft.keep_changes()
-        kept = draft.to_layout()
+        kept = rows.trimmed(draft)
       }
       :undo => {
         draft.undo_changes()
-        expect draft.to_layout() == kept
+        expect rows.trimmed(draft) == kept
       }
     }
 
-    now = draft.to_layout()
+    now = rows.trimmed(draft)
     now.check_rules(shop)
     expect draft.run_count == now.rows.sum(row => row.size)
-    expect draft.earnings
+    expect draft.full_earnings
       == [0, 1, 2].sum(at => sales.earnings(shop.products[at], now.stock(shop, at), 25))
   }
 }

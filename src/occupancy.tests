@@ -2,6 +2,7 @@ import random
 import ./draft { Draft }
 import ./layout { Layout }
 import ./placing { Apart, Together }
+import ./rows
 import ./samples { branded, product, run, shelf }
 import ./shop { Product }
 
@@ -50,7 +51,7 @@ test "a draft admits just the facings that keep the placing rules" (seed: u64) {
       else => {}
     }
 
-    var wider = draft.to_layout()
+    var wider = rows.trimmed(draft)
     expect is_valid(store, wider)
     wider.rows[at].push(run(goods, 1))
     expect draft.admits(at, goods) == is_valid(store, wider)

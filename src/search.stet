@@ -7,6 +7,7 @@ import ./restore
 import ./rework
 import ./sales { Money }
 import ./shop { Shop }
+import ./trim { Trimmer }
 import ./trim_facings
 import ./zones
 
@@ -138,12 +139,14 @@ type Score {
   free_mm: Int,
 }
 
-fn Score.of(draft: Draft, needs: Needs) -> Score {
+fn Score.of(draft: Draft, needs: Needs, edit trimmer: Trimmer) -> Score {
+  proved require trimmer.shop == draft.shop
+
   met_deals = needs.met_deals(draft)
   Score {
     met_deals,
     shortfall_mm: needs.shortfall_mm(draft),
-    earnings: draft.earnings_with(met_deals),
+    earnings: trimmer.earnings(draft) + draft.payments(met_deals),
     run_count: draft.run_count,
     free_mm: draft.free_mm.sum(),
   }
@@ -161,21 +164,20 @@ pub fn improve(take start: Draft, needs: Needs, effort: Effort, edit rng: Rng) -
   var draft = start
   rework.fill_all(edit draft, needs, edit rng)
   _ = trim_facings.remove_needless(edit draft, needs, edit rng)
-  draft.trim_staples()
   draft.keep_changes()
 
-  var score = Score.of(draft, needs), best = draft, best_score = score
+  var trimmer = Trimmer(draft.shop)
+  var score = Score.of(draft, needs, edit trimmer), best = draft, best_score = score
   percent = if draft.has_rules { ruled_effort_percent } else { 100 }
   steps = step_count(draft.shop, effort.steps_per_shelf * percent / 100)
-  first_tolerance = effort.first_tolerance(draft.earnings, draft.run_count)
+  first_tolerance = effort.first_tolerance(trimmer.earnings(draft), draft.run_count)
   for step in 0..steps {
     invariant if needs.are_provided(old start) {
       needs.are_provided(best) and best_score.shortfall_mm == 0
     }
 
     rework.step(edit draft, needs, score.met_deals, score.shortfall_mm, edit rng)
-    draft.trim_staples()
-    after = Score.of(draft, needs)
+    after = Score.of(draft, needs, edit trimmer)
     tolerance = first_tolerance.mul_div(rng.below(steps - step), steps, :down)
       else panic("a fraction of an amount is in range")
     if after.rank() < score.rank(handicap: tolerance) {
@@ -193,7 +195,6 @@ pub fn improve(take start: Draft, needs: Needs, effort: Effort, edit rng: Rng) -
 
   rework.fill_all(edit best, needs, edit rng)
   trim_facings.give_way_to_spare(edit best, needs, edit rng)
-  best.trim_staples()
   best.keep_changes()
   best
 }

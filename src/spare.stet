@@ -4,9 +4,10 @@ part proofs/spare
 
 import ./conditions { all_hold, holds }
 import ./demand { agrees_with_layout }
-import ./draft { Draft, stock_is_true }
+import ./draft { Draft }
 import ./layout { Layout }
 import ./needs { Needs }
+import ./rows { is_laid_out_as }
 import ./sales
 
 // `priority` is the earnings per millimeter that the product would have with one more facing.
@@ -18,7 +19,7 @@ pub fn finish(draft: Draft, needs: Needs) -> Layout {
   spec shop = draft.shop
 
   // No product earns less than in the draft's own layout, and no deal that it met is spoiled.
-  claim if draft.to_layout() returns before {
+  claim if rows.trimmed(draft) returns before {
     every at, product in shop.products {
       if before.stock(shop, at) returns had and result.stock(shop, at) returns has {
         sales.earnings(product, has, shop.eye_level_lift_percent)
@@ -27,7 +28,7 @@ pub fn finish(draft: Draft, needs: Needs) -> Layout {
     }
   }
 
-  claim if draft.to_layout() returns before {
+  claim if rows.trimmed(draft) returns before {
     every offer in shop.deals {
       if all_hold(shop, before, offer) { all_hold(shop, result, offer) }
     }
@@ -38,7 +39,7 @@ pub fn finish(draft: Draft, needs: Needs) -> Layout {
   }
 
   shared = share_out(draft, needs)
-  layout = shared.to_layout()
+  layout = rows.trimmed(shared)
   proof layouts_compare(needs, draft, shared, layout)
   prove every deal, offer in shop.deals {
     not needs.meets(shared, deal) or all_hold(shop, layout, offer)
@@ -53,16 +54,16 @@ pub fn finish(draft: Draft, needs: Needs) -> Layout {
 spec fn only_adds(before: Draft, after: Draft) -> Bool {
   after.shop == before.shop
     and (every product, holding in before.holdings {
-      after.holdings[product].earnings >= holding.earnings
+      after.holdings[product].full_earnings >= holding.full_earnings
         and after.holdings[product].full_stock.at_eye_level >= holding.full_stock.at_eye_level
         and after.holdings[product].full_stock.elsewhere >= holding.full_stock.elsewhere
-        and (holding.earnings > 0 or after.holdings[product] == holding)
+        and (holding.full_earnings > 0 or after.holdings[product] == holding)
     })
     and every shelf, slots in before.slots {
       every product, slot in slots {
         after.slots[shelf][product].facings == slot.facings
           or (after.slots[shelf][product].facings > slot.facings
-            and before.holdings[product].earnings > 0)
+            and before.holdings[product].full_earnings > 0)
       }
     }
 }
@@ -84,7 +85,7 @@ pub fn share_out(take start: Draft, needs: Needs) -> Draft {
 
   var queue = Heap<Claimant>()
   for product, holding in draft.holdings {
-    if holding.earnings > 0 { queue.push(claimant(draft, product), comes_first) }
+    if holding.full_earnings > 0 { queue.push(claimant(draft, product), comes_first) }
   }
 
   // A product that a rival's share holds back gets another turn after each facing that's added.
@@ -124,7 +125,7 @@ pub fn share_out(take start: Draft, needs: Needs) -> Draft {
 
 fn claimant(draft: Draft, product: Int) -> Claimant {
   width_mm = draft.width_mm(product) + draft.shop.products[product].width_mm
-  Claimant { product, priority: F64(draft.holdings[product].earnings) / F64(width_mm) }
+  Claimant { product, priority: F64(draft.holdings[product].full_earnings) / F64(width_mm) }
 }
 
 fn comes_first(a: Claimant, b: Claimant) -> Bool {

@@ -1,5 +1,10 @@
-// Makes the runs of a staple that's sold at a loss lower or shallower, so that they hold no more
-// packs than they must.
+// The packs that a draft puts out, and what they earn. A trimmed staple is one that's sold at a
+// loss and has the owner's own minimum. Its runs are made lower or shallower, so that they hold no
+// more packs than they must. Every other product's facings are full.
+import ./conditions { is_eye_level }
+import ./draft { Draft }
+import ./sales { Money, Stock }
+import ./shop { Shop }
 
 // A search keeps coming back to a few sets of runs, but over time it can try very many.
 const max_remembered = 200
@@ -9,31 +14,139 @@ pub data Stack { facings: Int, high: Int, deep: Int }
 
 pub fn Stack.packs(self) -> Int { @facings * @high * @deep }
 
-pub spec fn have_same_facings(these: [Stack], those: [Stack]) -> Bool {
-  these.size == those.size and every at, stack in these { stack.facings == those[at].facings }
+pub spec fn have_facings(runs: [Stack], facings: [Int]) -> Bool {
+  runs.size == facings.size and every at, stack in runs { stack.facings == facings[at] }
 }
 
-// Remembers recent answers, since runs of very many packs take a while.
-pub type Trimmer { known: Map<(List<Stack>, Int), List<Stack>> = Map() }
-  claim every (full, _), trimmed in @known { have_same_facings(trimmed, full) }
+// The stock has the packs in these runs, of which there's one for each shelf.
+pub spec fn is_stock_of(packs: Stock, shop: Shop, runs: [Stack]) -> Bool {
+  packs.at_eye_level == stacked_at(shop, runs, true)
+    and packs.elsewhere == stacked_at(shop, runs, false)
+}
 
-pub fn Trimmer.new() -> Trimmer { Trimmer {} }
+spec fn stacked_at(shop: Shop, runs: [Stack], eye_level: Bool) -> Int {
+  range_list(0, runs.size)
+    .sum(at => if is_eye_level(shop, at) == eye_level { stacked_on(runs, at) } else { 0 })
+}
 
-pub fn Trimmer.trim(edit self, full: List<Stack>, minimum: Int) -> List<Stack> {
-  claim have_same_facings(result, full)
+pub spec fn stacked_on(runs: [Stack], shelf: Int) -> Int {
+  if runs.get(shelf) is some(stack) { stack.facings * (stack.high * stack.deep) } else { 0 }
+}
 
-  if @known.get((full, minimum)) is some(trimmed) { return trimmed }
+// A product's runs, as high and as deep as the shelves allow. `facings` is by shelf.
+pub fn full_stacks(shop: Shop, product: Int, facings: [Int]) -> List<Stack> {
+  claim have_facings(result, facings)
+
+  List.filled_by(facings.size, shelf => Stack {
+    facings: facings[shelf],
+    high: shop.shelves[shelf].packs_high(shop.products[product]),
+    deep: shop.shelves[shelf].packs_deep(shop.products[product]),
+  })
+}
+
+// A product's runs as they're put out.
+pub fn stacks(shop: Shop, product: Int, facings: [Int]) -> List<Stack> {
+  claim have_facings(result, facings)
+
+  goods = shop.products[product]
+  full = full_stacks(shop, product, facings)
+  if not goods.is_trimmed() { return full }
+  to_minimum(full, goods.minimum_packs else panic("it has the owner's minimum"))
+}
+
+// What those runs earn.
+fn product_earnings(shop: Shop, product: Int, facings: [Int]) -> Money {
+  stock = stock_of(shop, stacks(shop, product, facings))
+  sales.earnings(shop.products[product], stock, shop.eye_level_lift_percent)
+}
+
+fn stock_of(shop: Shop, runs: [Stack]) -> Stock {
+  claim is_stock_of(result, shop, runs)
+
+  var total = Stock {}
+  for at, stack in runs {
+    if shop.shelves[at].eye_level {
+      total.at_eye_level += stack.packs()
+    } else {
+      total.elsewhere += stack.packs()
+    }
+  }
+
+  total
+}
+
+// The product's part in a draft's earnings, worked out afresh. The trimmer's claim rests on this.
+pub fn counted_earnings(draft: Draft, product: Int) -> Money {
+  if not draft.shop.products[product].is_trimmed() { return draft.holdings[product].full_earnings }
+  product_earnings(draft.shop, product, draft.facings_by_shelf(product))
+}
+
+// What a trimmed staple earns with these facings on each shelf.
+type Trimming { facings: List<Int>, earnings: Money }
+
+// Gives the earnings of one shop's drafts. A search asks after every step, and runs of very many
+// packs take a while to trim, so it remembers recent answers.
+pub type Trimmer {
+  pub readonly shop: Frozen<Shop>,
+  latest: List<Trimming?>,  // By product. Most steps leave a staple where it is.
+  known: Map<(Int, List<Int>), Money> = Map(),
+}
+  claim every product, latest in @latest {
+    if latest is some(last) {
+      last.earnings == product_earnings(@shop, product, last.facings)
+    }
+  }
+  claim every (product, facings), earnings in @known {
+    earnings == product_earnings(@shop, product, facings)
+  }
+  claim every method { @shop == old @shop }
+
+pub fn Trimmer.new(take shop: Frozen<Shop>) -> Trimmer {
+  latest: List<Trimming?> = List.filled_by(shop.products.size, _ => none)
+  Trimmer { shop, latest }
+}
+
+// What the draft's packs earn as they're put out.
+pub fn Trimmer.earnings(edit self, draft: Draft) -> Money {
+  proved require draft.shop == @shop
+  claim result.units
+    == range_list(0, draft.holdings.size).sum(at => counted_earnings(draft, at).units)
+
+  var total = draft.full_earnings
+  for done, product in draft.trimmed_staples {
+    invariant total.units
+      == draft.full_earnings.units + draft.trimmed_staples[..done].sum(
+        at => counted_earnings(draft, at).units
+          - (draft.holdings.get(at)?.full_earnings.units else 0)
+      )
+
+    total += @staple_earnings(draft, product) - draft.holdings[product].full_earnings
+  }
+
+  total
+}
+
+fn Trimmer.staple_earnings(edit self, draft: Draft, product: Int) -> Money {
+  proved require 0 <= product < draft.holdings.size
+  claim result == product_earnings(@shop, product, draft.facings_by_shelf(product))
+
+  if @latest[product] is some(last) and draft.has_facings(product, last.facings) {
+    return last.earnings
+  }
+
+  facings = draft.facings_by_shelf(product)
   if @known.size == max_remembered { @known.clear() }
-  trimmed = to_minimum(full, minimum)
-  @known[(full, minimum)] = trimmed
-  trimmed
+  earnings =
+    @known.get_or_insert_by((product, facings), () => product_earnings(@shop, product, facings))
+  @latest[product] = Trimming { facings, earnings }
+  earnings
 }
 
 // The same facings, cut down to the fewest packs in all that reach the minimum, with at least one
 // in each. Of equally many, the first run is as low as it can be, then the second, and so on, and
 // then likewise as shallow. Runs that can't reach the minimum stay full.
 fn to_minimum(full: [Stack], minimum: Int) -> List<Stack> {
-  claim have_same_facings(result, full)
+  claim have_facings(result, full.map(stack => stack.facings))
 
   var trimmed = copy full
   if full.sum(stack => stack.packs()) <= minimum { return trimmed }

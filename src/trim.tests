@@ -5,6 +5,7 @@ import ./layout { Layout, Run }
 import ./plan { Plan }
 import ./planner
 import ./report
+import ./rows
 import ./samples { block, block_of, offer, product, signed }
 import ./shop { Count, Packs, Product, Shelf, Shop }
 
@@ -96,6 +97,26 @@ test "the owner's own layout is valued untrimmed, and refused if it's below the 
   store = sugar_shop(4, [])
   expect Plan.of(store, own_layout(3, 8)).total() == -21.42
   expect Plan.of(store, own_layout(1, 3)) fails :staple_is_short(0)
+}
+
+type ShelfAt = Int where 0 <= it < 2
+type Step = add(ShelfAt) | remove(ShelfAt) | keep | undo
+
+test "a trimmer's earnings are those of the trimmed layout after any change" (steps: List<Step>) {
+  var store = sugar_shop(11, [])
+  store.shelves.push(Shelf { ..store.shelves[0], name: "Top", height_mm: 100 })
+  var draft = Draft.empty(store), trimmer = Trimmer(draft.shop)
+  for step in steps {
+    match step {
+      :add(at) => if draft.has_room(at, 0) { draft.adjust(at, 0, 1) }
+      :remove(at) => if draft.slots[at][0].facings > 0 { draft.adjust(at, 0, -1) }
+      :keep => draft.keep_changes()
+      :undo => draft.undo_changes()
+    }
+
+    expect trimmer.earnings(draft)
+      == sales.earnings(store.products[0], rows.trimmed(draft).stock(store, 0), 0)
+  }
 }
 
 fn every_trimming(full: [Stack]) -> List<List<Stack>> {

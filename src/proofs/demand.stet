@@ -52,7 +52,7 @@ proof fn one_run_each(row: [Run], product: Int, facings: Int, weight: Int) {
 }
 
 proof fn facings_agree(draft: Draft, layout: Layout, goods: Goods, shelf: Int) {
-  require draft.is_laid_out_as(layout), 0 <= shelf < layout.rows.size
+  require is_laid_out_as(draft, layout), 0 <= shelf < layout.rows.size
   claim facings_in(draft.shop, goods, layout.rows[shelf])
     == facings_of(draft, shelf, products_of(draft.shop, goods))
 
@@ -72,7 +72,7 @@ spec fn facing_counts(shop: Shop, goods: Goods, at: Int) -> Int {
 }
 
 proof fn eye_level_agrees(draft: Draft, layout: Layout, goods: Goods, helpers: [Int], count: Int) {
-  require draft.is_laid_out_as(layout),
+  require is_laid_out_as(draft, layout),
     0 <= count <= layout.rows.size,
     helpers == products_of(draft.shop, goods)
   decreases count
@@ -132,7 +132,7 @@ proof fn block_is_total(shop: Shop, wanted: Block, row: [Run], count: Int) {
 }
 
 proof fn block_agrees(draft: Draft, layout: Layout, wanted: Block, helpers: [Int], shelf: Int) {
-  require draft.is_laid_out_as(layout),
+  require is_laid_out_as(draft, layout),
     draft.shop.has_distinct_products(),
     0 <= shelf < layout.rows.size
   require helpers == products_of(draft.shop, wanted.goods)
@@ -147,7 +147,7 @@ proof fn block_agrees(draft: Draft, layout: Layout, wanted: Block, helpers: [Int
 
 // The same over all the shelves.
 proof fn layout_sum_by_product(draft: Draft, layout: Layout, weight: fn(Int) -> Int) {
-  require draft.is_laid_out_as(layout)
+  require is_laid_out_as(draft, layout)
 
   spec products = range_list(0, draft.holdings.size)
   claim layout.rows.sum(row => row.sum(run => run.facings * weight(run.product)))
@@ -170,7 +170,7 @@ proof fn layout_sum_by_product(draft: Draft, layout: Layout, weight: fn(Int) -> 
 }
 
 proof fn share_agrees(draft: Draft, layout: Layout, wanted: Share, demand: Demand) {
-  require draft.is_laid_out_as(layout), demand.is_for(draft.shop, :share(wanted))
+  require is_laid_out_as(draft, layout), demand.is_for(draft.shop, :share(wanted))
 
   spec shop = draft.shop
   claim layout.rows.sum(row => row.sum(run => width_in_category(shop, wanted.category, run)))

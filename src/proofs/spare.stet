@@ -1,7 +1,7 @@
 part of spare
 
 spec fn earns(draft: Draft, claimant: Claimant) -> Bool {
-  draft.holdings.get(claimant.product) is some(holding) and holding.earnings > 0
+  draft.holdings.get(claimant.product) is some(holding) and holding.full_earnings > 0
 }
 
 proof fn adding_keeps_earnings(
@@ -13,7 +13,7 @@ proof fn adding_keeps_earnings(
   facings: Int,
 ) {
   require only_adds(start, before), after.differs_from(before, shelf, product, facings)
-  require facings >= 0, start.holdings[product].earnings > 0
+  require facings >= 0, start.holdings[product].full_earnings > 0
   claim only_adds(start, after)
 
   goods = start.shop.products[product]
@@ -28,7 +28,9 @@ proof fn adding_keeps_earnings(
 }
 
 pub proof fn deals_agree(needs: Needs, draft: Draft, layout: Layout, deal: Int) {
-  require needs.is_for(draft.shop), draft.shop.has_distinct_products(), draft.is_laid_out_as(layout)
+  require needs.is_for(draft.shop),
+    draft.shop.has_distinct_products(),
+    is_laid_out_as(draft, layout)
   require 0 <= deal < draft.shop.deals.size
   claim needs.meets(draft, deal) == all_hold(draft.shop, layout, draft.shop.deals[deal])
 
@@ -41,11 +43,14 @@ pub proof fn deals_agree(needs: Needs, draft: Draft, layout: Layout, deal: Int) 
 
 // What's known of the two drafts holds of their layouts too.
 proof fn layouts_compare(needs: Needs, start: Draft, shared: Draft, after: Layout) {
-  require needs.is_for(start.shop), start.shop.has_distinct_products(), shared.is_laid_out_as(after)
+  require needs.is_for(start.shop),
+    start.shop.has_distinct_products(),
+    is_laid_out_as(shared, after)
   require only_adds(start, shared), keeps_deals(needs, start, shared)
+  require rows.trimmed(shared) == after
 
   spec shop = start.shop
-  claim if start.to_layout() returns before {
+  claim if rows.trimmed(start) returns before {
     every at, product in shop.products {
       if before.stock(shop, at) returns had and after.stock(shop, at) returns has {
         sales.earnings(product, has, shop.eye_level_lift_percent)
@@ -54,24 +59,29 @@ proof fn layouts_compare(needs: Needs, start: Draft, shared: Draft, after: Layou
     }
   }
 
-  claim if start.to_layout() returns before {
+  claim if rows.trimmed(start) returns before {
     every offer in shop.deals {
       if all_hold(shop, before, offer) { all_hold(shop, after, offer) }
     }
   }
 
-  if start.to_layout() returns before {
-    // Each layout has its own draft's earnings.
+  if rows.trimmed(start) returns before {
+    // A trimmed staple earns nothing, so it has the same facings in both.
     prove every at, product in shop.products {
-      (if before.stock(shop, at) returns had {
-        sales.earnings(product, had, shop.eye_level_lift_percent) == start.holdings[at].earnings
-      })
-        and if after.stock(shop, at) returns has {
-          sales.earnings(product, has, shop.eye_level_lift_percent) == shared.holdings[at].earnings
-        }
+      not product.is_trimmed() or start.facings_by_shelf(at) == shared.facings_by_shelf(at)
     } by {
-      stock_is_true(start, before, at)  // Once for each layout.
-      stock_is_true(shared, after, at)
+      sales.only_a_margin_earns(product, start.holdings[at].full_stock, shop.eye_level_lift_percent)
+    }
+
+    // So it has the same packs too, and every other product has those of its own draft.
+    prove every at, product in shop.products {
+      if before.stock(shop, at) returns had and after.stock(shop, at) returns has {
+        if product.is_trimmed() {
+          has == had
+        } else {
+          had == start.holdings[at].full_stock and has == shared.holdings[at].full_stock
+        }
+      }
     }
 
     // Each layout meets the same deals as its own draft.
