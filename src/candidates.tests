@@ -1,5 +1,5 @@
 import ./samples { block, branded, offer, product, run, shelf, staple }
-import ./shop { Count }
+import ./shop { Count, Shop }
 
 // As if every search that kept the placing rules had missed the way to meet this deal.
 fn after_a_miss(facings: Count) -> Findings {
@@ -12,9 +12,9 @@ fn after_a_miss(facings: Count) -> Findings {
 
   start.adjust(0, 0, 1)
   start.keep_changes()
-  var found = Findings { layouts: [], best: start, is_hopeless: [true], leads: Leads([500]) }
-  var rng = random.new(1)
-  found.try_without_rules(Needs.of(start), 0, edit rng)
+  var found = Findings(start), rng = random.new(1)
+  found.give_up_on(0)
+  try_without_rules(edit found, Needs.of(start), 0, edit rng)
   found
 }
 

@@ -1,9 +1,10 @@
 // The library's entry point: from a shop to its plan.
 import random
-import ./candidates { Findings }
+import ./candidates
 import ./conditions { all_hold }
 import ./deal { Deal }
 import ./draft { Draft }
+import ./findings { Findings }
 import ./layout { Layout, all_fit, protects_staples }
 import ./misplaced { keeps_placing }
 import ./needs { Needs }
@@ -11,6 +12,7 @@ import ./plan { Plan, keeps_contracts }
 import ./sales { Money }
 import ./search
 import ./shop { Shop }
+import ./signed_deals
 import ./tradeoff { Tradeoff }
 
 // No layout was found with every staple's minimum. `missing` has the packs that the closest lacked.
@@ -207,8 +209,10 @@ pub fn plan(shop: Shop) -> Outcome {
   claim if succeeds {
     candidates.find called
       and (every candidates.find(_, _, _) returned findings { result.rests_on(findings) })
-      and (every Findings.try_together(findings, _, _, _) returned _ { result.rests_on(findings) })
-      and every Findings.honor_signed(findings, _, _) returned _ { result.rests_on(findings) }
+      and (every candidates.try_together(findings, _, _, _) returned _ {
+        result.rests_on(findings)
+      })
+      and every signed_deals.honor(findings, _, _) returned _ { result.rests_on(findings) }
   }
 
   shop.check_names()
@@ -226,20 +230,23 @@ pub fn plan(shop: Shop) -> Outcome {
   // A search for several deals may change the plan, and so which deals have to be tried together.
   // No set of them is tried twice, so this ends.
   loop {
-    invariant every Findings.try_together(earlier, _, _, _) returned _ { findings.include(earlier) }
-    invariant every Findings.honor_signed(earlier, _, _) returned _ { findings.include(earlier) }
+    invariant every candidates.try_together(earlier, _, _, _) returned _ {
+      findings.include(earlier)
+    }
+
+    invariant every signed_deals.honor(earlier, _, _) returned _ { findings.include(earlier) }
     invariant every deals in tried {
       any search.improve(_, asked, _, _) returned _ { asked.asks_for(needs, deals) }
     }
 
     outcome = decide(judged, findings)
     if outcome.untried_clash(judged, tried) is some(is_wanted) {
-      findings.try_together(needs, is_wanted, edit rng)
+      candidates.try_together(edit findings, needs, is_wanted, edit rng)
       tried.push(is_wanted)
     } else if judged == shop {
       return outcome
     } else {
-      findings.honor_signed(needs, edit rng)
+      signed_deals.honor(edit findings, needs, edit rng)
       judged = shop
     }
   }
