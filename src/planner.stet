@@ -1,5 +1,5 @@
 // The library's entry point: from a shop to its plan.
-import random
+import random { Rng }
 import ./candidates
 import ./conditions { all_hold }
 import ./deal { Deal }
@@ -151,6 +151,19 @@ spec fn is_fair(verdict: Verdict, is_accepted: Bool, is_signed: Bool, payment: M
   }
 }
 
+// The plan is the best that was found, and every deal has a verdict that the findings bear out.
+spec fn Outcome.answers(self, shop: Shop) -> Bool {
+  @plan.is_sound(shop)
+    and @plan.counts_its_stock(shop)
+    and @is_best_found(shop)
+    and @sets_aside_fairly(shop)
+    and @verdicts.size == shop.deals.size
+    and every at, offer in shop.deals {
+      is_fair(@verdicts[at], @plan.is_accepted[at], offer.signed, offer.period_payment())
+        and @supports(shop, at, offer, @verdicts[at])
+    }
+}
+
 // Fails if the shop's names have a mistake, if the staples can't have their minimum, or if the
 // signed deals can't all be met.
 pub fn plan(shop: Shop) -> Outcome {
@@ -222,44 +235,74 @@ pub fn plan(shop: Shop) -> Outcome {
   packed = search.pack_staples(empty, needs, edit rng)
   check_staples(packed, needs)
 
-  // The shop is first planned as if nothing were signed. That shows which offers could be met but
-  // for the signed deals, and why the others can't.
   var findings = candidates.find(packed, needs, edit rng), tried = List<List<Bool>>()
-  var judged = shop.with_nothing_signed()
+  if shop.deals.any(offer => offer.signed) {
+    // Planning as if nothing were signed shows which offers could be met but for the signed deals,
+    // and why the others can't.
+    _ = decide_after_clashes(shop.with_nothing_signed(), needs, edit findings, edit tried, edit rng)
+    signed_deals.honor(edit findings, needs, edit rng)
+  }
 
-  // A search for several deals may change the plan, and so which deals have to be tried together.
-  // No set of them is tried twice, so this ends.
+  prove every deals in tried { was_searched_for(needs, deals) }
+  prove keeps_every_finding(findings)
+  outcome = decide_after_clashes(shop, needs, edit findings, edit tried, edit rng)
+  prove keeps_every_finding(findings)
+  prove every deals in tried { was_searched_for(needs, deals) }
+  outcome
+}
+
+// Searches for each set of deals that a verdict takes to clash, and adds it to `tried`. That may
+// change the plan, and so which deals seem to clash. No set is tried twice, so this ends.
+fn decide_after_clashes(
+  shop: Shop,
+  needs: Needs,
+  edit findings: Findings,
+  edit tried: List<List<Bool>>,
+  edit rng: Rng,
+) -> Outcome {
+  proved require findings.are_for(needs)
+  claim findings.include(old findings) and findings.are_for(needs)
+  claim every candidates.try_together(earlier, _, _, _) returned _ { findings.include(earlier) }
+  claim every deals in tried { (old tried).has(deals) or was_searched_for(needs, deals) }
+  claim if succeeds { result.answers(shop) and result.rests_on(findings) }
+  claim if succeeds { result.has_tried_its_clashes(shop, tried) }
+
   loop {
+    invariant findings.include(old findings)
     invariant every candidates.try_together(earlier, _, _, _) returned _ {
       findings.include(earlier)
     }
 
-    invariant every signed_deals.honor(earlier, _, _) returned _ { findings.include(earlier) }
-    invariant every deals in tried {
-      any search.improve(_, asked, _, _) returned _ { asked.asks_for(needs, deals) }
-    }
+    invariant every deals in tried { (old tried).has(deals) or was_searched_for(needs, deals) }
 
-    outcome = decide(judged, findings)
-    if outcome.untried_clash(judged, tried) is some(is_wanted) {
-      candidates.try_together(edit findings, needs, is_wanted, edit rng)
-      tried.push(is_wanted)
-    } else if judged == shop {
-      return outcome
-    } else {
-      signed_deals.honor(edit findings, needs, edit rng)
-      judged = shop
-    }
+    outcome = decide(shop, findings)
+    is_wanted = outcome.untried_clash(shop, tried) else return outcome
+    candidates.try_together(edit findings, needs, is_wanted, edit rng)
+    tried.push(is_wanted)
+  }
+}
+
+spec fn keeps_every_finding(findings: Findings) -> Bool {
+  (every candidates.find(_, _, _) returned earlier { findings.include(earlier) })
+    and (every candidates.try_together(earlier, _, _, _) returned _ { findings.include(earlier) })
+    and every signed_deals.honor(earlier, _, _) returned _ { findings.include(earlier) }
+}
+
+// A search has asked for the staples and just the wanted deals.
+spec fn was_searched_for(needs: Needs, is_wanted: [Bool]) -> Bool {
+  any search.improve(_, asked, _, _) returned _ { asked.asks_for(needs, is_wanted) }
+}
+
+spec fn Outcome.has_tried_its_clashes(self, shop: Shop, tried: [List<Bool>]) -> Bool {
+  every deal, verdict in @verdicts {
+    (not verdict.blames_other_deals() or tried.has(@plan.accepted_with(deal)))
+      and (verdict is not :against_signed_deals or tried.has(shop.signed_with(deal)))
   }
 }
 
 // Some deals that a verdict takes to clash, if they haven't yet been tried together.
 fn Outcome.untried_clash(self, shop: Shop, tried: [List<Bool>]) -> List<Bool>? {
-  claim if result is none {
-    every deal, verdict in @verdicts {
-      (not verdict.blames_other_deals() or tried.has(@plan.accepted_with(deal)))
-        and (verdict is not :against_signed_deals or tried.has(shop.signed_with(deal)))
-    }
-  }
+  claim if result is none { @has_tried_its_clashes(shop, tried) }
 
   for deal, verdict in @verdicts {
     is_wanted = match verdict {
@@ -287,28 +330,7 @@ fn Outcome.with_ruled_out(self, found: Tradeoff) -> List<Bool> {
 // deal. Fails if there's no such layout.
 fn decide(shop: Shop, findings: Findings) -> Outcome {
   claim fails == every layout in findings.layouts { not keeps_contracts(shop, layout, none) }
-  claim if succeeds {
-    result.plan.is_sound(shop) and result.plan.counts_its_stock(shop)
-  }
-
-  claim if succeeds {
-    result.verdicts.size == shop.deals.size and every at, offer in shop.deals {
-      is_fair(
-        result.verdicts[at],
-        result.plan.is_accepted[at],
-        offer.signed,
-        offer.period_payment(),
-      )
-    }
-  }
-
-  claim if succeeds {
-    result.is_best_found(shop)
-      and result.sets_aside_fairly(shop)
-      and every at, offer in shop.deals { result.supports(shop, at, offer, result.verdicts[at]) }
-  }
-
-  claim if succeeds { result.rests_on(findings) }
+  claim if succeeds { result.answers(shop) and result.rests_on(findings) }
 
   plans = value_each(shop, findings.layouts)
   for layout in findings.short_of_staples {
