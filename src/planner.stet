@@ -25,12 +25,17 @@ pub StaplesDoNotFit is Shown {
   }
 }
 
-// What stands in the way of a signed deal.
+// What stands in the way of a deal. The words are for a signed one.
 pub table Obstacle   | words: Str {
   other_signed_deals | "and keep your other signed deals"
   staples            | "and keep the staples' minimum"
   placing_rules      | "and keep your placing rules"
   shelves            | "on these shelves, even without staples"
+}
+
+// An offer isn't one of the signed deals, so to it they aren't "other" ones.
+pub fn words_for_offer(in_the_way: Obstacle) -> Str {
+  if in_the_way is :other_signed_deals { "and keep your signed deals" } else { in_the_way.words }
 }
 
 // No plan was found that meets every signed deal. This is one that's stuck.

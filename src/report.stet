@@ -5,7 +5,7 @@ import ./deal { Condition, Deal, Goods }
 import ./layout { Run, packs_of }
 import ./placing
 import ./plan { Plan }
-import ./planner { Outcome, Verdict }
+import ./planner { Obstacle, Outcome, Verdict }
 import ./sales { Money, Stock, period_days }
 import ./shop { Lift, Product, Shelf, Shop }
 import ./tradeoff { Loss, Tradeoff }
@@ -118,12 +118,15 @@ fn reason(offer: Deal, verdict: Verdict) -> Text {
       "{pays} and costs {money(found.cost())}, so you gain {money(found.payment - found.cost())}."
     :costs_too_much(found) =>
       "{pays} but costs {money(found.cost())}, so you would {loss_words(found)}."
-    :against_signed_deals => "{pays}, but no way was found to meet it and keep your signed deals."
-    :needs_staple_space => "{pays}, but no way was found to meet it and keep the staples' minimum."
-    :against_placing_rules => "{pays}, but no way was found to meet it and keep your placing rules."
-    :does_not_fit =>
-      "{pays}, but no way was found to meet it on these shelves, even without staples."
+    :against_signed_deals => no_way(pays, :other_signed_deals)
+    :needs_staple_space => no_way(pays, :staples)
+    :against_placing_rules => no_way(pays, :placing_rules)
+    :does_not_fit => no_way(pays, :shelves)
   }
+}
+
+fn no_way(pays: Str, obstacle: Obstacle) -> Text {
+  "{pays}, but no way was found to meet it {planner.words_for_offer(obstacle)}."
 }
 
 fn condition_words(condition: Condition) -> Text {
