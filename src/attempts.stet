@@ -10,6 +10,7 @@ import ./restore
 import ./rows
 import ./search
 import ./shop { Shop }
+import ./tuning
 
 pub spec fn asks_only_for(asked: Needs, needs: Needs, deal: Int) -> Bool {
   asked.staples.is_empty()
@@ -80,7 +81,7 @@ pub fn meet_required(best: Draft, required: Needs, edit rng: Rng) -> Draft? {
 // Places the deal's goods on empty shelves, and then the staples too if it can. This has its own
 // random numbers, so that asking why a deal can't be met doesn't change the plan.
 fn pack_deal_first(shop: Shop, required: Needs) -> Draft? {
-  var rng = random.new(search.seed)
+  var rng = random.new(tuning.seed)
   alone = Needs { ..required, staples: [] }
   without_staples = search.pack(Draft.empty(shop), alone, edit rng)
   if alone.shortfall_mm(without_staples) > 0 { return none }
@@ -121,7 +122,7 @@ pub fn meet_without_rules(shop: Shop, needs: Needs, deal: Int) -> Layout? {
   unruled = placing.without_rules(shop)
   if unruled == shop { return none }
 
-  var rng = random.new(search.seed)
+  var rng = random.new(tuning.seed)
   alone = Needs { ..needs.with_stance(deal, :required), staples: [] }
   layout = rows.full(search.pack(Draft.empty(unruled), alone, edit rng))
   if conditions.are_met(shop, layout, shop.deals[deal]) { layout } else { none }

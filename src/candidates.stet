@@ -10,12 +10,7 @@ import ./needs { Needs }
 import ./rows
 import ./search
 import ./spare { deals_agree, finish }
-
-// On a large shop, almost any further search finds a few cents, so the rounds need an end.
-pub const max_rounds = 3
-
-// Most leads come to nothing, and most that fit do so within a few hundred steps.
-const lead_steps_per_shelf = 500
+import ./tuning
 
 // Whatever a search that reversed a decision came back with is among the findings.
 spec fn keeps_every_reversal(found: Findings, needs: Needs) -> Bool {
@@ -56,7 +51,7 @@ pub fn find(packed: Draft, needs: Needs, edit rng: Rng) -> Findings {
   if packed.shop.deals.is_empty() { return found }
 
   _ = found.keep(search.improve(plain, needs, :thorough, edit rng), needs)
-  reverse_each(edit found, needs, max_rounds, edit rng)
+  reverse_each(edit found, needs, tuning.max_rounds, edit rng)
   follow_leads(edit found, needs, edit rng)
   try_each_without_rules(edit found, needs, edit rng)
   found
@@ -129,7 +124,7 @@ pub fn follow_leads(edit found: Findings, needs: Needs, edit rng: Rng) {
 
     if found.next_lead() is some(lead) {
       required = needs.requiring(lead.has_deal)
-      packed = search.pack(Draft.empty(found.best.shop), required, edit rng, lead_steps_per_shelf)
+      packed = search.pack(Draft.empty(found.best.shop), required, edit rng, :lead)
       if required.shortfall_mm(packed) > 0 {
         found.add_missed_lead(lead)
       } else if found.keep(search.improve(packed, required, :gentle, edit rng), needs) {

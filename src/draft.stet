@@ -80,7 +80,7 @@ pub fn Draft.empty(shop: Shop) -> Draft {
     slots,
     free_mm: shop.shelves.map(shelf => Int(shelf.width_mm)),
     holdings: List.filled(shop.products.size, Holding {}),
-    has_rules: occupancy.has_rules()
+    has_rules: occupancy.has_groups()
       or shop.shelves.any(
         shelf => shop.products.any(
           product => shelf.capacity(product) > 0 and not placing.allows(shop, shelf, product)

@@ -2,13 +2,7 @@
 // miss that large deals fit together in a very different layout, and a cost can then be out by a
 // whole payment. This only steers the search.
 import ./sales { Money }
-
-// There are too many sets to try them all, so only this many of the most promising are.
-const max_tries = 24
-
-// A set is only worth trying if it could move the total or a cost by more than this much of the
-// total.
-const least_gain_percent = 5
+import ./tuning
 
 // Some of the shop's deals, and what a layout that meets them earns, or is hoped to.
 pub data Mix { has_deal: List<Bool>, total: Money }
@@ -27,7 +21,7 @@ pub type Leads {
   payments: List<Money>,  // For each of the shop's deals.
   found: List<Mix> = [],
   missed: List<Mix> = [],
-  tries_left: Int = max_tries,
+  tries_left: Int = tuning.max_leads,
   held: List<Int> = [],  // The deals that every lead has to have.
 }
 
@@ -42,7 +36,7 @@ pub fn Leads.add_missed(edit self, take lead: Mix) { @missed.push(lead) }
 // Starts again, among the sets that have these deals. What was found and missed is still known.
 pub fn Leads.hold(edit self, deals: [Int]) {
   @held = copy deals
-  @tries_left = max_tries
+  @tries_left = tuning.max_leads
 }
 
 // Which of the layouts that were added earns most, of those that meet these deals.
@@ -64,7 +58,7 @@ pub fn Leads.next(edit self) -> Mix? {
   runners_up = List.filled_by(@payments.size, deal => @runner_up(found, best, deal))
 
   var choice: Mix? = none
-  var most_gain = best.total.abs().mul_div(least_gain_percent, 100, :down)
+  var most_gain = best.total.abs().mul_div(tuning.least_lead_gain_percent, 100, :down)
     else panic("a fraction of an amount is in range")
   for deal, runner_up in runners_up {
     // A deal that has never been met has had its own search, and others won't make it easier.

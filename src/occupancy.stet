@@ -130,8 +130,8 @@ pub fn Occupancy.admits(self, shelf: Int, product: Int) -> Bool {
   )
 }
 
-// Whether what stands on the shelves can ever keep a product off one.
-pub fn Occupancy.has_rules(self) -> Bool { not @groups.all.is_empty() }
+// Without groups, nothing that stands on the shelves can keep a product off one.
+pub fn Occupancy.has_groups(self) -> Bool { not @groups.all.is_empty() }
 
 // Of the product's groups, the one that's held to the fewest shelves. One that it shares with other
 // products comes first.

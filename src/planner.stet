@@ -14,6 +14,7 @@ import ./search
 import ./shop { Shop }
 import ./signed_deals
 import ./tradeoff { Tradeoff }
+import ./tuning
 
 // No layout was found with every staple's minimum. `missing` has the packs that the closest lacked.
 pub data StaplesDoNotFit { missing: List<(Text, Int)> }
@@ -234,7 +235,7 @@ pub fn plan(shop: Shop) -> Outcome {
   }
 
   shop.check_names()
-  var rng = random.new(search.seed)
+  var rng = random.new(tuning.seed)
   empty = Draft.empty(shop)
   needs = Needs.of(empty)
   packed = search.pack_staples(empty, needs, edit rng)

@@ -5,6 +5,7 @@ import ./draft { Draft }
 import ./needs { Needs, Staple }
 import ./sales { Money }
 import ./shares { Contest }
+import ./tuning
 
 type Place { shelf: Int, product: Int }
 
@@ -62,7 +63,7 @@ fn pick_shelf(draft: Draft, product: Int, missing: Int, edit rng: Rng) -> Int? {
 fn meet(edit draft: Draft, demand: Demand, needs: Needs, pursued: [Int], edit rng: Rng) {
   var shelves = pick_shelves(draft, demand, edit rng)
   helpers = pick_helpers(demand, edit rng)
-  if draft.has_rules {
+  if tuning.tactics(draft).makes_way_for_deals {
     shelves = open_shelves(edit draft, shelves, helpers, edit rng)
   }
 

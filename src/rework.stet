@@ -5,6 +5,7 @@ import ./draft { Draft }
 import ./needs { Needs }
 import ./restore
 import ./trim_facings
+import ./tuning
 
 const max_shelves_cleared = 3
 
@@ -27,8 +28,10 @@ pub fn step(edit draft: Draft, needs: Needs, met: [Int], shortfall_mm: Int, edit
   restore.all(edit draft, needs, pursued, edit rng)
   _ = trim_facings.remove_needless(edit draft, needs, edit rng)
 
-  // With placing rules, many steps leave a staple nowhere to go. Those are taken back anyway.
-  if draft.has_rules and needs.shortfall_mm(draft) > shortfall_mm { return }
+  if tuning.tactics(draft).drops_short_steps_early and needs.shortfall_mm(draft) > shortfall_mm {
+    return
+  }
+
   for shelf in draft.changed_shelves() { opened.push_unique(shelf) }
   fill(edit draft, opened, needs, pursued, 0.5 * rng.float(), edit rng)
   _ = trim_facings.remove_needless(edit draft, needs, edit rng)
@@ -56,7 +59,7 @@ fn uproot(edit draft: Draft, needs: Needs, deal: Int, edit rng: Rng) {
 
 // Loosens a few shelves for a step to work on, and returns them.
 pub fn open_up(edit draft: Draft, edit rng: Rng) -> List<Int> {
-  if draft.has_rules and draft.slots.size > 1 and rng.chance(0.1) {
+  if tuning.tactics(draft).swaps_shelves and draft.slots.size > 1 and rng.chance(0.1) {
     swap_shelves(edit draft, edit rng)
   } else {
     clear_some(edit draft, edit rng)
@@ -111,8 +114,8 @@ fn push_in(edit draft: Draft, target: Int, product: Int, facings: Int, edit rng:
   draft.adjust(target, product, min(facings, draft.room_for(target, product)))
 }
 
-// Placing rules can shut a staple out of every shelf that has room, so this gives one that's short
-// its whole minimum on any shelf where it may stand.
+// Gives a staple that's short its whole minimum on any shelf where it may stand, in place of
+// whatever is in its way.
 pub fn force_staple_in(edit draft: Draft, needs: Needs, edit rng: Rng) {
   staple = rng.choice(needs.staples.filter(each => each.missing_packs(draft) > 0)) else return
   target = rng.below(draft.slots.size)
@@ -130,7 +133,7 @@ pub fn force_staple_in(edit draft: Draft, needs: Needs, edit rng: Rng) {
   )
 }
 
-// Goods that have to stand together or apart can only change shelves all at once.
+// Exchanges the goods of two shelves, as far as they fit, and returns the shelves.
 fn swap_shelves(edit draft: Draft, edit rng: Rng) -> List<Int> {
   first = rng.below(draft.slots.size)
   second = (first + rng.between(1, draft.slots.size - 1)) % draft.slots.size

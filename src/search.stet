@@ -9,37 +9,8 @@ import ./sales { Money }
 import ./shop { Shop }
 import ./trim { Trimmer }
 import ./trim_facings
+import ./tuning { Effort, Packing }
 import ./zones
-
-// The seed is fixed, so that the same shop always gets the same plan.
-pub const seed = 1
-
-const packing_steps_per_shelf = 10_000
-
-// There's no use in a long search for the staples if a way to place them is known.
-const brief_steps_per_shelf = 500
-
-// Deals that fit are nearly always met by then, or lack no more than one facing. So only such a
-// near miss gets the rest of the steps, or each clash would take longer than the whole plan.
-const patience_per_shelf = 2_000
-
-// Placing rules make more deals clash, and each clash gets searches of its own. So that a shop
-// takes at most about twice as long with them, it gets this much of the steps that improve a
-// layout.
-const ruled_effort_percent = 70
-
-// How hard to search. At first a step may lose `tolerance_percent` of what the average run earns,
-// since a better layout is often two or three steps away. That falls to nothing by the last step.
-// A gentle search tolerates little, so it mostly leaves alone what it can't improve.
-pub table Effort | steps_per_shelf: Int | tolerance_percent: Int {
-  thorough       | 10_000               | 15
-  gentle         | 3_000                | 3
-}
-
-fn Effort.first_tolerance(self, earnings: Money, run_count: Int) -> Money {
-  earnings.abs().mul_div(@tolerance_percent, max(1, run_count) * 100, :down)
-    else panic("a fraction of an amount is in range")
-}
 
 // A shop with few shelves is searched as long as one with six, since its steps cost so little.
 fn step_count(shop: Shop, per_shelf: Int) -> Int {
@@ -47,42 +18,35 @@ fn step_count(shop: Shop, per_shelf: Int) -> Int {
   per_shelf * max(shop.shelves.size, 6)
 }
 
-// Placing rules often leave a deal just one facing short for good, so with them that's no sign of
-// hope.
-fn is_near_miss(draft: Draft, needs: Needs, shortfall_mm: Int) -> Bool {
-  not draft.has_rules
+// Whether deals that are still short lack just one facing, and might yet get it.
+fn is_worth_pursuing(draft: Draft, needs: Needs, shortfall_mm: Int) -> Bool {
+  tuning.tactics(draft).pursues_near_misses
     and draft.shop.products.any(product => product.width_mm >= shortfall_mm)
     and not needs.has_overlapping_shares()
 }
 
 // Places only what's needed. The result is the closest that it came, which may still fall short.
-pub fn pack(
-  take start: Draft,
-  needs: Needs,
-  edit rng: Rng,
-  steps_per_shelf: Int = packing_steps_per_shelf,
-  is_careful: Bool = false,
-) -> Draft {
+pub fn pack(take start: Draft, needs: Needs, edit rng: Rng, packing: Packing = :usual) -> Draft {
   claim result.shop == old start.shop
 
   var draft = start, shortfall = needs.shortfall_mm(draft)
   var closest = draft, least_shortfall = shortfall
   required = needs.required_deals()
-  patience = step_count(draft.shop, patience_per_shelf)
-
-  // The higher this is, the less often a step that leaves more missing is kept. Placing rules make
-  // more dead ends, which it takes such steps to leave. But on many shelves, they can undo a layout
-  // faster than the other steps mend it.
-  caution = if is_careful { 20 } else if draft.has_rules { 5 } else { 8 }
-  for step in 0..step_count(draft.shop, steps_per_shelf) {
+  tactics = tuning.tactics(draft)
+  patience = step_count(draft.shop, tuning.patience_per_shelf)
+  caution = packing.caution(tactics)
+  for step in 0..step_count(draft.shop, packing.steps_per_shelf) {
     if shortfall == 0 { break }
     if step == patience
         and not required.is_empty()
-        and not is_near_miss(draft, needs, least_shortfall) {
+        and not is_worth_pursuing(draft, needs, least_shortfall) {
       break
     }
 
-    if draft.has_rules and rng.chance(0.5) { rework.force_staple_in(edit draft, needs, edit rng) }
+    if tactics.forces_staples_in and rng.chance(0.5) {
+      rework.force_staple_in(edit draft, needs, edit rng)
+    }
+
     _ = rework.open_up(edit draft, edit rng)
     restore.all(edit draft, needs, required, edit rng)
 
@@ -114,18 +78,13 @@ pub fn pack(
 pub fn pack_staples(empty: Draft, needs: Needs, edit rng: Rng) -> Draft {
   claim result.shop == empty.shop
 
-  if not empty.has_rules { return pack(empty, needs, edit rng) }
+  if not tuning.tactics(empty).houses_staples { return pack(empty, needs, edit rng) }
 
   housed = zones.house_staples(empty, needs)
   is_solved = needs.shortfall_mm(housed) == 0
-  first = pack(
-    empty,
-    needs,
-    edit rng,
-    if is_solved { brief_steps_per_shelf } else { packing_steps_per_shelf },
-  )
+  first = pack(empty, needs, edit rng, if is_solved { :already_housed } else { :usual })
   if needs.shortfall_mm(first) == 0 { return first }
-  second = pack(housed, needs, edit rng, is_careful: true)
+  second = pack(housed, needs, edit rng, :from_housed)
   if needs.shortfall_mm(second) < needs.shortfall_mm(first) { second } else { first }
 }
 
@@ -168,7 +127,7 @@ pub fn improve(take start: Draft, needs: Needs, effort: Effort, edit rng: Rng) -
 
   var trimmer = Trimmer(draft.shop)
   var score = Score.of(draft, needs, edit trimmer), best = draft, best_score = score
-  percent = if draft.has_rules { ruled_effort_percent } else { 100 }
+  percent = tuning.tactics(draft).effort_percent
   steps = step_count(draft.shop, effort.steps_per_shelf * percent / 100)
   first_tolerance = effort.first_tolerance(trimmer.earnings(draft), draft.run_count)
   for step in 0..steps {

@@ -2,15 +2,12 @@
 // nothing were signed.
 import random { Rng }
 import ./attempts { meet_required }
-import ./candidates { follow_leads, max_rounds, reverse_each }
+import ./candidates { follow_leads, reverse_each }
 import ./findings { Findings }
 import ./needs { Needs }
 import ./rows
 import ./search
-
-// A search can miss a tight fit, and missing one for the signed deals leaves the owner with no
-// plan.
-const tries_per_signed_deal = 4
+import ./tuning
 
 // Looks for a layout that meets every signed deal, and if there's one, weighs each deal again.
 pub fn honor(edit found: Findings, needs: Needs, edit rng: Rng) {
@@ -32,7 +29,7 @@ pub fn honor(edit found: Findings, needs: Needs, edit rng: Rng) {
 
   found.hold(signed)
   _ = found.keep(search.improve(found.best, needs.holding(signed), :thorough, edit rng), needs)
-  reverse_each(edit found, needs, max_rounds, edit rng)
+  reverse_each(edit found, needs, tuning.max_rounds, edit rng)
   follow_leads(edit found, needs, edit rng)
 
   // A lone signed deal has already been weighed with nothing else held.
@@ -63,7 +60,7 @@ fn meet_beside(
 
   found.hold(earlier)
   required = needs.holding(wanted)
-  for tries in 0..tries_per_signed_deal {
+  for tries in 0..tuning.tries_per_signed_deal {
     invariant tries == 0 or any search.improve(_, asked, _, _) returned _ { asked == required }
 
     other = meet_required(found.best, required, edit rng) else continue
