@@ -7,6 +7,14 @@ import ./sales { Money }
 import ./shares { Contest }
 import ./tuning
 
+// How often settling a category's shares starts with none of it on the shelves. Most steps keep the
+// goods that have a share, so that they stay close to the layout that they start from.
+const start_over_chance = 0.2
+
+// How often it first gives those goods all the facings that would sell. That can earn more, but the
+// widths at which the shares then hold may no longer fit.
+const stock_up_chance = 0.2
+
 type Place { shelf: Int, product: Int }
 
 // Puts back what the staples and these deals lack. Deals may push other goods out, even a staple
@@ -92,30 +100,55 @@ fn meet(edit draft: Draft, demand: Demand, needs: Needs, pursued: [Int], edit rn
 
 // Meets several shares of one category at once, in place of other categories' goods if need be.
 fn settle(edit draft: Draft, contest: Contest, needs: Needs, pursued: [Int], edit rng: Rng) {
-  shelves = List.filled_by(draft.slots.size, shelf => shelf)
+  thin_out(edit draft, contest, edit rng)
 
-  // Goods without a share may have to go, and the rest may already be past the widths that fit.
-  starts_over = rng.chance(0.2)
-  portion = 2.0 * rng.float()
+  // Once the shares hold, there may be no adding one facing without spoiling them. So the staples
+  // come first, and now and then the facings that would sell more.
+  staples(edit draft, needs, edit rng)
+  if rng.chance(stock_up_chance) { stock_up(edit draft, contest, edit rng) }
+
+  missing = contest.missing_facings(draft, edit rng) else return
+  add_facings(edit draft, missing, contest, needs, pursued, edit rng)
+}
+
+// Takes some of the category off the shelves, since settling only adds to it. Goods without a share
+// may have to go, and the rest may already be past the widths that fit.
+fn thin_out(edit draft: Draft, contest: Contest, edit rng: Rng) {
+  starts_over = rng.chance(start_over_chance)
+
+  // This is 1 or more half the time, and then all the goods without a share go. Otherwise it's a
+  // random part of them.
+  removal_chance = 2.0 * rng.float()
   for product in contest.products {
-    if starts_over or (not contest.has_stake_in(product) and rng.chance(portion)) {
+    if starts_over or (not contest.has_stake_in(product) and rng.chance(removal_chance)) {
       draft.remove_product(product)
     }
   }
+}
 
-  // Once the shares hold, there may be no adding one facing without spoiling them.
-  staples(edit draft, needs, edit rng)
-  if rng.chance(0.2) {
-    for product in contest.products.filter(each => contest.has_stake_in(each)) {
-      while best_addition(draft, shelves, [product], edit rng) is some(place)
-          and draft.gain(place.shelf, product) > 0 {
-        draft.adjust(place.shelf, product, 1)
-      }
+// Gives the goods that have a share every facing that would earn more, as far as there's room.
+fn stock_up(edit draft: Draft, contest: Contest, edit rng: Rng) {
+  shelves = List.filled_by(draft.slots.size, shelf => shelf)
+  for product in contest.products.filter(each => contest.has_stake_in(each)) {
+    while best_addition(draft, shelves, [product], edit rng) is some(place)
+        and draft.gain(place.shelf, product) > 0 {
+      draft.adjust(place.shelf, product, 1)
     }
   }
+}
 
-  missing = contest.missing_facings(draft, edit rng) else return
-  for product in missing.sorted_by(each => -draft.shop.products[each].width_mm) {
+// Adds a facing of each of these products, the widest first, and takes other categories' goods off
+// to make room. It stops when there are none left to take.
+fn add_facings(
+  edit draft: Draft,
+  products: [Int],
+  contest: Contest,
+  needs: Needs,
+  pursued: [Int],
+  edit rng: Rng,
+) {
+  shelves = List.filled_by(draft.slots.size, shelf => shelf)
+  for product in products.sorted_by(each => -draft.shop.products[each].width_mm) {
     while not shelves.any(shelf => draft.has_room(shelf, product)) {
       place = cheapest(
         draft,
