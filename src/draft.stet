@@ -11,8 +11,11 @@ import ./placing
 import ./sales { Money, Stock }
 import ./shop { Product, Shelf, Shop }
 
-// One product's place on one shelf. `capacity` is the packs in a full facing, or 0 if it doesn't
-// fit or may never stand there.
+// One product on one shelf, by their positions in the shop's lists.
+pub data Place { shelf: Int, product: Int }
+
+// What stands in a place. `capacity` is the packs in a full facing, or 0 if the product doesn't fit
+// or may never stand there.
 pub data Slot { capacity: Int, facings: Int = 0 }
 
 // One product's totals over all the shelves.
@@ -265,7 +268,7 @@ pub fn Draft.group_of(self, product: Int) -> Int? { @occupancy.tightest_group(pr
 
 // Takes away whatever the placing rules say can't stay if this product is to join the shelf.
 pub fn Draft.make_way(edit self, shelf: Int, product: Int, edit rng: Rng) {
-  while @occupancy.obstacle(shelf, product, edit rng) is some(found) {
+  while @occupancy.blocker(shelf, product, edit rng) is some(found) {
     for other in found.products {
       facings = @slots[found.shelf][other].facings
       if facings > 0 { @adjust(found.shelf, other, -facings) }

@@ -3,7 +3,7 @@
 import ./conditions { all_hold }
 import ./draft { Draft }
 import ./layout { Layout }
-import ./leads { Leads, Mix }
+import ./leads { Leads, DealSet }
 import ./needs { Needs }
 import ./sales { Money }
 import ./shop { Shop }
@@ -72,7 +72,7 @@ pub fn Findings.keep(edit self, draft: Draft, needs: Needs) -> Bool {
   @layouts.push(finish(draft, needs))
   met = needs.met_deals(draft)
   earned = total(draft, needs)
-  @leads.add_found(Mix {
+  @leads.add_found(DealSet {
     has_deal: List.filled_by(needs.stances.size, deal => met.has(deal)),
     total: earned,
   })
@@ -96,9 +96,9 @@ pub fn Findings.add_against_rules(edit self, take layout: Layout) { @against_rul
 // The decision on this deal isn't to be reversed again, until other deals are held.
 pub fn Findings.give_up_on(edit self, deal: Int) { @is_hopeless[deal] = true }
 
-pub fn Findings.next_lead(edit self) -> Mix? { @leads.next() }
+pub fn Findings.next_lead(edit self) -> DealSet? { @leads.next() }
 
-pub fn Findings.add_missed_lead(edit self, take lead: Mix) { @leads.add_missed(lead) }
+pub fn Findings.add_missed_lead(edit self, take lead: DealSet) { @leads.add_missed(lead) }
 
 // From now on, searches start from the best layout that meets these deals, and keep them met.
 pub fn Findings.hold(edit self, deals: [Int]) {

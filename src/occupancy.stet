@@ -142,19 +142,19 @@ pub fn Occupancy.tightest_group(self, product: Int) -> Int? {
 }
 
 // Products that would all have to leave a shelf. Some of them may not be on it.
-pub data Obstacle { shelf: Int, products: List<Int> }
+pub data Blocker { shelf: Int, products: List<Int> }
 
 // Something that keeps the product off this shelf: goods there that it has to be apart from, or its
 // own kind on one of the shelves that they already take up.
-pub fn Occupancy.obstacle(self, shelf: Int, product: Int, edit rng: Rng) -> Obstacle? {
+pub fn Occupancy.blocker(self, shelf: Int, product: Int, edit rng: Rng) -> Blocker? {
   for group in @groups.by_product[product] {
     if @groups.all[group].apart_from.first_where(other => @runs[shelf][other] > 0) is some(other) {
-      return Obstacle { shelf, products: @groups.all[other].products }
+      return Blocker { shelf, products: @groups.all[other].products }
     }
 
     if @is_at_limit(shelf, group) {
       taken = List.filled_by(@runs.size, at => at).filter(at => @runs[at][group] > 0)
-      return Obstacle { shelf: taken[rng.below(taken.size)], products: @groups.all[group].products }
+      return Blocker { shelf: taken[rng.below(taken.size)], products: @groups.all[group].products }
     }
   }
 

@@ -1,7 +1,7 @@
 // Puts facings into a draft for the staples and the deals that need them.
 import random { Rng }
 import ./demand { Demand }
-import ./draft { Draft }
+import ./draft { Draft, Place }
 import ./needs { Needs, Staple }
 import ./sales { Money }
 import ./shares { Contest }
@@ -14,8 +14,6 @@ const start_over_chance = 0.2
 // How often it first gives those goods all the facings that would sell. That can earn more, but the
 // widths at which the shares then hold may no longer fit.
 const stock_up_chance = 0.2
-
-type Place { shelf: Int, product: Int }
 
 // Puts back what the staples and these deals lack. Deals may push other goods out, even a staple
 // that then finds no other room, so the caller has to judge the result.

@@ -1,12 +1,10 @@
 // Keeps a trimmed staple to the facings that its minimum or a deal needs. Earnings alone wouldn't,
 // since more facings can sometimes come closer to the minimum.
 import random { Rng }
-import ./draft { Draft }
+import ./draft { Draft, Place }
 import ./needs { Needs, missing_from }
 import ./rework
 import ./spare
-
-type Place { shelf: Int, product: Int }
 
 // Where a trimmed staple has a facing that its minimum could do without.
 fn find(draft: Draft) -> List<Place> {
