@@ -8,6 +8,7 @@ import ./conditions {
 import ./deal { Block, Condition, Goods, Share }
 import ./draft { Draft, Slot }
 import ./layout { Layout, Run }
+import ./positions
 import ./rows { is_grouped, is_laid_out_as, lays_out }
 import ./shop { Product, Shop }
 
@@ -101,9 +102,12 @@ pub fn Demand.of(shop: Shop, condition: Condition) -> Demand {
 
   Demand {
     condition,
-    helpers: positions(shop.products, product => condition.is_helped_by(product)),
-    rivals: positions(shop.products, product => is_rival(condition, product)),
-    shelves: positions(shop.shelves, shelf => shelf.eye_level or not needs_eye_level(condition)),
+    helpers: positions.matching(shop.products, product => condition.is_helped_by(product)),
+    rivals: positions.matching(shop.products, product => is_rival(condition, product)),
+    shelves: positions.matching(
+      shop.shelves,
+      shelf => shelf.eye_level or not needs_eye_level(condition),
+    ),
   }
 }
 
@@ -119,18 +123,6 @@ fn is_rival(condition: Condition, product: Product) -> Bool {
   condition is :share(wanted)
     and product.category == wanted.category
     and not wanted.goods.includes(product)
-}
-
-fn positions<T>(items: [T], is_wanted: fn(T) -> Bool) -> List<Int> {
-  claim result
-    == range_list(0, items.size).filter(at => items.get(at) is some(item) and is_wanted(item))
-
-  var found = List<Int>()
-  for at, item in items {
-    if is_wanted(item) { found.push(at) }
-  }
-
-  found
 }
 
 pub fn Demand.facings_on(self, draft: Draft, shelf: Int) -> Int {

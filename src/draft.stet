@@ -8,6 +8,7 @@ import ./conditions { is_eye_level }
 import ./layout { Layout }
 import ./occupancy { Occupancy }
 import ./placing
+import ./positions
 import ./sales { Money, Stock }
 import ./shop { Product, Shelf, Shop }
 
@@ -89,9 +90,7 @@ pub fn Draft.empty(shop: Shop) -> Draft {
           product => shelf.capacity(product) > 0 and not placing.allows(shop, shelf, product)
         )
       ),
-    trimmed_staples: List
-      .filled_by(shop.products.size, at => at)
-      .filter(at => shop.products[at].is_trimmed()),
+    trimmed_staples: positions.matching(shop.products, product => product.is_trimmed()),
     occupancy,
   }
 }

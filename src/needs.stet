@@ -2,6 +2,7 @@
 // the search. Whether a layout keeps the rules is decided by the layout module.
 import ./demand { Demand, stays_met }
 import ./draft { Draft }
+import ./positions
 import ./sales { Stock }
 import ./shop { Packs, Shop }
 
@@ -136,12 +137,7 @@ pub fn Needs.ignoring_deals(self) -> Needs {
 pub fn Needs.required_deals(self) -> List<Int> {
   claim every deal: Int { result.has(deal) == (@stances.get(deal) == :required) }
 
-  var required = List<Int>()
-  for deal, stance in @stances {
-    if stance is :required { required.push(deal) }
-  }
-
-  required
+  positions.matching(@stances, stance => stance is :required)
 }
 
 // No layout meets the required deals if so, though one that shows little of the category comes

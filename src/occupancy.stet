@@ -3,6 +3,7 @@
 import random { Rng }
 import ./draft { Slot }
 import ./placing { RuleGoods }
+import ./positions
 import ./shop { Shop }
 
 // The products that some rules' goods have, and what all those rules ask of them.
@@ -15,8 +16,7 @@ type Reach { shop: read Shop, slots: [List<Slot>], known: Map<RuleGoods, List<In
 fn Reach.narrowest_mm(edit self, goods: RuleGoods) -> List<Int?> {
   if @known.get(goods) is some(widths) { return widths }
 
-  products =
-    List.filled_by(@shop.products.size, at => at).filter(at => goods.includes(@shop.products[at]))
+  products = positions.matching(@shop.products, product => goods.includes(product))
   widths = @slots.map(
     slots => products
       .filter(at => slots[at].capacity > 0)
@@ -92,13 +92,8 @@ fn Groups.find_or_add(edit self, shop: Shop, goods: RuleGoods) -> Int {
   if @by_goods.get(goods) is some(known) { return known }
 
   group = @all.size
-  var products = List<Int>()
-  for at, product in shop.products {
-    if not goods.includes(product) { continue }
-    products.push(at)
-    @by_product[at].push(group)
-  }
-
+  products = positions.matching(shop.products, product => goods.includes(product))
+  for product in products { @by_product[product].push(group) }
   @all.push(Group { products, max_shelves: shop.shelves.size })
   @by_goods[goods] = group
   group
@@ -153,7 +148,7 @@ pub fn Occupancy.blocker(self, shelf: Int, product: Int, edit rng: Rng) -> Block
     }
 
     if @is_at_limit(shelf, group) {
-      taken = List.filled_by(@runs.size, at => at).filter(at => @runs[at][group] > 0)
+      taken = positions.matching(@runs, runs => runs[group] > 0)
       return Blocker { shelf: taken[rng.below(taken.size)], products: @groups.all[group].products }
     }
   }

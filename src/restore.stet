@@ -3,6 +3,7 @@ import random { Rng }
 import ./demand { Demand }
 import ./draft { Draft, Place }
 import ./needs { Needs, Staple }
+import ./positions
 import ./sales { Money }
 import ./shares { Contest }
 import ./tuning
@@ -126,7 +127,7 @@ fn thin_out(edit draft: Draft, contest: Contest, edit rng: Rng) {
 
 // Gives the goods that have a share every facing that would earn more, as far as there's room.
 fn stock_up(edit draft: Draft, contest: Contest, edit rng: Rng) {
-  shelves = List.filled_by(draft.slots.size, shelf => shelf)
+  shelves = positions.all(draft.slots)
   for product in contest.products.filter(each => contest.has_stake_in(each)) {
     while best_addition(draft, shelves, [product], edit rng) is some(place)
         and draft.gain(place.shelf, product) > 0 {
@@ -145,7 +146,7 @@ fn add_facings(
   pursued: [Int],
   edit rng: Rng,
 ) {
-  shelves = List.filled_by(draft.slots.size, shelf => shelf)
+  shelves = positions.all(draft.slots)
   for product in products.sorted_by(each => -draft.shop.products[each].width_mm) {
     while not shelves.any(shelf => draft.has_room(shelf, product)) {
       place = cheapest(

@@ -3,6 +3,7 @@
 import random { Rng }
 import ./draft { Draft }
 import ./needs { Needs }
+import ./positions
 import ./restore
 import ./trim_facings
 import ./tuning
@@ -161,8 +162,7 @@ pub fn fill_all(edit draft: Draft, needs: Needs, edit rng: Rng) {
   claim draft.shop == old draft.shop
   claim if needs.are_provided(old draft) { needs.are_provided(draft) }
 
-  shelves = List.filled_by(draft.shop.shelves.size, shelf => shelf)
-  fill(edit draft, shelves, needs, needs.met_deals(draft), 0.0, edit rng)
+  fill(edit draft, positions.all(draft.slots), needs, needs.met_deals(draft), 0.0, edit rng)
 }
 
 // Adds facings to these shelves while any adds earnings, the most per millimeter first. `noise` is

@@ -4,6 +4,7 @@ import json { Json }
 import unicode
 import ./deal { Deal }
 import ./placing { Rule, Storage }
+import ./positions
 import ./sales { Stock, exact_demand }
 import ./spelling
 
@@ -106,12 +107,7 @@ pub fn Shop.has_shelf_for(self, product: Product) -> Bool {
 pub fn Shop.signed_deals(self) -> List<Int> {
   claim every deal: Int { result.has(deal) == (@deals.get(deal)?.signed == true) }
 
-  var signed = List<Int>()
-  for deal, offer in @deals {
-    if offer.signed { signed.push(deal) }
-  }
-
-  signed
+  positions.matching(@deals, offer => offer.signed)
 }
 
 // For each of the shop's deals, whether it's signed or is this one.

@@ -4,6 +4,7 @@
 import graph
 import ./draft { Draft }
 import ./needs { Needs, Staple, missing_from }
+import ./positions
 
 // Gives each group a shelf of its own, and puts there what fits of its minimums. The shelves
 // are chosen to leave out the least width, so if every group can have one that holds it, it does.
@@ -15,9 +16,7 @@ pub fn house_staples(take empty: Draft, needs: Needs) -> Draft {
 
   // A staple that can stand on just one shelf may be in no group, but no group can have its space.
   for staple in needs.staples {
-    shelves = List
-      .filled_by(shelf_count, at => at)
-      .filter(at => draft.slots[at][staple.product].capacity > 0)
+    shelves = positions.matching(draft.slots, slots => slots[staple.product].capacity > 0)
     if draft.group_of(staple.product) is none and shelves is [only] {
       stock_up(edit draft, only, staple)
     }
