@@ -1,6 +1,6 @@
 // The owner's rules on where goods may stand.
 import json { Json }
-import ./shop { Count, Mistake, Name, Product, Shelf, Shop, max_entries }
+import ./shop { Count, Name, Product, Shelf, Shop, max_entries }
 
 // Whether a product stands only on shelves that aren't chilled, only on those that are, or on both.
 pub type Storage = ambient | chilled | either
@@ -70,45 +70,5 @@ pub fn without_rules(shop: Shop) -> Shop {
     }),
     max_shelves: none,
     placing: [],
-  }
-}
-
-// A rule with a slip in a name would do nothing, or keep goods off a shelf that was meant for them.
-pub fn check_names(shop: Shop) fails Mistake {
-  for at, rule in shop.placing {
-    path = "placing[{at}]"
-    match rule {
-      :only_on(only) => {
-        check_goods(shop, only.goods, "{path}.goods")
-        for position, name in only.shelves {
-          if not shop.shelves.any(shelf => shelf.name == name) {
-            fail Mistake.unknown_shelf("{path}.shelves[{position}]", name)
-          }
-        }
-      }
-      :apart(apart) => {
-        check_goods(shop, apart.goods, "{path}.goods")
-        for position, others in apart.from {
-          check_other_side(shop, apart.goods, others, "{path}.from[{position}]")
-        }
-      }
-      :together(together) => check_goods(shop, together.goods, "{path}.goods")
-    }
-  }
-}
-
-fn check_goods(shop: Shop, goods: RuleGoods, path: Str) {
-  if not shop.products.any(product => goods.includes(product)) {
-    shop.check_unseen_slips(goods.brand, goods.category)
-    fail Mistake.unknown_rule_goods(path)
-  }
-}
-
-fn check_other_side(shop: Shop, goods: RuleGoods, others: RuleGoods, path: Str) {
-  check_goods(shop, others, path)
-  for product in shop.products {
-    if goods.includes(product) and others.includes(product) {
-      fail Mistake.on_both_sides(path, product.name)
-    }
   }
 }

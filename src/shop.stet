@@ -1,12 +1,13 @@
 // What the owner enters. The ranges are far beyond any shop's, and are there so that no sum or
 // product can overflow.
+part names
+
 import json { Json }
 import unicode
-import ./deal { Deal }
-import ./placing { Rule, Storage }
+import ./deal { Condition, Deal }
+import ./placing { Rule, RuleGoods, Storage }
 import ./positions
 import ./sales { Stock, exact_demand }
-import ./spelling
 
 pub type Name = Text where not it.is_blank(), "can't be blank"
 pub type Millimeters = Int where 1 <= it <= 10_000
@@ -59,30 +60,6 @@ pub data Shop {
     "a list has over 100,000 entries"
 
 pub Shop is Json
-
-// A slip in the shop's names, which would make the plan wrong or ambiguous. A `path` says
-// where in the placing rules it is, as in `placing[0].goods`.
-pub type Mistake =
-  | repeated_name(Text)
-  | two_spellings(Text, Text)
-  | unknown_goods(deal: Text)
-  | unknown_rule_goods(path: Text)
-  | unknown_shelf(path: Text, name: Text)
-  | on_both_sides(path: Text, product: Text)
-
-pub Mistake is Shown {
-  fn text(self) -> Text {
-    match self {
-      :repeated_name(name) => "the name \"{name}\" is used twice"
-      :two_spellings(first, second) =>
-        "\"{spelling.with_codes(first)}\" is also spelled \"{spelling.with_codes(second)}\""
-      :unknown_goods(name) => "a condition of the deal \"{name}\" matches none of the products"
-      :unknown_rule_goods(path) => "\"{path}\": matches none of the products"
-      :unknown_shelf(path, name) => "\"{path}\": no shelf is named \"{name}\""
-      :on_both_sides(path, name) => "\"{path}\": \"{name}\" is on both sides of the rule"
-    }
-  }
-}
 
 // Unknown fields are refused, since a misspelled "staple" would leave a staple unprotected.
 pub fn Shop.from_json(source: [u8]) -> Shop fails json.Error { json.decode_strict<Shop>(source) }
@@ -143,89 +120,3 @@ pub fn Product.minimum(self, stock: Stock, lift: Lift) -> Int {
 // Whether it's a staple that's sold at a loss, and has the owner's own minimum. Every other product
 // has full facings.
 pub fn Product.is_trimmed(self) -> Bool { @minimum_packs is not none and @margin < 0 }
-
-pub spec fn Shop.has_distinct_products(self) -> Bool {
-  every later in 0..@products.size {
-    every at in 0..later { @products[at].name != @products[later].name }
-  }
-}
-
-spec fn has_one_spelling(labels: [Name]) -> Bool {
-  every first in labels {
-    every second in labels {
-      spelling.key(first) != spelling.key(second) or first == second
-    }
-  }
-}
-
-// A deal can't count the wrong goods, or overlook a rival, through a slip in a name.
-pub spec fn Shop.has_clear_names(self) -> Bool {
-  @has_distinct_products()
-    and has_one_spelling(@products.map(product => product.category))
-    and has_one_spelling(@products.filter_map(product => product.brand))
-}
-
-pub fn Shop.check_names(self) fails Mistake {
-  claim if succeeds { @has_clear_names() }
-
-  check_distinct(@shelves.map(shelf => shelf.name))
-  check_distinct(@products.map(product => product.name))
-  check_spelling(@products.map(product => product.category))
-  check_spelling(@products.filter_map(product => product.brand))
-  check_distinct(@deals.map(offer => offer.name))
-  for offer in @deals {
-    for condition in offer.conditions {
-      if not @products.any(product => condition.is_helped_by(product)) {
-        @check_unseen_slips(condition.goods().brand, condition.goods().category)
-        if condition is :share(wanted) { @check_unseen_slips(none, wanted.category) }
-        fail Mistake.unknown_goods(offer.name)
-      }
-    }
-  }
-
-  placing.check_names(self)
-}
-
-// A deal or a rule that misspells a brand or a category matches no product, and is refused for
-// that. But if the slip can't be seen, the owner has to be shown it.
-pub fn Shop.check_unseen_slips(self, brand: Name?, category: Name?) fails Mistake {
-  for product in @products {
-    for (known, named) in [(product.brand, brand), (some(product.category), category)] {
-      if known is some(first)
-          and named is some(second)
-          and first != second
-          and spelling.has_unseen(first + second)
-          and spelling.key(first) == spelling.key(second) {
-        fail Mistake.two_spellings(first, second)
-      }
-    }
-  }
-}
-
-fn check_distinct(names: [Name]) {
-  claim if succeeds {
-    every later in 0..names.size {
-      every at in 0..later { names[at] != names[later] }
-    }
-  }
-
-  var seen = Set<Text>()
-  for name in names {
-    if not seen.add(unicode.name_key(name)) { fail Mistake.repeated_name(name) }
-  }
-}
-
-// "Drinks" beside "drinks" would split a category in two, and overstate a brand's share of it.
-fn check_spelling(labels: [Name]) {
-  claim if succeeds { has_one_spelling(labels) }
-
-  var spellings = Map<Text, Text>()
-  for at, label in labels {
-    invariant every earlier in 0..at {
-      spellings.get(spelling.key(labels[earlier])) == labels[earlier]
-    }
-
-    first = spellings.get_or_insert(spelling.key(label), label)
-    if first != label { fail Mistake.two_spellings(first, label) }
-  }
-}
