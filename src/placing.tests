@@ -1,27 +1,17 @@
 // The owner's cases. A facing is 100 mm wide and holds one pack, and is restocked every 10 days.
-import ./deal { Block, Condition, EyeLevel, Goods, Payment, Percent, Share }
+import ./deal { EyeLevel, Goods, Payment }
 import ./layout { Layout, Run }
 import ./misplaced { Misplaced, RuleKind }
 import ./needs { StapleAllowedNowhere, StapleFitsNowhere }
 import ./plan { Plan }
 import ./planner { Outcome, StaplesDoNotFit }
-import ./report
+import ./printed { report_of }
 import ./sales { Money }
-import ./samples { block_of, branded, eye_level, eye_shelf, offer, run, shelf }
-import ./shop { Margin, Millimeters, Rate }
-
-fn pack(name: Name, category: Name, margin: Margin, sold_per_day: Rate) -> Product {
-  Product {
-    ..samples.product(name, margin, sold_per_day),
-    category,
-    height_mm: 200,
-    restock_days: 10,
-  }
+import ./samples {
+  block_of, branded, deep_shelf, eye_level, eye_shelf, offer, pack, run, share, shelf, weekly,
 }
 
 fn as_staple(take product: Product) -> Product { Product { ..product, staple: true } }
-
-fn printed(store: Shop) -> Text { report.text(store, planner.plan(store)) }
 
 fn valued(store: Shop, take rows: List<List<Run>>) -> Money {
   Plan.of(store, Layout { rows }).total()
@@ -36,10 +26,6 @@ fn answers(outcome: Outcome) -> List<(Bool, Money?)> {
   })
 }
 
-fn share_of_drinks(percent: Percent) -> Condition {
-  :share(Share { goods: Goods { brand: "Fizz" }, category: "drinks", percent })
-}
-
 fn fridge_shop(chilled: Bool) -> Shop {
   Shop {
     shelves: [Shelf { ..shelf("Fridge", 400), chilled }, shelf("Dry", 400)],
@@ -49,7 +35,7 @@ fn fridge_shop(chilled: Bool) -> Shop {
       pack("Water", "drinks", 0.80, 0.2),
       pack("Rice", "grocery", 1, 0.3),
     ],
-    deals: [offer("Fizz", 2, [share_of_drinks(75)])],
+    deals: [offer("Fizz", 2, [share("Fizz", 75, "drinks")])],
   }
 }
 
@@ -57,13 +43,13 @@ test "a fridge holds only what may be chilled, and counts toward a share" {
   outcome = planner.plan(fridge_shop(true))
   expect answers(outcome) == [(true, 0.90)] and outcome.plan.total() == 16.70
   expect outcome.plan.layout.rows == [[run(0, 2), run(1, 2)], [run(3, 3), run(1, 1)]]
-  expect printed(fridge_shop(true)).contains("\nSHELF Fridge (chilled): 400 of 400 mm used\n")
+  expect report_of(fridge_shop(true)).contains("\nSHELF Fridge (chilled): 400 of 400 mm used\n")
 }
 
 test "a fridge may be at eye level" {
   var store = fridge_shop(true)
   store.shelves[0].eye_level = true
-  expect printed(store).contains("\nSHELF Fridge (eye level, chilled): 400 of 400 mm used\n")
+  expect report_of(store).contains("\nSHELF Fridge (eye level, chilled): 400 of 400 mm used\n")
 }
 
 test "without a fridge, a chilled staple leaves no plan, and any other product is left out" {
@@ -73,7 +59,7 @@ test "without a fridge, a chilled staple leaves no plan, and any other product i
   store.products[0].staple = false
   outcome = planner.plan(store)
   expect answers(outcome) == [(false, 2.40)] and outcome.plan.total() == 18.30
-  expect printed(store).contains("  Milk         0   0.00  no shelf allowed\n")
+  expect report_of(store).contains("  Milk         0   0.00  no shelf allowed\n")
 }
 
 test "a pack that's too large for the fridge isn't allowed elsewhere, unless it fits nowhere" {
@@ -85,7 +71,7 @@ test "a pack that's too large for the fridge isn't allowed elsewhere, unless it 
   expect planner.plan(store) fails StapleFitsNowhere { name: "Milk" }
 
   store.products[0].staple = false
-  expect printed(store).contains("  Milk         0   0.00  fits on no shelf\n")
+  expect report_of(store).contains("  Milk         0   0.00  fits on no shelf\n")
 }
 
 test "the owner's own layout has to keep each product's storage" {
@@ -138,7 +124,7 @@ test "goods stay on the shelves that they're given, whatever a deal pays" {
 test "a deal that can't be met is blamed on the rules, the staples or the shelves" {
   expect planner.plan(floor_shop()).verdicts[..3]
     == [:against_placing_rules, :needs_staple_space, :does_not_fit]
-  expect printed(floor_shop())
+  expect report_of(floor_shop())
     .contains("  Pays 500.00, but no way was found to meet it and keep your placing rules.\n")
 }
 
@@ -160,7 +146,7 @@ test "the fridge is a placing rule too, and so is a limit on shelves" {
 test "two rules leave a product only the shelves that are in both" {
   var store = Shop { ..floor_shop(), deals: [] }
   store.placing.push(only_on(RuleGoods { category: "drinks" }, ["Eye"]))
-  expect printed(store).contains("  Water        0   0.00  no shelf allowed\n")
+  expect report_of(store).contains("  Water        0   0.00  no shelf allowed\n")
 
   store.placing.push(only_on(RuleGoods { product: "Rice" }, ["Eye"]))
   expect planner.plan(store) fails StapleAllowedNowhere { name: "Rice" }
@@ -296,7 +282,7 @@ test "a deal for goods that stand apart costs their whole shelf, whose spare wid
   accepted = planner.plan(bleach_shop(5))
   expect answers(accepted) == [(true, 4.50)] and accepted.plan.total() == 9.20
   expect accepted.plan.layout.rows == [[run(0, 2), run(1, 2)], [run(2, 1)]]
-  expect printed(bleach_shop(5)).contains("\nSHELF B: 100 of 300 mm used\n")
+  expect report_of(bleach_shop(5)).contains("\nSHELF B: 100 of 300 mm used\n")
 }
 
 test "there's no plan if staples that have to stand apart have only one shelf" {
@@ -313,14 +299,6 @@ test "the owner's own layout has to keep goods apart" {
     each([[run(0, 2), run(2, 1)], []], [[run(0, 2)], [run(1, 1), run(2, 1)]]),
   ) fails :misplaced(Misplaced { rule: :apart, product: 2 })
   expect valued(store, [[run(0, 2)], [run(2, 1)]]) == 5.20
-}
-
-fn deep_shelf(name: Name, width_mm: Millimeters) -> Shelf {
-  Shelf { ..shelf(name, width_mm), depth_mm: 400 }
-}
-
-fn weekly(width_mm: Millimeters, take product: Product) -> Product {
-  Product { ..product, width_mm, restock_days: 7 }
 }
 
 test "every kind of rule applies at once" {
@@ -346,7 +324,7 @@ test "every kind of rule applies at once" {
     ],
     deals: [
       offer("Bright", 15, [eye_level("Bright", 2)]),
-      offer("Fizz", 10, [share_of_drinks(60)]),
+      offer("Fizz", 10, [share("Fizz", 60, "drinks")]),
     ],
     max_shelves: 1,
     placing: [
@@ -384,5 +362,5 @@ test "a rule that keeps a product to the only shelf that it fits leaves the repo
     else => store.products[0].max_shelves = 1
   }
 
-  expect printed(store) == printed(oil_shop())
+  expect report_of(store) == report_of(oil_shop())
 }

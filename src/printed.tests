@@ -1,5 +1,10 @@
-// Reads a report back as the owner would, for tests to compare with their own figures. Amounts are
-// in cents, and no name may have two spaces in a row.
+// Prints a shop's report, and reads one back as the owner would, for tests to compare with their
+// own figures. Amounts are in cents, and no name may have two spaces in a row.
+import ./planner
+import ./report
+import ./shop { Shop }
+
+pub fn report_of(store: Shop) -> Text { report.text(store, planner.plan(store)) }
 
 pub data Printed {
   total: Int,
@@ -18,8 +23,8 @@ pub data PrintedRun { from_mm: Int, to_mm: Int, name: Text, facings: Int, high: 
 // Only a staple has a `minimum`.
 pub data PrintedProduct { name: Text, packs: Int, earnings: Int, minimum: Int? }
 
-pub fn Printed.read(report: Str) -> Printed {
-  sections = report.split_text("\n\n").list()
+pub fn Printed.read(text: Str) -> Printed {
+  sections = text.split_text("\n\n").list()
   Printed {
     total: amount_after(sections[0], "earns ") else panic("there's a total"),
     sales: amount_after(sections[0], ": ") else panic("there are sales"),

@@ -3,14 +3,10 @@ import ./deal { Deal, Payment }
 import ./layout { Layout }
 import ./plan { Plan }
 import ./planner { SignedDealNotMet }
+import ./printed { report_of }
 import ./report
-import ./samples { block, branded, offer, product, run, share, shelf, signed, staple }
-import ./shop { Margin, Millimeters, Name, Product, Rate, Shop }
-
-// It's a brand of its own. A facing is one pack, and is restocked every 10 days.
-fn goods(name: Name, category: Name, margin: Margin, sold_per_day: Rate) -> Product {
-  Product { ..branded(name, product(name, margin, sold_per_day)), category, restock_days: 10 }
-}
+import ./samples { block, branded, offer, pack, run, share, shelf, signed, staple }
+import ./shop { Millimeters, Shop }
 
 fn corner(payment: Payment) -> Deal {
   Deal { name: "Corner", distributor: "Snack Co", payment, conditions: [block("Crisps", 2)] }
@@ -19,12 +15,13 @@ fn corner(payment: Payment) -> Deal {
 fn tea_shop(width_mm: Millimeters, take deals: List<Deal>) -> Shop {
   Shop {
     shelves: [shelf("Low", width_mm)],
-    products: [goods("Tea", "grocery", 1, 0.4), goods("Crisps", "snacks", 0.20, 0.2)],
+    products: [
+      branded("Tea", pack("Tea", "grocery", 1, 0.4)),
+      branded("Crisps", pack("Crisps", "snacks", 0.20, 0.2)),
+    ],
     deals,
   }
 }
-
-fn printed(store: Shop) -> Text { report.text(store, planner.plan(store)) }
 
 test "a signed deal is honored at a loss, and its cost is given" {
   unsigned = planner.plan(tea_shop(400, [corner(3)]))
@@ -32,7 +29,7 @@ test "a signed deal is honored at a loss, and its cost is given" {
 
   store = tea_shop(400, [signed(corner(3))])
   expect planner.plan(store).plan.layout.rows == [[run(1, 2), run(0, 2)]]
-  expect printed(store).starts_with("""
+  expect report_of(store).starts_with("""
     Every 30 days this plan earns 10.20: 7.20 from sales and 3.00 from deals.
 
     SIGNED Corner (Snack Co)
@@ -46,7 +43,7 @@ test "a signed deal is honored at a loss, and its cost is given" {
 }
 
 fn check_corner(payment: Payment, total: Str, reason: Str) {
-  lines = printed(tea_shop(400, [signed(corner(payment))])).lines().map(line => Text(line))
+  lines = report_of(tea_shop(400, [signed(corner(payment))])).lines().map(line => Text(line))
   expect lines[0].starts_with("Every 30 days this plan earns {total}:")
   expect lines[2] == "SIGNED Corner (Snack Co)" and lines[4] == "  {reason}"
 }
@@ -62,7 +59,10 @@ fn soap_shop(is_corner_signed: Bool, is_suds_signed: Bool) -> Shop {
     Deal { ..corner(1), signed: is_corner_signed },
     Deal { ..offer("Suds", 4, [block("Soap", 2)]), signed: is_suds_signed },
   ])
-  store.products += [goods("Gum", "sweets", 0.50, 0.2), goods("Soap", "household", 0.10, 0.2)]
+  store.products += [
+    branded("Gum", pack("Gum", "sweets", 0.50, 0.2)),
+    branded("Soap", pack("Soap", "household", 0.10, 0.2)),
+  ]
   store
 }
 
@@ -93,9 +93,9 @@ test "an offer that clashes with a signed deal is declined, however much it pays
   store = Shop {
     shelves: [shelf("Low", 500)],
     products: [
-      goods("Cola", "food", 0.50, 0.2),
-      goods("Pop", "food", 0.40, 0.2),
-      goods("Tea", "grocery", 1, 0.2),
+      branded("Cola", pack("Cola", "food", 0.50, 0.2)),
+      branded("Pop", pack("Pop", "food", 0.40, 0.2)),
+      branded("Tea", pack("Tea", "grocery", 1, 0.2)),
     ],
     deals: [
       signed(offer("Old", 2, [share("Cola", 60)])),

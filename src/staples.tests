@@ -2,18 +2,14 @@
 import ./layout { Layout }
 import ./plan { Plan }
 import ./planner { StaplesDoNotFit }
-import ./report
-import ./samples { block, branded, eye_shelf, offer, product, run, shelf }
+import ./printed { report_of }
+import ./samples { block, branded, eye_shelf, offer, pack, product, run, shelf }
 import ./shop { Millimeters, Product, Shelf, Shop }
 
 // Customers want 6 packs between restockings, or 9 from eye level.
-fn flour() -> Product {
-  Product { ..product("Flour", 0.10, 0.6), height_mm: 200, restock_days: 10, staple: true }
-}
+fn flour() -> Product { Product { ..pack("Flour", "food", 0.10, 0.6), staple: true } }
 
-fn sweets() -> Product {
-  Product { ..product("Sweets", 1, 1), height_mm: 200, restock_days: 10 }
-}
+fn sweets() -> Product { pack("Sweets", "food", 1, 1) }
 
 fn eye_level_only(width_mm: Millimeters, products: [Product]) -> Shop {
   Shop {
@@ -29,13 +25,11 @@ fn two_levels(eye_mm: Millimeters, low_mm: Millimeters) -> Shop {
   store
 }
 
-fn printed(store: Shop) -> Text { report.text(store, planner.plan(store)) }
-
 test "a staple at eye level gets all that customers want there" {
   store = eye_level_only(900, [flour(), sweets()])
   planned = planner.plan(store).plan
   expect planned.layout.rows == [[run(0, 9)]] and planned.total() == 2.70
-  expect printed(store).contains("staple, at least 9\n")
+  expect report_of(store).contains("staple, at least 9\n")
 }
 
 test "there's no plan if a staple would run out at eye level" {
@@ -48,14 +42,14 @@ test "the owner's own minimum is a plain count at eye level too" {
   store = eye_level_only(900, [Product { ..flour(), minimum_packs: 6 }, sweets()])
   planned = planner.plan(store).plan
   expect planned.layout.rows == [[run(0, 6), run(1, 3)]] and planned.total() == 10.80
-  expect printed(store).contains("staple, at least 6\n")
+  expect report_of(store).contains("staple, at least 6\n")
 }
 
 test "a staple on two levels may last exactly until it's restocked" {
   store = two_levels(300, 400)
   planned = planner.plan(store).plan
   expect planned.layout.rows == [[run(0, 3)], [run(0, 4)]] and planned.total() == 2.10
-  expect printed(store).contains("staple, at least 7\n")
+  expect report_of(store).contains("staple, at least 7\n")
 }
 
 test "a pack fewer is refused, in the owner's own layout too" {

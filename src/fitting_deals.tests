@@ -1,50 +1,28 @@
 // Deals that fit together are accepted together, even if that takes a very different layout.
 import random
-import ./deal { Condition, Deal, Goods, Percent, Share }
+import ./deal { Deal }
 import ./planner
-import ./samples { block, branded, eye_level, offer }
-import ./shop { Margin, Millimeters, Name, Product, Rate, Shelf, Shop }
-
-fn shelf(name: Name, width_mm: Millimeters) -> Shelf {
-  Shelf { name, width_mm, height_mm: 400, depth_mm: 400 }
-}
-
-fn goods(
-  name: Name,
-  category: Name,
-  width_mm: Millimeters,
-  margin: Margin,
-  sold_per_day: Rate,
-) -> Product {
-  Product {
-    name,
-    category,
-    width_mm,
-    height_mm: 200,
-    depth_mm: 100,
-    margin,
-    sold_per_day,
-    restock_days: 7,
-  }
-}
-
-fn share(brand: Name, category: Name, percent: Percent) -> Condition {
-  :share(Share { goods: Goods { brand }, category, percent })
-}
+import ./samples { block, branded, deep_shelf, eye_level, offer, pack, share, weekly }
+import ./shop { Margin, Millimeters, Name, Product, Shelf, Shop }
 
 test "three deals that fit on four shelves are all accepted" {
   planned = planner.plan(Shop {
-    shelves: [shelf("A", 900), shelf("B", 900), shelf("C", 900), shelf("D", 900)],
+    shelves: [
+      deep_shelf("A", 900),
+      deep_shelf("B", 900),
+      deep_shelf("C", 900),
+      deep_shelf("D", 900),
+    ],
     products: [
-      branded("Crunch", goods("Crisps", "snacks", 160, 0.70, 4)),
-      branded("Crunch", goods("Nuts", "snacks", 130, 0.10, 3)),
-      branded("Pop", goods("Pop", "drinks", 90, 0.90, 4)),
-      branded("Fizz", goods("Cola", "drinks", 100, 0.70, 3)),
+      branded("Crunch", weekly(160, pack("Crisps", "snacks", 0.70, 4))),
+      branded("Crunch", weekly(130, pack("Nuts", "snacks", 0.10, 3))),
+      branded("Pop", weekly(90, pack("Pop", "drinks", 0.90, 4))),
+      branded("Fizz", weekly(100, pack("Cola", "drinks", 0.70, 3))),
     ],
     deals: [
       offer("Pop", 500, [block("Pop", 7)]),
       offer("Crunch", 300, [block("Crunch", 5)]),
-      offer("Fizz", 600, [share("Fizz", "drinks", 77)]),
+      offer("Fizz", 600, [share("Fizz", 77, "drinks")]),
     ],
   }).plan
 
@@ -54,14 +32,17 @@ test "three deals that fit on four shelves are all accepted" {
 // Both deals and the staples only fit if the low shelf has 894 mm.
 fn tight_shop(low_mm: Millimeters) -> Shop {
   Shop {
-    shelves: [Shelf { ..shelf("Top", 600), depth_mm: 300, eye_level: true }, shelf("Low", low_mm)],
+    shelves: [
+      Shelf { ..deep_shelf("Top", 600), depth_mm: 300, eye_level: true },
+      deep_shelf("Low", low_mm),
+    ],
     products: [
-      Product { ..goods("Rice", "grocery", 160, 0.50, 1), staple: true, minimum_packs: 8 },
-      branded("Fizz", goods("Cola", "drinks", 82, 0.40, 3)),
-      branded("Fizz", goods("Big Cola", "drinks", 140, 0.80, 3)),
-      branded("Leaf", goods("Tea", "grocery", 60, 0.20, 3)),
-      Product { ..goods("Sugar", "grocery", 100, 0.40, 3), staple: true, minimum_packs: 10 },
-      branded("Leaf", goods("Coffee", "grocery", 150, 0.70, 1)),
+      Product { ..weekly(160, pack("Rice", "grocery", 0.50, 1)), staple: true, minimum_packs: 8 },
+      branded("Fizz", weekly(82, pack("Cola", "drinks", 0.40, 3))),
+      branded("Fizz", weekly(140, pack("Big Cola", "drinks", 0.80, 3))),
+      branded("Leaf", weekly(60, pack("Tea", "grocery", 0.20, 3))),
+      Product { ..weekly(100, pack("Sugar", "grocery", 0.40, 3)), staple: true, minimum_packs: 10 },
+      branded("Leaf", weekly(150, pack("Coffee", "grocery", 0.70, 1))),
     ],
     deals: [offer("Leaf", 500, [eye_level("Leaf", 3)]), offer("Fizz", 600, [block("Fizz", 7)])],
   }
@@ -92,21 +73,22 @@ fn shop_where_all_fit(seed: u64) -> Shop {
     for side in ["left", "right"] {
       name: Name = "{level} {side}"
       facings = rng.between(2, 6)
-      pack = goods(name, "food", rng.between(60, 160), Margin.units(rng.between(1_000, 9_000)), 3)
-      used_mm += facings * pack.width_mm
+      width_mm = rng.between(60, 160)
+      goods = weekly(width_mm, pack(name, "food", Margin.units(rng.between(1_000, 9_000)), 3))
+      used_mm += facings * width_mm
       if rng.chance(0.3) {
-        store.products.push(Product { ..pack, staple: true, minimum_packs: facings * 4 })
+        store.products.push(Product { ..goods, staple: true, minimum_packs: facings * 4 })
         continue
       }
 
-      store.products.push(branded(name, pack))
-      store.products.push(branded(name, goods("Big {name}", "food", pack.width_mm + 50, 1, 3)))
+      store.products.push(branded(name, goods))
+      store.products.push(branded(name, weekly(width_mm + 50, pack("Big {name}", "food", 1, 3))))
       condition = if level == 0 { eye_level(name, facings) } else { block(name, facings) }
       store.deals.push(offer(name, 10_000, [condition]))
     }
 
     store.shelves.push(Shelf {
-      ..shelf("Shelf {level}", used_mm + rng.below(30)),
+      ..deep_shelf("Shelf {level}", used_mm + rng.below(30)),
       eye_level: level == 0,
     })
   }
