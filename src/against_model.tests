@@ -173,22 +173,22 @@ test "uneven figures give the true total and costs, to the hundredth" (seed: u64
   check(uneven_shop(seed))
 }
 
-test "so do other shelves, unbranded goods, the owner's minimums and other intervals" (seed: u64) {
+test "varied shelves, goods, minimums and intervals give the true total and costs" (seed: u64) {
   set_time_limit(120s)
   check(varied_shop(seed))
 }
 
-test "so do shops with placing rules, whose deals are blamed on the right thing" (seed: u64) {
+test "shops with placing rules get the true total and costs, and the right blame" (seed: u64) {
   set_time_limit(120s)
   check(ruled_shop(seed))
 }
 
-test "so do shops with signed deals, which only go without a plan if they have none" (seed: u64) {
+test "shops with signed deals get the true total and costs, or truly have no plan" (seed: u64) {
   set_time_limit(120s)
   check(signed_shop(seed))
 }
 
-test "so do shops with staples sold at a loss, which get no needless facing or pack" (seed: u64) {
+test "trimmed staples give the true total and costs, with no needless facing or pack" (seed: u64) {
   set_time_limit(120s)
   check(loss_shop(seed))
 }

@@ -24,7 +24,7 @@ test "a way that's found without the placing rules, but keeps them, becomes a pl
   expect found.against_rules.is_empty() and found.short_of_staples.is_empty()
 }
 
-test "if such a way leaves no room for the staples, it's they that are blamed" {
+test "the staples are blamed if a way that's found without the placing rules leaves them no room" {
   found = after_a_miss(4)
   expect found.short_of_staples.map(layout => layout.rows) == [[[run(2, 4)]]]
   expect found.against_rules.is_empty() and found.layouts.is_empty()

@@ -55,7 +55,7 @@ test "two deals that only just fit beside the staples are both accepted" {
     == [[(4, 4), (3, 3)], [(0, 2), (1, 7)]]
 }
 
-test "with a millimeter less they clash, and are weighed against each other" {
+test "two deals that lack a millimeter to fit together are weighed against each other" {
   outcome = planner.plan(tight_shop(893))
   expect outcome.plan.is_accepted == [false, true] and outcome.plan.total() == 695.55
   expect outcome.verdicts[0] is :costs_too_much(found)

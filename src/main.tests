@@ -81,7 +81,7 @@ test "exits with 2 if an invisible character splits a category, and shows it" wi
   })
 }
 
-test "so it does for other spaces between the words, and for a brand" with scenarios {
+test "exits with 2 if odd spaces split a category, or an unseen character a brand" with scenarios {
   with_tool(() => {
     soft = "soft drinks"
     expect run_command("", input: kiosk_with_drinks(soft, "soft\u{a0}drinks", soft))

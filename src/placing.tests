@@ -128,7 +128,7 @@ test "a deal that can't be met is blamed on the rules, the staples or the shelve
     .contains("  Pays 500.00, but no way was found to meet it and keep your placing rules.\n")
 }
 
-test "the fridge is a placing rule too, and so is a limit on shelves" {
+test "a deal that the fridge or a limit on shelves rules out is blamed on the placing rules" {
   var cold = Shop { ..fridge_shop(false), deals: [offer("Milk", 500, [block_of("Milk", 1)])] }
   cold.products[0].staple = false
   expect planner.plan(cold).verdicts == [:against_placing_rules]

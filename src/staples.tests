@@ -52,7 +52,7 @@ test "a staple on two levels may last exactly until it's restocked" {
   expect report_of(store).contains("staple, at least 7\n")
 }
 
-test "a pack fewer is refused, in the owner's own layout too" {
+test "a staple that's one pack short of lasting is refused, in the owner's own layout too" {
   store = two_levels(300, 300)
   expect planner.plan(store) fails StaplesDoNotFit { missing: [("Flour", 1)] }
   expect Plan.of(store, Layout { rows: [[run(0, 3)], [run(0, 3)]] }) fails :staple_is_short(0)

@@ -34,7 +34,7 @@ test "a deal costs the sales that it pushes out, less those of its own goods" {
   }
 }
 
-test "a deal also costs the payments of the deals that it rules out" {
+test "a deal's cost includes the payments of the deals that it rules out" {
   found = weigh_among(0, [[run(tea, 1), run(gum, 1)], [run(cola, 2)]]) else panic("a plan meets it")
   expect found.lost_sales == 30 and found.lost_payments == 70 and found.rules_out == [1]
 }

@@ -44,14 +44,14 @@ test "a staple that's sold at a loss is put out lower and shallower, to hold jus
   expect planned.earnings[0] == -8.57 and planned.total() == 21.43
 }
 
-test "if no run holds just the minimum, it gets the lower of those that hold the fewest more" {
+test "if no run holds just a trimmed staple's minimum, it gets the lower of the next smallest" {
   store = sugar_shop(11, [])
   planned = planner.plan(store).plan
   expect sugar_runs(store) == [(1, 2, 6)]
   expect planned.earnings[0] == -25.71 and planned.total() == 4.29
 }
 
-test "its minimum is spread over the facings that a deal needs" {
+test "a trimmed staple's minimum is spread over the facings that a deal needs" {
   store = sugar_shop(4, [sweet()])
   outcome = planner.plan(store)
   expect sugar_runs(store) == [(2, 1, 2)]
@@ -59,7 +59,7 @@ test "its minimum is spread over the facings that a deal needs" {
   expect outcome.verdicts[0] is :accepted(found) and found.cost() == 0
 }
 
-test "other goods that are sold at a loss keep full facings" {
+test "goods that are sold at a loss keep full facings unless they have the owner's minimum" {
   var store = sugar_shop(none, [sweet()])
   outcome = planner.plan(store)
   expect report.text(store, outcome).contains("Pays 40.00 but costs 60.00")
@@ -129,7 +129,7 @@ fn every_trimming(full: [Stack]) -> List<List<Stack>> {
   )
 }
 
-test "no other heights and depths hold fewer packs, or as many in lower runs" (seed: u64) {
+test "trimming finds the fewest packs that reach a minimum, in the lowest runs" (seed: u64) {
   var rng = random.new(seed)
   full = List.filled_by(rng.between(1, 3), _ => Stack {
     facings: rng.between(1, 4),
@@ -150,11 +150,11 @@ test "no other heights and depths hold fewer packs, or as many in lower runs" (s
       )
 }
 
-test "it gets no second facing, though that would come closer to its minimum" {
+test "a trimmed staple gets no second facing, though that would come closer to its minimum" {
   expect sugar_runs(sugar_shop(19, [])) == [(1, 3, 7)]
 }
 
-test "it gives up a deal's facings that spare width lets other goods take" {
+test "a trimmed staple gives up a deal's facings that spare width lets other goods take" {
   var store = sugar_shop(19, [offer("Brand", 40, [block("Sweet", 6)])])
   for edit goods in store.products { goods.brand = "Sweet" }
   expect sugar_runs(store) == [(1, 3, 7)] and planner.plan(store).plan.payments == 40

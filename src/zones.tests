@@ -100,7 +100,7 @@ test "staples that need 60% of each shelf get a plan, with each category on a sh
   expect planner.plan(aisle_shop(heights_mm, each(false, true))).plan.total() == Money(total)
 }
 
-test "so do they if no two shelves are of one height, which leaves just one layout" {
+test "staples on shelves of their own get a plan, even if the heights leave just one layout" {
   set_time_limit(120s)
   heights_mm = List.filled_by(12, at => Millimeters(200 + at * 25))
   expect planner.plan(aisle_shop(heights_mm, each(false, true))).plan.total() == 432
