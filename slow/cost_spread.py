@@ -2,12 +2,14 @@
 # Measures how far a deal's cost moves when only the order of the products changes, and checks that
 # against the limits that README.md gives. It runs the built program, $PROGRAM, for about
 # 80 minutes on four cores.
-import json
 import os
 import random
-import re
-import subprocess
+import sys
 from concurrent.futures import ThreadPoolExecutor
+
+sys.path.append(os.path.join(os.path.dirname(__file__), "..", "test"))
+
+import program
 
 LIMIT_PERCENT = 25
 ORDER_COUNT = 12
@@ -91,18 +93,6 @@ def with_signed_deals(shop, rng):
     return shop
 
 
-# The plan's total, and the cost of each deal that has one. None if there's no plan.
-def figures(shop):
-    run = subprocess.run([os.environ["PROGRAM"]], input=json.dumps(shop), text=True,
-                         capture_output=True)
-    if run.returncode == 1:
-        return None
-    run.check_returncode()
-    report = run.stdout.replace(",", "")
-    costs = re.findall(r"^(?:ACCEPT|DECLINE|SIGNED) (\w+).*\n(?:  Asks.*\n)+.* costs (\S+)", report, re.M)
-    return float(re.search(r"earns (\S+):", report)[1]), {name: float(cost) for name, cost in costs}
-
-
 # The widest range of any deal's cost, as a percentage of the total.
 def spread(make_shop, seed):
     rng = random.Random(seed)
@@ -110,12 +100,13 @@ def spread(make_shop, seed):
     products = shop["products"]
     orders = [dict(shop, products=rng.sample(products, len(products))) for _ in range(ORDER_COUNT)]
     with ThreadPoolExecutor(os.cpu_count()) as pool:
-        plans = [plan for plan in pool.map(figures, orders) if plan]
+        reports = [report for report in pool.map(program.plan_if_any, orders) if report]
     ranges = [
-        [costs[deal["name"]] for _, costs in plans if deal["name"] in costs] for deal in shop["deals"]
+        [deal.cost for deal in answers if deal.cost is not None]
+        for answers in zip(*(report.deals for report in reports), strict=True)
     ]
     widest = max((max(costs) - min(costs) for costs in ranges if costs), default=None)
-    return None if widest is None else 100 * widest / min(total for total, _ in plans)
+    return None if widest is None else float(100 * widest / min(report.total for report in reports))
 
 
 def check(label, make_shop, shop_count):

@@ -3,9 +3,12 @@
 # room. It runs the built program, $PROGRAM, for about 5 minutes on four cores.
 import os
 import random
+import sys
 from concurrent.futures import ThreadPoolExecutor
 
-from cost_spread import figures
+sys.path.append(os.path.join(os.path.dirname(__file__), "..", "test"))
+
+import program
 
 TEA_EARNS, DRINK_EARNS, PAYMENT = 30, 18, 200
 
@@ -64,7 +67,8 @@ def shop_with_shares(rng, total_percent, most_packs):
 # Whether the plan meets every deal at no cost, and sells all that's wanted.
 def is_right(shop):
     total = TEA_EARNS + DRINK_EARNS * (len(shop["products"]) - 1) + PAYMENT * len(shop["deals"])
-    return figures(shop) == (total, {deal["name"]: 0 for deal in shop["deals"]})
+    report = program.plan_if_any(shop)
+    return report and report.total == total and [deal.cost for deal in report.deals] == [0] * len(shop["deals"])
 
 
 # The seeds of the shops that are refused, or get a worse answer than their layout gives.

@@ -3,9 +3,12 @@
 # own. It runs the built program, $PROGRAM, for about 5 minutes on four cores.
 import os
 import random
+import sys
 from concurrent.futures import ThreadPoolExecutor
 
-from cost_spread import figures
+sys.path.append(os.path.join(os.path.dirname(__file__), "..", "test"))
+
+import program
 
 
 # Staples that need one facing each, and leave at least `free_percent` of the shelf free.
@@ -45,7 +48,8 @@ def shop_with_own_shelves(rng, rule, shelf_count, free_percent, span):
 # The seeds of the shops that get no plan.
 def refused(shop_count, rule, shelf_count, free_percent, span=1):
     def is_refused(seed):
-        return not figures(shop_with_own_shelves(random.Random(seed), rule, shelf_count, free_percent, span))
+        shop = shop_with_own_shelves(random.Random(seed), rule, shelf_count, free_percent, span)
+        return not program.plan_if_any(shop)
 
     with ThreadPoolExecutor(os.cpu_count()) as pool:
         return [seed for seed, failed in enumerate(pool.map(is_refused, range(shop_count))) if failed]

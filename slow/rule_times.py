@@ -1,10 +1,15 @@
 #!/usr/bin/env python3
 # Checks that a shop takes at most twice as long with its placing rules as without them. It runs the
 # built program, $PROGRAM, one shop at a time, for about 3 minutes.
+import os
 import random
+import sys
 import time
 
-from cost_spread import figures, shop_with_placing_rules
+sys.path.append(os.path.join(os.path.dirname(__file__), "..", "test"))
+
+import program
+from cost_spread import shop_with_placing_rules
 
 RULE_FIELDS = {"placing", "max_shelves", "chilled", "storage"}
 
@@ -20,7 +25,7 @@ def without_rules(value):
 # None if the staples don't fit.
 def seconds(shop):
     start = time.monotonic()
-    return figures(shop) and time.monotonic() - start
+    return program.plan_if_any(shop) and time.monotonic() - start
 
 
 shops = [shop_with_placing_rules(random.Random(seed)) for seed in range(60)]

@@ -2,13 +2,9 @@
 # Runs the built program, $PROGRAM, on a shop of a real size, on the same with the most placing rules
 # or with signed deals, and on one with the largest figures, and checks the printed plans against the
 # rules.
-import json
-import os
 import random
-import re
-import subprocess
-from decimal import Decimal
 
+import program
 from rules import earnings, is_in_place, is_met, is_short, keeps_rule, stock
 
 
@@ -89,19 +85,16 @@ def signed(shop, *deals):
 # Each shelf with its facings from left to right, as (product, packs) pairs.
 def read_shelves(shop, report):
     products = {product["name"]: product for product in shop["products"]}
-    sections = [section for section in report.split("\n\n") if section.startswith("SHELF")]
-    assert len(sections) == len(shop["shelves"])
-    for shelf, section in zip(shop["shelves"], sections):
+    for shelf, runs in zip(shop["shelves"], report.shelves, strict=True):
         facings, edge = [], 0
-        for line in section.splitlines()[2:]:
-            start, end, name, count, high, deep = line.split()
-            product = products[name]
-            assert int(start) == edge
-            edge += int(count) * product["width_mm"]
-            assert int(end) == edge <= shelf["width_mm"]
-            assert int(high) * product["height_mm"] <= shelf["height_mm"]
-            assert int(deep) * product["depth_mm"] <= shelf["depth_mm"]
-            facings += [(product, int(high) * int(deep))] * int(count)
+        for run in runs:
+            product = products[run.name]
+            assert run.from_mm == edge
+            edge += run.facings * product["width_mm"]
+            assert run.to_mm == edge <= shelf["width_mm"]
+            assert run.high * product["height_mm"] <= shelf["height_mm"]
+            assert run.deep * product["depth_mm"] <= shelf["depth_mm"]
+            facings += [(product, run.high * run.deep)] * run.facings
         yield shelf, facings
 
 
@@ -114,14 +107,9 @@ def fewest_packs(product, shelves):
                if (deep := -(-product["minimum_packs"] // layer)) <= shelf["depth_mm"] // product["depth_mm"])
 
 
-def money(text):
-    return Decimal(text.replace(",", ""))
-
-
 # Returns whether each deal was met.
 def check(shop):
-    report = subprocess.run([os.environ["PROGRAM"]], input=json.dumps(shop), text=True,
-                            stdout=subprocess.PIPE, check=True).stdout
+    report = program.plan(shop)
     shelves = list(read_shelves(shop, report))
     for product in shop["products"]:
         assert not is_short(shop, product, *stock(product, shelves)), product
@@ -131,17 +119,15 @@ def check(shop):
     for rule in shop.get("placing", []):
         assert keeps_rule(rule, shelves), rule
 
-    printed = [money(line.split()[2]) for line in report.split("\nPRODUCTS\n")[1].splitlines()[1:]]
-    for product, earned in zip(shop["products"], printed, strict=True):
+    for product, earned in zip(shop["products"], report.earnings, strict=True):
         assert earned == earnings(shop, product, shelves), (product, earned)
-    assert money(re.search(r"(\S+) from sales", report)[1]) == sum(printed)
+    assert report.sales == sum(report.earnings)
 
     met = [all(is_met(each, shelves) for each in deal["conditions"]) for deal in shop["deals"]]
-    headings = re.findall("^(ACCEPT|DECLINE|SIGNED) ", report, re.M)
+    headings = [deal.heading for deal in report.deals]
     assert met == [word != "DECLINE" for word in headings]
     assert [deal.get("signed", False) for deal in shop["deals"]] == [word == "SIGNED" for word in headings]
-    counted = money(re.search(r"(\S+) from deals", report)[1])
-    assert counted == sum(deal["payment"] for deal, is_paid in zip(shop["deals"], met) if is_paid)
+    assert report.payments == sum(deal["payment"] for deal, is_paid in zip(shop["deals"], met) if is_paid)
     return met
 
 

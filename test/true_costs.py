@@ -1,13 +1,10 @@
 #!/usr/bin/env python3
 # Runs the built program, $PROGRAM, on shops of the owner's size, and compares each total and cost with
 # the true one.
-import json
-import os
-import re
-import subprocess
 from concurrent.futures import ThreadPoolExecutor
 from statistics import mean
 
+import program
 from solved_shops import TRUE_FIGURES, generated_shop
 
 # Each limit is a percentage of the shop's best total. They're a little above the most that was seen
@@ -19,11 +16,8 @@ MEAN_COST_ERROR, WORST_COST_ERROR = 0.16, 3
 
 # The plan's total and the deals' costs, in cents.
 def planned(seed):
-    report = subprocess.run([os.environ["PROGRAM"]], input=json.dumps(generated_shop(seed)), text=True,
-                            stdout=subprocess.PIPE, check=True).stdout
-    digits = report.replace(",", "").replace(".", "")
-    total = int(re.search(r"earns (\d+):", digits)[1])
-    return total, [int(cost) for cost in re.findall(r" costs (\d+)", digits)]
+    report = program.plan(generated_shop(seed))
+    return int(100 * report.total), [int(100 * deal.cost) for deal in report.deals if deal.cost is not None]
 
 
 shortfalls, cost_errors = [], []
