@@ -9,7 +9,7 @@ import time
 sys.path.append(os.path.join(os.path.dirname(__file__), "..", "test"))
 
 import program
-from cost_spread import shop_with_placing_rules
+from shops import shop_with_placing_rules
 
 RULE_FIELDS = {"placing", "max_shelves", "chilled", "storage"}
 

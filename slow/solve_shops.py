@@ -8,14 +8,14 @@ from concurrent.futures import ProcessPoolExecutor
 sys.path.append(os.path.join(os.path.dirname(__file__), "..", "test"))
 
 import exact
-from solved_shops import TRUE_FIGURES, generated_shop
+from solved_shops import TRUE_FIGURES, solvable_shop
 
 SEEDS = range(24)
 
 
 def figures(seed):
     try:
-        return exact.solve(generated_shop(seed))
+        return exact.solve(solvable_shop(seed))
     except exact.CannotCut:
         return None
 

@@ -30,7 +30,7 @@ TRUE_FIGURES = {
 }
 
 
-def generated_shop(seed):
+def solvable_shop(seed):
     rng = random.Random(seed)
     shelves = [
         dict(name=f"S{i}", width_mm=900 if i % 4 == 0 else rng.choice([600, 900]),

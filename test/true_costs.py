@@ -5,7 +5,7 @@ from concurrent.futures import ThreadPoolExecutor
 from statistics import mean
 
 import program
-from solved_shops import TRUE_FIGURES, generated_shop
+from solved_shops import TRUE_FIGURES, solvable_shop
 
 # Each limit is a percentage of the shop's best total. They're a little above the most that was seen
 # with the products in ten orders (0.10, 0.34, 0.14 and 2.41), so that a change which only alters the
@@ -16,7 +16,7 @@ MEAN_COST_ERROR, WORST_COST_ERROR = 0.16, 3
 
 # The plan's total and the deals' costs, in cents.
 def planned(seed):
-    report = program.plan(generated_shop(seed))
+    report = program.plan(solvable_shop(seed))
     return int(100 * report.total), [int(100 * deal.cost) for deal in report.deals if deal.cost is not None]
 
 
