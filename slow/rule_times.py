@@ -1,15 +1,26 @@
 #!/usr/bin/env python3
 # Checks that a shop takes at most twice as long with its placing rules as without them. It runs the
-# built program, $PROGRAM, one shop at a time, for about 3 minutes.
+# built program, $PROGRAM, on one core for about 5 minutes, and needs Linux.
+#
+# A shared machine's speed can change by half from one second to the next, even by processor time. So
+# the two shops run at once on the same core, where they take turns every few milliseconds, and
+# whatever slows one slows the other too.
 import os
 import random
 import sys
-import time
+from concurrent.futures import ThreadPoolExecutor
+from statistics import mean, median
+from threading import Event
 
 sys.path.append(os.path.join(os.path.dirname(__file__), "..", "test"))
 
 import program
 from shops import shop_with_placing_rules
+
+LIMIT = 2
+
+# A shop that comes this near the limit is judged by the median of several measurements.
+NEAR_LIMIT, REPEATS = 1.5, 7
 
 RULE_FIELDS = {"placing", "max_shelves", "chilled", "storage"}
 
@@ -22,14 +33,34 @@ def without_rules(value):
     return value
 
 
+# Each of the two is run again until the other has finished too.
+def measure_ratio(shop):
+    has_finished = [Event(), Event()]
+
+    def mean_seconds(each_shop, finished):
+        seconds = []
+        while not all(event.is_set() for event in has_finished):
+            try:
+                seconds.append(program.processor_seconds(each_shop))
+            finally:
+                finished.set()
+        return None if None in seconds else mean(seconds)
+
+    with ThreadPoolExecutor(2) as pool:
+        ruled, free = pool.map(mean_seconds, [shop, without_rules(shop)], has_finished)
+    return ruled and free and ruled / free
+
+
 # None if the staples don't fit.
-def seconds(shop):
-    start = time.monotonic()
-    return program.plan_if_any(shop) and time.monotonic() - start
+def steady_ratio(shop):
+    ratio = measure_ratio(shop)
+    if ratio is None or ratio < NEAR_LIMIT:
+        return ratio
+    return median(measure_ratio(shop) for _ in range(REPEATS))
 
 
-shops = [shop_with_placing_rules(random.Random(seed)) for seed in range(60)]
-times = [(seconds(shop), seconds(without_rules(shop))) for shop in shops]
-ratios = sorted(ruled / free for ruled, free in times if ruled and free)
+os.sched_setaffinity(0, {min(os.sched_getaffinity(0))})
+ratios = [steady_ratio(shop_with_placing_rules(random.Random(seed))) for seed in range(60)]
+ratios = sorted(ratio for ratio in ratios if ratio is not None)
 print(f"{len(ratios)} shops, median {ratios[len(ratios) // 2]:.2f} times, most {ratios[-1]:.2f}")
-assert ratios[-1] <= 2
+assert ratios[-1] <= LIMIT

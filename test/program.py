@@ -30,6 +30,18 @@ def plan(shop):
     return report
 
 
+# The processor time that the shop's plan takes, or None if it gets no plan.
+def processor_seconds(shop):
+    with subprocess.Popen([os.environ["PROGRAM"]], text=True, stdin=subprocess.PIPE,
+                          stdout=subprocess.DEVNULL, stderr=subprocess.DEVNULL) as process:
+        with process.stdin:
+            json.dump(shop, process.stdin)
+        _, status, usage = os.wait4(process.pid, 0)
+        process.returncode = os.waitstatus_to_exitcode(status)
+    assert process.returncode in (0, 1), f"exit code {process.returncode}"
+    return usage.ru_utime + usage.ru_stime if process.returncode == 0 else None
+
+
 def read_report(text):
     summary, *sections = text.split("\n\n")
     totals = re.search(r"earns (\S+): (\S+) from sales and (\S+) from deals", summary).groups()
