@@ -22,6 +22,15 @@ examples=$(dirname "$0")/../examples
 expect_exit 0 "$PROGRAM" "$examples/kiosk.json"
 diff "$examples/kiosk.txt" out
 
+# Prints the README's fenced block of this kind.
+readme_block() {
+  sed -n '/^```'"$1"'$/,/^```$/p' "$examples/../README.md" | grep -v '^```'
+}
+
+readme_block json > shop.json
+expect_exit 0 "$PROGRAM" shop.json
+readme_block text | diff - out
+
 expect_exit 2 "$PROGRAM" missing
 expect_text err 'no such file or folder'
 
