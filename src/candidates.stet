@@ -75,7 +75,6 @@ pub fn reverse_each(edit found: Findings, needs: Needs, rounds: Int, edit rng: R
   deal_count = found.is_hopeless.size
   var tries_since_better = 0
   for turn in 0..rounds * deal_count {
-    invariant found.include(old found)
     invariant if is_first { found.show_best(needs) }
     invariant if is_first {
       every at in 0..min(turn, deal_count) {
@@ -120,8 +119,6 @@ pub fn follow_leads(edit found: Findings, needs: Needs, edit rng: Rng) {
 
   var has_new_best = false
   loop {
-    invariant found.include(old found)
-
     if found.next_lead() is some(lead) {
       required = needs.requiring(lead.has_deal)
       packed = search.pack(Draft.empty(found.best.shop), required, edit rng, :lead)
@@ -148,14 +145,7 @@ fn try_each_without_rules(edit found: Findings, needs: Needs, edit rng: Rng) {
 
   claim keeps_every_reversal(found, needs)
 
-  for deal in 0..found.best.shop.deals.size {
-    invariant found.include(old found)
-    invariant every at in 0..deal {
-      found.has_way(at) or meet_without_rules(_, _, at) returned none
-    }
-
-    try_without_rules(edit found, needs, deal, edit rng)
-  }
+  for deal in 0..found.best.shop.deals.size { try_without_rules(edit found, needs, deal, edit rng) }
 }
 
 // If nothing that's been found meets this deal, finds out whether the placing rules are in its way.

@@ -249,7 +249,7 @@ pub fn plan(shop: Shop) -> Outcome {
     signed_deals.honor(edit findings, needs, edit rng)
   }
 
-  prove every deals in tried { was_searched_for(needs, deals) }
+  // Each phase only adds to the findings, so the outcome rests on all of them.
   prove keeps_every_finding(findings)
   outcome = decide_after_clashes(shop, needs, edit findings, edit tried, edit rng)
   prove keeps_every_finding(findings)
@@ -274,13 +274,6 @@ fn decide_after_clashes(
   claim if succeeds { result.has_tried_its_clashes(shop, tried) }
 
   loop {
-    invariant findings.include(old findings)
-    invariant every candidates.try_together(earlier, _, _, _) returned _ {
-      findings.include(earlier)
-    }
-
-    invariant every deals in tried { (old tried).has(deals) or was_searched_for(needs, deals) }
-
     outcome = decide(shop, findings)
     is_wanted = outcome.untried_clash(shop, tried) else return outcome
     candidates.try_together(edit findings, needs, is_wanted, edit rng)

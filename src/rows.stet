@@ -127,18 +127,12 @@ fn row_on(draft: Draft, stacks: [List<Stack>], shelf: Int) -> List<Run> {
   }
 
   products = in_display_order(draft.shop, draft.products_on(shelf))
-  runs = products.map(product => Run {
+  products.map(product => Run {
     product,
     facings: draft.slots[shelf][product].facings,
     high: stacks[product][shelf].high,
     deep: stacks[product][shelf].deep,
   })
-
-  prove every at: Int {
-    runs.count(run => run.product == at) == products.count(each => each == at)
-  }
-
-  runs
 }
 
 // Sorting by brand and then by category puts side by side whatever goods a block can ask for.

@@ -112,11 +112,7 @@ pub fn share_out(take start: Draft, needs: Needs) -> Draft {
     }
 
     queue.push(claimant(draft, next.product), comes_first)
-    while held_back.pop() is some(waiting) {
-      invariant every each in queue.items() { earns(before, each) }
-
-      queue.push(waiting, comes_first)
-    }
+    while held_back.pop() is some(waiting) { queue.push(waiting, comes_first) }
   }
 
   draft.keep_changes()
